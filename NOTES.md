@@ -1,0 +1,24 @@
+# Notes
+
+## Open questions about the spec
+- **What about a request that's still unanswered when its trace ends?** The spec doesn't list it as
+  a reason to reject, so the trace is accepted. The request has no latency and doesn't move the
+  bounds, though it may have waited longer than the maximum. So the number of such requests is
+  reported beside the bounds.
+- **Can an acknowledge answer a request from the same cycle?** Here it can, with a latency of 0, if
+  no earlier request is outstanding.
+- **Does a request overlap one that's acknowledged in the same cycle?** Here it doesn't, so
+  back-to-back transfers are accepted where overlap is forbidden.
+- **What's an edge?** Here it's a rising one: the signal is high in a cycle, and was low in the cycle
+  before. A signal that's held high is one edge. Signals count as low before the trace begins, so a
+  trace that's cut from the middle of a transfer can show too short a latency, or be rejected.
+
+## Rules that must always hold
+1. Every latency in every accepted trace lies within the bounds that I'm given.
+2. Each bound is the latency of some pair in an accepted trace, so it can't be made tighter.
+3. Each acknowledge is paired with the earliest request that's still unmatched.
+4. My trace is rejected if an acknowledge answers no request, or if requests overlap where my
+   interface forbids it, and I'm told the first cycle where that happens. No other trace is rejected.
+5. A rejected trace never affects the bounds.
+6. Once my upload is acknowledged, it's analyzed and counted once, even if the server crashes.
+7. No other engineer sees or changes my interfaces and traces.
