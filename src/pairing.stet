@@ -1,0 +1,94 @@
+// Pairs each acknowledge edge with the request edge that it answers.
+import json { Json }
+import ./waveform { Cycle, Edges, Waveform }
+
+pub data Pair is Json { request_cycle: Cycle, acknowledge_cycle: Cycle }
+  where request_cycle <= acknowledge_cycle
+
+pub fn Pair.latency(self) -> Int {
+  claim result == @acknowledge_cycle - @request_cycle and result >= 0
+
+  @acknowledge_cycle - @request_cycle
+}
+
+pub type Reason = unexpected_acknowledge | overlapping_request
+
+// Why a trace's pairing is ambiguous, and the cycle where it broke.
+pub data Rejection is Json { reason: Reason, cycle: Cycle }
+
+pub type Pairing = paired(pairs: List<Pair>, unanswered: Size) | rejected(Rejection)
+
+// Within a cycle, the request is counted first, and overlap is judged last. So an acknowledge can
+// answer a request from its own cycle, or make room for one.
+pub fn pair_edges(trace: Waveform, allows_overlap: Bool) -> Pairing {
+  // The nth acknowledge answers the nth request, which is the earliest that's still unmatched.
+  claim if result is :paired(pairs, unanswered) {
+    pairs.map(pair => pair.acknowledge_cycle) == acknowledge_cycles(trace.edges)
+      and pairs.size + unanswered == request_cycles(trace.edges).size
+      and every n in 0..pairs.size { pairs[n].request_cycle == request_cycles(trace.edges)[n] }
+  }
+
+  // A trace is rejected if it breaks a rule, at the first cycle where it does, and not otherwise.
+  claim if result is :paired(_, _) { keeps_rules(trace.edges, trace.edges.size, allows_overlap) }
+  claim if result is :rejected(rejection) {
+    any at in 0..trace.edges.size {
+      trace.edges[at].cycle == rejection.cycle
+        and broken_rule(trace.edges[..at + 1], allows_overlap) == some(rejection.reason)
+        and keeps_rules(trace.edges, at, allows_overlap)
+    }
+  }
+
+  // Where overlap is forbidden, no latency comes from a transfer that began during another.
+  claim if not allows_overlap and result is :paired(pairs, _) {
+    every n in 1..pairs.size { pairs[n - 1].acknowledge_cycle <= pairs[n].request_cycle }
+  }
+
+  // The requests from `pairs.size` on are outstanding.
+  var requests = List<Cycle>(), pairs = List<Pair>()
+  for at, edges in trace.edges {
+    invariant requests == request_cycles(trace.edges[..at])
+    invariant pairs.map(pair => pair.acknowledge_cycle) == acknowledge_cycles(trace.edges[..at])
+    invariant pairs.size <= requests.size
+    invariant every n in 0..pairs.size { pairs[n].request_cycle == requests[n] }
+    invariant keeps_rules(trace.edges, at, allows_overlap)
+
+    if edges.request { requests.push(edges.cycle) }
+    if edges.acknowledge {
+      request_cycle = requests.get(pairs.size)
+        else return :rejected(Rejection { reason: :unexpected_acknowledge, cycle: edges.cycle })
+      pairs.push(Pair { request_cycle, acknowledge_cycle: edges.cycle })
+    }
+
+    if not allows_overlap and requests.size - pairs.size > 1 {
+      return :rejected(Rejection { reason: :overlapping_request, cycle: edges.cycle })
+    }
+  }
+
+  unanswered = requests.size - pairs.size
+  :paired(pairs, unanswered)
+}
+
+// ## The rules, for the claims above
+
+spec fn request_cycles(history: [Edges]) -> [Int] {
+  history.filter(edges => edges.request).map(edges => edges.cycle)
+}
+
+spec fn acknowledge_cycles(history: [Edges]) -> [Int] {
+  history.filter(edges => edges.acknowledge).map(edges => edges.cycle)
+}
+
+// The rule that's broken at the end of `history`, if any.
+spec fn broken_rule(history: [Edges], allows_overlap: Bool) -> Reason? {
+  outstanding = request_cycles(history).size - acknowledge_cycles(history).size
+  if outstanding < 0 { return :unexpected_acknowledge }
+  if outstanding > 1 and not allows_overlap { return :overlapping_request }
+  none
+}
+
+// Whether no rule is broken in any of the first `count` cycles that have an edge.
+spec fn keeps_rules(history: [Edges], count: Int, allows_overlap: Bool) -> Bool {
+  every n in 0..=history.size {
+    n > count or broken_rule(history[..n], allows_overlap) is none
+  }
+}

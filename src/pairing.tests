@@ -1,0 +1,68 @@
+import ./diagrams { drawn }
+
+fn paired(cycles: [(Cycle, Cycle)], unanswered: Size = 0) -> Pairing {
+  pairs = cycles.map(((from, to)) => Pair { request_cycle: from, acknowledge_cycle: to })
+  :paired(pairs, unanswered)
+}
+
+fn rejected(reason: Reason, cycle: Cycle) -> Pairing { :rejected(Rejection { reason, cycle }) }
+
+test "overlapping requests are answered in order, or rejected where they're forbidden" {
+  diagram = drawn("#_#_#_____", "___#___#_#")
+
+  expect pair_edges(diagram, allows_overlap: true) == paired([(0, 3), (2, 7), (4, 9)])
+  expect pair_edges(diagram, allows_overlap: false) == rejected(:overlapping_request, 2)
+}
+
+test "the first acknowledge that answers nothing is reported" {
+  allows_overlap = each(true, false)
+  expect pair_edges(drawn("_#", "#_"), allows_overlap) == rejected(:unexpected_acknowledge, 0)
+  expect pair_edges(drawn("######", "_#_#_#"), allows_overlap)
+    == rejected(:unexpected_acknowledge, 3)
+}
+
+test "an acknowledge can answer a request in its own cycle, or make room for one" {
+  allows_overlap = each(true, false)
+  expect pair_edges(drawn("_#_", "_#_"), allows_overlap) == paired([(1, 1)])
+  expect pair_edges(drawn("#_#___", "__#__#"), allows_overlap) == paired([(0, 2), (2, 5)])
+}
+
+test "a trace may be idle, or end with a request outstanding" {
+  allows_overlap = each(true, false)
+  expect pair_edges(drawn("", ""), allows_overlap) == paired([])
+  expect pair_edges(drawn("#_#___", "_#____"), allows_overlap) == paired([(0, 1)], unanswered: 1)
+}
+
+// Works from the levels, with a queue, and judges overlap as each request arrives.
+fn model(request: Str, acknowledge: Str, allows_overlap: Bool) -> Pairing {
+  var waiting = Deque<Cycle>(), cycles = List<(Cycle, Cycle)>()
+  for cycle in 0..request.size {
+    is_requested = "_{request}"[cycle..cycle + 2] == "_#"
+    is_acknowledged = "_{acknowledge}"[cycle..cycle + 2] == "_#"
+    if is_requested {
+      if waiting.size > 0 and not is_acknowledged and not allows_overlap {
+        return rejected(:overlapping_request, cycle)
+      }
+
+      waiting.push_back(cycle)
+    }
+
+    if is_acknowledged {
+      earliest = waiting.pop_front() else return rejected(:unexpected_acknowledge, cycle)
+      cycles.push((earliest, cycle))
+    }
+  }
+
+  paired(cycles, waiting.size)
+}
+
+test "every trace of eight cycles is paired as a plain model pairs it" {
+  signals = List.filled_by(256, bits => bits.to_radix(2, 8).replace("0", "_").replace("1", "#"))
+  allows_overlap = each(true, false)
+  for request in signals {
+    for acknowledge in signals {
+      expect pair_edges(drawn(request, acknowledge), allows_overlap)
+        == model(request, acknowledge, allows_overlap)
+    }
+  }
+}
