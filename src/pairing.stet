@@ -2,13 +2,13 @@
 import json { Json }
 import ./waveform { Cycle, Edges, Waveform }
 
-pub data Pair is Json { request_cycle: Cycle, acknowledge_cycle: Cycle }
-  where request_cycle <= acknowledge_cycle
+pub data Pair is Json { request_cycle: Cycle, acknowledge_cycle: Cycle, latency: Cycle }
+  where latency == acknowledge_cycle - request_cycle
 
-pub fn Pair.latency(self) -> Int {
-  claim result == @acknowledge_cycle - @request_cycle and result >= 0
+pub fn Pair.new(request_cycle: Cycle, acknowledge_cycle: Cycle) -> Pair {
+  require request_cycle <= acknowledge_cycle
 
-  @acknowledge_cycle - @request_cycle
+  Pair { request_cycle, acknowledge_cycle, latency: acknowledge_cycle - request_cycle }
 }
 
 pub type Reason = unexpected_acknowledge | overlapping_request
@@ -56,7 +56,7 @@ pub fn pair_edges(trace: Waveform, allows_overlap: Bool) -> Pairing {
     if edges.acknowledge {
       request_cycle = requests.get(pairs.size)
         else return :rejected(Rejection { reason: :unexpected_acknowledge, cycle: edges.cycle })
-      pairs.push(Pair { request_cycle, acknowledge_cycle: edges.cycle })
+      pairs.push(Pair(request_cycle, edges.cycle))
     }
 
     if not allows_overlap and requests.size - pairs.size > 1 {

@@ -1,7 +1,7 @@
 import ./diagrams { drawn }
 
 fn paired(cycles: [(Cycle, Cycle)], unanswered: Size = 0) -> Pairing {
-  pairs = cycles.map(((from, to)) => Pair { request_cycle: from, acknowledge_cycle: to })
+  pairs = cycles.map(((from, to)) => Pair(from, to))
   :paired(pairs, unanswered)
 }
 

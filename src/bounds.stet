@@ -1,0 +1,70 @@
+// The tightest bounds that all of an interface's accepted traces satisfy.
+import ./pairing { Pair }
+import ./verdicts { Verdict }
+
+pub data Judged { id: Int, verdict: Verdict }
+
+// A bound is the latency of `pair`, which is in the trace `trace_id`.
+pub data Bound { trace_id: Int, pair: Pair }
+
+// Both are none if no accepted trace has a pair.
+pub data Bounds { minimum: Bound?, maximum: Bound? }
+
+// If several traces achieve a bound, the first of them is named.
+pub fn tightest(traces: [Judged]) -> Bounds {
+  Bounds {
+    minimum: traces.filter_map(fastest_in).min_by(bound => bound.pair.latency),
+    maximum: traces.filter_map(slowest_in).max_by(bound => bound.pair.latency),
+  }
+}
+
+fn fastest_in(trace: Judged) -> Bound? {
+  :accepted(summary) = trace.verdict else return none
+  Bound { trace_id: trace.id, pair: try summary.fastest }
+}
+
+fn slowest_in(trace: Judged) -> Bound? {
+  :accepted(summary) = trace.verdict else return none
+  Bound { trace_id: trace.id, pair: try summary.slowest }
+}
+
+// ## The rules
+// Here `pairs[i]` is all of the pairs in `traces[i]`.
+
+pub proof fn every_latency_is_within(traces: [Judged], pairs: [[Pair]]) {
+  require are_summarized(traces, pairs)
+  claim every i in 0..traces.size {
+    if traces[i].verdict is :accepted(_) {
+      every pair in pairs[i] {
+        tightest(traces).minimum is some(minimum)
+          and tightest(traces).maximum is some(maximum)
+          and minimum.pair.latency <= pair.latency <= maximum.pair.latency
+      }
+    }
+  }
+}
+
+pub proof fn each_bound_is_achieved(traces: [Judged], pairs: [[Pair]]) {
+  require are_summarized(traces, pairs)
+  claim if tightest(traces).minimum is some(bound) { is_achieved(bound, traces, pairs) }
+  claim if tightest(traces).maximum is some(bound) { is_achieved(bound, traces, pairs) }
+}
+
+pub proof fn only_accepted_traces_count(traces: [Judged]) {
+  claim tightest(traces) == tightest(traces.filter(trace => trace.verdict is :accepted(_)))
+}
+
+// `verdicts.judge` claims this of each verdict that it gives.
+spec fn are_summarized(traces: [Judged], pairs: [[Pair]]) -> Bool {
+  traces.size == pairs.size and every i in 0..traces.size {
+    if traces[i].verdict is :accepted(summary) { verdicts.summarizes(summary, pairs[i]) }
+  }
+}
+
+spec fn is_achieved(bound: Bound, traces: [Judged], pairs: [[Pair]]) -> Bool {
+  traces.size == pairs.size and any i in 0..traces.size {
+    traces[i].id == bound.trace_id
+      and traces[i].verdict is :accepted(_)
+      and pairs[i].has(bound.pair)
+  }
+}

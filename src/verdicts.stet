@@ -1,0 +1,43 @@
+// What's concluded about one trace. A verdict keeps only what the bounds need, so that they can be
+// found without reading every pair of every trace.
+import json { Json }
+import ./pairing { Pair, Pairing, Rejection }
+
+// `fastest` and `slowest` are none if the trace has no pairs.
+pub data Summary { pair_count: Size, unanswered_count: Size, fastest: Pair?, slowest: Pair? }
+
+pub type Verdict = pending | accepted(Summary) | rejected(Rejection)
+
+pub Verdict is Json {
+  tag = :member("status")
+  is_saved = true
+}
+
+pub fn judge(outcome: Pairing) -> Verdict {
+  claim match outcome {
+    :paired(pairs, unanswered) => result is :accepted(summary)
+      and summarizes(summary, pairs)
+      and summary.unanswered_count == unanswered
+    :rejected(rejection) => result == :rejected(rejection)
+  }
+
+  match outcome {
+    :paired(pairs, unanswered) => :accepted(Summary {
+      pair_count: pairs.size,
+      unanswered_count: unanswered,
+      fastest: pairs.min_by(pair => pair.latency),
+      slowest: pairs.max_by(pair => pair.latency),
+    })
+    :rejected(rejection) => :rejected(rejection)
+  }
+}
+
+pub spec fn summarizes(summary: Summary, pairs: [Pair]) -> Bool {
+  summary.pair_count == pairs.size and match (summary.fastest, summary.slowest) {
+    (some(fastest), some(slowest)) => pairs.has(fastest)
+      and pairs.has(slowest)
+      and every pair in pairs { fastest.latency <= pair.latency <= slowest.latency }
+    (none, none) => pairs.size == 0
+    else => false
+  }
+}
