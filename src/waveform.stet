@@ -51,3 +51,6 @@ pub fn Waveform.record(edit self, sample: Sample) -> Bool {
   @latest = sample
   true
 }
+
+// Why a file couldn't be read as a trace. Lines are counted from 1.
+pub data Unreadable { line: Size, problem: Text }

@@ -1,0 +1,53 @@
+// Reads a trace from CSV, which has a header, a column named "cycle" and a column for each signal.
+import csv
+import ./waveform { Cycle, Sample, Unreadable, Waveform }
+
+// A cell takes about 45 bytes however short it is, so a row of commas could fill the memory.
+const max_columns = 100_000
+
+pub fn parse(text: Str, request: Str, acknowledge: Str) -> Waveform {
+  read_rows(text, request, acknowledge) catch csv.ParseError(e) {
+    fail Unreadable { line: e.line, problem: e.kind.message().text() }
+  }
+}
+
+fn read_rows(text: Str, request: Str, acknowledge: Str) -> Waveform {
+  var reader = csv.named_reader(text, ',', max_cells: max_columns)
+  reader.rename_columns(name => copy name.trim())
+  cycle_column = find_column(reader, "cycle")
+  request_column = find_column(reader, request)
+  acknowledge_column = find_column(reader, acknowledge)
+
+  var trace = Waveform.new()
+  while reader.next() {
+    sample = Sample {
+      cycle: parse_cycle(reader.row[cycle_column])
+        else fail unreadable(reader, "the cycle must be a whole number, from 0 to 2^63 - 1"),
+      request: level_in(reader, request_column),
+      acknowledge: level_in(reader, acknowledge_column),
+    }
+
+    if not trace.record(sample) { fail unreadable(reader, "the cycles must increase") }
+  }
+
+  trace
+}
+
+fn find_column(reader: csv.Reader, name: Str) -> Size {
+  reader.names.find_where(column => column == name)
+    else fail unreadable(reader, "no column is named {name}")
+}
+
+fn parse_cycle(cell: Str) -> Cycle? { Cycle.of(try cell.trim().to_int()) }
+
+fn level_in(reader: csv.Reader, column: Size) -> Bool {
+  match reader.row[column].trim() {
+    "0" => false
+    "1" => true
+    else => fail unreadable(reader, "{reader.names[column]} must be 0 or 1")
+  }
+}
+
+fn unreadable(reader: csv.Reader, take problem: Text) -> Unreadable {
+  Unreadable { line: reader.line, problem }
+}

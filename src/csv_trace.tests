@@ -1,0 +1,40 @@
+import ./diagrams { drawn }
+
+fn parse_usual(text: Str) -> Waveform { parse(text, "req", "ack") }
+
+test "columns are found by name, and cycles may be skipped" {
+  text = "\u{feff}ready, data,cycle, valid\r\n0,\"a,b\",1, 1\r\n\r\n1,ff,4,1\r\n0,x,5,0"
+  expect parse(text, "valid", "ready") == drawn("_####_", "____#_")
+}
+
+test "a header alone is an idle trace" { expect parse_usual("cycle,req,ack\n").edges.is_empty() }
+
+test "the header needs all three columns, once each" {
+  expect parse_usual("cycle,req\n") fails Unreadable { line: 1, problem: "no column is named ack" }
+  expect parse_usual(each("", "0,1,0\n", "req,ack\n", "cycle,req,ack, req\n")) fails Unreadable {
+    line: 1,
+    ..,
+  }
+}
+
+test "a bad row is reported by its line" {
+  row = each("6,x,0", "6,1,2", "6,,0", "6,1", "6,1,0,0", "6,\"1,0", "5,0,0", "4,0,0", "-6,0,0")
+  expect parse_usual("cycle,req,ack\n5,1,0\n{row}\n") fails Unreadable { line: 3, .. }
+}
+
+test "a cycle may be any Int that isn't negative" {
+  expect parse_usual("cycle,req,ack\n9223372036854775807,1,0").edges[0].cycle == Int.max_value()
+  expect parse_usual(
+    "cycle,req,ack\n{each("9223372036854775808", "-1", "1.5", "")},1,0"
+  ) fails Unreadable { line: 2, .. }
+}
+
+test "any levels are read back" (levels: List<(Bool, Bool)>) {
+  var text = "cycle,req,ack\n", expected = Waveform.new()
+  for cycle, (request, acknowledge) in levels {
+    text.add("{cycle},{if request { 1 } else { 0 }},{if acknowledge { 1 } else { 0 }}\n")
+    expect expected.record(Sample { cycle, request, acknowledge })
+  }
+
+  expect parse_usual(text) == expected
+}
