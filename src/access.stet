@@ -65,3 +65,26 @@ pub Interfaces is row_ids.Table {
 }
 
 pub fn interfaces(owner: auth.Owner) -> sql.Writable<Interfaces> { Interfaces.writable(owner) }
+
+pub type Traces {}
+
+Traces is tables.OfMember {
+  name = "trace"
+  member_column = "member_id"
+}
+
+pub Traces is row_ids.Table {
+  Key = Int
+  fn column() -> row_ids.Column { Traces.whole().ids_in("id") }
+}
+
+pub fn traces(owner: auth.Owner) -> sql.Writable<Traces> { Traces.writable(owner) }
+
+pub type TraceFiles {}
+
+TraceFiles is tables.OfMember {
+  name = "trace_file"
+  member_column = "member_id"
+}
+
+pub fn trace_files(owner: auth.Owner) -> sql.Writable<TraceFiles> { TraceFiles.writable(owner) }

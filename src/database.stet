@@ -38,5 +38,26 @@ pub Migrations is db.Schema {
           unique (member_id, id))
         """,
     ),
+    db.step(
+      "create_trace",
+      """
+        create table trace (
+          id bigserial primary key,
+          member_id bigint not null,
+          interface_id bigint not null,
+          file_name text not null,
+          verdict jsonb not null,
+          unique (member_id, id),
+          foreign key (member_id, interface_id) references interface (member_id, id)
+            on delete cascade);
+        create index trace_by_interface on trace (member_id, interface_id, id);
+        create table trace_file (
+          member_id bigint not null,
+          trace_id bigint not null,
+          content bytea not null,
+          primary key (member_id, trace_id),
+          foreign key (member_id, trace_id) references trace (member_id, id) on delete cascade)
+        """,
+    ),
   ]
 }

@@ -3,8 +3,10 @@
 import error
 import json { Json }
 import sql { Row }
-import server/db { Tx }
+import server/auth
+import server/db { Page, Tx }
 import server/http { Created, SignedIn }
+import server/owned
 import server/row
 import server/row_ids { Id }
 import server/verbs { Verbs }
@@ -12,6 +14,7 @@ import ./access { Interfaces }
 
 pub fn add_routes(edit router: http.Router<Text>) {
   router.change("POST /interfaces", add_interface)
+  router.read("GET /interfaces", list_interfaces)
 }
 
 pub data Interface is Json, Row {
@@ -20,6 +23,15 @@ pub data Interface is Json, Row {
   allows_overlap: Bool,
   request_signal: Text,
   acknowledge_signal: Text,
+}
+
+// Someone else's interface gets 404, as if it didn't exist.
+pub fn find(edit tx: Tx, owner: auth.Owner, id: Id<Interfaces>) -> Interface {
+  error.found(tx.find<Interface>(access.interfaces(owner), id))
+}
+
+fn list_interfaces(caller: SignedIn<Text>, paging: owned.Wanted<100>) -> Page<Interface> {
+  db.page<Interface>(access.interfaces(caller.owner()), "id", paging.page())
 }
 
 type Name = Text where 1 <= it.char_count() <= 100

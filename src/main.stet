@@ -13,10 +13,12 @@ import ./access { Role }
 import ./accounts
 import ./database
 import ./interfaces
+import ./traces
 
 fn add_routes(edit router: http.Router<Text>) {
   accounts.add_routes(edit router)
   interfaces.add_routes(edit router)
+  traces.add_routes(edit router)
   router.health("/healthz", () => true)
 }
 

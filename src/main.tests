@@ -1,6 +1,7 @@
 // These tests run the real server beside an empty database, on a simulated network and clock.
 import json
 import keys { FakeKeys }
+import multipart
 import tasks
 import server/access_test { Customer }
 import server/db { Schema }
@@ -36,6 +37,29 @@ fn add_interface(client: TestClient, allows_overlap: Bool = false) -> Int {
   client.post("/interfaces", body.finish()).int_at("id")
 }
 
+// A trace in CSV, from a diagram where # is high and _ is low.
+fn csv_of(request: Str, acknowledge: Str) -> Text {
+  var text = "cycle,req,ack\n"
+  for cycle in 0..request.size {
+    levels = "{request[cycle..cycle + 1]},{acknowledge[cycle..cycle + 1]}"
+    text.add("{cycle},{levels.replace("#", "1").replace("_", "0")}\n")
+  }
+
+  text
+}
+
+fn send_form(client: TestClient, interface_id: Int, parts: [multipart.Part]) -> Reply {
+  form = multipart.encode(parts) catch e { panic("the form is malformed: {e}") }
+  client.with_header("content-type", form.content_type)
+    .call_with_bytes("POST", "/interfaces/{interface_id}/traces", form.body)
+}
+
+fn upload(client: TestClient, interface_id: Int, content: [u8], name: Str = "run.csv") -> Int {
+  reply = send_form(client, interface_id, [:file("trace", name, "", content)])
+  expect reply.status() == 202
+  reply.int_at("items.0.id")
+}
+
 test "only staff hand out tokens, and a new token ends the last one" {
   with_server(() => {
     (ann, body) = (add_member("ann"), `{"name":"bus","allows_overlap":false}`)
@@ -63,9 +87,50 @@ test "an interface has to say whether requests may overlap, and name different s
   })
 }
 
+test "each file in an upload becomes a pending trace" {
+  with_server(() => {
+    ann = add_member("ann")
+    (bus, other) = (add_interface(ann), add_interface(ann))
+    content = csv_of("#_", "_#")
+    reply =
+      send_form(ann, bus, [:file("trace", "a.csv", "", content), :file("x", "b", "", content)])
+    expect reply.status() == 202
+    expect reply.json_at("items.1")
+      == `{"status":"pending","id":2,"interface_id":1,"file_name":"b"}`
+    expect ann.get("/traces/1").text_at("file_name") == "a.csv"
+    expect ann.get("/interfaces").int_at("items.size") == 2
+    expect ann.get("/interfaces/{other}/traces").int_at("items.size") == 0
+
+    next = ann.get("/interfaces/{bus}/traces?limit=1").text_at("next")
+    expect ann.get("/interfaces/{bus}/traces?after={next}").text_at("items.0.file_name") == "b"
+  })
+}
+
+test "an upload that's refused saves nothing" {
+  with_server(() => {
+    ann = add_member("ann")
+    (bus, content, long_name) = (add_interface(ann), csv_of("#_", "_#"), "a".repeat(1_001))
+    good: multipart.Part = :file("trace", "a.csv", "", content)
+    expect send_form(ann, bus, [:field("trace", content)]).status() == 400
+    expect send_form(ann, bus, [good, :file("trace", long_name, "", content)]).status() == 400
+    expect send_form(ann, bus + 1, [good]).status() == 404
+    expect send_form(add_member("bo"), bus, [good]).status() == 404
+    expect test_db.rows("select id from trace").is_empty()
+  })
+}
+
 fn set_up_member(name: Str) -> Customer {
   member = add_member(name)
+  bus = add_interface(member)
   _ = add_interface(member)
+  for request in ["#__", "_#_"] {
+    _ = upload(member, bus, csv_of(request, "__#"), "{name}.csv")
+  }
+
+  for list in ["/interfaces", "/interfaces/{bus}/traces"] {
+    _ = member.get("{list}?after={member.get("{list}?limit=1").text_at("next")}")
+  }
+
   Customer { people: [member] }
 }
 

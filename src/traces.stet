@@ -1,0 +1,99 @@
+// The routes that upload traces, and show what became of them.
+import error
+import format { Flat }
+import json { Json }
+import multipart
+import sql { Row }
+import server/db { Page, Tx }
+import server/http { Accepted, SignedIn }
+import server/owned
+import server/row
+import server/row_ids { Id }
+import server/verbs { Verbs }
+import ./access { Interfaces, Traces }
+import ./interfaces
+import ./verdicts { Verdict }
+
+const max_upload_bytes = 32 << 20
+const max_file_name_bytes = 1_000
+
+pub fn add_routes(edit router: http.Router<Text>) {
+  router.with(http.Options { max_body: max_upload_bytes, cpu: 2s }, group => {
+    group.change("POST /interfaces/:id/traces", upload)
+  })
+
+  router.query("GET /interfaces/:id/traces", list_traces)
+  router.query("GET /traces/:id", show_trace)
+}
+
+pub data Trace is Row {
+  id: Id<Traces>,
+  interface_id: Id<Interfaces>,
+  file_name: Text,
+  verdict: json.AsText<Verdict>,
+}
+
+data TraceView is Json {
+  id: Id<Traces>,
+  interface_id: Id<Interfaces>,
+  file_name: Text,
+  verdict: Flat<Verdict>,
+}
+
+fn Trace.view(self) -> TraceView {
+  TraceView {
+    id: @id,
+    interface_id: @interface_id,
+    file_name: @file_name,
+    verdict: Flat(@verdict.value),
+  }
+}
+
+data Uploaded is Json { items: List<TraceView> }
+
+// Each of the form's files is a trace. Either all of them are saved, or none is.
+fn upload(
+  caller: SignedIn<Text>,
+  edit tx: Tx,
+  id: Id<Interfaces>,
+  form: multipart.Form,
+) -> Accepted<Uploaded> {
+  owner = caller.owner()
+  interface = interfaces.find(edit tx, owner, id)
+  if form.files.is_empty() { fail error.bad_request("the form has no file") }
+
+  var items = List<TraceView>()
+  for file in form.files {
+    file_name = file.header.client_file_name
+    if file_name.size > max_file_name_bytes { fail error.bad_request("a file's name is too long") }
+    trace = row.required(tx.execute_one<Trace>("""
+      insert into {access.traces(owner)} (interface_id, file_name, verdict)
+      values ({interface.id}, {file_name}, {json.AsText(Verdict.pending)})
+      returning *
+      """))
+
+    tx.execute(
+      "insert into {access.trace_files(owner)} (trace_id, content) values ({trace.id}, {file.content})"
+    )
+
+    items.push(trace.view())
+  }
+
+  Accepted(Uploaded { items })
+}
+
+fn list_traces(
+  caller: SignedIn<Text>,
+  edit tx: Tx,
+  id: Id<Interfaces>,
+  paging: owned.Wanted<100>,
+) -> Page<TraceView> {
+  interface = interfaces.find(edit tx, caller.owner(), id)
+  rows = access.traces(caller.owner()).where("interface_id = {interface.id}")
+  page = tx.page<Trace>(rows, "id", paging.page())
+  Page { items: page.items.map(trace => trace.view()), next: page.next }
+}
+
+fn show_trace(caller: SignedIn<Text>, edit tx: Tx, id: Id<Traces>) -> TraceView {
+  error.found(tx.find<Trace>(access.traces(caller.owner()), id)).view()
+}
