@@ -88,3 +88,12 @@ TraceFiles is tables.OfMember {
 }
 
 pub fn trace_files(owner: auth.Owner) -> sql.Writable<TraceFiles> { TraceFiles.writable(owner) }
+
+pub type TracePairs {}
+
+TracePairs is tables.OfMember {
+  name = "trace_pairs"
+  member_column = "member_id"
+}
+
+pub fn trace_pairs(owner: auth.Owner) -> sql.Writable<TracePairs> { TracePairs.writable(owner) }

@@ -59,5 +59,20 @@ pub Migrations is db.Schema {
           foreign key (member_id, trace_id) references trace (member_id, id) on delete cascade)
         """,
     ),
+    // A trace can have millions of pairs, which are only read and written together. So they're
+    // arrays in one row, and not a row each.
+    db.step(
+      "create_trace_pairs",
+      """
+        create table trace_pairs (
+          member_id bigint not null,
+          trace_id bigint not null,
+          request_cycles bigint[] not null,
+          acknowledge_cycles bigint[] not null,
+          check (cardinality(request_cycles) = cardinality(acknowledge_cycles)),
+          primary key (member_id, trace_id),
+          foreign key (member_id, trace_id) references trace (member_id, id) on delete cascade)
+        """,
+    ),
   ]
 }

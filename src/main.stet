@@ -11,6 +11,7 @@ import server/db { Db, Tx }
 import server/http
 import ./access { Role }
 import ./accounts
+import ./analysis
 import ./database
 import ./interfaces
 import ./traces
@@ -19,6 +20,7 @@ fn add_routes(edit router: http.Router<Text>) {
   accounts.add_routes(edit router)
   interfaces.add_routes(edit router)
   traces.add_routes(edit router)
+  router.background(analysis.run)
   router.health("/healthz", () => true)
 }
 

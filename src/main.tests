@@ -60,6 +60,12 @@ fn upload(client: TestClient, interface_id: Int, content: [u8], name: Str = "run
   reply.int_at("items.0.id")
 }
 
+// Waits until the trace has been analyzed.
+fn verdict_of(client: TestClient, trace_id: Int) -> Reply {
+  expect becomes_true(15m, () => client.get("/traces/{trace_id}").text_at("status") != "pending")
+  client.get("/traces/{trace_id}")
+}
+
 test "only staff hand out tokens, and a new token ends the last one" {
   with_server(() => {
     (ann, body) = (add_member("ann"), `{"name":"bus","allows_overlap":false}`)
@@ -119,12 +125,64 @@ test "an upload that's refused saves nothing" {
   })
 }
 
+test "a trace is judged by its own interface's rule on overlap" {
+  with_server(() => {
+    (ann, content) = (add_member("ann"), csv_of("#_#____#", "___#__#_"))
+    accepted = verdict_of(ann, upload(ann, add_interface(ann, allows_overlap: true), content))
+    expect accepted.text_at("status") == "accepted"
+    expect accepted.int_at("pair_count") == 2 and accepted.int_at("unanswered_count") == 1
+    expect accepted.json_at("fastest") == `{"request_cycle":0,"acknowledge_cycle":3,"latency":3}`
+    expect accepted.json_at("slowest") == `{"request_cycle":2,"acknowledge_cycle":6,"latency":4}`
+
+    rejected = verdict_of(ann, upload(ann, add_interface(ann, allows_overlap: false), content))
+    expect rejected.text_at("status") == "rejected"
+    expect rejected.text_at("reason") == "overlapping_request" and rejected.int_at("cycle") == 2
+    expect test_db.rows("select trace_id from trace_file").is_empty()
+  })
+}
+
+test "a file that isn't a trace is unreadable, and says where" {
+  with_server(() => {
+    ann = add_member("ann")
+    bus = add_interface(ann)
+    verdict = verdict_of(ann, upload(ann, bus, "cycle,req,ack\n0,1,0\n1,0,x\n"))
+    expect verdict.text_at("status") == "unreadable" and verdict.int_at("line") == 3
+    expect verdict.text_at("problem") == "ack must be 0 or 1"
+    expect verdict_of(ann, upload(ann, bus, "")).text_at("status") == "unreadable"
+    expect verdict_of(ann, upload(ann, bus, [0, 255, 10, 0])).text_at("status") == "unreadable"
+  })
+}
+
+// This runs many times, with a different crash or other fault inside `simulate` each time.
+test "whatever fails, an upload that's acknowledged is analyzed, and saved once" {
+  set_time_limit(5m)
+  with_server(() => {
+    ann = add_member("ann")
+    (bus, content) = (add_interface(ann), csv_of("#__", "__#"))
+    reply = simulate(() => {
+      sent = send_form(ann, bus, [:file("trace", "a.csv", "", content)])
+      wait(1s)
+      sent
+    })
+
+    count = ann.get("/interfaces/{bus}/traces").int_at("items.size")
+    expect count <= 1
+    if reply.end is :status(202) { expect count == 1 }
+    if count == 1 {
+      id = ann.get("/interfaces/{bus}/traces").int_at("items.0.id")
+      expect verdict_of(ann, id).int_at("slowest.latency") == 2
+    }
+
+    expect test_db.rows("select trace_id from trace_pairs").size == count
+  })
+}
+
 fn set_up_member(name: Str) -> Customer {
   member = add_member(name)
   bus = add_interface(member)
   _ = add_interface(member)
   for request in ["#__", "_#_"] {
-    _ = upload(member, bus, csv_of(request, "__#"), "{name}.csv")
+    _ = verdict_of(member, upload(member, bus, csv_of(request, "__#"), "{name}.csv"))
   }
 
   for list in ["/interfaces", "/interfaces/{bus}/traces"] {

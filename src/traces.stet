@@ -11,6 +11,7 @@ import server/row
 import server/row_ids { Id }
 import server/verbs { Verbs }
 import ./access { Interfaces, Traces }
+import ./analysis
 import ./interfaces
 import ./verdicts { Verdict }
 
@@ -39,6 +40,8 @@ data TraceView is Json {
   file_name: Text,
   verdict: Flat<Verdict>,
 }
+
+TraceView is row_ids.Searchable { skip verdict }  // It's part of the same row.
 
 fn Trace.view(self) -> TraceView {
   TraceView {
@@ -76,6 +79,7 @@ fn upload(
       "insert into {access.trace_files(owner)} (trace_id, content) values ({trace.id}, {file.content})"
     )
 
+    analysis.enqueue(edit tx, owner, trace.id.value)
     items.push(trace.view())
   }
 

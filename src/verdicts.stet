@@ -2,11 +2,12 @@
 // found without reading every pair of every trace.
 import json { Json }
 import ./pairing { Pair, Pairing, Rejection }
+import ./waveform { Unreadable }
 
 // `fastest` and `slowest` are none if the trace has no pairs.
 pub data Summary { pair_count: Size, unanswered_count: Size, fastest: Pair?, slowest: Pair? }
 
-pub type Verdict = pending | accepted(Summary) | rejected(Rejection)
+pub type Verdict = pending | accepted(Summary) | rejected(Rejection) | unreadable(Unreadable)
 
 pub Verdict is Json {
   tag = :member("status")

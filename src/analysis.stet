@@ -1,0 +1,105 @@
+// Analyzes each uploaded trace as a background job.
+import cores
+import error
+import json { Json }
+import sql { Row }
+import tasks
+import server/auth
+import server/db { Tx }
+import server/jobs
+import server/jobs_sql
+import ./access
+import ./csv_trace
+import ./interfaces { Interface }
+import ./pairing { Pair }
+import ./verdicts { Verdict }
+import ./waveform { Unreadable, Waveform }
+
+data Wanted { trace_id: Int }
+Wanted is Json { is_saved = true }
+
+data Analyses {}
+
+Analyses is jobs_sql.Queue<auth.Owner> {
+  name = "analyses"
+  Value = Wanted
+}
+
+// Call this in the transaction that saves the trace, so that no trace is left without a job.
+pub fn enqueue(edit tx: Tx, owner: auth.Owner, trace_id: Int) {
+  Analyses {}.add(edit tx, owner, Wanted { trace_id })
+}
+
+// A bad file gets a verdict, so a try only fails through a fault of the service's own. Giving up
+// would leave its trace pending for good. Few run at once, since each holds a whole file.
+pub fn run() {
+  options = jobs.Options {
+    give_up: :not_ever,
+    max_concurrent: 2,
+    max_concurrent_per_owner: 2,
+    try_timeout: 5m,
+    limits: tasks.Limits { cpu: :total(1m) },
+  }
+
+  Analyses {}.run(:exact, load_and_analyze, save, options)
+}
+
+data Analysis { verdict: Verdict, pairs: List<Pair> = [] }
+data Upload is Row { interface: Interface, content: List<u8> }
+
+// Returns none if the trace has been deleted.
+fn load_and_analyze(owner: auth.Owner, job: jobs.Job<Wanted>) -> Frozen<Analysis>? {
+  upload = try db.one<Upload>("""
+    select interface.*, trace_file.content
+    from {access.trace_files(owner)}
+      join {access.traces(owner)} on trace.id = trace_file.trace_id
+      join {access.interfaces(owner)} on interface.id = trace.interface_id
+    where trace_file.trace_id = {job.value.trace_id}
+    """)
+
+  cores.compute(() => Frozen.of(analyze(upload.content, upload.interface)))
+    else fail error.unavailable("the analysis was canceled, or the server is busy")
+}
+
+fn analyze(content: [u8], interface: Interface) -> Analysis {
+  // The verdict sums up the same pairs that can be downloaded.
+  claim if result.verdict is :accepted(summary) {
+    verdicts.summarizes(summary, result.pairs)
+  } else {
+    result.pairs.is_empty() and result.verdict is not :pending
+  }
+
+  trace = parse(content, interface) catch e { return Analysis { verdict: :unreadable(e) } }
+  outcome = pairing.pair_edges(trace, interface.allows_overlap)
+  verdict = verdicts.judge(outcome)
+  match take outcome {
+    :paired(pairs, _) => Analysis { verdict, pairs }
+    :rejected(_) => Analysis { verdict }
+  }
+}
+
+// Bytes that aren't UTF-8 are let through, since they do no harm in a comment or another signal.
+fn parse(content: [u8], interface: Interface) -> Waveform fails Unreadable {
+  text = content.utf8_lossy()
+  csv_trace.parse(text, interface.request_signal, interface.acknowledge_signal)
+}
+
+// This runs in the transaction that ends the job, so it's committed once.
+fn save(owner: auth.Owner, edit tx: Tx, wanted: Wanted, found: Frozen<Analysis>?) {
+  analysis = found else return
+  id = wanted.trace_id
+  updated = tx.execute_and_count(
+    "update {access.traces(owner)} set verdict = {json.AsText(analysis.verdict)} where id = {id}"
+  )
+
+  if updated == 0 { return }  // The trace was deleted while it was being analyzed.
+  tx.execute("delete from {access.trace_files(owner)} where trace_id = {id}")
+  if analysis.verdict is :accepted(_) {
+    requests = analysis.pairs.map(pair => pair.request_cycle)
+    acknowledges = analysis.pairs.map(pair => pair.acknowledge_cycle)
+    tx.execute("""
+      insert into {access.trace_pairs(owner)} (trace_id, request_cycles, acknowledge_cycles)
+      values ({id}, {requests}::bigint[], {acknowledges}::bigint[])
+      """)
+  }
+}
