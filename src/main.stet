@@ -14,12 +14,14 @@ import ./accounts
 import ./analysis
 import ./database
 import ./interfaces
+import ./reports
 import ./traces
 
 fn add_routes(edit router: http.Router<Text>) {
   accounts.add_routes(edit router)
   interfaces.add_routes(edit router)
   traces.add_routes(edit router)
+  reports.add_routes(edit router)
   router.background(analysis.run)
   router.health("/healthz", () => true)
 }

@@ -66,6 +66,15 @@ fn verdict_of(client: TestClient, trace_id: Int) -> Reply {
   client.get("/traces/{trace_id}")
 }
 
+fn add_trace(client: TestClient, interface_id: Int, request: Str, acknowledge: Str) -> Int {
+  verdict_of(client, upload(client, interface_id, csv_of(request, acknowledge))).int_at("id")
+}
+
+fn bounds_of(client: TestClient, interface_id: Int) -> (Int, Int) {
+  reply = client.get("/interfaces/{interface_id}/bounds")
+  (reply.int_at("minimum.pair.latency"), reply.int_at("maximum.pair.latency"))
+}
+
 test "only staff hand out tokens, and a new token ends the last one" {
   with_server(() => {
     (ann, body) = (add_member("ann"), `{"name":"bus","allows_overlap":false}`)
@@ -150,6 +159,44 @@ test "a file that isn't a trace is unreadable, and says where" {
     expect verdict.text_at("problem") == "ack must be 0 or 1"
     expect verdict_of(ann, upload(ann, bus, "")).text_at("status") == "unreadable"
     expect verdict_of(ann, upload(ann, bus, [0, 255, 10, 0])).text_at("status") == "unreadable"
+  })
+}
+
+test "the bounds come from an interface's accepted traces alone" {
+  with_server(() => {
+    ann = add_member("ann")
+    (bus, other) = (add_interface(ann), add_interface(ann))
+    _ = add_trace(ann, other, "#________", "________#")
+    _ = add_trace(ann, bus, "#_#________", "#_______#_#")  // Its pairs have latencies of 0 and 6.
+    _ = verdict_of(ann, upload(ann, bus, "cycle,req,ack\n0,1,0\n99,0,1\n100,0,x"))
+    _ = add_trace(ann, bus, "#_", "__")
+    empty = ann.get("/interfaces/{bus}/bounds")
+    expect empty.json_at("minimum") == "null" and empty.json_at("maximum") == "null"
+
+    slow = add_trace(ann, bus, "#___#____", "___#____#")
+    expect bounds_of(ann, bus) == (3, 4)
+    fast = add_trace(ann, bus, "_#__#___#", "___#___#_")
+    expect bounds_of(ann, bus) == (2, 4) and bounds_of(ann, other) == (8, 8)
+
+    report = ann.get("/interfaces/{bus}/bounds")
+    expect report.int_at("minimum.trace_id") == fast and report.int_at("maximum.trace_id") == slow
+    expect report.int_at("maximum.pair.request_cycle") == 4
+    expect report.int_at("pair_count") == 4 and report.int_at("unanswered_count") == 2
+    expect report.json_at("traces") == `{"pending":0,"accepted":3,"rejected":1,"unreadable":1}`
+  })
+}
+
+test "traces that are uploaded at once are each counted once" {
+  with_server(() => {
+    ann = add_member("ann")
+    bus = add_interface(ann)
+    ids = tasks.map_index(6, i => upload(ann, bus, "cycle,req,ack\n0,1,0\n{i + 1},0,1\n"))
+    for i, id in ids {
+      expect verdict_of(ann, id).int_at("fastest.latency") == i + 1
+    }
+
+    expect bounds_of(ann, bus) == (1, 6)
+    expect ann.get("/interfaces/{bus}/bounds").int_at("pair_count") == 6
   })
 }
 
