@@ -13,6 +13,7 @@ import ./access { Role }
 import ./accounts
 import ./analysis
 import ./database
+import ./downloads
 import ./interfaces
 import ./reports
 import ./traces
@@ -22,6 +23,7 @@ fn add_routes(edit router: http.Router<Text>) {
   interfaces.add_routes(edit router)
   traces.add_routes(edit router)
   reports.add_routes(edit router)
+  downloads.add_routes(edit router)
   router.background(analysis.run)
   router.health("/healthz", () => true)
 }

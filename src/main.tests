@@ -1,4 +1,5 @@
 // These tests run the real server beside an empty database, on a simulated network and clock.
+import csv
 import json
 import keys { FakeKeys }
 import multipart
@@ -197,6 +198,50 @@ test "traces that are uploaded at once are each counted once" {
 
     expect bounds_of(ann, bus) == (1, 6)
     expect ann.get("/interfaces/{bus}/bounds").int_at("pair_count") == 6
+  })
+}
+
+fn download(client: TestClient, path: Str) -> List<Text> {
+  reply = client.get(path)
+  expect reply.status() == 200 and reply.header("content-type") == "text/csv; charset=utf-8"
+  csv.rows(reply.body, ',').map(cells => cells.join(","))
+}
+
+test "the bounds, each trace's verdict and each pair can be downloaded" {
+  with_server(() => {
+    ann = add_member("ann")
+    bus = add_interface(ann, allows_overlap: true)
+    bounds_header = "bound,latency,trace_id,request_cycle,acknowledge_cycle"
+    expect download(ann, "/interfaces/{bus}/bounds.csv") == [bounds_header]
+
+    _ = add_trace(ann, bus, "_#_#____#", "_____#_#_")
+    _ = add_trace(ann, bus, "#__#_____", "__#_____#")
+    _ = add_trace(ann, bus, "#___", "_#_#")
+    _ = verdict_of(ann, upload(ann, bus, "cycle,req", name: "=1+1"))
+    _ = add_trace(ann, bus, "_", "_")
+
+    expect download(ann, "/interfaces/{bus}/bounds.csv")
+      == [bounds_header, "minimum,2,2,0,2", "maximum,5,2,3,8"]
+    expect download(ann, "/interfaces/{bus}/traces.csv") == [
+      "trace_id,file_name,status,pair_count,unanswered_count,minimum,maximum,reason,cycle,line",
+      "1,run.csv,accepted,2,1,4,4,,,",
+      "2,run.csv,accepted,2,0,2,5,,,",
+      "3,run.csv,rejected,,,,,unexpected_acknowledge,3,",
+      "4,'=1+1,unreadable,,,,,no column is named ack,,1",
+      "5,run.csv,accepted,0,0,,,,,",
+    ]
+
+    pairs_header = "request_cycle,acknowledge_cycle,latency"
+    expect download(ann, "/traces/1/latencies.csv") == [pairs_header, "1,5,4", "3,7,4"]
+    expect download(ann, "/traces/5/latencies.csv") == [pairs_header]
+    for (id, code) in [(3, "rejected"), (4, "unreadable")] {
+      refused = ann.get("/traces/{id}/latencies.csv")
+      expect refused.status() == 409 and refused.text_at("code") == code
+    }
+
+    expect ann.get("/traces/6/latencies.csv").status() == 404
+    bo = add_member("bo")
+    for id in 1..=5 { expect bo.get("/traces/{id}/latencies.csv").status() == 404 }
   })
 }
 

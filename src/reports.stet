@@ -1,13 +1,11 @@
 // The routes that report an interface's bounds.
 import json { Json }
-import server/auth
 import server/db { Tx }
 import server/http { SignedIn }
 import server/row_ids { Id }
 import server/verbs { Verbs }
 import ./access { Interfaces }
-import ./bounds { Bound, Judged }
-import ./interfaces
+import ./bounds { Bound, Bounds, Judged }
 import ./traces { Trace }
 
 pub fn add_routes(edit router: http.Router<Text>) {
@@ -28,9 +26,12 @@ Report is Json { writes_null = true }
 data TraceCounts { pending: Int = 0, accepted: Int = 0, rejected: Int = 0, unreadable: Int = 0 }
 
 // The bounds aren't stored, so they can't fall out of step with the traces.
+pub fn bounds_of(all: [Trace]) -> Bounds {
+  bounds.tightest(all.map(trace => Judged { id: trace.id.value, verdict: trace.verdict.value }))
+}
+
 fn report_on(all: [Trace]) -> Report {
-  found =
-    bounds.tightest(all.map(trace => Judged { id: trace.id.value, verdict: trace.verdict.value }))
+  found = bounds_of(all)
   var report = Report { minimum: found.minimum, maximum: found.maximum }
   for trace in all {
     match trace.verdict.value {
@@ -48,13 +49,6 @@ fn report_on(all: [Trace]) -> Report {
   report
 }
 
-fn traces_of(edit tx: Tx, owner: auth.Owner, id: Id<Interfaces>) -> List<Trace> {
-  interface = interfaces.find(edit tx, owner, id)
-  tx.all<Trace>(
-    "select * from {access.traces(owner)} where interface_id = {interface.id} order by id"
-  )
-}
-
 fn show_bounds(caller: SignedIn<Text>, edit tx: Tx, id: Id<Interfaces>) -> Report {
-  report_on(traces_of(edit tx, caller.owner(), id))
+  report_on(traces.all_in(edit tx, caller.owner(), id))
 }

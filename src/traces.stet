@@ -4,6 +4,7 @@ import format { Flat }
 import json { Json }
 import multipart
 import sql { Row }
+import server/auth
 import server/db { Page, Tx }
 import server/http { Accepted, SignedIn }
 import server/owned
@@ -32,6 +33,14 @@ pub data Trace is Row {
   interface_id: Id<Interfaces>,
   file_name: Text,
   verdict: json.AsText<Verdict>,
+}
+
+// All of an interface's traces, in the order that they were uploaded.
+pub fn all_in(edit tx: Tx, owner: auth.Owner, id: Id<Interfaces>) -> List<Trace> {
+  interface = interfaces.find(edit tx, owner, id)
+  tx.all<Trace>(
+    "select * from {access.traces(owner)} where interface_id = {interface.id} order by id"
+  )
 }
 
 data TraceView is Json {

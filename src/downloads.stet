@@ -1,0 +1,122 @@
+// The bounds and the latencies, as CSV.
+import csv
+import error
+import sql { Row }
+import server/db { Tx }
+import server/http { SignedIn }
+import server/row_ids { Id }
+import server/sheets
+import server/verbs { Verbs }
+import ./access { Interfaces, Traces }
+import ./bounds { Bound }
+import ./pairing { Pair }
+import ./reports
+import ./traces { Trace }
+import ./waveform { Cycle }
+
+pub fn add_routes(edit router: http.Router<Text>) {
+  router.query("GET /interfaces/:id/bounds.csv", download_bounds)
+  router.query("GET /interfaces/:id/traces.csv", download_traces)
+  router.with(http.Options { cpu: 2s }, group => {
+    group.read("GET /traces/:id/latencies.csv", download_latencies)
+  })
+}
+
+fn download_bounds(caller: SignedIn<Text>, edit tx: Tx, id: Id<Interfaces>) -> http.Response {
+  found = reports.bounds_of(traces.all_in(edit tx, caller.owner(), id))
+  var sheet = csv.Writer.for_programs(',')
+  sheet.write_row(["bound", "latency", "trace_id", "request_cycle", "acknowledge_cycle"])
+  if found.minimum is some(bound) { sheet.write_row(bound_row("minimum", bound)) }
+  if found.maximum is some(bound) { sheet.write_row(bound_row("maximum", bound)) }
+  sheets.download("interface-{id.value}-bounds.csv", sheet)
+}
+
+fn bound_row(name: Str, bound: Bound) -> List<Text> {
+  pair = bound.pair
+  [name, "{pair.latency}", "{bound.trace_id}", "{pair.request_cycle}", "{pair.acknowledge_cycle}"]
+}
+
+data TraceRow is csv.Csv {
+  trace_id: Int,
+  file_name: Text,
+  status: Text,
+  pair_count: Int? = none,
+  unanswered_count: Int? = none,
+  minimum: Int? = none,
+  maximum: Int? = none,
+  reason: Text? = none,
+  cycle: Int? = none,
+  line: Int? = none,
+}
+
+fn trace_row(trace: Trace) -> TraceRow {
+  pending = TraceRow { trace_id: trace.id.value, file_name: trace.file_name, status: "pending" }
+  match trace.verdict.value {
+    :pending => pending
+    :accepted(summary) => TraceRow {
+      ..pending,
+      status: "accepted",
+      pair_count: summary.pair_count,
+      unanswered_count: summary.unanswered_count,
+      minimum: summary.fastest?.latency,
+      maximum: summary.slowest?.latency,
+    }
+    :rejected(why) => TraceRow {
+      ..pending,
+      status: "rejected",
+      reason: why.reason.name,
+      cycle: why.cycle,
+    }
+    :unreadable(why) => TraceRow {
+      ..pending,
+      status: "unreadable",
+      reason: why.problem,
+      line: why.line,
+    }
+  }
+}
+
+// This sheet is for people, so that a spreadsheet won't run a file's name as a formula.
+fn download_traces(caller: SignedIn<Text>, edit tx: Tx, id: Id<Interfaces>) -> http.Response {
+  var sheet = csv.Writer.for_people(',')
+  sheet.write_header<TraceRow>()
+  for trace in traces.all_in(edit tx, caller.owner(), id) {
+    sheet.write_record(trace_row(trace)) catch e { panic("a row doesn't fit its own header: {e}") }
+  }
+
+  sheets.download("interface-{id.value}-traces.csv", sheet)
+}
+
+data SavedPairs is Row { request_cycles: List<Cycle>, acknowledge_cycles: List<Cycle> }
+
+// This isn't a `query`, so that no connection is held while a long sheet is written.
+fn download_latencies(
+  caller: SignedIn<Text>,
+  id: Id<Traces>,
+  request: http.Request,
+) -> http.Response {
+  trace = error.found(db.find<Trace>(access.traces(caller.owner()), id))
+  match trace.verdict.value {
+    :accepted(_) => {}
+    :pending => fail error.conflict("the trace hasn't been analyzed yet", code: "pending")
+    :rejected(_) => fail error.conflict("the trace was rejected", code: "rejected")
+    :unreadable(_) => fail error.conflict("the trace couldn't be read", code: "unreadable")
+  }
+
+  saved = error.found(
+    db.one<SavedPairs>("select * from {access.trace_pairs(caller.owner())} where trace_id = {id}")
+  )
+
+  sheets.download("trace-{id.value}-latencies.csv", request.compute(() => latency_sheet(saved)))
+}
+
+fn latency_sheet(saved: SavedPairs) -> csv.Writer {
+  var sheet = csv.Writer.for_programs(',')
+  sheet.write_row(["request_cycle", "acknowledge_cycle", "latency"])
+  for n, request_cycle in saved.request_cycles {
+    pair = Pair(request_cycle, saved.acknowledge_cycles[n])
+    sheet.write_row(["{pair.request_cycle}", "{pair.acknowledge_cycle}", "{pair.latency}"])
+  }
+
+  sheet
+}
