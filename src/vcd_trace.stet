@@ -1,0 +1,234 @@
+// Reads a trace from a value change dump (IEEE 1364), which is what simulators write. A cycle is a
+// rising edge of the clock, counted from 0, and signals are sampled just before it, as a flip-flop
+// or an assertion would see them.
+import ./waveform { Cycle, Sample, Unreadable, Waveform }
+
+// Something for each of the three signals that matter.
+pub data Signals<T> { clock: T, request: T, acknowledge: T }
+
+pub fn is_vcd(text: Str) -> Bool { text.trim_start().starts_with("$") }
+
+// A name is a signal's whole path, such as tb.dut.req, or an end of it that no other signal has.
+pub fn parse(text: Str, names: Signals<Text>) -> Waveform {
+  var words = Words { rest: text }
+  codes = read_declarations(edit words, names)
+  read_changes(edit words, codes)
+}
+
+// ## Words
+
+const spaces = ascii_set(" \t\r\n")
+
+// `line` is that of the latest word.
+type Words { rest: Str, line: Size = 1 }
+
+fn Words.next(edit self) -> Str? {
+  start = @rest.skip(0, spaces)
+  if start == @rest.size { return none }
+  @line += @rest.bytes[..start].count(byte => byte == '\n')
+  from_word = @rest[start..]
+  end = from_word.find_in(spaces) else from_word.size
+  @rest = from_word[end..]
+  from_word[..end]
+}
+
+fn Words.required(edit self) -> Str { @next() else fail @unreadable("the file ends too soon") }
+
+fn Words.skip_command(edit self) {
+  while @required() != "$end" {}
+}
+
+fn Words.unreadable(self, take problem: Text) -> Unreadable { Unreadable { line: @line, problem } }
+
+// ## Declarations
+
+// Changes refer to a variable by its code. Variables that are the same net may share one.
+data Variable { code: Text, is_one_bit: Bool, line: Size }
+
+// The variables whose path is `name`, and those whose path only ends with it.
+type Search { name: Text, exact: List<Variable> = [], partial: List<Variable> = [] }
+
+// `path` has a dot before each of its parts.
+fn Search.consider(edit self, path: Str, variable: Variable) {
+  scope = path.strip_suffix(@name) else return
+  if scope == "." { @exact.push(variable) } else if scope.ends_with(".") { @partial.push(variable) }
+}
+
+fn Search.code(self, words: Words) -> Text {
+  matches = if @exact.is_empty() { @partial[..] } else { @exact[..] }
+  first = matches.first() else fail words.unreadable("no signal is named {@name}")
+  if matches.first_where(variable => variable.code != first.code) is some(other) {
+    fail Unreadable { line: other.line, problem: "several signals are named {@name}" }
+  }
+
+  if not first.is_one_bit {
+    fail Unreadable { line: first.line, problem: "{@name} isn't one bit" }
+  }
+
+  first.code
+}
+
+fn read_declarations(edit words: Words, names: Signals<Text>) -> Signals<Text> {
+  var searches = [
+    Search { name: names.clock },
+    Search { name: names.request },
+    Search { name: names.acknowledge },
+  ]
+
+  var path = "", outer_sizes = List<Size>()
+  loop {
+    match words.required() {
+      "$scope" => {
+        _ = words.required()  // its kind
+        outer_sizes.push(path.size)
+        path.add(".{words.required()}")
+        words.skip_command()
+      }
+      "$upscope" => {
+        path.truncate(outer_sizes.pop() else fail words.unreadable("there's no scope to leave"))
+        words.skip_command()
+      }
+      "$var" => read_variable(edit words, edit path, edit searches)
+      "$enddefinitions" => break
+      word if word.starts_with("$") and word != "$end" => words.skip_command()
+      else => fail words.unreadable("a declaration was expected")
+    }
+  }
+
+  words.skip_command()
+  Signals {
+    clock: searches[0].code(words),
+    request: searches[1].code(words),
+    acknowledge: searches[2].code(words),
+  }
+}
+
+// The variable's name is added to `path` and taken off again, since a path can be too long to copy
+// for each variable.
+fn read_variable(edit words: Words, edit path: Text, edit searches: [Search]) {
+  _ = words.required()  // its kind
+  is_one_bit = words.required() == "1"
+  code: Text = words.required()
+  variable = Variable { code, is_one_bit, line: words.line }
+  scope_size = path.size
+  path.add(".{words.required()}")
+  for edit search in searches { search.consider(path, variable) }
+
+  // One bit of a bus is declared as `req [2]`, and can also be asked for as req[2].
+  selection = words.required()
+  if selection != "$end" {
+    path.add(selection)
+    for edit search in searches { search.consider(path, variable) }
+    words.skip_command()
+  }
+
+  path.truncate(scope_size)
+}
+
+// ## Changes
+
+type Level = low | high | unknown
+
+// These are Verilog's four values, and the rest of VHDL's nine.
+table level_of(value: u8) -> Level? {
+  '0' or 'l'                      => :low
+  '1' or 'h'                      => :high
+  'x' or 'z' or 'u' or 'w' or '-' => :unknown
+  else                            => none
+}
+
+const all_unknown: Signals<Level> = Signals {
+  clock: :unknown,
+  request: :unknown,
+  acknowledge: :unknown,
+}
+
+// A step is all of the changes at one time. Their order in the file means nothing.
+type Sampler {
+  trace: Waveform = Waveform.new(),
+  next_cycle: Cycle = 0,
+  step_line: Size,
+  before_step: Signals<Level> = all_unknown,
+  now: Signals<Level> = all_unknown,
+  sampled: Signals<Level> = all_unknown,
+  is_count_lost: Bool = false,
+}
+
+fn Sampler.end_step(edit self) {
+  if @before_step.clock is :low and @now.clock is :high { @sample() }
+  if @now.clock is :unknown and @next_cycle > 0 { @is_count_lost = true }
+  @before_step = @now
+}
+
+// Signals are usually unknown until a reset. After that, an unknown one could hide an edge, and an
+// unknown clock could hide cycles. Either would make a latency wrong.
+fn Sampler.sample(edit self) {
+  (cycle, levels) = (@next_cycle, @before_step)
+  if @is_count_lost {
+    fail @unreadable("the clock is unknown before cycle {cycle}")
+  }
+
+  if levels.request is :unknown and @sampled.request is not :unknown {
+    fail @unreadable("the request is unknown in cycle {cycle}")
+  }
+
+  if levels.acknowledge is :unknown and @sampled.acknowledge is not :unknown {
+    fail @unreadable("the acknowledge is unknown in cycle {cycle}")
+  }
+
+  sample = Sample {
+    cycle,
+    request: levels.request is :high,
+    acknowledge: levels.acknowledge is :high,
+  }
+
+  if not @trace.record(sample) { panic("cycles are counted upward") }
+  @sampled = levels
+  @next_cycle += 1
+}
+
+fn Sampler.unreadable(self, take problem: Text) -> Unreadable {
+  Unreadable { line: @step_line, problem }
+}
+
+fn read_changes(edit words: Words, codes: Signals<Text>) -> Waveform {
+  var sampler = Sampler { step_line: words.line }, time: u64 = 0
+  while words.next() is some(word) {
+    match word {
+      "$dumpvars" | "$dumpall" | "$dumpon" | "$end" => {}
+      "$dumpoff" => sampler.now = all_unknown
+      "$comment" => words.skip_command()
+      _ if word.strip_prefix("#") is some(digits) => {
+        next_time = digits.to_u64() else fail words.unreadable("a time must be a whole number")
+        if next_time < time { fail words.unreadable("time goes backward") }
+        if next_time > time {
+          sampler.end_step()
+          sampler.step_line = words.line
+          time = next_time
+        }
+      }
+      else => read_change(edit words, word, codes, edit sampler.now)
+    }
+  }
+
+  sampler.end_step()
+  sampler.trace
+}
+
+// A single bit is followed directly by its code, as in `1!`. A vector, a real number or a string is
+// a word of its own, as in `b1010 !`.
+fn read_change(edit words: Words, word: Str, codes: Signals<Text>, edit levels: Signals<Level>) {
+  kind = word[0].lower_ascii()
+  (level, code): (Level?, Str) = match kind {
+    'b' if word.size == 2 => (level_of(word[1].lower_ascii()), words.required())
+    'b' | 'r' | 's' => (none, words.required())
+    _ if word.size > 1 and level_of(kind) is some(level) => (some(level), word[1..])
+    else => fail words.unreadable("a value change was expected")
+  }
+
+  if code != codes.clock and code != codes.request and code != codes.acknowledge { return }
+  bit = level else fail words.unreadable("the value must be one bit")
+  if code == codes.clock { levels.clock = bit }
+  if code == codes.request { levels.request = bit }
+  if code == codes.acknowledge { levels.acknowledge = bit }
+}
