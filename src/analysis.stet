@@ -12,6 +12,7 @@ import ./access
 import ./csv_trace
 import ./interfaces { Interface }
 import ./pairing { Pair }
+import ./vcd_trace { Signals }
 import ./verdicts { Verdict }
 import ./waveform { Unreadable, Waveform }
 
@@ -81,7 +82,9 @@ fn analyze(content: [u8], interface: Interface) -> Analysis {
 // Bytes that aren't UTF-8 are let through, since they do no harm in a comment or another signal.
 fn parse(content: [u8], interface: Interface) -> Waveform fails Unreadable {
   text = content.utf8_lossy()
-  csv_trace.parse(text, interface.request_signal, interface.acknowledge_signal)
+  (request, acknowledge) = (interface.request_signal, interface.acknowledge_signal)
+  if not vcd_trace.is_vcd(text) { return csv_trace.parse(text, request, acknowledge) }
+  vcd_trace.parse(text, Signals { clock: interface.clock_signal, request, acknowledge })
 }
 
 // This runs in the transaction that ends the job, so it's committed once.

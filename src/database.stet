@@ -74,5 +74,9 @@ pub Migrations is db.Schema {
           foreign key (member_id, trace_id) references trace (member_id, id) on delete cascade)
         """,
     ),
+    db.step(
+      "add_clock_signal",
+      "alter table interface add column clock_signal text not null default 'clk'",
+    ),
   ]
 }

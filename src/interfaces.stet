@@ -23,6 +23,7 @@ pub data Interface is Json, Row {
   allows_overlap: Bool,
   request_signal: Text,
   acknowledge_signal: Text,
+  clock_signal: Text,
 }
 
 // Someone else's interface gets 404, as if it didn't exist.
@@ -42,17 +43,19 @@ data NewInterface is Json {
   allows_overlap: Bool,
   request_signal: SignalName = "req",
   acknowledge_signal: SignalName = "ack",
+  clock_signal: SignalName = "clk",
 }
 
 fn add_interface(caller: SignedIn<Text>, edit tx: Tx, new: NewInterface) -> Created<Interface> {
-  if new.request_signal == new.acknowledge_signal {
+  if Set.of([new.request_signal, new.acknowledge_signal, new.clock_signal]).size < 3 {
     fail error.bad_request("each signal needs a different name")
   }
 
   Created(row.required(tx.execute_one<Interface>("""
     insert into {access.interfaces(caller.owner())}
-      (name, allows_overlap, request_signal, acknowledge_signal)
-    values ({new.name}, {new.allows_overlap}, {new.request_signal}, {new.acknowledge_signal})
+      (name, allows_overlap, request_signal, acknowledge_signal, clock_signal)
+    values ({new.name}, {new.allows_overlap}, {new.request_signal}, {new.acknowledge_signal},
+      {new.clock_signal})
     returning *
     """)))
 }

@@ -97,6 +97,7 @@ test "an interface has to say whether requests may overlap, and name different s
       `{"name":"","allows_overlap":true}`,
       `{"name":"bus","allows_overlap":true,"request_signal":""}`,
       `{"name":"bus","allows_overlap":true,"request_signal":"ack"}`,
+      `{"name":"bus","allows_overlap":true,"clock_signal":"req"}`,
     ] {
       expect ann.post("/interfaces", body).status() == 400
     }
@@ -148,6 +149,30 @@ test "a trace is judged by its own interface's rule on overlap" {
     expect rejected.text_at("status") == "rejected"
     expect rejected.text_at("reason") == "overlapping_request" and rejected.int_at("cycle") == 2
     expect test_db.rows("select trace_id from trace_file").is_empty()
+  })
+}
+
+test "dumps and CSV are mined together, by the interface's names for its signals" {
+  with_server(() => {
+    ann = add_member("ann")
+    body = json.object()
+      .put("name", "axi")
+      .put("allows_overlap", false)
+      .put("request_signal", "valid")
+      .put("acknowledge_signal", "ready")
+      .put("clock_signal", "aclk")
+
+    bus = ann.post("/interfaces", body.finish()).int_at("id")
+    dump = """
+      $scope module tb $end
+      $var reg 1 c aclk $end $var reg 1 v valid $end $var reg 1 r ready $end
+      $upscope $end $enddefinitions $end
+      #0 0c 0v 0r #5 1c 1v #10 0c #15 1c #20 0c #25 1c 1r #30 0c #35 1c
+      """
+
+    _ = verdict_of(ann, upload(ann, bus, concat(["$comment ", [0xff], " $end ", dump]), "run.vcd"))
+    _ = verdict_of(ann, upload(ann, bus, "cycle,ready,valid\n10,0,1\n17,1,1\n"))
+    expect bounds_of(ann, bus) == (2, 7)
   })
 }
 
