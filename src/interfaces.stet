@@ -15,6 +15,7 @@ import ./access { Interfaces }
 pub fn add_routes(edit router: http.Router<Text>) {
   router.change("POST /interfaces", add_interface)
   router.read("GET /interfaces", list_interfaces)
+  router.change("DELETE /interfaces/:id", delete_interface)
 }
 
 pub data Interface is Json, Row {
@@ -58,4 +59,9 @@ fn add_interface(caller: SignedIn<Text>, edit tx: Tx, new: NewInterface) -> Crea
       {new.clock_signal})
     returning *
     """)))
+}
+
+// Its traces go with it.
+fn delete_interface(caller: SignedIn<Text>, edit tx: Tx, id: Id<Interfaces>) {
+  tx.must_change("delete from {access.interfaces(caller.owner())} where id = {id}")
 }

@@ -270,6 +270,43 @@ test "the bounds, each trace's verdict and each pair can be downloaded" {
   })
 }
 
+test "deleting a trace takes it out of the bounds, and deleting an interface leaves nothing" {
+  with_server(() => {
+    ann = add_member("ann")
+    bus = add_interface(ann)
+    (_, slow) = (add_trace(ann, bus, "#___", "_#__"), add_trace(ann, bus, "#___", "___#"))
+    expect bounds_of(ann, bus) == (1, 3)
+    expect ann.delete("/traces/{slow}").status() == 204
+    expect bounds_of(ann, bus) == (1, 1)
+    expect ann.delete("/traces/{slow}").status() == 404
+
+    expect ann.delete("/interfaces/{bus}").status() == 204
+    expect ann.get("/interfaces/{bus}/bounds").status() == 404
+    expect has_no_traces()
+  })
+}
+
+fn has_no_traces() -> Bool {
+  test_db.rows("""
+    select id::text from trace union all select trace_id::text from trace_file
+    union all select trace_id::text from trace_pairs union all select id from st_jobs
+    """)
+    .is_empty()
+}
+
+test "a trace that's deleted as soon as it's uploaded leaves nothing" {
+  set_time_limit(5m)
+  with_server(() => {
+    ann = add_member("ann")
+    bus = add_interface(ann)
+    simulate(only: [], () => {
+      expect ann.delete("/traces/{upload(ann, bus, csv_of("#_", "_#"))}").status() == 204
+    })
+
+    expect becomes_true(1m, has_no_traces)
+  })
+}
+
 // This runs many times, with a different crash or other fault inside `simulate` each time.
 test "whatever fails, an upload that's acknowledged is analyzed, and saved once" {
   set_time_limit(5m)

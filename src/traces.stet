@@ -26,6 +26,7 @@ pub fn add_routes(edit router: http.Router<Text>) {
 
   router.query("GET /interfaces/:id/traces", list_traces)
   router.query("GET /traces/:id", show_trace)
+  router.change("DELETE /traces/:id", delete_trace)
 }
 
 pub data Trace is Row {
@@ -109,4 +110,9 @@ fn list_traces(
 
 fn show_trace(caller: SignedIn<Text>, edit tx: Tx, id: Id<Traces>) -> TraceView {
   error.found(tx.find<Trace>(access.traces(caller.owner()), id)).view()
+}
+
+// Its file and its pairs go with it. If it has a job, that finds nothing to do.
+fn delete_trace(caller: SignedIn<Text>, edit tx: Tx, id: Id<Traces>) {
+  tx.must_change("delete from {access.traces(caller.owner())} where id = {id}")
 }
