@@ -12,6 +12,8 @@ import server/row_ids { Id }
 import server/verbs { Verbs }
 import ./access { Interfaces }
 
+const max_interfaces_per_account = 1_000
+
 pub fn add_routes(edit router: http.Router<Text>) {
   router.change("POST /interfaces", add_interface)
   router.read("GET /interfaces", list_interfaces)
@@ -52,8 +54,13 @@ fn add_interface(caller: SignedIn<Text>, edit tx: Tx, new: NewInterface) -> Crea
     fail error.bad_request("each signal needs a different name")
   }
 
+  rows = access.interfaces(caller.owner())
+  if row.required(tx.one<Int>("select count(*) from {rows}")) >= max_interfaces_per_account {
+    fail error.conflict("the account has too many interfaces", code: "quota")
+  }
+
   Created(row.required(tx.execute_one<Interface>("""
-    insert into {access.interfaces(caller.owner())}
+    insert into {rows}
       (name, allows_overlap, request_signal, acknowledge_signal, clock_signal)
     values ({new.name}, {new.allows_overlap}, {new.request_signal}, {new.acknowledge_signal},
       {new.clock_signal})

@@ -3,6 +3,7 @@ import csv
 import json
 import keys { FakeKeys }
 import multipart
+import sql
 import tasks
 import server/access_test { Customer }
 import server/db { Schema }
@@ -304,6 +305,36 @@ test "a trace that's deleted as soon as it's uploaded leaves nothing" {
     })
 
     expect becomes_true(1m, has_no_traces)
+  })
+}
+
+// The admin has room for one more interface, and one more trace. These traces have no jobs, so they
+// stay pending.
+const nearly_full: Sql = """
+  insert into interface (member_id, name, allows_overlap, request_signal, acknowledge_signal)
+    select 1, 'bus', true, 'req', 'ack' from generate_series(1, 999);
+  insert into trace (member_id, interface_id, file_name, verdict)
+    select 1, 1 + n % 999, 'a.csv', jsonb_build_object('status', 'pending')
+    from generate_series(1, 49999) n
+  """
+
+test "an account's quotas hold when requests race, and don't affect another's" {
+  set_time_limit(5m)
+  test_db.run(main, database.Migrations.steps, inserts: [nearly_full], () => {
+    body = `{"name":"bus","allows_overlap":true}`
+    expect tasks.map_index(2, _ => admin().post("/interfaces", body).status()).sorted()
+      == [201, 409]
+
+    content = csv_of("#_", "_#")
+    file: multipart.Part = :file("trace", "a.csv", "", content)
+    expect send_form(admin(), 1, [file, file]).text_at("code") == "quota"
+    expect tasks.map_index(2, _ => send_form(admin(), 1, [file]).status()).sorted() == [202, 409]
+
+    ann = add_member("ann")
+    _ = upload(ann, add_interface(ann), content)
+
+    expect admin().get("/interfaces/2/bounds").int_at("traces.pending") == 51
+    expect admin().get("/traces/1/latencies.csv").text_at("code") == "pending"
   })
 }
 

@@ -18,6 +18,7 @@ import ./verdicts { Verdict }
 
 const max_upload_bytes = 32 << 20
 const max_file_name_bytes = 1_000
+const max_traces_per_account = 50_000
 
 pub fn add_routes(edit router: http.Router<Text>) {
   router.with(http.Options { max_body: max_upload_bytes, cpu: 2s }, group => {
@@ -74,6 +75,10 @@ fn upload(
   owner = caller.owner()
   interface = interfaces.find(edit tx, owner, id)
   if form.files.is_empty() { fail error.bad_request("the form has no file") }
+  stored = row.required(tx.one<Int>("select count(*) from {access.traces(owner)}"))
+  if stored + form.files.size > max_traces_per_account {
+    fail error.conflict("the account would have too many traces", code: "quota")
+  }
 
   var items = List<TraceView>()
   for file in form.files {
