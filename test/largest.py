@@ -1,0 +1,146 @@
+#!/usr/bin/env python3
+"""Runs the built server on the largest uploads, on many at once, and through a kill."""
+import itertools
+import json
+import os
+import subprocess
+import time
+import urllib.error
+import urllib.request
+from concurrent.futures import ThreadPoolExecutor
+
+TOKEN = "a token that is only for this test"
+MAX_UPLOAD = 32 << 20
+MAX_FILE = MAX_UPLOAD - 200  # The rest is for the form around it.
+opener = urllib.request.build_opener(urllib.request.ProxyHandler({}))
+
+
+def call(method, path, body=None, content_type="application/json"):
+    headers = {"authorization": f"Bearer {TOKEN}", "content-type": content_type}
+    request = urllib.request.Request(os.environ["URL"] + path, body, headers, method=method)
+    with opener.open(request, timeout=120) as reply:
+        return reply.read()
+
+
+def wait_for(condition):
+    deadline = time.monotonic() + 180
+    while not condition():
+        assert time.monotonic() < deadline, "timed out"
+        time.sleep(0.1)
+
+
+def is_up():
+    try:
+        call("GET", "/healthz")
+        return True
+    except OSError:
+        return False
+
+
+def start():
+    return subprocess.Popen([os.environ["PROGRAM"]], env={**os.environ, "ADMIN_TOKEN": TOKEN})
+
+
+def add_interface():
+    return json.loads(call("POST", "/interfaces", b'{"name":"bus","allows_overlap":true}'))["id"]
+
+
+def upload(interface, files):
+    part = b'--edge\r\ncontent-disposition: form-data; name="trace"; filename="t"\r\n\r\n%b\r\n'
+    body = b"".join(part % file for file in files) + b"--edge--\r\n"
+    reply = call("POST", f"/interfaces/{interface}/traces", body, "multipart/form-data; boundary=edge")
+    return [trace["id"] for trace in json.loads(reply)["items"]]
+
+
+def settled_bounds(interface):
+    def report():
+        return json.loads(call("GET", f"/interfaces/{interface}/bounds"))
+
+    wait_for(lambda: report()["traces"]["pending"] == 0)
+    return report()
+
+
+def latencies(report):
+    return report["minimum"]["pair"]["latency"], report["maximum"]["pair"]["latency"]
+
+
+def largest_file(header, piece):
+    """Returns a file with as many pieces as fit, and how many that is."""
+    content = bytearray(header)
+    for count in itertools.count():
+        more = piece(count)
+        if len(content) + len(more) > MAX_FILE:
+            return bytes(content), count
+        content += more
+
+
+def the_most_pairs_outlast_a_kill():
+    global server
+    content, count = largest_file(b"cycle,req,ack\n", lambda n: b"%d,1,0\n%d,0,1\n" % (2 * n, 2 * n + 1))
+    interface = add_interface()
+    [trace] = upload(interface, [content])
+    server.kill()
+    server.wait()
+    server = start()
+    wait_for(is_up)
+
+    report = settled_bounds(interface)
+    assert latencies(report) == (1, 1) and report["pair_count"] == count, report
+    rows = b"".join(b"%d,%d,1\r\n" % (2 * n, 2 * n + 1) for n in range(count))
+    sheet = call("GET", f"/traces/{trace}/latencies.csv")
+    assert sheet == b"request_cycle,acknowledge_cycle,latency\r\n" + rows
+
+
+def the_largest_dump():
+    def transfer(n):
+        # The acknowledge is driven two clock edges after the request.
+        changes = [b"1c 1r 0a", b"0c", b"1c 0r", b"0c", b"1c 1a", b"0c"]
+        return b"".join(b"#%d\n%b\n" % (6 * n + 1 + i, change) for i, change in enumerate(changes))
+
+    header = b"$var reg 1 c clk $end $var reg 1 r req $end $var reg 1 a ack $end $enddefinitions $end 0c\n"
+    content, count = largest_file(header, transfer)
+    interface = add_interface()
+    upload(interface, [content])
+    report = settled_bounds(interface)
+
+    # No clock edge follows the last acknowledge, so it's never sampled.
+    assert latencies(report) == (2, 2), report
+    assert (report["pair_count"], report["unanswered_count"]) == (count - 1, 1), report
+
+
+def the_largest_nonsense_gets_a_verdict():
+    interface = add_interface()
+    scopes = b"$scope m a $end " * (MAX_FILE // 32)
+    variables = b"$var w 1 r req $end " * (MAX_FILE // 40)
+    for content in [b"," * MAX_FILE, b"\xff" * MAX_FILE, scopes + variables]:
+        upload(interface, [content])
+    assert settled_bounds(interface)["traces"]["unreadable"] == 3
+
+
+def many_uploads_at_once():
+    def trace(latency):
+        return b"cycle,req,ack\n0,1,0\n%d,0,1\n" % latency
+
+    interface = add_interface()
+    with ThreadPoolExecutor(16) as pool:
+        list(pool.map(lambda latency: upload(interface, [trace(latency)]), range(1, 201)))
+    upload(interface, [trace(latency) for latency in range(201, 1201)])
+    report = settled_bounds(interface)
+    assert latencies(report) == (1, 1200) and report["pair_count"] == 1200, report
+
+
+server = start()
+try:
+    wait_for(is_up)
+    for check in [
+        the_most_pairs_outlast_a_kill,
+        the_largest_dump,
+        the_largest_nonsense_gets_a_verdict,
+        many_uploads_at_once,
+    ]:
+        began = time.monotonic()
+        check()
+        print(f"{check.__name__}: {time.monotonic() - began:.1f} s", flush=True)
+finally:
+    server.kill()
+    server.wait()
