@@ -15,9 +15,9 @@ import ./traces { Trace }
 import ./waveform { Cycle }
 
 pub fn add_routes(edit router: http.Router<Text>) {
-  router.query("GET /interfaces/:id/bounds.csv", download_bounds)
-  router.query("GET /interfaces/:id/traces.csv", download_traces)
   router.with(http.Options { cpu: 2s }, group => {
+    group.query("GET /interfaces/:id/bounds.csv", download_bounds)
+    group.query("GET /interfaces/:id/traces.csv", download_traces)
     group.read("GET /traces/:id/latencies.csv", download_latencies)
   })
 }

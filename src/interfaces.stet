@@ -34,6 +34,13 @@ pub fn find(edit tx: Tx, owner: auth.Owner, id: Id<Interfaces>) -> Interface {
   error.found(tx.find<Interface>(access.interfaces(owner), id))
 }
 
+// Like `find`, and keeps it from being deleted until the commit. Several can hold it at once.
+pub fn hold(edit tx: Tx, owner: auth.Owner, id: Id<Interfaces>) -> Interface {
+  error.found(
+    tx.one<Interface>("select * from {access.interfaces(owner)} where id = {id} for key share")
+  )
+}
+
 fn list_interfaces(caller: SignedIn<Text>, paging: owned.Wanted<100>) -> Page<Interface> {
   db.page<Interface>(access.interfaces(caller.owner()), "id", paging.page())
 }
@@ -55,6 +62,7 @@ fn add_interface(caller: SignedIn<Text>, edit tx: Tx, new: NewInterface) -> Crea
   }
 
   rows = access.interfaces(caller.owner())
+  tx.lock(caller.owner())  // so that the count stays true until the commit
   if row.required(tx.one<Int>("select count(*) from {rows}")) >= max_interfaces_per_account {
     fail error.conflict("the account has too many interfaces", code: "quota")
   }

@@ -308,6 +308,22 @@ test "a trace that's deleted as soon as it's uploaded leaves nothing" {
   })
 }
 
+test "an upload that races its interface's deletion leaves nothing" {
+  set_time_limit(5m)
+  with_server(() => {
+    ann = add_member("ann")
+    (bus, content) = (add_interface(ann), csv_of("#_", "_#"))
+    statuses = simulate(only: [], () => tasks.map_index(2, i => if i == 0 {
+      send_form(ann, bus, [:file("trace", "a.csv", "", content)]).status()
+    } else {
+      ann.delete("/interfaces/{bus}").status()
+    }))
+
+    expect statuses == [202, 204] or statuses == [404, 204]
+    expect becomes_true(1m, has_no_traces)
+  })
+}
+
 // The admin has room for one more interface, and one more trace. These traces have no jobs, so they
 // stay pending.
 const nearly_full: Sql = """
@@ -328,7 +344,11 @@ test "an account's quotas hold when requests race, and don't affect another's" {
     content = csv_of("#_", "_#")
     file: multipart.Part = :file("trace", "a.csv", "", content)
     expect send_form(admin(), 1, [file, file]).text_at("code") == "quota"
-    expect tasks.map_index(2, _ => send_form(admin(), 1, [file]).status()).sorted() == [202, 409]
+
+    // The first round prepares the statements on each connection, so that the second keeps in step.
+    expect tasks.map_index(4, _ => send_form(admin(), 1, [file, file]).status()) == [409; 4]
+    expect tasks.map_index(4, _ => send_form(admin(), 1, [file]).status()).sorted()
+      == [202, 409, 409, 409]
 
     ann = add_member("ann")
     _ = upload(ann, add_interface(ann), content)

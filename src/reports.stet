@@ -9,7 +9,9 @@ import ./bounds { Bound, Bounds, Judged }
 import ./traces { Trace }
 
 pub fn add_routes(edit router: http.Router<Text>) {
-  router.query("GET /interfaces/:id/bounds", show_bounds)
+  router.with(http.Options { cpu: 2s }, group => {
+    group.query("GET /interfaces/:id/bounds", show_bounds)
+  })
 }
 
 // The counts say how much the bounds rest on, and what they leave out.

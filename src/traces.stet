@@ -73,12 +73,8 @@ fn upload(
   form: multipart.Form,
 ) -> Accepted<Uploaded> {
   owner = caller.owner()
-  interface = interfaces.find(edit tx, owner, id)
+  interface = interfaces.hold(edit tx, owner, id)
   if form.files.is_empty() { fail error.bad_request("the form has no file") }
-  stored = row.required(tx.one<Int>("select count(*) from {access.traces(owner)}"))
-  if stored + form.files.size > max_traces_per_account {
-    fail error.conflict("the account would have too many traces", code: "quota")
-  }
 
   var items = List<TraceView>()
   for file in form.files {
@@ -98,7 +94,17 @@ fn upload(
     items.push(trace.view())
   }
 
+  enforce_quota(edit tx, owner)
   Accepted(Uploaded { items })
+}
+
+// This comes after the inserts, so that an account's uploads only take turns for the count.
+fn enforce_quota(edit tx: Tx, owner: auth.Owner) {
+  tx.lock(owner)
+  if row.required(tx.one<Int>("select count(*) from {access.traces(owner)}"))
+      > max_traces_per_account {
+    fail error.conflict("the account would have too many traces", code: "quota")
+  }
 }
 
 fn list_traces(

@@ -117,6 +117,14 @@ def the_largest_nonsense_gets_a_verdict():
     assert settled_bounds(interface)["traces"]["unreadable"] == 3
 
 
+def large_uploads_at_once():
+    content = b"cycle,req,ack,data\n0,1,1,".ljust(MAX_FILE, b"f")
+    interface = add_interface()
+    with ThreadPoolExecutor(12) as pool:
+        list(pool.map(lambda _: upload(interface, [content]), range(12)))
+    assert settled_bounds(interface)["pair_count"] == 12
+
+
 def many_uploads_at_once():
     def trace(latency):
         return b"cycle,req,ack\n0,1,0\n%d,0,1\n" % latency
@@ -136,6 +144,7 @@ try:
         the_most_pairs_outlast_a_kill,
         the_largest_dump,
         the_largest_nonsense_gets_a_verdict,
+        large_uploads_at_once,
         many_uploads_at_once,
     ]:
         began = time.monotonic()
