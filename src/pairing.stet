@@ -21,6 +21,8 @@ pub type Pairing = paired(pairs: List<Pair>, unanswered: Size) | rejected(Reject
 // Within a cycle, the request is counted first, and overlap is judged last. So an acknowledge can
 // answer a request from its own cycle, or make room for one.
 pub fn pair_edges(trace: Waveform, allows_overlap: Bool) -> Pairing {
+  claim never panics
+
   // The nth acknowledge answers the nth request, which is the earliest that's still unmatched.
   claim if result is :paired(pairs, unanswered) {
     pairs.map(pair => pair.acknowledge_cycle) == acknowledge_cycles(trace.edges)
