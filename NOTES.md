@@ -22,3 +22,21 @@
 5. A rejected trace never affects the bounds.
 6. Once my upload is acknowledged, it's analyzed and counted once, even if the server crashes.
 7. No other engineer sees or changes my interfaces and traces.
+
+## Other rules
+- An interface can't be changed, because its traces were judged by what it says. Its three signals
+  need different names.
+- A file that can't be read is `unreadable`, even if its pairing broke before the bad line.
+- In a VCD, a request or an acknowledge that's x or z counts as low until it's first sampled as low
+  or high. After that, an unknown sample makes the file unreadable, since it could hide an edge.
+- A VCD is also unreadable if its clock becomes unknown, as at `$dumpoff`, and later rises again,
+  since cycles could be missing.
+- No reset signal is read, so a request that's outstanding at a reset stays outstanding.
+- If several pairs achieve a bound, the earliest one in the earliest trace is named.
+- An upload's files are all saved, or none is. A file that's uploaded twice is two traces.
+- A file is deleted once it has been analyzed, and only its verdict and its pairs are kept.
+- An analysis that fails through a fault of the service's is retried without end, and its trace stays
+  pending until it succeeds.
+- Staff manage accounts, and have no route to other people's traces, though they can issue a token
+  for any account.
+- A request that would pass a quota gets 409, with the code `quota`.
