@@ -63,6 +63,20 @@ fn load_and_analyze(owner: auth.Owner, job: jobs.Job<Wanted>) -> Frozen<Analysis
 }
 
 fn analyze(content: [u8], interface: Interface) -> Analysis {
+  spec allows_overlap = interface.allows_overlap
+
+  // A file that can be read is judged by its own edges, and by its interface's rule on overlap.
+  claim if parse(content, interface) returns trace {
+    match result.verdict {
+      :accepted(summary) =>
+        pairing.is_paired_as(trace.edges, result.pairs, summary.unanswered_count, allows_overlap)
+      :rejected(rejection) => pairing.is_first_break(trace.edges, rejection, allows_overlap)
+      :pending | :unreadable(_) => false
+    }
+  }
+
+  claim if parse(content, interface) fails why { result.verdict == :unreadable(why) }
+
   // The verdict sums up the same pairs that can be downloaded.
   claim if result.verdict is :accepted(summary) {
     verdicts.summarizes(summary, result.pairs)

@@ -23,22 +23,12 @@ pub type Pairing = paired(pairs: List<Pair>, unanswered: Size) | rejected(Reject
 pub fn pair_edges(trace: Waveform, allows_overlap: Bool) -> Pairing {
   claim never panics
 
-  // The nth acknowledge answers the nth request, which is the earliest that's still unmatched.
+  // A trace is rejected if it breaks a rule, at the first cycle where it does, and not otherwise.
   claim if result is :paired(pairs, unanswered) {
-    pairs.map(pair => pair.acknowledge_cycle) == acknowledge_cycles(trace.edges)
-      and pairs.size + unanswered == request_cycles(trace.edges).size
-      and every n in 0..pairs.size { pairs[n].request_cycle == request_cycles(trace.edges)[n] }
+    is_paired_as(trace.edges, pairs, unanswered, allows_overlap)
   }
 
-  // A trace is rejected if it breaks a rule, at the first cycle where it does, and not otherwise.
-  claim if result is :paired(_, _) { keeps_rules(trace.edges, trace.edges.size, allows_overlap) }
-  claim if result is :rejected(rejection) {
-    any at in 0..trace.edges.size {
-      trace.edges[at].cycle == rejection.cycle
-        and broken_rule(trace.edges[..at + 1], allows_overlap) == some(rejection.reason)
-        and keeps_rules(trace.edges, at, allows_overlap)
-    }
-  }
+  claim if result is :rejected(rejection) { is_first_break(trace.edges, rejection, allows_overlap) }
 
   // Where overlap is forbidden, no latency comes from a transfer that began during another.
   claim if not allows_overlap and result is :paired(pairs, _) {
@@ -70,7 +60,29 @@ pub fn pair_edges(trace: Waveform, allows_overlap: Bool) -> Pairing {
   :paired(pairs, unanswered)
 }
 
-// ## The rules, for the claims above
+// ## The rules, for claims
+
+// No rule is broken, and the nth acknowledge answers the nth request, which is the earliest that's
+// still unmatched.
+pub spec fn is_paired_as(
+  history: [Edges],
+  pairs: [Pair],
+  unanswered: Size,
+  allows_overlap: Bool,
+) -> Bool {
+  keeps_rules(history, history.size, allows_overlap)
+    and pairs.map(pair => pair.acknowledge_cycle) == acknowledge_cycles(history)
+    and pairs.size + unanswered == request_cycles(history).size
+    and every n in 0..pairs.size { pairs[n].request_cycle == request_cycles(history)[n] }
+}
+
+pub spec fn is_first_break(history: [Edges], rejection: Rejection, allows_overlap: Bool) -> Bool {
+  any at in 0..history.size {
+    history[at].cycle == rejection.cycle
+      and broken_rule(history[..at + 1], allows_overlap) == some(rejection.reason)
+      and keeps_rules(history, at, allows_overlap)
+  }
+}
 
 spec fn request_cycles(history: [Edges]) -> [Int] {
   history.filter(edges => edges.request).map(edges => edges.cycle)
