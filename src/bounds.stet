@@ -10,11 +10,11 @@ pub data Bound { trace_id: Int, pair: Pair }
 // Both are none if no accepted trace has a pair.
 pub data Bounds { minimum: Bound?, maximum: Bound? }
 
-// If several traces achieve a bound, the first of them is named.
+// If several traces achieve a bound, the one with the lowest id is named, which was uploaded first.
 pub fn tightest(traces: [Judged]) -> Bounds {
   Bounds {
-    minimum: traces.filter_map(fastest_in).min_by(bound => bound.pair.latency),
-    maximum: traces.filter_map(slowest_in).max_by(bound => bound.pair.latency),
+    minimum: traces.filter_map(fastest_in).min_by(bound => (bound.pair.latency, bound.trace_id)),
+    maximum: traces.filter_map(slowest_in).min_by(bound => (-bound.pair.latency, bound.trace_id)),
   }
 }
 
@@ -50,6 +50,13 @@ pub proof fn each_bound_is_achieved(traces: [Judged], pairs: [[Pair]]) {
   claim if tightest(traces).maximum is some(bound) { is_achieved(bound, traces, pairs) }
 }
 
+// Of the pairs that achieve a bound, the earliest one in the earliest trace is named.
+pub proof fn ties_go_to_the_earliest(traces: [Judged], pairs: [[Pair]]) {
+  require are_summarized(traces, pairs)
+  claim if tightest(traces).minimum is some(bound) { is_earliest(bound, traces, pairs) }
+  claim if tightest(traces).maximum is some(bound) { is_earliest(bound, traces, pairs) }
+}
+
 pub proof fn only_accepted_traces_count(traces: [Judged]) {
   claim tightest(traces) == tightest(traces.filter(trace => trace.verdict is :accepted(_)))
 }
@@ -66,5 +73,18 @@ spec fn is_achieved(bound: Bound, traces: [Judged], pairs: [[Pair]]) -> Bool {
     traces[i].id == bound.trace_id
       and traces[i].verdict is :accepted(_)
       and pairs[i].has(bound.pair)
+  }
+}
+
+spec fn is_earliest(bound: Bound, traces: [Judged], pairs: [[Pair]]) -> Bool {
+  if traces.size != pairs.size { return false }
+  is_first_in_its_trace = any i in 0..traces.size {
+    traces[i].id == bound.trace_id and verdicts.is_first_with_its_latency(bound.pair, pairs[i])
+  }
+
+  is_first_in_its_trace and every i in 0..traces.size {
+    if traces[i].verdict is :accepted(_) and traces[i].id < bound.trace_id {
+      every pair in pairs[i] { pair.latency != bound.pair.latency }
+    }
   }
 }

@@ -24,6 +24,14 @@ test "the bounds span the accepted traces, and name the first to achieve each" {
     }
 }
 
+test "a tie goes to the lowest id, in whichever order the traces are listed" {
+  traces = each([7, 8, 9], [9, 7, 8], [9, 8, 7]).map(id => judged(id, "#_#___", "_#___#"))
+  expect tightest(traces) == Bounds {
+    minimum: Bound { trace_id: 7, pair: Pair(0, 1) },
+    maximum: Bound { trace_id: 7, pair: Pair(2, 5) },
+  }
+}
+
 test "there are no bounds until an accepted trace has a pair" {
   traces = [Judged { id: 1, verdict: :pending }, judged(2, "#_", "__"), judged(3, "#__", "#_#")]
   expect tightest(traces[..each(0..4)]) == Bounds { minimum: none, maximum: none }

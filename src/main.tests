@@ -271,6 +271,27 @@ test "the bounds, each trace's verdict and each pair can be downloaded" {
   })
 }
 
+test "of the pairs that achieve a bound, the earliest in the earliest trace is named" {
+  with_server(() => {
+    ann = add_member("ann")
+    bus = add_interface(ann)
+
+    // Both have latencies of 1, 3, 1 and 3. The second trace's pairs are at earlier cycles.
+    first = add_trace(ann, bus, "__#_#___#_#___", "___#___#_#___#")
+    second = add_trace(ann, bus, "#_#___#_#___", "_#___#_#___#")
+    expect download(ann, "/interfaces/{bus}/bounds.csv")[1..]
+      == ["minimum,1,{first},2,3", "maximum,3,{first},4,7"]
+
+    expect ann.delete("/traces/{first}").status() == 204
+    _ = add_trace(ann, bus, "#___#_", "___#_#")
+    report = ann.get("/interfaces/{bus}/bounds")
+    for (bound, request_cycle) in [("minimum", 0), ("maximum", 2)] {
+      expect report.int_at("{bound}.trace_id") == second
+      expect report.int_at("{bound}.pair.request_cycle") == request_cycle
+    }
+  })
+}
+
 test "deleting a trace takes it out of the bounds, and deleting an interface leaves nothing" {
   with_server(() => {
     ann = add_member("ann")

@@ -35,10 +35,16 @@ pub fn judge(outcome: Pairing) -> Verdict {
 
 pub spec fn summarizes(summary: Summary, pairs: [Pair]) -> Bool {
   summary.pair_count == pairs.size and match (summary.fastest, summary.slowest) {
-    (some(fastest), some(slowest)) => pairs.has(fastest)
-      and pairs.has(slowest)
+    (some(fastest), some(slowest)) => is_first_with_its_latency(fastest, pairs)
+      and is_first_with_its_latency(slowest, pairs)
       and every pair in pairs { fastest.latency <= pair.latency <= slowest.latency }
     (none, none) => pairs.size == 0
     else => false
+  }
+}
+
+pub spec fn is_first_with_its_latency(pair: Pair, pairs: [Pair]) -> Bool {
+  any n in 0..pairs.size {
+    pairs[n] == pair and every earlier in 0..n { pairs[earlier].latency != pair.latency }
   }
 }
