@@ -33,15 +33,7 @@ fn slowest_in(trace: Judged) -> Bound? {
 
 pub proof fn every_latency_is_within(traces: [Judged], pairs: [[Pair]]) {
   require are_summarized(traces, pairs)
-  claim every i in 0..traces.size {
-    if traces[i].verdict is :accepted(_) {
-      every pair in pairs[i] {
-        tightest(traces).minimum is some(minimum)
-          and tightest(traces).maximum is some(maximum)
-          and minimum.pair.latency <= pair.latency <= maximum.pair.latency
-      }
-    }
-  }
+  claim are_all_within(tightest(traces), traces, pairs)
 }
 
 pub proof fn each_bound_is_achieved(traces: [Judged], pairs: [[Pair]]) {
@@ -61,10 +53,31 @@ pub proof fn only_accepted_traces_count(traces: [Judged]) {
   claim tightest(traces) == tightest(traces.filter(trace => trace.verdict is :accepted(_)))
 }
 
+// All that's asked of the bounds, for the claims of those who report them.
+pub spec fn are_tightest(found: Bounds, traces: [Judged], pairs: [[Pair]]) -> Bool {
+  are_all_within(found, traces, pairs) and every bound in [found.minimum, found.maximum] {
+    if bound is some(named) {
+      is_achieved(named, traces, pairs) and is_earliest(named, traces, pairs)
+    }
+  }
+}
+
 // `verdicts.judge` claims this of each verdict that it gives.
-spec fn are_summarized(traces: [Judged], pairs: [[Pair]]) -> Bool {
+pub spec fn are_summarized(traces: [Judged], pairs: [[Pair]]) -> Bool {
   traces.size == pairs.size and every i in 0..traces.size {
     if traces[i].verdict is :accepted(summary) { verdicts.summarizes(summary, pairs[i]) }
+  }
+}
+
+spec fn are_all_within(found: Bounds, traces: [Judged], pairs: [[Pair]]) -> Bool {
+  traces.size == pairs.size and every i in 0..traces.size {
+    if traces[i].verdict is :accepted(_) {
+      every pair in pairs[i] {
+        found.minimum is some(minimum)
+          and found.maximum is some(maximum)
+          and minimum.pair.latency <= pair.latency <= maximum.pair.latency
+      }
+    }
   }
 }
 
