@@ -1,5 +1,6 @@
-// The tables.
+// The tables, and the rules that their rows have to keep.
 import server/db
+import server/db_rules
 import server/idempotency_sql
 import server/jobs_sql
 
@@ -78,5 +79,51 @@ pub Migrations is db.Schema {
       "add_clock_signal",
       "alter table interface add column clock_signal text not null default 'clk'",
     ),
+    // The bounds are found from the verdicts alone, and their proofs assume that each sums up its
+    // trace's pairs. This is `verdicts.summarizes`, in SQL. It's checked once, since an `always`
+    // would go through the pairs three times, and the next two rules keep it true. The arrays are
+    // read from the table, because those in `new` would be passed as text, which takes seconds.
+    db_rules.on_insert(
+      "verdict_sums_up_pairs",
+      "trace_pairs",
+      """
+        exists (
+          select 1
+          from trace, trace_pairs saved, lateral (
+            select array_position(array_agg(pair.latency), min(pair.latency)) as fastest,
+              array_position(array_agg(pair.latency), max(pair.latency)) as slowest
+            from (
+              select unnest(saved.acknowledge_cycles) - unnest(saved.request_cycles) as latency
+            ) pair
+          ) earliest
+          where trace.member_id = new.member_id and trace.id = new.trace_id
+            and saved.member_id = new.member_id and saved.trace_id = new.trace_id
+            and (trace.verdict ->> 'pair_count')::bigint = cardinality(saved.request_cycles)
+            and (trace.verdict -> 'fastest' ->> 'request_cycle')::bigint
+              is not distinct from saved.request_cycles[earliest.fastest]
+            and (trace.verdict -> 'fastest' ->> 'acknowledge_cycle')::bigint
+              is not distinct from saved.acknowledge_cycles[earliest.fastest]
+            and (trace.verdict -> 'slowest' ->> 'request_cycle')::bigint
+              is not distinct from saved.request_cycles[earliest.slowest]
+            and (trace.verdict -> 'slowest' ->> 'acknowledge_cycle')::bigint
+              is not distinct from saved.acknowledge_cycles[earliest.slowest])
+        """,
+    ),
+    db_rules.on_update("pairs_are_final", "trace_pairs", "false"),
+    db_rules.on_update(
+      "verdict_is_final",
+      "trace",
+      "old.verdict ->> 'status' = 'pending' and new.interface_id = old.interface_id",
+    ),
+    db_rules.always(
+      "only_accepted_traces_have_pairs",
+      "trace",
+      """
+        (verdict ->> 'status' = 'accepted') = exists (
+          select 1 from trace_pairs
+          where trace_pairs.member_id = trace.member_id and trace_pairs.trace_id = trace.id)
+        """,
+    ),
+    db_rules.on_update("interface_is_final", "interface", "false"),
   ]
 }
