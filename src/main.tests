@@ -3,6 +3,7 @@ import csv
 import json
 import keys { FakeKeys }
 import multipart
+import random
 import sql
 import tasks
 import server/access_test { Customer }
@@ -11,6 +12,8 @@ import server/scenarios {
   Reply, TestClient, anonymous, as_user, becomes_true, day, kill, start, wait,
 }
 import server/test_db
+import ./pairing { Pair, Pairing }
+import ./pairing_model { model }
 
 with scenarios
 
@@ -288,6 +291,153 @@ test "of the pairs that achieve a bound, the earliest in the earliest trace is n
     for (bound, request_cycle) in [("minimum", 0), ("maximum", 2)] {
       expect report.int_at("{bound}.trace_id") == second
       expect report.int_at("{bound}.pair.request_cycle") == request_cycle
+    }
+  })
+}
+
+// The same diagram as a dump, where each level is set half a cycle before it's sampled.
+fn vcd_of(request: Str, acknowledge: Str) -> Text {
+  var text =
+    "$var reg 1 c clk $end $var reg 1 r req $end $var reg 1 a ack $end $enddefinitions $end"
+  for cycle in 0..request.size {
+    levels = "{request[cycle..cycle + 1]}r {acknowledge[cycle..cycle + 1]}a"
+    text.add("\n#{2 * cycle} 0c {levels.replace("#", "1").replace("_", "0")} #{2 * cycle + 1} 1c")
+  }
+
+  text
+}
+
+// Random levels soon break a rule, so most of the cycles that would are left idle.
+fn draw_diagram(edit rng: random.Rng, allows_overlap: Bool) -> (Text, Text) {
+  var request = "", acknowledge = ""
+  for _ in 0..rng.below(40) {
+    next_request = request + if rng.below(3) == 0 { "#" } else { "_" }
+    next_acknowledge = acknowledge + if rng.below(3) == 0 { "#" } else { "_" }
+    is_idle =
+      model(next_request, next_acknowledge, allows_overlap) is :rejected(_) and rng.below(6) > 0
+    request = if is_idle { request + "_" } else { next_request }
+    acknowledge = if is_idle { acknowledge + "_" } else { next_acknowledge }
+  }
+
+  (request, acknowledge)
+}
+
+// `outcome` is none if the file is unreadable.
+data ModelTrace { id: Int, outcome: Pairing? }
+
+fn ModelTrace.status(self) -> Str {
+  match @outcome {
+    some(:paired(_, _)) => "accepted"
+    some(:rejected(_)) => "rejected"
+    none => "unreadable"
+  }
+}
+
+fn upload_drawn(
+  client: TestClient,
+  bus: Int,
+  allows_overlap: Bool,
+  edit rng: random.Rng,
+) -> ModelTrace {
+  (request, acknowledge) = draw_diagram(edit rng, allows_overlap)
+  content = if rng.below(2) == 0 {
+    csv_of(request, acknowledge)
+  } else {
+    vcd_of(request, acknowledge)
+  }
+
+  if rng.below(8) == 0 {
+    return ModelTrace { id: upload(client, bus, "{content}\n?"), outcome: none }
+  }
+
+  ModelTrace {
+    id: upload(client, bus, content),
+    outcome: model(request, acknowledge, allows_overlap),
+  }
+}
+
+// A row of a trace's latencies.csv.
+data Latency { trace_id: Int, request_cycle: Int, acknowledge_cycle: Int, latency: Int }
+
+// Compares the trace's verdict and its latencies.csv with the model, and returns that file's rows.
+fn checked_latencies(client: TestClient, trace: ModelTrace) -> List<Latency> {
+  (verdict, path) = (verdict_of(client, trace.id), "/traces/{trace.id}/latencies.csv")
+  expect verdict.text_at("status") == trace.status()
+  if trace.outcome is some(:rejected(why)) {
+    expect verdict.text_at("reason") == why.reason.name and verdict.int_at("cycle") == why.cycle
+  }
+
+  some(:paired(pairs, unanswered)) = trace.outcome else {
+    expect client.get(path).status() == 409
+    return []
+  }
+
+  expect verdict.int_at("pair_count") == pairs.size
+  expect verdict.int_at("unanswered_count") == unanswered
+  rows = download(client, path)[1..].map(line => {
+    cells = line.split(',').map(cell => cell.to_int() else panic("{cell} isn't a number"))
+    Latency {
+      trace_id: trace.id,
+      request_cycle: cells[0],
+      acknowledge_cycle: cells[1],
+      latency: cells[2],
+    }
+  })
+
+  expect rows.map(row => (row.request_cycle, row.acknowledge_cycle, row.latency))
+    == pairs.map(pair => (Int(pair.request_cycle), Int(pair.acknowledge_cycle), Int(pair.latency)))
+  rows
+}
+
+// Works the bounds out from every row of each latencies.csv, which the server never does.
+fn check_bounds(client: TestClient, bus: Int, uploaded: [ModelTrace]) {
+  rows = uploaded.flat_map(trace => checked_latencies(client, trace))
+  report = client.get("/interfaces/{bus}/bounds")
+  latencies = rows.map(row => row.latency)
+  var sheet = List<Text>()
+  for (name, bound) in [("minimum", latencies.min()), ("maximum", latencies.max())] {
+    first = rows.first_where(row => some(row.latency) == bound) else {
+      expect report.json_at(name) == "null"
+      continue
+    }
+
+    expect report.int_at("{name}.trace_id") == first.trace_id
+    expect report.int_at("{name}.pair.latency") == first.latency
+    expect report.int_at("{name}.pair.request_cycle") == first.request_cycle
+    sheet.push(
+      "{name},{first.latency},{first.trace_id},{first.request_cycle},{first.acknowledge_cycle}"
+    )
+  }
+
+  expect download(client, "/interfaces/{bus}/bounds.csv")[1..] == sheet
+  expect report.int_at("pair_count") == rows.size
+  expect report.int_at("unanswered_count")
+    == uploaded.sum(trace => if trace.outcome is some(:paired(_, count)) { count } else { 0 })
+  for status in ["pending", "accepted", "rejected", "unreadable"] {
+    expect report.int_at("traces.{status}") == uploaded.count(trace => trace.status() == status)
+  }
+}
+
+test "drawn traces get a model's verdicts, and the bounds of all their latencies" (seed: u64) {
+  set_time_limit(5m)
+  with_server(() => {
+    var rng = random.new(seed)
+    ann = add_member("ann")
+    for allows_overlap in [false, true] {
+      bus = add_interface(ann, allows_overlap)
+      var uploaded = List<ModelTrace>()
+      for _ in 0..6 {
+        uploaded.push(upload_drawn(ann, bus, allows_overlap, edit rng))
+      }
+
+      check_bounds(ann, bus, uploaded)
+
+      for _ in 0..1 + rng.below(5) {
+        deleted = uploaded.remove(rng.below(uploaded.size))
+        expect ann.delete("/traces/{deleted.id}").status() == 204
+      }
+
+      check_bounds(ann, bus, uploaded)
     }
   })
 }

@@ -1,11 +1,5 @@
 import ./diagrams { drawn }
-
-fn paired(cycles: [(Cycle, Cycle)], unanswered: Size = 0) -> Pairing {
-  pairs = cycles.map(((from, to)) => Pair(from, to))
-  :paired(pairs, unanswered)
-}
-
-fn rejected(reason: Reason, cycle: Cycle) -> Pairing { :rejected(Rejection { reason, cycle }) }
+import ./pairing_model { model, paired, rejected }
 
 test "overlapping requests are answered in order, or rejected where they're forbidden" {
   diagram = drawn("#_#_#_____", "___#___#_#")
@@ -31,29 +25,6 @@ test "a trace may be idle, or end with a request outstanding" {
   allows_overlap = each(true, false)
   expect pair_edges(drawn("", ""), allows_overlap) == paired([])
   expect pair_edges(drawn("#_#___", "_#____"), allows_overlap) == paired([(0, 1)], unanswered: 1)
-}
-
-// Works from the levels, with a queue, and judges overlap as each request arrives.
-fn model(request: Str, acknowledge: Str, allows_overlap: Bool) -> Pairing {
-  var waiting = Deque<Cycle>(), cycles = List<(Cycle, Cycle)>()
-  for cycle in 0..request.size {
-    is_requested = "_{request}"[cycle..cycle + 2] == "_#"
-    is_acknowledged = "_{acknowledge}"[cycle..cycle + 2] == "_#"
-    if is_requested {
-      if waiting.size > 0 and not is_acknowledged and not allows_overlap {
-        return rejected(:overlapping_request, cycle)
-      }
-
-      waiting.push_back(cycle)
-    }
-
-    if is_acknowledged {
-      earliest = waiting.pop_front() else return rejected(:unexpected_acknowledge, cycle)
-      cycles.push((earliest, cycle))
-    }
-  }
-
-  paired(cycles, waiting.size)
 }
 
 test "every trace of eight cycles is paired as a plain model pairs it" {

@@ -1,0 +1,33 @@
+// A slow and plain way to pair a timing diagram, for tests to compare with.
+import ./pairing { Pair, Pairing, Reason, Rejection }
+import ./waveform { Cycle }
+
+pub fn paired(cycles: [(Cycle, Cycle)], unanswered: Size = 0) -> Pairing {
+  pairs = cycles.map(((from, to)) => Pair(from, to))
+  :paired(pairs, unanswered)
+}
+
+pub fn rejected(reason: Reason, cycle: Cycle) -> Pairing { :rejected(Rejection { reason, cycle }) }
+
+// Works from the levels, with a queue, and judges overlap as each request arrives.
+pub fn model(request: Str, acknowledge: Str, allows_overlap: Bool) -> Pairing {
+  var waiting = Deque<Cycle>(), cycles = List<(Cycle, Cycle)>()
+  for cycle in 0..request.size {
+    is_requested = "_{request}"[cycle..cycle + 2] == "_#"
+    is_acknowledged = "_{acknowledge}"[cycle..cycle + 2] == "_#"
+    if is_requested {
+      if waiting.size > 0 and not is_acknowledged and not allows_overlap {
+        return rejected(:overlapping_request, cycle)
+      }
+
+      waiting.push_back(cycle)
+    }
+
+    if is_acknowledged {
+      earliest = waiting.pop_front() else return rejected(:unexpected_acknowledge, cycle)
+      cycles.push((earliest, cycle))
+    }
+  }
+
+  paired(cycles, waiting.size)
+}
