@@ -114,3 +114,138 @@ test "what flip-flops drive at one edge is read at the next" (levels: List<(Bool
 
   expect parse_changes("{changes} 1c") == expected
 }
+
+// ## Dumps with changes between the clock's edges
+
+// With `is_later`, time passes before the change. Otherwise it may be a glitch of no width.
+data Change { is_request: Bool, level: Level, spelling: u8, is_later: Bool }
+
+// `request` and `acknowledge` are what the signals settle at, just before the clock rises.
+data NoisyCycle {
+  while_low: List<Change>,
+  request: Bool,
+  acknowledge: Bool,
+  at_edge: List<Change>,
+  while_high: List<Change>,
+  has_clock_glitch: Bool,
+}
+
+// Each time is on a line of its own.
+type Dump { changes: Text = "", time: Int = 0 }
+
+fn Dump.wait(edit self) {
+  @time += 1
+  @changes.add("\n#{@time}")
+}
+
+fn Dump.set(edit self, code: Str, level: Level, spelling: u8 = 0) {
+  values: Str = match level {
+    :low => "0lL"
+    :high => "1hH"
+    :unknown => "xXzZuUwW-"
+  }
+
+  value = Char(values[Int(spelling / 2) % values.size])
+  @changes.add(if spelling % 2 == 0 { " {value}{code}" } else { " b{value} {code}" })
+}
+
+fn Dump.add_noise(edit self, changes: [Change], may_wait: Bool = true) {
+  for change in changes {
+    if change.is_later and may_wait { @wait() }
+    @set(if change.is_request { "r" } else { "a" }, change.level, change.spelling)
+
+    // Other signals' codes can look like ours, or like a time.
+    @changes.add(" 1rr 0cc b10 #")
+  }
+}
+
+// Returns the line on which the clock rises.
+fn Dump.add_cycle(edit self, cycle: NoisyCycle, request: Level, acknowledge: Level) -> Int {
+  @wait()
+  @set("c", :low)
+  @add_noise(cycle.while_low)
+  if cycle.has_clock_glitch { @changes.add(" 1c 0c") }
+  @set("r", request)
+  @set("a", acknowledge)
+
+  @wait()
+  edge_line = @time + 2
+  middle = cycle.at_edge.size / 2
+  @add_noise(cycle.at_edge[..middle], may_wait: false)
+  @set("c", :high)
+  @add_noise(cycle.at_edge[middle..], may_wait: false)
+
+  @wait()
+  if cycle.has_clock_glitch { @changes.add(" 0c 1c") }
+  @add_noise(cycle.while_high)
+  edge_line
+}
+
+fn known(is_high: Bool) -> Level {
+  if is_high { :high } else { :low }
+}
+
+// The clock starts as unknown, or goes from that to high, which isn't a cycle.
+type Start = nothing | all_unknown | clock_high
+
+fn started(start: Start) -> Dump {
+  changes: Text = match start {
+    :nothing => ""
+    :all_unknown => "$dumpvars xc xr za $end"
+    :clock_high => "$dumpvars 1c 1r 1a $end"
+  }
+
+  Dump { changes }
+}
+
+type FewCycles = Int where 0 <= it <= 3
+
+test "only the level just before each edge counts, and one that isn't known yet is low" (
+  start: Start,
+  request_known_from: FewCycles,
+  acknowledge_known_from: FewCycles,
+  cycles: List<NoisyCycle>,
+) {
+  var noisy = started(start), requests = "", acknowledges = ""
+  for n, cycle in cycles {
+    request: Level = if n < request_known_from { :unknown } else { known(cycle.request) }
+    acknowledge: Level = if n < acknowledge_known_from {
+      :unknown
+    } else {
+      known(cycle.acknowledge)
+    }
+
+    _ = noisy.add_cycle(cycle, request, acknowledge)
+    requests.add(if request is :high { "#" } else { "_" })
+    acknowledges.add(if acknowledge is :high { "#" } else { "_" })
+  }
+
+  expect parse_changes(noisy.changes) == drawn(requests, acknowledges)
+}
+
+type Signal = clock | request | acknowledge
+
+test "a signal that becomes unknown again is reported at the first cycle that it could spoil" (
+  start: Start,
+  first: NoisyCycle,
+  more: List<NoisyCycle>,
+  spoiled: NoisyCycle,
+  signal: Signal,
+) {
+  var noisy = started(start)
+  for cycle in [first] + more {
+    _ = noisy.add_cycle(cycle, known(cycle.request), known(cycle.acknowledge))
+  }
+
+  if signal is :clock { noisy.set("c", :unknown) }
+  line = noisy.add_cycle(
+    spoiled,
+    if signal is :request { :unknown } else { known(spoiled.request) },
+    if signal is :acknowledge { :unknown } else { known(spoiled.acknowledge) },
+  )
+
+  _ = noisy.add_cycle(first, :low, :low)
+  place: Str = if signal is :clock { "before" } else { "in" }
+  problem = "the {signal.name} is unknown {place} cycle {more.size + 1}"
+  expect parse_changes(noisy.changes) fails why and why.problem == problem and why.line == line
+}
