@@ -33,7 +33,8 @@
   since cycles could be missing.
 - No reset signal is read, so a request that's outstanding at a reset stays outstanding.
 - If several pairs achieve a bound, the earliest one in the earliest trace is named.
-- An upload's files are all saved, or none is. A file that's uploaded twice is two traces.
+- An upload's files are all saved, or none is. A file that's uploaded twice is two traces, unless
+  both requests have the same `idempotency-key` and body. The second then gets 409, `already_done`.
 - A file is deleted once it has been analyzed, and only its verdict and its pairs are kept.
 - An analysis that fails through a fault of the service's is retried without end, and its trace stays
   pending until it succeeds.

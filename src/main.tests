@@ -4,6 +4,7 @@ import json
 import keys { FakeKeys }
 import multipart
 import random
+import sim
 import sql
 import tasks
 import server/access_test { Customer }
@@ -529,28 +530,57 @@ test "an account's quotas hold when requests race, and don't affect another's" {
   })
 }
 
-// This runs many times, with a different crash or other fault inside `simulate` each time.
-test "whatever fails, an upload that's acknowledged is analyzed, and saved once" {
-  set_time_limit(5m)
-  with_server(() => {
-    ann = add_member("ann")
-    (bus, content) = (add_interface(ann), csv_of("#__", "__#"))
-    reply = simulate(() => {
-      sent = send_form(ann, bus, [:file("trace", "a.csv", "", content)])
-      wait(1s)
+// Simulations try fewer cases when a run is long, so theirs start with an interface in place.
+const one_interface: Sql = """
+  insert into interface (member_id, name, allows_overlap, request_signal, acknowledge_signal)
+  values (1, 'bus', false, 'req', 'ack')
+  """
+
+fn with_interface(scene: fn()) {
+  test_db.run(main, database.Migrations.steps, inserts: [one_interface], scene)
+}
+
+// This runs many times, with a different fault inside `simulate` each time.
+fn upload_through_faults(only: [sim.FaultKind] = sim.FaultKind.all, except: [sim.FaultKind] = []) {
+  with_interface(() => {
+    (good, bad) = (csv_of("#__", "__#"), csv_of("#___", "_#_#"))
+    files: List<multipart.Part> = [:file("trace", "a", "", good), :file("trace", "b", "", bad)]
+    client = admin().with_header("idempotency-key", "the one upload")
+    reply = simulate(only, except, () => {
+      sent = send_form(client, 1, files)
+      wait(1s)  // The files are analyzed in this time.
       sent
     })
 
-    count = ann.get("/interfaces/{bus}/traces").int_at("items.size")
-    expect count <= 1
-    if reply.end is :status(202) { expect count == 1 }
-    if count == 1 {
-      id = ann.get("/interfaces/{bus}/traces").int_at("items.0.id")
-      expect verdict_of(ann, id).int_at("slowest.latency") == 2
-    }
+    // Both files were saved, or neither was. Sending them again only saves them in the second case.
+    count = test_db.rows("select id from trace").size
+    expect count == 2 or (count == 0 and reply.end is not :status(202))
+    again = send_form(client, 1, files)
+    expect if count == 0 { again.status() == 202 } else { again.text_at("code") == "already_done" }
 
-    expect test_db.rows("select trace_id from trace_pairs").size == count
+    expect becomes_true(15m, () => test_db.rows("select trace_id from trace_file").is_empty())
+    report = admin().get("/interfaces/1/bounds")
+    expect report.json_at("traces") == `{"pending":0,"accepted":1,"rejected":1,"unreadable":0}`
+    expect report.int_at("pair_count") == 1 and report.int_at("maximum.pair.latency") == 2
+    expect test_db.rows("select trace_id from trace_pairs").size == 1
   })
+}
+
+// One test would only get through some of the faults, so three share them.
+
+test "an upload is analyzed and counted once, if a request to the database is lost" {
+  set_time_limit(5m)
+  upload_through_faults(only: [:lost_request])
+}
+
+test "an upload is analyzed and counted once, if a reply from the database is lost" {
+  set_time_limit(5m)
+  upload_through_faults(only: [:lost_reply])
+}
+
+test "an upload is analyzed and counted once, through a crash or any other fault" {
+  set_time_limit(5m)
+  upload_through_faults(except: [:lost_request, :lost_reply])
 }
 
 fn set_up_member(name: Str) -> Customer {
