@@ -12,6 +12,8 @@
 - **What's an edge?** Here it's a rising one: the signal is high in a cycle, and was low in the cycle
   before. A signal that's held high is one edge. Signals count as low before the trace begins, so a
   trace that's cut from the middle of a transfer can show too short a latency, or be rejected.
+- **Is it private how many traces other engineers have?** Here it isn't. Ids are counted across all
+  accounts, so the gaps in mine show how many interfaces and traces the others have added in all.
 
 ## Rules that must always hold
 1. Every latency in every accepted trace lies within the bounds that I'm given.

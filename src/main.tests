@@ -13,6 +13,7 @@ import server/scenarios {
   Reply, TestClient, anonymous, as_user, becomes_true, day, kill, start, wait,
 }
 import server/test_db
+import server/two_worlds
 import ./pairing { Pair, Pairing }
 import ./pairing_model { model }
 
@@ -605,4 +606,42 @@ test "each route keeps members apart" {
   access_test.run(with_server, set_up_member, [
     :untested("/accounts/*"),  // Only staff can call these.
   ])
+}
+
+// The access test can't tell whose numbers a reply has, but these compare every byte. Bo has traces
+// of his own, so that there's something for Ann's to be mixed into.
+fn add_bo() -> TestClient {
+  bo = add_member("bo")
+  _ = add_trace(bo, add_interface(bo), "#___#___", "__#____#")
+  bo
+}
+
+test "nobody else can tell what's in Ann's trace" {
+  set_time_limit(5m)
+  (request, acknowledge) = each(("#________", "________#"), ("#___", "_#_#"))
+  two_worlds.run(with_server, worlds => {
+    (bo, ann) = (add_bo(), add_member("ann"))
+    bus = add_interface(ann)
+    _ = worlds.secretly_either(
+      owner: ann,
+      outsiders: [bo, anonymous()],
+      () => verdict_of(ann, upload(ann, bus, csv_of("#_", "#_"), "one.csv")),
+      () => verdict_of(ann, upload(ann, bus, csv_of(request, acknowledge), "other.csv")),
+    )
+  })
+}
+
+test "nobody else can tell that Ann has an interface and a trace, except by a new id" {
+  set_time_limit(5m)
+
+  // Ids are counted across accounts (see NOTES.md). The test above has these two routes as well.
+  adding_routes: List<Str> = ["POST /interfaces", "POST /interfaces/:id/traces"]
+  two_worlds.run(with_server, except: adding_routes, worlds => {
+    (bo, ann) = (add_bo(), add_member("ann"))
+    _ = worlds.secretly(
+      owner: ann,
+      outsiders: [bo, anonymous()],
+      () => verdict_of(ann, upload(ann, add_interface(ann), csv_of("#_", "#_"))),
+    )
+  })
 }
