@@ -29,6 +29,7 @@
 - An interface can't be changed, because its traces were judged by what it says. Its three signals
   need different names.
 - A file that can't be read is `unreadable`, even if its pairing broke before the bad line.
+- A CSV file is unreadable if its interface has a request or an acknowledge that's named `cycle`.
 - In a VCD, a request or an acknowledge that's x or z counts as low until it's first sampled as low
   or high. After that, an unknown sample makes the file unreadable, since it could hide an edge.
 - A VCD is also unreadable if its clock becomes unknown, as at `$dumpoff`, and later rises again,

@@ -17,6 +17,9 @@ fn read_rows(text: Str, request: Str, acknowledge: Str) -> Waveform {
   cycle_column = find_column(reader, "cycle")
   request_column = find_column(reader, request)
   acknowledge_column = find_column(reader, acknowledge)
+  if cycle_column == request_column or cycle_column == acknowledge_column {
+    fail unreadable(reader, "in CSV, a signal can't be named cycle")
+  }
 
   var trace = Waveform.new()
   while reader.next() {

@@ -17,6 +17,14 @@ test "the header needs all three columns, once each" {
   }
 }
 
+test "the cycles aren't read as a signal's levels" {
+  (request, acknowledge) = each(("cycle", "ack"), ("req", "cycle"))
+  expect parse("cycle,req,ack\n0,0,0\n1,1,1\n", request, acknowledge) fails Unreadable {
+    line: 1,
+    problem: "in CSV, a signal can't be named cycle",
+  }
+}
+
 test "a bad row is reported by its line" {
   row = each("6,x,0", "6,1,2", "6,,0", "6,1", "6,1,0,0", "6,\"1,0", "5,0,0", "4,0,0", "-6,0,0")
   expect parse_usual("cycle,req,ack\n5,1,0\n{row}\n") fails Unreadable { line: 3, .. }
@@ -37,4 +45,25 @@ test "any levels are read back" (levels: List<(Bool, Bool)>) {
   }
 
   expect parse_usual(text) == expected
+}
+
+test "leaving out rows where nothing changes, or moving columns, makes no difference" (
+  rows: List<(Bool, Bool, Bool)>,
+) {
+  order = each([0, 1, 2, 3], [3, 2, 1, 0], [2, 0, 3, 1])
+  names: List<Str> = ["cycle", "req", "ack", "nack"]
+  var text = order.map(column => names[column]).join(","), requests = "", acknowledges = ""
+  var held = (false, false)
+  for cycle, (request, acknowledge, is_left_out) in rows {
+    if not is_left_out {
+      held = (request, acknowledge)
+      cells = [cycle, if request { 1 } else { 0 }, if acknowledge { 1 } else { 0 }, cycle % 2]
+      text.add("\n{order.map(column => "{cells[column]}").join(",")}")
+    }
+
+    requests.add(if held.0 { "#" } else { "_" })
+    acknowledges.add(if held.1 { "#" } else { "_" })
+  }
+
+  expect parse_usual(text).edges == drawn(requests, acknowledges).edges
 }
