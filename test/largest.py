@@ -1,5 +1,5 @@
 #!/usr/bin/env python3
-"""Runs the built server on the largest uploads, on many at once, and through a kill."""
+"""Runs the built server on the largest uploads, on many requests at once, and through a kill."""
 import itertools
 import json
 import os
@@ -137,6 +137,24 @@ def many_uploads_at_once():
     assert latencies(report) == (1, 1200) and report["pair_count"] == 1200, report
 
 
+def deletions_race_the_analyses():
+    def churn(latency):
+        # The pause lets a deletion fall before, in or after the transaction that saves a verdict.
+        content = b"cycle,req,ack\n0,1,0\n%d,0,1\n" % latency
+        doomed_interface = add_interface()
+        upload(doomed_interface, [content] * 5)
+        [_, doomed_trace] = upload(interface, [content, b"cycle,req,ack\n0,1,0\n999,0,1\n"])
+        time.sleep(latency % 20 / 200)
+        call("DELETE", f"/traces/{doomed_trace}")
+        call("DELETE", f"/interfaces/{doomed_interface}")
+
+    interface = add_interface()
+    with ThreadPoolExecutor(8) as pool:
+        list(pool.map(churn, range(1, 201)))
+    report = settled_bounds(interface)
+    assert latencies(report) == (1, 200) and report["pair_count"] == 200, report
+
+
 server = start()
 try:
     wait_for(is_up)
@@ -146,6 +164,7 @@ try:
         the_largest_nonsense_gets_a_verdict,
         large_uploads_at_once,
         many_uploads_at_once,
+        deletions_race_the_analyses,
     ]:
         began = time.monotonic()
         check()
