@@ -24,6 +24,7 @@
 5. A rejected trace never affects the bounds.
 6. Once my upload is acknowledged, it's analyzed and counted once, even if the server crashes.
 7. No other engineer sees or changes my interfaces and traces.
+8. A trace's verdict agrees with the latencies that I can download, and never changes once it's given.
 
 ## Other rules
 - An interface can't be changed, because its traces were judged by what it says. Its three signals

@@ -62,7 +62,8 @@ pub spec fn are_tightest(found: Bounds, traces: [Judged], pairs: [[Pair]]) -> Bo
   }
 }
 
-// `verdicts.judge` claims this of each verdict that it gives.
+// `verdicts.judge` claims this of each verdict that it gives, and the database checks it of each
+// that it saves.
 pub spec fn are_summarized(traces: [Judged], pairs: [[Pair]]) -> Bool {
   traces.size == pairs.size and every i in 0..traces.size {
     if traces[i].verdict is :accepted(summary) { verdicts.summarizes(summary, pairs[i]) }
