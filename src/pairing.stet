@@ -40,9 +40,11 @@ pub fn pair_edges(trace: Waveform, allows_overlap: Bool) -> Pairing {
   for at, edges in trace.edges {
     invariant requests == request_cycles(trace.edges[..at])
     invariant pairs.map(pair => pair.acknowledge_cycle) == acknowledge_cycles(trace.edges[..at])
+    invariant keeps_rules(trace.edges, at, allows_overlap)
+
+    // Requests are answered in the order that they were made.
     invariant pairs.size <= requests.size
     invariant every n in 0..pairs.size { pairs[n].request_cycle == requests[n] }
-    invariant keeps_rules(trace.edges, at, allows_overlap)
 
     if edges.request { requests.push(edges.cycle) }
     if edges.acknowledge {
