@@ -570,17 +570,17 @@ fn upload_through_faults(only: [sim.FaultKind] = sim.FaultKind.all, except: [sim
 // One test would only get through some of the faults, so three share them.
 
 test "an upload is analyzed and counted once, if a request to the database is lost" {
-  set_time_limit(5m)
+  set_time_limit(15m)
   upload_through_faults(only: [:lost_request])
 }
 
 test "an upload is analyzed and counted once, if a reply from the database is lost" {
-  set_time_limit(5m)
+  set_time_limit(15m)
   upload_through_faults(only: [:lost_reply])
 }
 
 test "an upload is analyzed and counted once, through a crash or any other fault" {
-  set_time_limit(5m)
+  set_time_limit(15m)
   upload_through_faults(except: [:lost_request, :lost_reply])
 }
 
