@@ -71,6 +71,18 @@ test "a whole path wins over the end of a longer one, and two signals may be one
   expect parse(text, named()) == drawn("#", "#")
 }
 
+test "a scope with no name doesn't hide the declaration after it" {
+  text = """
+    $scope module $end $var wire 1 r req $end
+    $scope module dut $end $var wire 1 z req $end $upscope $end
+    $var wire 1 c clk $end $var wire 1 a ack $end
+    $upscope $end $enddefinitions $end
+    0c 1r 0z 0a #1 1c
+    """
+
+  expect parse(text, named()) == drawn("#", "_")
+}
+
 test "only a clock that goes from low to high between two times makes a cycle" {
   expect parse_changes("#0 1c 1r 0a #1 0c #2 1c 0c #3 Hc Lr #3 #4 1c #5 0c #6 1a #6 1c")
     == drawn("#_", "__")
