@@ -42,6 +42,23 @@ fn Words.unreadable(self, take problem: Text) -> Unreadable { Unreadable { line:
 
 // ## Declarations
 
+// The next word of a declaration, or none at its end. One that ran on would hide the next.
+fn Words.field(edit self) -> Str? {
+  match @required() {
+    "$end" => none
+    "$scope" | "$upscope" | "$var" | "$enddefinitions" => fail @unreadable("$end was expected")
+    word => word
+  }
+}
+
+fn Words.required_field(edit self) -> Str {
+  @field() else fail @unreadable("the declaration ends too soon")
+}
+
+fn Words.skip_fields(edit self) {
+  while @field() is not none {}
+}
+
 // Changes refer to a variable by its code. Variables that are the same net may share one.
 data Variable { code: Text, is_one_bit: Bool, line: Size }
 
@@ -79,14 +96,18 @@ fn read_declarations(edit words: Words, names: Signals<Text>) -> Signals<Text> {
   loop {
     match words.required() {
       "$scope" => {
-        _ = words.required()  // its kind
+        _ = words.required_field()  // its kind
         outer_sizes.push(path.size)
-        path.add(".{words.required()}")
-        words.skip_command()
+
+        // A scope with no name adds nothing to the path.
+        if words.field() is some(name) {
+          path.add(".{name}")
+          words.skip_fields()
+        }
       }
       "$upscope" => {
         path.truncate(outer_sizes.pop() else fail words.unreadable("there's no scope to leave"))
-        words.skip_command()
+        words.skip_fields()
       }
       "$var" => read_variable(edit words, edit path, edit searches)
       "$enddefinitions" => break
@@ -95,7 +116,7 @@ fn read_declarations(edit words: Words, names: Signals<Text>) -> Signals<Text> {
     }
   }
 
-  words.skip_command()
+  if words.required() != "$end" { fail words.unreadable("$end was expected") }
   Signals {
     clock: searches[0].code(words),
     request: searches[1].code(words),
@@ -106,20 +127,19 @@ fn read_declarations(edit words: Words, names: Signals<Text>) -> Signals<Text> {
 // The variable's name is added to `path` and taken off again, since a path can be too long to copy
 // for each variable.
 fn read_variable(edit words: Words, edit path: Text, edit searches: [Search]) {
-  _ = words.required()  // its kind
-  is_one_bit = words.required() == "1"
-  code: Text = words.required()
+  _ = words.required_field()  // its kind
+  is_one_bit = words.required_field() == "1"
+  code: Text = words.required()  // It may be any word, even a keyword.
   variable = Variable { code, is_one_bit, line: words.line }
   scope_size = path.size
-  path.add(".{words.required()}")
+  path.add(".{words.required_field()}")
   for edit search in searches { search.consider(path, variable) }
 
   // One bit of a bus is declared as `req [2]`, and can also be asked for as req[2].
-  selection = words.required()
-  if selection != "$end" {
+  if words.field() is some(selection) {
     path.add(selection)
     for edit search in searches { search.consider(path, variable) }
-    words.skip_command()
+    words.skip_fields()
   }
 
   path.truncate(scope_size)
