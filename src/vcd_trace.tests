@@ -71,6 +71,13 @@ test "a whole path wins over the end of a longer one, and two signals may be one
   expect parse(text, named()) == drawn("#", "#")
 }
 
+test "one variable isn't read as two of the signals" {
+  expect parse(dump, named("tb.ack")) fails Unreadable {
+    line: 15,
+    problem: "ack names the same variable as another signal",
+  }
+}
+
 test "a scope with no name doesn't hide the declaration after it" {
   text = """
     $scope module $end $var wire 1 r req $end
