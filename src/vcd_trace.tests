@@ -198,6 +198,26 @@ test "a name finds the net that was declared under it, if there's just one" (
   }
 }
 
+test "signals may share a net, but never a variable" (declarations: List<Declaration>) {
+  (lines, variables) = header_of(declarations)
+  for one in some_names {
+    for other in some_names {
+      (ones, others) = (meant_by(one, variables), meant_by(other, variables))
+      is_readable = only_code(ones) is not none
+        and only_code(others) is not none
+        and not ones.any(variable => others.has(variable))
+
+      for names in [
+        Signals { clock: "clk", request: copy one, acknowledge: copy other },
+        Signals { clock: copy one, request: copy other, acknowledge: "ack" },
+        Signals { clock: copy one, request: "ack", acknowledge: copy other },
+      ] {
+        expect (codes_in(lines, names) is not none) == is_readable
+      }
+    }
+  }
+}
+
 test "a declaration that has lost its end, or a variable its name, is never read past" (
   declarations: List<Declaration>,
 ) {
