@@ -59,8 +59,9 @@ fn Words.skip_fields(edit self) {
   while @field() is not none {}
 }
 
-// Changes refer to a variable by its code. Variables that are the same net may share one.
-data Variable { code: Text, is_one_bit: Bool, line: Size }
+// Changes refer to a variable by its code. Variables that are the same net may share one, so
+// they're told apart by `place`, which is how much of the file follows.
+data Variable { place: Size, code: Text, is_one_bit: Bool, line: Size }
 
 // The variables whose path is `name`, and those whose path only ends with it.
 type Search { name: Text, exact: List<Variable> = [], partial: List<Variable> = [] }
@@ -71,8 +72,12 @@ fn Search.consider(edit self, path: Str, variable: Variable) {
   if scope == "." { @exact.push(variable) } else if scope.ends_with(".") { @partial.push(variable) }
 }
 
+fn Search.matches(self) -> [Variable] {
+  if @exact.is_empty() { @partial[..] } else { @exact[..] }
+}
+
 fn Search.code(self, words: Words) -> Text {
-  matches = if @exact.is_empty() { @partial[..] } else { @exact[..] }
+  matches = @matches()
   first = matches.first() else fail words.unreadable("no signal is named {@name}")
   if matches.first_where(variable => variable.code != first.code) is some(other) {
     fail Unreadable { line: other.line, problem: "several signals are named {@name}" }
@@ -83,6 +88,19 @@ fn Search.code(self, words: Words) -> Text {
   }
 
   first.code
+}
+
+// Names such as req and tb.req can find the same variable, whose edges would answer themselves.
+fn refuse_shared_variables(searches: [Search]) {
+  var places = Set<Size>()
+  for search in searches {
+    for variable in search.matches() {
+      if not places.add(variable.place) {
+        problem = "{search.name} names the same variable as another signal"
+        fail Unreadable { line: variable.line, problem }
+      }
+    }
+  }
 }
 
 fn read_declarations(edit words: Words, names: Signals<Text>) -> Signals<Text> {
@@ -117,6 +135,7 @@ fn read_declarations(edit words: Words, names: Signals<Text>) -> Signals<Text> {
   }
 
   if words.required() != "$end" { fail words.unreadable("$end was expected") }
+  refuse_shared_variables(searches)
   Signals {
     clock: searches[0].code(words),
     request: searches[1].code(words),
@@ -130,7 +149,7 @@ fn read_variable(edit words: Words, edit path: Text, edit searches: [Search]) {
   _ = words.required_field()  // its kind
   is_one_bit = words.required_field() == "1"
   code: Text = words.required()  // It may be any word, even a keyword.
-  variable = Variable { code, is_one_bit, line: words.line }
+  variable = Variable { place: words.rest.size, code, is_one_bit, line: words.line }
   scope_size = path.size
   path.add(".{words.required_field()}")
   for edit search in searches { search.consider(path, variable) }
