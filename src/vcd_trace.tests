@@ -78,6 +78,16 @@ test "one variable isn't read as two of the signals" {
   }
 }
 
+test "an event isn't read as a level" {
+  text = """
+    $var reg 1 c clk $end $var reg 1 a ack $end
+    $var event 1 r req $end $enddefinitions $end
+    0c 1r 0a #1 1c #2 0c #3 1c #4 0c 1r #5 1c
+    """
+
+  expect parse(text, named()) fails Unreadable { line: 2, problem: "req isn't one bit" }
+}
+
 test "a scope with no name doesn't hide the declaration after it" {
   text = """
     $scope module $end $var wire 1 r req $end
