@@ -88,6 +88,32 @@ test "an event isn't read as a level" {
   expect parse(text, named()) fails Unreadable { line: 2, problem: "req isn't one bit" }
 }
 
+test "any kind of variable shows each of its pulses, or else is unreadable" {
+  // IEEE 1364's kinds and three of SystemVerilog's, each with how its rise and its fall are
+  // written.
+  levels = "reg wire tri tri0 tri1 triand trior trireg wand wor supply0 supply1 parameter logic bit"
+  others: List<(Str, Str, Str)> = [
+    ("event 1", "1r", ""),
+    ("real 1", "r1 r", "r0 r"),
+    ("realtime 1", "r1 r", "r0 r"),
+    ("integer 32", "b1 r", "b0 r"),
+    ("time 64", "b1 r", "b0 r"),
+    ("string 1", "s1 r", "s0 r"),
+  ]
+
+  for kind in levels.words() {
+    expect two_pulses("{kind} 1", "1r", "0r") == drawn("#_#", "___")
+  }
+
+  for (kind, rise, fall) in others { expect two_pulses(kind, rise, fall) fails Unreadable { .. } }
+}
+
+fn two_pulses(kind_and_size: Str, rise: Str, fall: Str) -> Waveform {
+  header = "$var reg 1 c clk $end $var {kind_and_size} r req $end $var reg 1 a ack $end"
+  changes = "0c 0a {rise} #1 1c #2 0c {fall} #3 1c #4 0c {rise} #5 1c"
+  parse("{header} $enddefinitions $end {changes}", named())
+}
+
 test "a scope with no name doesn't hide the declaration after it" {
   text = """
     $scope module $end $var wire 1 r req $end
