@@ -146,8 +146,9 @@ fn read_declarations(edit words: Words, names: Signals<Text>) -> Signals<Text> {
 // The variable's name is added to `path` and taken off again, since a path can be too long to copy
 // for each variable.
 fn read_variable(edit words: Words, edit path: Text, edit searches: [Search]) {
-  _ = words.required_field()  // its kind
-  is_one_bit = words.required_field() == "1"
+  // An event is declared with a size of 1, but has no level, and is never written as low.
+  (kind, size) = (words.required_field(), words.required_field())
+  is_one_bit = size == "1" and kind != "event"
   code: Text = words.required()  // It may be any word, even a keyword.
   variable = Variable { place: words.rest.size, code, is_one_bit, line: words.line }
   scope_size = path.size
