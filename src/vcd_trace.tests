@@ -151,6 +151,10 @@ test "an unknown value that could hide an edge or a cycle makes the file unreada
   expect parse_changes("{start}xr #3 1r #4 1c #5 $dumpoff xc xr xa $end") == drawn("_#", "__")
 }
 
+test "the clock edge at which dumping stops is still a cycle" {
+  expect parse_changes("0c 1r 0a #1 1c #2 0c 1a #3 1c $dumpoff xc xr xa $end") == drawn("##", "_#")
+}
+
 test "a malformed file is reported by its line" {
   change = each("#4", "#", "#-1", "#6.5", "1", "2r", "é", "b10 r", "b2 r", "r1.0 r", "b1", "$var")
   expect parse_changes("#5\n{change}\n") fails Unreadable { line: 3, .. }
