@@ -378,6 +378,23 @@ test "only the level just before each edge counts, and one that isn't known yet 
   expect parse_changes(noisy.changes) == drawn(requests, acknowledges)
 }
 
+test "stopping a dump at any point keeps all that it has shown" (
+  start: Start,
+  cycles: List<NoisyCycle>,
+) {
+  var noisy = started(start)
+  for cycle in cycles.first_items(4) {
+    _ = noisy.add_cycle(cycle, known(cycle.request), known(cycle.acknowledge))
+  }
+
+  var shown = ""
+  for word in noisy.changes.words() {
+    shown.add(" {word}")
+    expected = parse_changes(shown) catch _ { continue }  // It ends inside a change.
+    expect parse_changes("{shown} $dumpoff xc xr xa $end") == expected
+  }
+}
+
 type Signal = clock | request | acknowledge
 
 test "a signal that becomes unknown again is reported at the first cycle that it could spoil" (
