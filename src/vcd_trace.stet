@@ -236,7 +236,10 @@ fn read_changes(edit words: Words, codes: Signals<Text>) -> Waveform {
   while words.next() is some(word) {
     match word {
       "$dumpvars" | "$dumpall" | "$dumpon" | "$end" => {}
-      "$dumpoff" => sampler.now = all_unknown
+      "$dumpoff" => {
+        sampler.end_step()  // The clock may have just risen, and that isn't undone.
+        sampler.now = all_unknown
+      }
       "$comment" => words.skip_command()
       _ if word.strip_prefix("#") is some(digits) => {
         next_time = digits.to_u64() else fail words.unreadable("a time must be a whole number")
