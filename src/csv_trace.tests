@@ -17,6 +17,10 @@ test "the header needs all three columns, once each" {
   }
 }
 
+test "two other columns may have the same name" {
+  expect parse_usual("cycle,req,data,ack,data\n0,1,a,0,b\n1,0,a,1,b\n") == drawn("#_", "_#")
+}
+
 test "the cycles aren't read as a signal's levels" {
   (request, acknowledge) = each(("cycle", "ack"), ("req", "cycle"))
   expect parse("cycle,req,ack\n0,0,0\n1,1,1\n", request, acknowledge) fails Unreadable {
