@@ -71,3 +71,25 @@ test "leaving out rows where nothing changes, or moving columns, makes no differ
 
   expect parse_usual(text).edges == drawn(requests, acknowledges).edges
 }
+
+type Column = cycle | req | ack | data | blank
+
+test "a header is read exactly when it has each of the three columns once" (
+  others: List<(Column, u8)>,
+) {
+  var columns: List<Column> = [:cycle, :req, :ack]
+  for (column, place) in others { columns.insert(Int(place) % (columns.size + 1), column) }
+  header = columns.map(column => if column is :blank { "" } else { column.name }).join(",")
+  row = columns.map(column => match column {
+    :cycle | :ack => "0"
+    :req => "1"
+    :data | :blank => "x"
+  })
+
+  text = "{header}\n{row.join(",")}"
+  if others.all(((column, _)) => column is :data | :blank) {
+    expect parse_usual(text) == drawn("#", "_")
+  } else {
+    expect parse_usual(text) fails Unreadable { line: 1, .. }
+  }
+}
