@@ -12,8 +12,11 @@ pub fn parse(text: Str, request: Str, acknowledge: Str) -> Waveform {
 }
 
 fn read_rows(text: Str, request: Str, acknowledge: Str) -> Waveform {
-  var reader = csv.named_reader(text, ',', max_cells: max_columns)
-  reader.rename_columns(name => copy name.trim())
+  // A `named_reader` would refuse a header that repeats the name of a column that's ignored.
+  var reader = csv.reader(text, ',')
+  reader.max_cells = max_columns
+  if not reader.next() { fail unreadable(reader, "the file has no header") }
+  column_count = reader.row.size
   cycle_column = find_column(reader, "cycle")
   request_column = find_column(reader, request)
   acknowledge_column = find_column(reader, acknowledge)
@@ -23,11 +26,15 @@ fn read_rows(text: Str, request: Str, acknowledge: Str) -> Waveform {
 
   var trace = Waveform.new()
   while reader.next() {
+    if reader.row.size != column_count {
+      fail unreadable(reader, "a row has a different number of cells than the header")
+    }
+
     sample = Sample {
       cycle: parse_cycle(reader.row[cycle_column])
         else fail unreadable(reader, "the cycle must be a whole number, from 0 to 2^63 - 1"),
-      request: level_in(reader, request_column),
-      acknowledge: level_in(reader, acknowledge_column),
+      request: level_in(reader, request_column, request),
+      acknowledge: level_in(reader, acknowledge_column, acknowledge),
     }
 
     if not trace.record(sample) { fail unreadable(reader, "the cycles must increase") }
@@ -36,18 +43,23 @@ fn read_rows(text: Str, request: Str, acknowledge: Str) -> Waveform {
   trace
 }
 
+// The reader is at the header.
 fn find_column(reader: csv.Reader, name: Str) -> Size {
-  reader.names.find_where(column => column == name)
+  if reader.row.count(cell => cell.trim() == name) > 1 {
+    fail unreadable(reader, "several columns are named {name}")
+  }
+
+  reader.row.find_where(cell => cell.trim() == name)
     else fail unreadable(reader, "no column is named {name}")
 }
 
 fn parse_cycle(cell: Str) -> Cycle? { Cycle.of(try cell.trim().to_int()) }
 
-fn level_in(reader: csv.Reader, column: Size) -> Bool {
+fn level_in(reader: csv.Reader, column: Size, name: Str) -> Bool {
   match reader.row[column].trim() {
     "0" => false
     "1" => true
-    else => fail unreadable(reader, "{reader.names[column]} must be 0 or 1")
+    else => fail unreadable(reader, "{name} must be 0 or 1")
   }
 }
 
