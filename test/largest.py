@@ -12,6 +12,7 @@ from concurrent.futures import ThreadPoolExecutor
 TOKEN = "a token that is only for this test"
 MAX_UPLOAD = 32 << 20
 MAX_FILE = MAX_UPLOAD - 200  # The rest is for the form around it.
+MAX_TRACES = 50_000
 opener = urllib.request.build_opener(urllib.request.ProxyHandler({}))
 
 
@@ -20,6 +21,10 @@ def call(method, path, body=None, content_type="application/json"):
     request = urllib.request.Request(os.environ["URL"] + path, body, headers, method=method)
     with opener.open(request, timeout=120) as reply:
         return reply.read()
+
+
+def run_sql(statement):
+    subprocess.run(["psql", os.environ["DATABASE_URL"], "-Xqc", statement], check=True)
 
 
 def wait_for(condition):
@@ -41,8 +46,9 @@ def start():
     return subprocess.Popen([os.environ["PROGRAM"]], env={**os.environ, "ADMIN_TOKEN": TOKEN})
 
 
-def add_interface():
-    return json.loads(call("POST", "/interfaces", b'{"name":"bus","allows_overlap":true}'))["id"]
+def add_interface(**signals):
+    body = json.dumps({"name": "bus", "allows_overlap": True, **signals}).encode()
+    return json.loads(call("POST", "/interfaces", body))["id"]
 
 
 def upload(interface, files):
@@ -155,6 +161,26 @@ def deletions_race_the_analyses():
     assert latencies(report) == (1, 200) and report["pair_count"] == 200, report
 
 
+def the_most_and_wordiest_traces_are_reported():
+    # JSON writes the first of these characters as six bytes, and CSV writes the second as two.
+    for character in ["\x01", '"']:
+        interface = add_interface(request_signal=character * 1000)
+        [trace] = upload(interface, [b"cycle,ack\n"])
+        settled_bounds(interface)
+
+        # To upload and analyze this many would take over a minute.
+        for count in [999] + [1000] * (MAX_TRACES // 1000 - 1):
+            run_sql(f"""
+                insert into trace (member_id, interface_id, file_name, verdict)
+                select member_id, interface_id, repeat('"', 1000), verdict
+                from trace, generate_series(1, {count}) where id = {trace}""")
+
+        assert settled_bounds(interface)["traces"]["unreadable"] == MAX_TRACES
+        assert call("GET", f"/interfaces/{interface}/bounds.csv").count(b"\n") == 1
+        assert call("GET", f"/interfaces/{interface}/traces.csv").count(b"\n") == 1 + MAX_TRACES
+        call("DELETE", f"/interfaces/{interface}")
+
+
 server = start()
 try:
     wait_for(is_up)
@@ -165,6 +191,7 @@ try:
         large_uploads_at_once,
         many_uploads_at_once,
         deletions_race_the_analyses,
+        the_most_and_wordiest_traces_are_reported,
     ]:
         began = time.monotonic()
         check()
