@@ -45,6 +45,10 @@ pub fn run() {
   Analyses {}.run(:exact, load_and_analyze, save, options)
 }
 
+// Each report reads the verdicts of up to 50,000 traces at once, and JSON can take six bytes for
+// one.
+const max_problem_bytes = 200
+
 data Analysis { verdict: Verdict, pairs: List<Pair> = [] }
 data Upload is Row { interface: Interface, content: List<u8> }
 
@@ -76,6 +80,9 @@ fn analyze(content: [u8], interface: Interface) -> Analysis {
   }
 
   claim if parse(content, interface) fails why { result.verdict == :unreadable(why) }
+
+  // Whatever the file and the interface have in them, the verdict is small.
+  claim if result.verdict is :unreadable(why) { why.problem.size <= max_problem_bytes }
 
   // The verdict sums up the same pairs that can be downloaded.
   claim if result.verdict is :accepted(summary) {
