@@ -100,8 +100,25 @@ fn analyze(content: [u8], interface: Interface) -> Analysis {
   }
 }
 
-// Bytes that aren't UTF-8 are let through, since they do no harm in a comment or another signal.
 fn parse(content: [u8], interface: Interface) -> Waveform fails Unreadable {
+  claim if fails Unreadable(why) { why.problem.size <= max_problem_bytes }
+
+  parse_either_format(content, interface) catch e {
+    fail Unreadable { line: e.line, problem: shortened(e.problem) }
+  }
+}
+
+// A problem is only long if it quotes a long name, which may be at either end.
+fn shortened(problem: Str) -> Text {
+  claim result.size <= max_problem_bytes
+
+  if problem.size <= max_problem_bytes { return problem }
+  half = (max_problem_bytes - "…".size) / 2
+  problem.first_bytes(half) + "…" + problem.last_bytes(half)
+}
+
+// Bytes that aren't UTF-8 are let through, since they do no harm in a comment or another signal.
+fn parse_either_format(content: [u8], interface: Interface) -> Waveform fails Unreadable {
   text = content.utf8_lossy()
   (request, acknowledge) = (interface.request_signal, interface.acknowledge_signal)
   if not vcd_trace.is_vcd(text) { return csv_trace.parse(text, request, acknowledge) }
