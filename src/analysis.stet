@@ -31,6 +31,9 @@ pub fn enqueue(edit tx: Tx, owner: auth.Owner, trace_id: Int) {
   Analyses {}.add(edit tx, owner, Wanted { trace_id })
 }
 
+// The jobs that are waiting or running, including those whose traces have been deleted.
+pub fn job_count(edit tx: Tx, owner: auth.Owner) -> Int { Analyses {}.count_for(edit tx, owner) }
+
 // A bad file gets a verdict, so a try only fails through a fault of the service's own. Giving up
 // would leave its trace pending for good. Few run at once, since each holds a whole file.
 pub fn run() {

@@ -80,29 +80,38 @@ fn upload(
   for file in form.files {
     file_name = file.header.client_file_name
     if file_name.size > max_file_name_bytes { fail error.bad_request("a file's name is too long") }
-    trace = row.required(tx.execute_one<Trace>("""
-      insert into {access.traces(owner)} (interface_id, file_name, verdict)
-      values ({interface.id}, {file_name}, {json.AsText(Verdict.pending)})
-      returning *
-      """))
-
-    tx.execute(
-      "insert into {access.trace_files(owner)} (trace_id, content) values ({trace.id}, {file.content})"
-    )
-
-    analysis.enqueue(edit tx, owner, trace.id.value)
-    items.push(trace.view())
+    items.push(add_trace(edit tx, owner, interface.id, file_name, file.content).view())
   }
 
   enforce_quota(edit tx, owner)
   Accepted(Uploaded { items })
 }
 
+fn add_trace(
+  edit tx: Tx,
+  owner: auth.Owner,
+  interface_id: Id<Interfaces>,
+  file_name: Str,
+  content: [u8],
+) -> Trace {
+  trace = row.required(tx.execute_one<Trace>("""
+    insert into {access.traces(owner)} (interface_id, file_name, verdict)
+    values ({interface_id}, {file_name}, {json.AsText(Verdict.pending)})
+    returning *
+    """))
+
+  tx.execute(
+    "insert into {access.trace_files(owner)} (trace_id, content) values ({trace.id}, {content})"
+  )
+
+  analysis.enqueue(edit tx, owner, trace.id.value)
+  trace
+}
+
 // This comes after the inserts, so that an account's uploads only take turns for the count.
-fn enforce_quota(edit tx: Tx, owner: auth.Owner) {
+fn enforce_quota(edit tx: Tx, owner: auth.Owner, quota: Int = max_traces_per_account) {
   tx.lock(owner)
-  if row.required(tx.one<Int>("select count(*) from {access.traces(owner)}"))
-      > max_traces_per_account {
+  if row.required(tx.one<Int>("select count(*) from {access.traces(owner)}")) > quota {
     fail error.conflict("the account would have too many traces", code: "quota")
   }
 }
