@@ -114,6 +114,11 @@ fn enforce_quota(edit tx: Tx, owner: auth.Owner, quota: Int = max_traces_per_acc
   if row.required(tx.one<Int>("select count(*) from {access.traces(owner)}")) > quota {
     fail error.conflict("the account would have too many traces", code: "quota")
   }
+
+  // A deleted trace's job stays queued, so uploading and deleting could fill the queue.
+  if analysis.job_count(edit tx, owner) > quota {
+    fail error.conflict("the account has too many analyses waiting, so try later", code: "quota")
+  }
 }
 
 fn list_traces(
