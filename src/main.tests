@@ -142,6 +142,17 @@ test "an upload that's refused saves nothing" {
   })
 }
 
+test "an upload under a key that's been used saves nothing, even if its files differ" {
+  with_server(() => {
+    ann = add_member("ann")
+    (bus, keyed) = (add_interface(ann), ann.with_header("idempotency-key", "run 1"))
+    _ = upload(keyed, bus, csv_of("#_", "_#"))
+    other = csv_of("#__", "__#")
+    expect send_form(keyed, bus, [:file("trace", "b", "", other)]).text_at("code") == "already_done"
+    expect test_db.rows("select id from trace").size == 1
+  })
+}
+
 test "a trace is judged by its own interface's rule on overlap" {
   with_server(() => {
     (ann, content) = (add_member("ann"), csv_of("#_#____#", "___#__#_"))
@@ -596,16 +607,14 @@ fn set_up_member(name: Str) -> Customer {
     _ = member.get("{list}?after={member.get("{list}?limit=1").text_at("next")}")
   }
 
-  Customer { people: [member] }
+  Customer { people: [member], staff: [admin()], staff_only: ["/accounts/*"] }
 }
 
 // This finds each route by itself, and fails if one member can see or change another's data. If it
 // can't make a request work, send that route one in the set-up.
 test "each route keeps members apart" {
   set_time_limit(5m)
-  access_test.run(with_server, set_up_member, [
-    :untested("/accounts/*"),  // Only staff can call these.
-  ])
+  access_test.run(with_server, set_up_member)
 }
 
 // The access test can't tell whose numbers a reply has, but these compare every byte. Bo has traces
