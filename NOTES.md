@@ -12,6 +12,19 @@
 - **What's an edge?** Here it's a rising one: the signal is high in a cycle, and was low in the cycle
   before. A signal that's held high is one edge. Signals count as low before the trace begins, so a
   trace that's cut from the middle of a transfer can show too short a latency, or be rejected.
+- **Should an unknown value at the start of a dump make it unreadable?** Here a request or an
+  acknowledge that's x or z counts as low until it's first sampled as low or high. That lets a reset
+  pass, but if the acknowledge is still unknown after a request, a lost answer can make the maximum
+  too high. The alternative is to refuse a dump in which one is high while the other is unknown.
+- **Should a reset cancel the outstanding requests?** Here no reset signal is read. If a request at
+  cycle 0 is dropped by a reset, and one at 100 is answered at 102, the trace shows a latency of
+  102, or is rejected where overlap is forbidden. The alternative is an optional reset signal.
+- **Should an upload that reuses an `idempotency-key` be compared with the first?** Here it isn't.
+  It gets 409, `already_done`, and saves nothing, even if its files differ. So a client that reuses
+  a key by mistake can think that a trace was counted. The alternative is to keep a hash of the
+  files.
+- **Should an account's disk space be limited?** Here only its traces are counted, and 50,000 of the
+  largest would be about 1.6 TB before they're analyzed.
 - **Is it private how many traces other engineers have?** Here it isn't. Ids are counted across all
   accounts, so the gaps in mine show how many interfaces and traces the others have added in all.
 
@@ -31,17 +44,23 @@
   need different names.
 - A file that can't be read is `unreadable`, even if its pairing broke before the bad line.
 - A CSV file is unreadable if its interface has a request or an acknowledge that's named `cycle`.
-- In a VCD, a request or an acknowledge that's x or z counts as low until it's first sampled as low
-  or high. After that, an unknown sample makes the file unreadable, since it could hide an edge.
+- A VCD is unreadable if two of the three names find the same variable, as `req` and `tb.req` can.
+  Two variables that are one net are read.
+- A VCD is unreadable if its request or its acknowledge is sampled as x or z once it has been known,
+  since that could hide an edge.
 - A VCD is also unreadable if its clock becomes unknown, as at `$dumpoff`, and later rises again,
-  since cycles could be missing.
-- No reset signal is read, so a request that's outstanding at a reset stays outstanding.
+  since cycles could be missing. A rise that's written before `$dumpoff`, at the same time, counts.
+- In a VCD, a scope with no name adds nothing to a signal's path.
+- An unreadable trace's `problem` has at most 200 bytes, and a longer one loses its middle.
 - If several pairs achieve a bound, the earliest one in the earliest trace is named.
 - An upload's files are all saved, or none is. A file that's uploaded twice is two traces, unless
-  both requests have the same `idempotency-key` and body. The second then gets 409, `already_done`.
+  both requests have the same `idempotency-key`.
+- A part of an upload that has no file name isn't a trace, and is ignored.
 - A file is deleted once it has been analyzed, and only its verdict and its pairs are kept.
 - An analysis that fails through a fault of the service's is retried without end, and its trace stays
   pending until it succeeds.
 - Staff manage accounts, and have no route to other people's traces, though they can issue a token
-  for any account.
+  for any account. One for account 1 works beside ADMIN_TOKEN, and outlasts a change to that.
 - A request that would pass a quota gets 409, with the code `quota`.
+- An upload also gets that if over 50,000 of the account's analyses would be waiting. A deleted
+  trace's analysis counts until its turn comes, so this passes by itself.

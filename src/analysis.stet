@@ -48,8 +48,7 @@ pub fn run() {
   Analyses {}.run(:exact, load_and_analyze, save, options)
 }
 
-// Each report reads the verdicts of up to 50,000 traces at once, and JSON can take six bytes for
-// one.
+// A report has all of an interface's verdicts in memory at once, so each has to be small.
 const max_problem_bytes = 200
 
 data Analysis { verdict: Verdict, pairs: List<Pair> = [] }
