@@ -1,17 +1,6 @@
 # Notes
 
 ## Open questions about the spec
-- **What about a request that's still unanswered when its trace ends?** The spec doesn't list it as
-  a reason to reject, so the trace is accepted. The request has no latency and doesn't move the
-  bounds, though it may have waited longer than the maximum. So the number of such requests is
-  reported beside the bounds.
-- **Can an acknowledge answer a request from the same cycle?** Here it can, with a latency of 0, if
-  no earlier request is outstanding.
-- **Does a request overlap one that's acknowledged in the same cycle?** Here it doesn't, so
-  back-to-back transfers are accepted where overlap is forbidden.
-- **What's an edge?** Here it's a rising one: the signal is high in a cycle, and was low in the cycle
-  before. A signal that's held high is one edge. Signals count as low before the trace begins, so a
-  trace that's cut from the middle of a transfer can show too short a latency, or be rejected.
 - **Should an unknown value at the start of a dump make it unreadable?** Here a request or an
   acknowledge that's x or z counts as low until it's first sampled as low or high. That lets a reset
   pass, but if the acknowledge is still unknown after a request, a lost answer can make the maximum
@@ -19,14 +8,6 @@
 - **Should a reset cancel the outstanding requests?** Here no reset signal is read. If a request at
   cycle 0 is dropped by a reset, and one at 100 is answered at 102, the trace shows a latency of
   102, or is rejected where overlap is forbidden. The alternative is an optional reset signal.
-- **Should an upload that reuses an `idempotency-key` be compared with the first?** Here it isn't.
-  It gets 409, `already_done`, and saves nothing, even if its files differ. So a client that reuses
-  a key by mistake can think that a trace was counted. The alternative is to keep a hash of the
-  files.
-- **Should an account's disk space be limited?** Here only its traces are counted, and 50,000 of the
-  largest would be about 1.6 TB before they're analyzed.
-- **Is it private how many traces other engineers have?** Here it isn't. Ids are counted across all
-  accounts, so the gaps in mine show how many interfaces and traces the others have added in all.
 
 ## Rules that must always hold
 1. Every latency in every accepted trace lies within the bounds that I'm given.
@@ -40,6 +21,14 @@
 8. A trace's verdict agrees with the latencies that I can download, and never changes once it's given.
 
 ## Other rules
+- An edge is a rising one: the signal is high in a cycle, and was low in the cycle before. So a
+  signal that's held high is one edge. Signals count as low before a trace begins.
+- An acknowledge can answer a request from its own cycle, with a latency of 0, if no earlier request
+  is outstanding.
+- A request doesn't overlap one that's acknowledged in the same cycle, so back-to-back transfers are
+  accepted where overlap is forbidden.
+- A request that's unanswered when its trace ends is only counted. The trace is accepted, and the
+  request has no latency and doesn't move the bounds, however long it waited.
 - An interface can't be changed, because its traces were judged by what it says. Its three signals
   need different names.
 - A file that can't be read is `unreadable`, even if its pairing broke before the bad line.
@@ -55,12 +44,17 @@
 - If several pairs achieve a bound, the earliest one in the earliest trace is named.
 - An upload's files are all saved, or none is. A file that's uploaded twice is two traces, unless
   both requests have the same `idempotency-key`.
+- An upload that reuses an `idempotency-key` isn't compared with the first. It gets 409,
+  `already_done`, and saves nothing, even if its files differ.
 - A part of an upload that has no file name isn't a trace, and is ignored.
 - A file is deleted once it has been analyzed, and only its verdict and its pairs are kept.
 - An analysis that fails through a fault of the service's is retried without end, and its trace stays
   pending until it succeeds.
 - Staff manage accounts, and have no route to other people's traces, though they can issue a token
   for any account. One for account 1 works beside ADMIN_TOKEN, and outlasts a change to that.
+- Ids are counted across all accounts, so the gaps in mine show how many interfaces and traces the
+  others have added in all.
+- An account's disk space isn't limited. Only its interfaces and traces are counted.
 - A request that would pass a quota gets 409, with the code `quota`.
 - An upload also gets that if over 50,000 of the account's analyses would be waiting. A deleted
   trace's analysis counts until its turn comes, so this passes by itself.
