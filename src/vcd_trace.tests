@@ -151,6 +151,31 @@ test "an unknown value that could hide an edge or a cycle makes the file unreada
   expect parse_changes("{start}xr #3 1r #4 1c #5 $dumpoff xc xr xa $end") == drawn("_#", "__")
 }
 
+// A signal's samples have a character for each cycle. The clock rises for cycle n on line n + 2.
+fn parse_samples(request: Str, acknowledge: Str) -> Waveform {
+  var changes = ""
+  for cycle in 0..request.size {
+    levels = "{Char(request[cycle])}r {Char(acknowledge[cycle])}a"
+    changes.add("#{2 * cycle} 0c {levels} #{2 * cycle + 1} 1c\n")
+  }
+
+  parse_changes(changes)
+}
+
+test "a signal that has never been known isn't taken for low during a transfer" {
+  expect parse_samples("01001000", "xxx00010") fails Unreadable {
+    line: 3,
+    problem: "the acknowledge is unknown in cycle 1",
+  }
+
+  expect parse_samples("xxx00000", "01000000") fails Unreadable {
+    line: 3,
+    problem: "the request is unknown in cycle 1",
+  }
+
+  expect parse_samples("xx001000", "xxx00010") == drawn("____#___", "______#_")
+}
+
 test "the clock edge at which dumping stops is still a cycle" {
   expect parse_changes("0c 1r 0a #1 1c #2 0c 1a #3 1c $dumpoff xc xr xa $end") == drawn("##", "_#")
 }
