@@ -446,3 +446,43 @@ test "a signal that becomes unknown again is reported at the first cycle that it
   problem = "the {signal.name} is unknown {place} cycle {more.size + 1}"
   expect parse_changes(noisy.changes) fails why and why.problem == problem and why.line == line
 }
+
+// ## Dumps with unknown values anywhere
+
+// Every way to sample a signal for this many cycles.
+fn all_samples(cycles: Size) -> List<Text> {
+  List.filled_by(3.pow(cycles), n => n.to_radix(3, cycles).replace("2", "x"))
+}
+
+// A signal has to be known from the first cycle in which either is high, and once it has been
+// known.
+fn first_harmful_unknown(request: Str, acknowledge: Str) -> Unreadable? {
+  for cycle in 0..request.size {
+    has_begun = request[..cycle + 1].has('1') or acknowledge[..cycle + 1].has('1')
+    for (name, samples) in [("request", request), ("acknowledge", acknowledge)] {
+      if samples[cycle] == 'x' and (has_begun or samples[..cycle].has('0')) {
+        return Unreadable { line: cycle + 2, problem: "the {name} is unknown in cycle {cycle}" }
+      }
+    }
+  }
+
+  none
+}
+
+fn diagram_of(samples: Str) -> Text {
+  samples.replace("1", "#").replace("0", "_").replace("x", "_")
+}
+
+test "every dump of five cycles is read, unless an unknown value could hide an edge" {
+  signals = all_samples(5)
+  for request in signals {
+    for acknowledge in signals {
+      if first_harmful_unknown(request, acknowledge) is some(expected) {
+        expect parse_samples(request, acknowledge) fails why and why == expected
+      } else {
+        expect parse_samples(request, acknowledge)
+          == drawn(diagram_of(request), diagram_of(acknowledge))
+      }
+    }
+  }
+}
