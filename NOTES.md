@@ -1,10 +1,6 @@
 # Notes
 
 ## Open questions about the spec
-- **Should an unknown value at the start of a dump make it unreadable?** Here a request or an
-  acknowledge that's x or z counts as low until it's first sampled as low or high. That lets a reset
-  pass, but if the acknowledge is still unknown after a request, a lost answer can make the maximum
-  too high. The alternative is to refuse a dump in which one is high while the other is unknown.
 - **Should a reset cancel the outstanding requests?** Here no reset signal is read. If a request at
   cycle 0 is dropped by a reset, and one at 100 is answered at 102, the trace shows a latency of
   102, or is rejected where overlap is forbidden. The alternative is an optional reset signal.
@@ -35,8 +31,10 @@
 - A CSV file is unreadable if its interface has a request or an acknowledge that's named `cycle`.
 - A VCD is unreadable if two of the three names find the same variable, as `req` and `tb.req` can.
   Two variables that are one net are read.
-- A VCD is unreadable if its request or its acknowledge is sampled as x or z once it has been known,
-  since that could hide an edge.
+- From the first cycle in which the request or the acknowledge is high, a VCD is unreadable if either
+  is sampled as x or z, since that could hide an edge. Before that cycle, each may be unknown until
+  it's first known, and counts as low. The problem names the first cycle that breaks either rule, and
+  the request if both do.
 - A VCD is also unreadable if its clock becomes unknown, as at `$dumpoff`, and later rises again,
   since cycles could be missing. A rise that's written before `$dumpoff`, at the same time, counts.
 - In a VCD, a scope with no name adds nothing to a signal's path.

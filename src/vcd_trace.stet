@@ -200,19 +200,22 @@ fn Sampler.end_step(edit self) {
   @before_step = @now
 }
 
-// Signals are usually unknown until a reset. After that, an unknown one could hide an edge, and an
-// unknown clock could hide cycles. Either would make a latency wrong.
+// Signals are usually unknown at first. Once one has been known, or a transfer has begun, an
+// unknown value could hide an edge, and an unknown clock could hide cycles. Either would make a
+// latency wrong.
 fn Sampler.sample(edit self) {
   (cycle, levels) = (@next_cycle, @before_step)
   if @is_count_lost {
     fail @unreadable("the clock is unknown before cycle {cycle}")
   }
 
-  if levels.request is :unknown and @sampled.request is not :unknown {
+  // Both have to be known in the first cycle where either is high, and so in each one after it.
+  is_busy = levels.request is :high or levels.acknowledge is :high
+  if levels.request is :unknown and (is_busy or @sampled.request is not :unknown) {
     fail @unreadable("the request is unknown in cycle {cycle}")
   }
 
-  if levels.acknowledge is :unknown and @sampled.acknowledge is not :unknown {
+  if levels.acknowledge is :unknown and (is_busy or @sampled.acknowledge is not :unknown) {
     fail @unreadable("the acknowledge is unknown in cycle {cycle}")
   }
 

@@ -43,7 +43,9 @@ test "signals are found by their path or its end, and sampled just before the cl
   expect is_vcd("\n {dump}") and not is_vcd("cycle,req,ack")
   expect parse(dump, named("tb.req")) == drawn("_###", "___#")
   expect parse(dump, named(each("tb.dut.req", "dut.req"))) == drawn("__##", "___#")
-  expect parse(dump, named("lane[1]")) == drawn("####", "___#")
+
+  // This one is high from the start, so the acknowledge has to be known there too.
+  expect parse(dump.replace("x(", "0("), named("lane[1]")) == drawn("####", "___#")
 }
 
 test "a name has to pick out one signal, of one bit" {
@@ -378,9 +380,15 @@ fn started(start: Start) -> Dump {
   Dump { changes }
 }
 
+table sample_of(level: Level) -> Str {
+  :low     => "0"
+  :high    => "1"
+  :unknown => "x"
+}
+
 type FewCycles = Int where 0 <= it <= 3
 
-test "only the level just before each edge counts, and one that isn't known yet is low" (
+test "only the level just before each edge counts, and one that isn't known yet is low while idle" (
   start: Start,
   request_known_from: FewCycles,
   acknowledge_known_from: FewCycles,
@@ -396,11 +404,15 @@ test "only the level just before each edge counts, and one that isn't known yet 
     }
 
     _ = noisy.add_cycle(cycle, request, acknowledge)
-    requests.add(if request is :high { "#" } else { "_" })
-    acknowledges.add(if acknowledge is :high { "#" } else { "_" })
+    requests.add(sample_of(request))
+    acknowledges.add(sample_of(acknowledge))
   }
 
-  expect parse_changes(noisy.changes) == drawn(requests, acknowledges)
+  if first_harmful_unknown(requests, acknowledges) is some(expected) {
+    expect parse_changes(noisy.changes) fails why and why.problem == expected.problem
+  } else {
+    expect parse_changes(noisy.changes) == drawn(diagram_of(requests), diagram_of(acknowledges))
+  }
 }
 
 test "stopping a dump at any point keeps all that it has shown" (
