@@ -25,7 +25,7 @@
   accepted where overlap is forbidden.
 - A request that's unanswered when its trace ends is only counted. The trace is accepted, and the
   request has no latency and doesn't move the bounds, however long it waited.
-- An interface can't be changed, because its traces were judged by what it says. Its three signals
+- An interface can't be changed, because its traces were judged by what it says. Its signals
   need different names.
 - A file that can't be read is `unreadable`, even if its pairing broke before the bad line.
 - A CSV file is unreadable if its interface has a request or an acknowledge that's named `cycle`.

@@ -125,5 +125,14 @@ pub Migrations is db.Schema {
         """,
     ),
     db_rules.on_update("interface_is_final", "interface", "false"),
+    // An older build would ignore the reset, and the wrong verdicts that it gave would be final.
+    db.step(
+      "add_reset_signal",
+      """
+        alter table interface
+          add column reset_signal text,
+          add column reset_active_low boolean not null default false
+        """,
+    ).block_rollback(),
   ]
 }

@@ -20,14 +20,18 @@ pub fn add_routes(edit router: http.Router<Text>) {
   router.change("DELETE /interfaces/:id", delete_interface)
 }
 
-pub data Interface is Json, Row {
+pub data Interface is Row {
   id: Id<Interfaces>,
   name: Text,
   allows_overlap: Bool,
   request_signal: Text,
   acknowledge_signal: Text,
   clock_signal: Text,
+  reset_signal: Text?,
+  reset_active_low: Bool,
 }
+
+pub Interface is Json { writes_null = true }
 
 // Someone else's interface gets 404, as if it didn't exist.
 pub fn find(edit tx: Tx, owner: auth.Owner, id: Id<Interfaces>) -> Interface {
@@ -54,11 +58,19 @@ data NewInterface is Json {
   request_signal: SignalName = "req",
   acknowledge_signal: SignalName = "ack",
   clock_signal: SignalName = "clk",
+  reset_signal: SignalName? = none,
+  reset_active_low: Bool = false,
 }
 
 fn add_interface(caller: SignedIn<Text>, edit tx: Tx, new: NewInterface) -> Created<Interface> {
-  if Set.of([new.request_signal, new.acknowledge_signal, new.clock_signal]).size < 3 {
+  var names: List<Str> = [new.request_signal, new.acknowledge_signal, new.clock_signal]
+  if new.reset_signal is some(name) { names.push(name) }
+  if Set.of(names).size < names.size {
     fail error.bad_request("each signal needs a different name")
+  }
+
+  if new.reset_active_low and new.reset_signal is none {
+    fail error.bad_request("reset_active_low needs a reset_signal")
   }
 
   rows = access.interfaces(caller.owner())
@@ -69,9 +81,10 @@ fn add_interface(caller: SignedIn<Text>, edit tx: Tx, new: NewInterface) -> Crea
 
   Created(row.required(tx.execute_one<Interface>("""
     insert into {rows}
-      (name, allows_overlap, request_signal, acknowledge_signal, clock_signal)
+      (name, allows_overlap, request_signal, acknowledge_signal, clock_signal, reset_signal,
+        reset_active_low)
     values ({new.name}, {new.allows_overlap}, {new.request_signal}, {new.acknowledge_signal},
-      {new.clock_signal})
+      {new.clock_signal}, {new.reset_signal}, {new.reset_active_low})
     returning *
     """)))
 }

@@ -39,8 +39,16 @@ fn add_member(name: Str) -> TestClient {
   with_token(name, admin().post("/accounts/{id}/token", "").text_at("token"))
 }
 
-fn add_interface(client: TestClient, allows_overlap: Bool = false) -> Int {
-  body = json.object().put("name", "{client.name}'s bus").put("allows_overlap", allows_overlap)
+type ResetKind = absent | active_high | active_low
+
+fn add_interface(
+  client: TestClient,
+  allows_overlap: Bool = false,
+  reset: ResetKind = :absent,
+) -> Int {
+  var body = json.object().put("name", "{client.name}'s bus").put("allows_overlap", allows_overlap)
+  if reset is not :absent { body = body.put("reset_signal", "rst") }
+  if reset is :active_low { body = body.put("reset_active_low", true) }
   client.post("/interfaces", body.finish()).int_at("id")
 }
 
@@ -106,6 +114,31 @@ test "an interface has to say whether requests may overlap, and name different s
       `{"name":"bus","allows_overlap":true,"clock_signal":"req"}`,
     ] {
       expect ann.post("/interfaces", body).status() == 400
+    }
+  })
+}
+
+test "an interface may name a reset, which is none of its other signals" {
+  with_server(() => {
+    ann = add_member("ann")
+    usual = json.object().put("name", "bus").put("allows_overlap", true)
+    for name in ["req", "ack", "clk", "", "r".repeat(1_001)] {
+      expect ann.post("/interfaces", usual.put("reset_signal", name).finish()).status() == 400
+    }
+
+    active_low = usual.put("reset_active_low", true)
+    expect ann.post("/interfaces", active_low.finish()).status() == 400
+
+    for n, (body, signal, is_active_low) in [
+      (usual.finish(), "null", "false"),
+      (usual.put("reset_active_low", false).finish(), "null", "false"),
+      (usual.put("reset_signal", "rst").finish(), `"rst"`, "false"),
+      (active_low.put("reset_signal", "rst_n").finish(), `"rst_n"`, "true"),
+    ] {
+      added = ann.post("/interfaces", body)
+      expect added.json_at("reset_signal") == signal
+      expect added.json_at("reset_active_low") == is_active_low
+      expect ann.get("/interfaces").json_at("items.{n}") == added.body
     }
   })
 }
@@ -598,7 +631,7 @@ test "an upload is analyzed and counted once, through a crash or any other fault
 fn set_up_member(name: Str) -> Customer {
   member = add_member(name)
   bus = add_interface(member)
-  _ = add_interface(member)
+  _ = add_interface(member, reset: :active_low)
   for request in ["#__", "_#_"] {
     _ = verdict_of(member, upload(member, bus, csv_of(request, "__#"), "{name}.csv"))
   }
