@@ -19,6 +19,9 @@
 ## Other rules
 - An edge is a rising one: the signal is high in a cycle, and was low in the cycle before. So a
   signal that's held high is one edge. Signals count as low before a trace begins.
+- A cycle is in reset when my interface's reset is high, or low with `reset_active_low`. It's still
+  counted, but the request and the acknowledge count as low in it. So an acknowledge there answers
+  nothing and rejects nothing, and a signal that's high just after a reset has an edge there.
 - An acknowledge can answer a request from its own cycle, with a latency of 0, if no earlier request
   is outstanding.
 - A request doesn't overlap one that's acknowledged in the same cycle, so back-to-back transfers are
@@ -28,7 +31,8 @@
 - An interface can't be changed, because its traces were judged by what it says. Its signals
   need different names.
 - A file that can't be read is `unreadable`, even if its pairing broke before the bad line.
-- A CSV file is unreadable if its interface has a request or an acknowledge that's named `cycle`.
+- A CSV file is unreadable if its interface has a request, an acknowledge or a reset that's named
+  `cycle`.
 - A VCD is unreadable if two of the three names find the same variable, as `req` and `tb.req` can.
   Two variables that are one net are read.
 - From the first cycle in which the request or the acknowledge is high, a VCD is unreadable if either

@@ -123,7 +123,8 @@ fn shortened(problem: Str) -> Text {
 fn parse_either_format(content: [u8], interface: Interface) -> Waveform fails Unreadable {
   text = content.utf8_lossy()
   (request, acknowledge) = (interface.request_signal, interface.acknowledge_signal)
-  if not vcd_trace.is_vcd(text) { return csv_trace.parse(text, request, acknowledge) }
+  reset = interface.reset()
+  if not vcd_trace.is_vcd(text) { return csv_trace.parse(text, request, acknowledge, reset) }
   vcd_trace.parse(text, Signals { clock: interface.clock_signal, request, acknowledge })
 }
 

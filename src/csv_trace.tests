@@ -1,10 +1,10 @@
 import ./diagrams { drawn }
 
-fn parse_usual(text: Str) -> Waveform { parse(text, "req", "ack") }
+fn parse_usual(text: Str) -> Waveform { parse(text, "req", "ack", none) }
 
 test "columns are found by name, and cycles may be skipped" {
   text = "\u{feff}ready, data,cycle, valid\r\n0,\"a,b\",1, 1\r\n\r\n1,ff,4,1\r\n0,x,5,0"
-  expect parse(text, "valid", "ready") == drawn("_####_", "____#_")
+  expect parse(text, "valid", "ready", none) == drawn("_####_", "____#_")
 }
 
 test "a header alone is an idle trace" { expect parse_usual("cycle,req,ack\n").edges.is_empty() }
@@ -22,8 +22,13 @@ test "two other columns may have the same name" {
 }
 
 test "the cycles aren't read as a signal's levels" {
-  (request, acknowledge) = each(("cycle", "ack"), ("req", "cycle"))
-  expect parse("cycle,req,ack\n0,0,0\n1,1,1\n", request, acknowledge) fails Unreadable {
+  (request, acknowledge, reset): (Str, Str, Reset?) = each(
+    ("cycle", "ack", none),
+    ("req", "cycle", none),
+    ("req", "ack", Reset { signal: "cycle", is_active_low: false }),
+  )
+
+  expect parse("cycle,req,ack\n0,0,0\n1,1,1\n", request, acknowledge, reset) fails Unreadable {
     line: 1,
     problem: "in CSV, a signal can't be named cycle",
   }
@@ -45,7 +50,7 @@ test "any levels are read back" (levels: List<(Bool, Bool)>) {
   var text = "cycle,req,ack\n", expected = Waveform.new()
   for cycle, (request, acknowledge) in levels {
     text.add("{cycle},{if request { 1 } else { 0 }},{if acknowledge { 1 } else { 0 }}\n")
-    expect expected.record(Sample { cycle, request, acknowledge })
+    expect expected.record(Sample { cycle, request, acknowledge, is_in_reset: false })
   }
 
   expect parse_usual(text) == expected
@@ -92,4 +97,48 @@ test "a header is read exactly when it has each of the three columns once" (
   } else {
     expect parse_usual(text) fails Unreadable { line: 1, .. }
   }
+}
+
+fn parse_with_reset(text: Str, is_active_low: Bool = false) -> Waveform {
+  parse(text, "req", "ack", Reset { signal: "rst", is_active_low })
+}
+
+test "an interface's reset needs one column" {
+  expect parse_with_reset("cycle,req,ack\n") fails Unreadable {
+    line: 1,
+    problem: "no column is named rst",
+  }
+
+  expect parse_with_reset("rst,cycle,req,ack,rst\n") fails Unreadable {
+    line: 1,
+    problem: "several columns are named rst",
+  }
+}
+
+test "levels have to be 0 or 1, in reset too" {
+  (row, name) = each(("0,x,0,1", "req"), ("0,0,x,1", "ack"), ("0,0,0,x", "rst"))
+  expect parse_with_reset("cycle,req,ack,rst\n{row}") fails why
+    and why == Unreadable { line: 2, problem: "{name} must be 0 or 1" }
+}
+
+test "a reset of either polarity is read back, and holds across skipped cycles" (
+  rows: List<([Bool; 3], Bool)>,
+  is_active_low: Bool,
+) {
+  var text = "rst,cycle,req,ack", diagrams = ["", "", ""].map(line => copy line), held = [false; 3]
+  for cycle, (levels, is_left_out) in rows {
+    if not is_left_out {
+      held = levels
+      digits =
+        [held[0], held[1], held[2] != is_active_low].map(is_high => if is_high { 1 } else { 0 })
+      text.add("\n{digits[2]},{cycle},{digits[0]},{digits[1]}")
+    }
+
+    for n, edit diagram in diagrams {
+      diagram.add(if held[n] { "#" } else { "_" })
+    }
+  }
+
+  expect parse_with_reset(text, is_active_low).edges
+    == drawn(diagrams[0], diagrams[1], diagrams[2]).edges
 }

@@ -1,8 +1,8 @@
 // Timing diagrams for tests. Each character is a cycle, counted from 0, where # is high and _ is
-// low.
+// low. A reset's diagram has # in each cycle that's in reset, and may end early.
 import ./waveform { Sample, Waveform }
 
-pub fn drawn(request: Str, acknowledge: Str) -> Waveform {
+pub fn drawn(request: Str, acknowledge: Str, reset: Str = "") -> Waveform {
   expect request.size == acknowledge.size
   var drawing = Waveform.new()
   for cycle in 0..request.size {
@@ -10,6 +10,7 @@ pub fn drawn(request: Str, acknowledge: Str) -> Waveform {
       cycle,
       request: request[cycle] == '#',
       acknowledge: acknowledge[cycle] == '#',
+      is_in_reset: reset.get(cycle) == '#',
     }
 
     expect drawing.record(sample)

@@ -11,6 +11,7 @@ import server/row
 import server/row_ids { Id }
 import server/verbs { Verbs }
 import ./access { Interfaces }
+import ./waveform { Reset }
 
 const max_interfaces_per_account = 1_000
 
@@ -32,6 +33,10 @@ pub data Interface is Row {
 }
 
 pub Interface is Json { writes_null = true }
+
+pub fn Interface.reset(self) -> Reset? {
+  Reset { signal: try @reset_signal, is_active_low: @reset_active_low }
+}
 
 // Someone else's interface gets 404, as if it didn't exist.
 pub fn find(edit tx: Tx, owner: auth.Owner, id: Id<Interfaces>) -> Interface {

@@ -223,6 +223,7 @@ fn Sampler.sample(edit self) {
     cycle,
     request: levels.request is :high,
     acknowledge: levels.acknowledge is :high,
+    is_in_reset: false,
   }
 
   if not @trace.record(sample) { panic("cycles are counted upward") }

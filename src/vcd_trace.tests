@@ -195,7 +195,7 @@ test "what flip-flops drive at one edge is read at the next" (levels: List<(Bool
     driven = " {if request { 1 } else { 0 }}r {if acknowledge { 1 } else { 0 }}a"
     changes.add(if is_clock_first { " 1c{driven}" } else { "{driven} 1c" })
     changes.add("\n#{10 * cycle + 5} 0c\n#{10 * cycle + 10}")
-    expect expected.record(Sample { cycle, request, acknowledge })
+    expect expected.record(Sample { cycle, request, acknowledge, is_in_reset: false })
   }
 
   expect parse_changes("{changes} 1c") == expected

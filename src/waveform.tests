@@ -14,10 +14,29 @@ test "signals are low before the trace begins" {
   expect drawn("#", "#").edges == [Edges { cycle: 0, request: true, acknowledge: true }]
 }
 
+test "signals count as low in reset, so one that's high after it has an edge" {
+  waveform = drawn(request: "#####_", acknowledge: "__#_##", reset: "_##_#_")
+
+  expect waveform.edges == [
+    Edges { cycle: 0, request: true, acknowledge: false },
+    Edges { cycle: 1, request: false, acknowledge: false, reset: true },
+    Edges { cycle: 3, request: true, acknowledge: false },
+    Edges { cycle: 4, request: false, acknowledge: false, reset: true },
+    Edges { cycle: 5, request: false, acknowledge: true },
+  ]
+}
+
 test "levels hold across skipped cycles, and time only goes forward" {
   var waveform = Waveform.new()
-  expect waveform.record(Sample { cycle: 5, request: true, acknowledge: false })
-  expect not waveform.record(Sample { cycle: each(4, 5), request: false, acknowledge: true })
-  expect waveform.record(Sample { cycle: 90, request: true, acknowledge: false })
+  first = Sample { cycle: 5, request: true, acknowledge: false, is_in_reset: false }
+  expect waveform.record(first)
+  expect not waveform.record(Sample {
+    ..first,
+    cycle: each(4, 5),
+    request: false,
+    acknowledge: true,
+  })
+
+  expect waveform.record(Sample { ..first, cycle: 90 })
   expect waveform.edges == [Edges { cycle: 5, request: true, acknowledge: false }]
 }
