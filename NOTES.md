@@ -33,12 +33,14 @@
 - A file that can't be read is `unreadable`, even if its pairing broke before the bad line.
 - A CSV file is unreadable if its interface has a request, an acknowledge or a reset that's named
   `cycle`.
-- A VCD is unreadable if two of the three names find the same variable, as `req` and `tb.req` can.
+- A VCD is unreadable if two of the signals' names find the same variable, as `req` and `tb.req` can.
   Two variables that are one net are read.
 - From the first cycle in which the request or the acknowledge is high, a VCD is unreadable if either
   is sampled as x or z, since that could hide an edge. Before that cycle, each may be unknown until
   it's first known, and counts as low. The problem names the first cycle that breaks either rule, and
-  the request if both do.
+  the request if both are unknown there. Their samples in reset play no part in either rule.
+- In a VCD, an unknown reset counts as active until it's first sampled as known. After that, it makes
+  the dump unreadable, and is named before the other two.
 - A VCD is also unreadable if its clock becomes unknown, as at `$dumpoff`, and later rises again,
   since cycles could be missing. A rise that's written before `$dumpoff`, at the same time, counts.
 - In a VCD, a scope with no name adds nothing to a signal's path.

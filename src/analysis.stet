@@ -125,7 +125,7 @@ fn parse_either_format(content: [u8], interface: Interface) -> Waveform fails Un
   (request, acknowledge) = (interface.request_signal, interface.acknowledge_signal)
   reset = interface.reset()
   if not vcd_trace.is_vcd(text) { return csv_trace.parse(text, request, acknowledge, reset) }
-  vcd_trace.parse(text, Signals { clock: interface.clock_signal, request, acknowledge })
+  vcd_trace.parse(text, Signals { clock: interface.clock_signal, request, acknowledge, reset })
 }
 
 // This runs in the transaction that ends the job, so it's committed once.

@@ -1,15 +1,15 @@
 // Reads a trace from a value change dump (IEEE 1364), which is what simulators write. A cycle is a
 // rising edge of the clock, counted from 0, and signals are sampled just before it, as a flip-flop
 // or an assertion would see them.
-import ./waveform { Cycle, Sample, Unreadable, Waveform }
+import ./waveform { Cycle, Reset, Sample, Unreadable, Waveform }
 
-// Something for each of the three signals that matter.
-pub data Signals<T> { clock: T, request: T, acknowledge: T }
+// The signals that matter, by their names or by their codes.
+pub data Signals { clock: Text, request: Text, acknowledge: Text, reset: Reset? = none }
 
 pub fn is_vcd(text: Str) -> Bool { text.trim_start().starts_with("$") }
 
 // A name is a signal's whole path, such as tb.dut.req, or an end of it that no other signal has.
-pub fn parse(text: Str, names: Signals<Text>) -> Waveform {
+pub fn parse(text: Str, names: Signals) -> Waveform {
   var words = Words { rest: text }
   codes = read_declarations(edit words, names)
   read_changes(edit words, codes)
@@ -103,12 +103,14 @@ fn refuse_shared_variables(searches: [Search]) {
   }
 }
 
-fn read_declarations(edit words: Words, names: Signals<Text>) -> Signals<Text> {
-  var searches = [
+fn read_declarations(edit words: Words, names: Signals) -> Signals {
+  var searches: List<Search> = [
     Search { name: names.clock },
     Search { name: names.request },
     Search { name: names.acknowledge },
   ]
+
+  if names.reset is some(reset) { searches.push(Search { name: reset.signal }) }
 
   var path = "", outer_sizes = List<Size>()
   loop {
@@ -140,6 +142,7 @@ fn read_declarations(edit words: Words, names: Signals<Text>) -> Signals<Text> {
     clock: searches[0].code(words),
     request: searches[1].code(words),
     acknowledge: searches[2].code(words),
+    reset: names.reset.map(reset => Reset { ..reset, signal: searches[3].code(words) }),
   }
 }
 
@@ -177,20 +180,24 @@ table level_of(value: u8) -> Level? {
   else                            => none
 }
 
-const all_unknown: Signals<Level> = Signals {
+data Levels { clock: Level, request: Level, acknowledge: Level, reset: Level }
+
+const all_unknown = Levels {
   clock: :unknown,
   request: :unknown,
   acknowledge: :unknown,
+  reset: :unknown,
 }
 
 // A step is all of the changes at one time. Their order in the file means nothing.
 type Sampler {
+  reset: Reset?,
   trace: Waveform = Waveform.new(),
   next_cycle: Cycle = 0,
   step_line: Size,
-  before_step: Signals<Level> = all_unknown,
-  now: Signals<Level> = all_unknown,
-  sampled: Signals<Level> = all_unknown,
+  before_step: Levels = all_unknown,
+  now: Levels = all_unknown,
+  sampled: Levels = all_unknown,  // It has the request and the acknowledge from outside reset.
   is_count_lost: Bool = false,
 }
 
@@ -209,7 +216,28 @@ fn Sampler.sample(edit self) {
     fail @unreadable("the clock is unknown before cycle {cycle}")
   }
 
-  // Both have to be known in the first cycle where either is high, and so in each one after it.
+  if levels.reset is :unknown and @sampled.reset is not :unknown {
+    fail @unreadable("the reset is unknown in cycle {cycle}")
+  }
+
+  is_in_reset =
+    @reset is some(reset) and (levels.reset is :unknown or reset.is_active(levels.reset is :high))
+  if not is_in_reset { @refuse_unknown_handshake(cycle, levels) }
+
+  sample = Sample {
+    cycle,
+    request: levels.request is :high,
+    acknowledge: levels.acknowledge is :high,
+    is_in_reset,
+  }
+
+  if not @trace.record(sample) { panic("cycles are counted upward") }
+  if is_in_reset { @sampled.reset = levels.reset } else { @sampled = levels }
+  @next_cycle += 1
+}
+
+// Both have to be known in the first cycle where either is high, and so in each one after it.
+fn Sampler.refuse_unknown_handshake(self, cycle: Cycle, levels: Levels) {
   is_busy = levels.request is :high or levels.acknowledge is :high
   if levels.request is :unknown and (is_busy or @sampled.request is not :unknown) {
     fail @unreadable("the request is unknown in cycle {cycle}")
@@ -218,25 +246,14 @@ fn Sampler.sample(edit self) {
   if levels.acknowledge is :unknown and (is_busy or @sampled.acknowledge is not :unknown) {
     fail @unreadable("the acknowledge is unknown in cycle {cycle}")
   }
-
-  sample = Sample {
-    cycle,
-    request: levels.request is :high,
-    acknowledge: levels.acknowledge is :high,
-    is_in_reset: false,
-  }
-
-  if not @trace.record(sample) { panic("cycles are counted upward") }
-  @sampled = levels
-  @next_cycle += 1
 }
 
 fn Sampler.unreadable(self, take problem: Text) -> Unreadable {
   Unreadable { line: @step_line, problem }
 }
 
-fn read_changes(edit words: Words, codes: Signals<Text>) -> Waveform {
-  var sampler = Sampler { step_line: words.line }, time: u64 = 0
+fn read_changes(edit words: Words, codes: Signals) -> Waveform {
+  var sampler = Sampler { reset: codes.reset, step_line: words.line }, time: u64 = 0
   while words.next() is some(word) {
     match word {
       "$dumpvars" | "$dumpall" | "$dumpon" | "$end" => {}
@@ -264,7 +281,7 @@ fn read_changes(edit words: Words, codes: Signals<Text>) -> Waveform {
 
 // A single bit is followed directly by its code, as in `1!`. A vector, a real number or a string is
 // a word of its own, as in `b1010 !`.
-fn read_change(edit words: Words, word: Str, codes: Signals<Text>, edit levels: Signals<Level>) {
+fn read_change(edit words: Words, word: Str, codes: Signals, edit levels: Levels) {
   kind = word[0].lower_ascii()
   (level, code): (Level?, Str) = match kind {
     'b' if word.size == 2 => (level_of(word[1].lower_ascii()), words.required())
@@ -273,9 +290,14 @@ fn read_change(edit words: Words, word: Str, codes: Signals<Text>, edit levels: 
     else => fail words.unreadable("a value change was expected")
   }
 
-  if code != codes.clock and code != codes.request and code != codes.acknowledge { return }
+  is_reset = codes.reset is some(reset) and code == reset.signal
+  if code != codes.clock and code != codes.request and code != codes.acknowledge and not is_reset {
+    return
+  }
+
   bit = level else fail words.unreadable("the value must be one bit")
   if code == codes.clock { levels.clock = bit }
   if code == codes.request { levels.request = bit }
   if code == codes.acknowledge { levels.acknowledge = bit }
+  if is_reset { levels.reset = bit }
 }

@@ -1,13 +1,15 @@
 import ./diagrams { drawn }
 
-fn named(request: Str = "req") -> Signals<Text> {
-  Signals { clock: "clk", request, acknowledge: "ack" }
+fn named(request: Str = "req") -> Signals { Signals { clock: "clk", request, acknowledge: "ack" } }
+
+fn with_reset(signal: Str = "rst", is_active_low: Bool = false) -> Signals {
+  Signals { ..named(), reset: Reset { signal, is_active_low } }
 }
 
 // The changes begin on line 2.
-fn parse_changes(changes: Str) -> Waveform {
+fn parse_changes(changes: Str, names: Signals = named()) -> Waveform {
   header = "$var wire 1 c clk $end $var wire 1 r req $end $var wire 1 a ack $end"
-  parse("{header} $enddefinitions $end\n{changes}", named())
+  parse("{header} $var wire 1 s rst $end $enddefinitions $end\n{changes}", names)
 }
 
 const dump: Str = """
@@ -78,6 +80,29 @@ test "one variable isn't read as two of the signals" {
     line: 15,
     problem: "ack names the same variable as another signal",
   }
+}
+
+test "the reset is found as the other signals are" {
+  for (name, reset) in [("dut.req", "__##"), ("tb.dut.lane[0]", "____"), ("lane[1]", "####")] {
+    expect parse(dump, Signals { ..with_reset(name), request: "tb.req" })
+      == drawn("_###", "___#", reset)
+  }
+
+  for (name, problem) in [
+    ("rst", "no signal is named rst"),
+    ("lane", "several signals are named lane"),
+    ("data", "data isn't one bit"),
+    ("tb.ack", "tb.ack names the same variable as another signal"),
+  ] {
+    expect parse(dump, Signals { ..with_reset(name), request: "tb.req" }) fails why
+      and why.problem == problem
+  }
+}
+
+test "the reset is sampled just before the clock rises, and holds until it changes" {
+  changes = "0c 0r 0a 1s #1 0s 1c #2 0c 1s #3 0s #4 1c b1 s #5 0c #6 1c #7 0c #8 1c"
+  expect parse_changes(changes, with_reset()) == drawn("____", "____", "#_##")
+  expect parse_changes(changes, with_reset(is_active_low: true)) == drawn("____", "____", "_#__")
 }
 
 test "an event isn't read as a level" {
@@ -154,14 +179,20 @@ test "an unknown value that could hide an edge or a cycle makes the file unreada
 }
 
 // A signal's samples have a character for each cycle. The clock rises for cycle n on line n + 2.
-fn parse_samples(request: Str, acknowledge: Str) -> Waveform {
+fn parse_samples(
+  request: Str,
+  acknowledge: Str,
+  reset: Str = "",
+  names: Signals = named(),
+) -> Waveform {
   var changes = ""
   for cycle in 0..request.size {
-    levels = "{Char(request[cycle])}r {Char(acknowledge[cycle])}a"
+    levels =
+      "{Char(request[cycle])}r {Char(acknowledge[cycle])}a {Char(reset.get(cycle) else 'x')}s"
     changes.add("#{2 * cycle} 0c {levels} #{2 * cycle + 1} 1c\n")
   }
 
-  parse_changes(changes)
+  parse_changes(changes, names)
 }
 
 test "a signal that has never been known isn't taken for low during a transfer" {
@@ -176,6 +207,16 @@ test "a signal that has never been known isn't taken for low during a transfer" 
   }
 
   expect parse_samples("xx001000", "xxx00010") == drawn("____#___", "______#_")
+}
+
+test "signals may be unknown in reset, and the reset only until it's first known" {
+  (request, acknowledge) = ("x1010x0100", "xx0000x001")
+  expect parse_samples(request, acknowledge, "x100011000", with_reset())
+    == drawn("___#___#__", "_________#", "##___##___")
+  expect parse_samples(request, acknowledge, "x1000x1000", with_reset()) fails Unreadable {
+    line: 7,
+    problem: "the reset is unknown in cycle 5",
+  }
 }
 
 test "the clock edge at which dumping stops is still a cycle" {
@@ -248,7 +289,7 @@ fn only_code(variables: [Declared]) -> Text? {
   if variables.all(variable => variable.code == first.code) { first.code } else { none }
 }
 
-fn codes_in(lines: [Text], names: Signals<Text>) -> Signals<Text>? {
+fn codes_in(lines: [Text], names: Signals) -> Signals? {
   text = lines.join("\n")
   var words = Words { rest: text }
   read_declarations(edit words, names) catch _ { return none }
@@ -278,6 +319,7 @@ test "signals may share a net, but never a variable" (declarations: List<Declara
         Signals { clock: "clk", request: copy one, acknowledge: copy other },
         Signals { clock: copy one, request: copy other, acknowledge: "ack" },
         Signals { clock: copy one, request: "ack", acknowledge: copy other },
+        Signals { ..with_reset(other), request: copy one },
       ] {
         expect (codes_in(lines, names) is not none) == is_readable
       }
@@ -466,19 +508,29 @@ fn all_samples(cycles: Size) -> List<Text> {
   List.filled_by(3.pow(cycles), n => n.to_radix(3, cycles).replace("2", "x"))
 }
 
-// A signal has to be known from the first cycle in which either is high, and once it has been
-// known.
-fn first_harmful_unknown(request: Str, acknowledge: Str) -> Unreadable? {
+// Outside reset, a signal has to be known from the first cycle in which either is high, and once it
+// has been known. `reset` is active at 1, and is empty if the interface has none.
+fn first_harmful_unknown(request: Str, acknowledge: Str, reset: Str = "") -> Unreadable? {
   for cycle in 0..request.size {
-    has_begun = request[..cycle + 1].has('1') or acknowledge[..cycle + 1].has('1')
+    if reset.get(cycle) == 'x' and reset[..cycle].bytes.any(level => level != 'x') {
+      return unknown_in(cycle, "reset")
+    }
+
+    running = List.filled_by(cycle + 1, n => n).filter(n => reset.is_empty() or reset[n] == '0')
+    if not running.has(cycle) { continue }
+    has_begun = running.any(n => request[n] == '1' or acknowledge[n] == '1')
     for (name, samples) in [("request", request), ("acknowledge", acknowledge)] {
-      if samples[cycle] == 'x' and (has_begun or samples[..cycle].has('0')) {
-        return Unreadable { line: cycle + 2, problem: "the {name} is unknown in cycle {cycle}" }
+      if samples[cycle] == 'x' and (has_begun or running.any(n => samples[n] != 'x')) {
+        return unknown_in(cycle, name)
       }
     }
   }
 
   none
+}
+
+fn unknown_in(cycle: Cycle, name: Str) -> Unreadable {
+  Unreadable { line: cycle + 2, problem: "the {name} is unknown in cycle {cycle}" }
 }
 
 fn diagram_of(samples: Str) -> Text {
@@ -495,6 +547,28 @@ test "every dump of five cycles is read, unless an unknown value could hide an e
         expect parse_samples(request, acknowledge)
           == drawn(diagram_of(request), diagram_of(acknowledge))
       }
+    }
+  }
+}
+
+fn check_with_reset(request: Str, acknowledge: Str, reset: Str) {
+  inverted = reset.replace("0", "h").replace("1", "l")
+  for (levels, names) in [(reset, with_reset()), (inverted[..], with_reset(is_active_low: true))] {
+    if first_harmful_unknown(request, acknowledge, reset) is some(expected) {
+      expect parse_samples(request, acknowledge, levels, names) fails why and why == expected
+    } else {
+      expect parse_samples(request, acknowledge, levels, names)
+        == drawn(diagram_of(request), diagram_of(acknowledge), diagram_of(reset.replace("x", "1")))
+    }
+  }
+}
+
+test "every dump of four cycles is read or refused as its reset says, of either polarity" {
+  set_time_limit(2m)
+  signals = all_samples(4)
+  for request in signals {
+    for acknowledge in signals {
+      for reset in signals { check_with_reset(request, acknowledge, reset) }
     }
   }
 }
