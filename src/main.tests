@@ -320,6 +320,35 @@ test "the bounds, each trace's verdict and each pair can be downloaded" {
   })
 }
 
+// Each word of `rows` is a row.
+fn add_rows(client: TestClient, interface_id: Int, rows: Str) -> Reply {
+  verdict_of(client, upload(client, interface_id, "cycle,req,ack,rst\n{rows.replace(" ", "\n")}"))
+}
+
+fn pairs_in(client: TestClient, verdict: Reply) -> List<Text> {
+  copy download(client, "/traces/{verdict.int_at("id")}/latencies.csv")[1..]
+}
+
+const dropped_request: Str = "0,1,0,0 5,0,0,1 7,0,0,0 100,1,0,0 102,0,1,0"
+
+test "a request that a reset dropped isn't paired later, and overlaps nothing" {
+  with_server(() => {
+    ann = add_member("ann")
+    inverted: Str = "0,1,0,1 5,0,0,0 7,0,0,1 100,1,0,1 102,0,1,1"
+    for allows_overlap in [true, false] {
+      for verdict in [
+        add_rows(ann, add_interface(ann, allows_overlap, :active_high), dropped_request),
+        add_rows(ann, add_interface(ann, allows_overlap, :active_low), inverted),
+      ] {
+        expect pairs_in(ann, verdict) == ["100,102,2"] and verdict.int_at("unanswered_count") == 0
+      }
+    }
+
+    unnamed = add_rows(ann, add_interface(ann, allows_overlap: true), dropped_request)
+    expect pairs_in(ann, unnamed) == ["0,102,102"] and unnamed.int_at("unanswered_count") == 1
+  })
+}
+
 test "of the pairs that achieve a bound, the earliest in the earliest trace is named" {
   with_server(() => {
     ann = add_member("ann")
