@@ -35,14 +35,23 @@ pub fn pair_edges(trace: Waveform, allows_overlap: Bool) -> Pairing {
     every n in 1..pairs.size { pairs[n - 1].acknowledge_cycle <= pairs[n].request_cycle }
   }
 
+  // No latency includes the start of a reset.
+  claim if result is :paired(pairs, _) { avoids_resets(pairs, trace.edges) }
+
+  // Each pair has a request of its own, which was really made.
+  claim if result is :paired(pairs, _) {
+    are_distinct_requests(pairs.map(pair => pair.request_cycle), trace.edges)
+  }
+
   // The requests from `pairs.size` on are outstanding.
   var requests = List<Cycle>(), pairs = List<Pair>()
   for at, edges in trace.edges {
-    invariant requests == request_cycles(trace.edges[..at])
+    invariant requests == uncancelled_requests(trace.edges[..at])
     invariant pairs.map(pair => pair.acknowledge_cycle) == acknowledge_cycles(trace.edges[..at])
     invariant keeps_rules(trace.edges, at, allows_overlap)
 
     // Requests are answered in the order that they were made.
+    invariant are_distinct_requests(requests, trace.edges[..at])
     invariant pairs.size <= requests.size
     invariant every n in 0..pairs.size { pairs[n].request_cycle == requests[n] }
 
@@ -64,8 +73,8 @@ pub fn pair_edges(trace: Waveform, allows_overlap: Bool) -> Pairing {
 
 // ## The rules, for claims
 
-// No rule is broken, and the nth acknowledge answers the nth request, which is the earliest that's
-// still unmatched.
+// No rule is broken, and the nth acknowledge answers the nth request that wasn't cancelled, which
+// is the earliest that's still outstanding.
 pub spec fn is_paired_as(
   history: [Edges],
   pairs: [Pair],
@@ -74,8 +83,8 @@ pub spec fn is_paired_as(
 ) -> Bool {
   keeps_rules(history, history.size, allows_overlap)
     and pairs.map(pair => pair.acknowledge_cycle) == acknowledge_cycles(history)
-    and pairs.size + unanswered == request_cycles(history).size
-    and every n in 0..pairs.size { pairs[n].request_cycle == request_cycles(history)[n] }
+    and pairs.size + unanswered == uncancelled_requests(history).size
+    and every n in 0..pairs.size { pairs[n].request_cycle == uncancelled_requests(history)[n] }
 }
 
 pub spec fn is_first_break(history: [Edges], rejection: Rejection, allows_overlap: Bool) -> Bool {
@@ -86,8 +95,31 @@ pub spec fn is_first_break(history: [Edges], rejection: Rejection, allows_overla
   }
 }
 
-spec fn request_cycles(history: [Edges]) -> [Int] {
-  history.filter(edges => edges.request).map(edges => edges.cycle)
+spec fn avoids_resets(pairs: [Pair], history: [Edges]) -> Bool {
+  every pair in pairs {
+    every edges in history {
+      not (edges.reset and pair.request_cycle <= edges.cycle <= pair.acknowledge_cycle)
+    }
+  }
+}
+
+spec fn are_distinct_requests(cycles: [Int], history: [Edges]) -> Bool {
+  every n in 0..cycles.size {
+    history.any(edges => edges.request and edges.cycle == cycles[n])
+      and every earlier in 0..n { cycles[earlier] < cycles[n] }
+  }
+}
+
+// A reset cancels the requests that are outstanding, and leaves one for each acknowledge so far.
+spec fn uncancelled_requests(history: [Edges]) -> [Int] {
+  last = history.last() else return []
+  earlier = history[..history.size - 1]
+  requests = uncancelled_requests(earlier)
+  if last.reset {
+    return requests.first_items(acknowledge_cycles(earlier).size)
+  }
+
+  if last.request { requests + [last.cycle] } else { requests }
 }
 
 spec fn acknowledge_cycles(history: [Edges]) -> [Int] {
@@ -96,7 +128,7 @@ spec fn acknowledge_cycles(history: [Edges]) -> [Int] {
 
 // The rule that's broken at the end of `history`, if any.
 spec fn broken_rule(history: [Edges], allows_overlap: Bool) -> Reason? {
-  outstanding = request_cycles(history).size - acknowledge_cycles(history).size
+  outstanding = uncancelled_requests(history).size - acknowledge_cycles(history).size
   if outstanding < 0 { return :unexpected_acknowledge }
   if outstanding > 1 and not allows_overlap { return :overlapping_request }
   none

@@ -27,13 +27,33 @@ test "a trace may be idle, or end with a request outstanding" {
   expect pair_edges(drawn("#_#___", "_#____"), allows_overlap) == paired([(0, 1)], unanswered: 1)
 }
 
+fn all_diagrams(cycles: Size) -> List<Text> {
+  List.filled_by(
+    2.pow(cycles),
+    bits => bits.to_radix(2, cycles).replace("0", "_").replace("1", "#"),
+  )
+}
+
 test "every trace of eight cycles is paired as a plain model pairs it" {
-  signals = List.filled_by(256, bits => bits.to_radix(2, 8).replace("0", "_").replace("1", "#"))
+  signals = all_diagrams(8)
   allows_overlap = each(true, false)
   for request in signals {
     for acknowledge in signals {
       expect pair_edges(drawn(request, acknowledge), allows_overlap)
         == model(request, acknowledge, allows_overlap)
+    }
+  }
+}
+
+test "every trace of six cycles with a reset is paired as a plain model pairs it" {
+  signals = all_diagrams(6)
+  allows_overlap = each(true, false)
+  for request in signals {
+    for acknowledge in signals {
+      for reset in signals {
+        expect pair_edges(drawn(request, acknowledge, reset), allows_overlap)
+          == model(request, acknowledge, allows_overlap, reset)
+      }
     }
   }
 }

@@ -10,11 +10,17 @@ pub fn paired(cycles: [(Cycle, Cycle)], unanswered: Size = 0) -> Pairing {
 pub fn rejected(reason: Reason, cycle: Cycle) -> Pairing { :rejected(Rejection { reason, cycle }) }
 
 // Works from the levels, with a queue, and judges overlap as each request arrives.
-pub fn model(request: Str, acknowledge: Str, allows_overlap: Bool) -> Pairing {
+pub fn model(request: Str, acknowledge: Str, allows_overlap: Bool, reset: Str = "") -> Pairing {
   var waiting = Deque<Cycle>(), cycles = List<(Cycle, Cycle)>()
   for cycle in 0..request.size {
-    is_requested = "_{request}"[cycle..cycle + 2] == "_#"
-    is_acknowledged = "_{acknowledge}"[cycle..cycle + 2] == "_#"
+    if reset.get(cycle) == '#' {
+      waiting.clear()
+      continue
+    }
+
+    is_fresh = cycle == 0 or reset.get(cycle - 1) == '#'
+    is_requested = request[cycle] == '#' and (is_fresh or request[cycle - 1] == '_')
+    is_acknowledged = acknowledge[cycle] == '#' and (is_fresh or acknowledge[cycle - 1] == '_')
     if is_requested {
       if waiting.size > 0 and not is_acknowledged and not allows_overlap {
         return rejected(:overlapping_request, cycle)
