@@ -1,14 +1,13 @@
 # Notes
 
 ## Open questions about the spec
-- **Should a reset cancel the outstanding requests?** Here no reset signal is read. If a request at
-  cycle 0 is dropped by a reset, and one at 100 is answered at 102, the trace shows a latency of
-  102, or is rejected where overlap is forbidden. The alternative is an optional reset signal.
+None.
 
 ## Rules that must always hold
 1. Every latency in every accepted trace lies within the bounds that I'm given.
 2. Each bound is the latency of some pair in an accepted trace, so it can't be made tighter.
-3. Each acknowledge is paired with the earliest request that's still unmatched.
+3. Each acknowledge is paired with the earliest request that's neither answered nor cancelled, and no
+   pair reaches into or across a reset.
 4. My trace is rejected if an acknowledge answers no request, or if requests overlap where my
    interface forbids it, and I'm told the first cycle where that happens. No other trace is rejected.
 5. A rejected trace never affects the bounds.
@@ -22,6 +21,9 @@
 - A cycle is in reset when my interface's reset is high, or low with `reset_active_low`. It's still
   counted, but the request and the acknowledge count as low in it. So an acknowledge there answers
   nothing and rejects nothing, and a signal that's high just after a reset has an edge there.
+- A cycle in reset cancels every outstanding request. A cancelled request has no latency, overlaps no
+  later request, and isn't unanswered. Earlier pairs still count, and an earlier break still rejects
+  the trace.
 - An acknowledge can answer a request from its own cycle, with a latency of 0, if no earlier request
   is outstanding.
 - A request doesn't overlap one that's acknowledged in the same cycle, so back-to-back transfers are

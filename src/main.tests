@@ -53,10 +53,11 @@ fn add_interface(
 }
 
 // A trace in CSV, from a diagram where # is high and _ is low.
-fn csv_of(request: Str, acknowledge: Str) -> Text {
-  var text = "cycle,req,ack\n"
+fn csv_of(request: Str, acknowledge: Str, rst: Str? = none) -> Text {
+  var text: Text = if rst is none { "cycle,req,ack\n" } else { "cycle,req,ack,rst\n" }
   for cycle in 0..request.size {
-    levels = "{request[cycle..cycle + 1]},{acknowledge[cycle..cycle + 1]}"
+    var levels = "{request[cycle..cycle + 1]},{acknowledge[cycle..cycle + 1]}"
+    if rst is some(third) { levels.add(",{third[cycle..cycle + 1]}") }
     text.add("{cycle},{levels.replace("#", "1").replace("_", "0")}\n")
   }
 
@@ -349,6 +350,36 @@ test "a request that a reset dropped isn't paired later, and overlaps nothing" {
   })
 }
 
+const reset_with_two_waiting: Str = "0,1,0,0 1,0,0,0 2,1,0,0 4,0,1,1 5,0,0,0"
+const late_answer: Str = "{reset_with_two_waiting} 6,0,1,0"
+const held_through_reset: Str = "0,1,0,0 3,1,0,1 6,1,0,0 9,0,1,0 10,1,0,0"
+
+fn rejection_in(verdict: Reply) -> Text {
+  "{verdict.text_at("reason")} at {verdict.int_at("cycle")}"
+}
+
+test "a reset cancels every outstanding request, but not an earlier break" {
+  with_server(() => {
+    ann = add_member("ann")
+    (bus, strict) =
+      (add_interface(ann, true, :active_high), add_interface(ann, false, :active_high))
+    verdict = add_rows(ann, bus, reset_with_two_waiting)
+    expect pairs_in(ann, verdict).is_empty() and verdict.int_at("unanswered_count") == 0
+    expect rejection_in(add_rows(ann, bus, late_answer)) == "unexpected_acknowledge at 6"
+    for rows in [reset_with_two_waiting, late_answer] {
+      expect rejection_in(add_rows(ann, strict, rows)) == "overlapping_request at 2"
+    }
+  })
+}
+
+test "a request that's held through a reset is made again after it" {
+  with_server(() => {
+    ann = add_member("ann")
+    verdict = add_rows(ann, add_interface(ann, true, :active_high), held_through_reset)
+    expect pairs_in(ann, verdict) == ["6,9,3"] and verdict.int_at("unanswered_count") == 1
+  })
+}
+
 test "of the pairs that achieve a bound, the earliest in the earliest trace is named" {
   with_server(() => {
     ann = add_member("ann")
@@ -371,30 +402,44 @@ test "of the pairs that achieve a bound, the earliest in the earliest trace is n
 }
 
 // The same diagram as a dump, where each level is set half a cycle before it's sampled.
-fn vcd_of(request: Str, acknowledge: Str) -> Text {
-  var text =
-    "$var reg 1 c clk $end $var reg 1 r req $end $var reg 1 a ack $end $enddefinitions $end"
+fn vcd_of(request: Str, acknowledge: Str, rst: Str) -> Text {
+  var text = "$var reg 1 c clk $end $var reg 1 r req $end $var reg 1 a ack $end"
+  text.add(" $var reg 1 s rst $end $enddefinitions $end")
   for cycle in 0..request.size {
-    levels = "{request[cycle..cycle + 1]}r {acknowledge[cycle..cycle + 1]}a"
+    levels = "{Char(request[cycle])}r {Char(acknowledge[cycle])}a {Char(rst[cycle])}s"
     text.add("\n#{2 * cycle} 0c {levels.replace("#", "1").replace("_", "0")} #{2 * cycle + 1} 1c")
   }
 
   text
 }
 
+// The cycles that are in reset, given the levels of rst.
+fn ResetKind.cycles_in(self, rst: Str) -> Text {
+  match self {
+    :absent => ""
+    :active_high => rst
+    :active_low => rst.replace("#", "h").replace("_", "#").replace("h", "_")
+  }
+}
+
 // Random levels soon break a rule, so most of the cycles that would are left idle.
-fn draw_diagram(edit rng: random.Rng, allows_overlap: Bool) -> (Text, Text) {
-  var request = "", acknowledge = ""
+fn draw_diagram(
+  edit rng: random.Rng,
+  allows_overlap: Bool,
+  reset: ResetKind,
+) -> (Text, Text, Text) {
+  var request = "", acknowledge = "", rst = ""
   for _ in 0..rng.below(40) {
+    rst.add(if (rng.below(6) == 0) != (reset is :active_low) { "#" } else { "_" })
     next_request = request + if rng.below(3) == 0 { "#" } else { "_" }
     next_acknowledge = acknowledge + if rng.below(3) == 0 { "#" } else { "_" }
-    is_idle =
-      model(next_request, next_acknowledge, allows_overlap) is :rejected(_) and rng.below(6) > 0
+    outcome = model(next_request, next_acknowledge, allows_overlap, reset.cycles_in(rst))
+    is_idle = outcome is :rejected(_) and rng.below(6) > 0
     request = if is_idle { request + "_" } else { next_request }
     acknowledge = if is_idle { acknowledge + "_" } else { next_acknowledge }
   }
 
-  (request, acknowledge)
+  (request, acknowledge, rst)
 }
 
 // `outcome` is none if the file is unreadable.
@@ -412,13 +457,14 @@ fn upload_drawn(
   client: TestClient,
   bus: Int,
   allows_overlap: Bool,
+  reset: ResetKind,
   edit rng: random.Rng,
 ) -> ModelTrace {
-  (request, acknowledge) = draw_diagram(edit rng, allows_overlap)
+  (request, acknowledge, rst) = draw_diagram(edit rng, allows_overlap, reset)
   content = if rng.below(2) == 0 {
-    csv_of(request, acknowledge)
+    csv_of(request, acknowledge, rst)
   } else {
-    vcd_of(request, acknowledge)
+    vcd_of(request, acknowledge, rst)
   }
 
   if rng.below(8) == 0 {
@@ -427,7 +473,7 @@ fn upload_drawn(
 
   ModelTrace {
     id: upload(client, bus, content),
-    outcome: model(request, acknowledge, allows_overlap),
+    outcome: model(request, acknowledge, allows_overlap, reset.cycles_in(rst)),
   }
 }
 
@@ -498,11 +544,11 @@ test "drawn traces get a model's verdicts, and the bounds of all their latencies
   with_server(() => {
     var rng = random.new(seed)
     ann = add_member("ann")
-    for allows_overlap in [false, true] {
-      bus = add_interface(ann, allows_overlap)
+    for (allows_overlap, reset) in ResetKind.all.flat_map(kind => [(false, kind), (true, kind)]) {
+      bus = add_interface(ann, allows_overlap, reset)
       var uploaded = List<ModelTrace>()
       for _ in 0..6 {
-        uploaded.push(upload_drawn(ann, bus, allows_overlap, edit rng))
+        uploaded.push(upload_drawn(ann, bus, allows_overlap, reset, edit rng))
       }
 
       check_bounds(ann, bus, uploaded)

@@ -19,7 +19,8 @@ pub data Rejection is Json { reason: Reason, cycle: Cycle }
 pub type Pairing = paired(pairs: List<Pair>, unanswered: Size) | rejected(Rejection)
 
 // Within a cycle, the request is counted first, and overlap is judged last. So an acknowledge can
-// answer a request from its own cycle, or make room for one.
+// answer a request from its own cycle, or make room for one. A reset cancels every outstanding
+// request, and undoes nothing else.
 pub fn pair_edges(trace: Waveform, allows_overlap: Bool) -> Pairing {
   claim never panics
 
@@ -55,6 +56,15 @@ pub fn pair_edges(trace: Waveform, allows_overlap: Bool) -> Pairing {
     invariant pairs.size <= requests.size
     invariant every n in 0..pairs.size { pairs[n].request_cycle == requests[n] }
 
+    // No reset has begun since any outstanding request was made.
+    invariant avoids_resets(pairs, trace.edges)
+    invariant every n in pairs.size..requests.size {
+      every earlier in trace.edges[..at] {
+        if earlier.reset { earlier.cycle < requests[n] }
+      }
+    }
+
+    if edges.reset { requests.truncate(pairs.size) }
     if edges.request { requests.push(edges.cycle) }
     if edges.acknowledge {
       request_cycle = requests.get(pairs.size)
