@@ -14,6 +14,7 @@ None.
 6. Once my upload is acknowledged, it's analyzed and counted once, even if the server crashes.
 7. No other engineer sees or changes my interfaces and traces.
 8. A trace's verdict agrees with the latencies that I can download, and never changes once it's given.
+9. Every request in an accepted trace is counted exactly once: paired, cancelled or unanswered.
 
 ## Other rules
 - An edge is a rising one: the signal is high in a cycle, and was low in the cycle before. So a

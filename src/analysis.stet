@@ -74,8 +74,10 @@ fn analyze(content: [u8], interface: Interface) -> Analysis {
   // A file that can be read is judged by its own edges, and by its interface's rule on overlap.
   claim if parse(content, interface) returns trace {
     match result.verdict {
-      :accepted(summary) =>
-        pairing.is_paired_as(trace.edges, result.pairs, summary.unanswered_count, allows_overlap)
+      :accepted(summary) => pairing.is_paired_as(
+        trace.edges, result.pairs, summary.unanswered_count, summary.cancelled_count,
+        allows_overlap,
+      )
       :rejected(rejection) => pairing.is_first_break(trace.edges, rejection, allows_overlap)
       :pending | :unreadable(_) => false
     }
@@ -97,7 +99,7 @@ fn analyze(content: [u8], interface: Interface) -> Analysis {
   outcome = pairing.pair_edges(trace, interface.allows_overlap)
   verdict = verdicts.judge(outcome)
   match take outcome {
-    :paired(pairs, _) => Analysis { verdict, pairs }
+    :paired(pairs, _, _) => Analysis { verdict, pairs }
     :rejected(_) => Analysis { verdict }
   }
 }

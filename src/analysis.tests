@@ -9,7 +9,7 @@ with fake_net.Network = test_db.network(),
 
 test "a job ends without saving if its trace was deleted while it was being analyzed" {
   pairs: List<Pair> = [Pair(0, 1)]
-  analysis = Frozen.of(Analysis { verdict: verdicts.judge(:paired(pairs, 0)), pairs })
+  analysis = Frozen.of(Analysis { verdict: verdicts.judge(:paired(pairs, 0, 0)), pairs })
   owner = test_db.owner("1")
   test_db.connect(connection => with db.Pool = db.new_pool(), db.Db = connection {
     db.transaction(tx => save(owner, edit tx, Wanted { trace_id: 1 }, analysis)) catch e {

@@ -47,6 +47,7 @@ data TraceRow is csv.Csv {
   reason: Text? = none,
   cycle: Int? = none,
   line: Int? = none,
+  cancelled_count: Int? = none,
 }
 
 fn trace_row(trace: Trace) -> TraceRow {
@@ -60,6 +61,7 @@ fn trace_row(trace: Trace) -> TraceRow {
       unanswered_count: summary.unanswered_count,
       minimum: summary.fastest?.latency,
       maximum: summary.slowest?.latency,
+      cancelled_count: summary.cancelled_count,
     }
     :rejected(why) => TraceRow {
       ..pending,

@@ -299,12 +299,12 @@ test "the bounds, each trace's verdict and each pair can be downloaded" {
     expect download(ann, "/interfaces/{bus}/bounds.csv")
       == [bounds_header, "minimum,2,2,0,2", "maximum,5,2,3,8"]
     expect download(ann, "/interfaces/{bus}/traces.csv") == [
-      "trace_id,file_name,status,pair_count,unanswered_count,minimum,maximum,reason,cycle,line",
-      "1,run.csv,accepted,2,1,4,4,,,",
-      "2,run.csv,accepted,2,0,2,5,,,",
-      "3,run.csv,rejected,,,,,unexpected_acknowledge,3,",
-      "4,'=1+1,unreadable,,,,,no column is named ack,,1",
-      "5,run.csv,accepted,0,0,,,,,",
+      "trace_id,file_name,status,pair_count,unanswered_count,minimum,maximum,reason,cycle,line,cancelled_count",
+      "1,run.csv,accepted,2,1,4,4,,,,0",
+      "2,run.csv,accepted,2,0,2,5,,,,0",
+      "3,run.csv,rejected,,,,,unexpected_acknowledge,3,,",
+      "4,'=1+1,unreadable,,,,,no column is named ack,,1,",
+      "5,run.csv,accepted,0,0,,,,,,0",
     ]
 
     pairs_header = "request_cycle,acknowledge_cycle,latency"
@@ -330,6 +330,10 @@ fn pairs_in(client: TestClient, verdict: Reply) -> List<Text> {
   copy download(client, "/traces/{verdict.int_at("id")}/latencies.csv")[1..]
 }
 
+fn unpaired_in(reply: Reply) -> Text {
+  "{reply.int_at("cancelled_count")} cancelled, {reply.int_at("unanswered_count")} unanswered"
+}
+
 const dropped_request: Str = "0,1,0,0 5,0,0,1 7,0,0,0 100,1,0,0 102,0,1,0"
 
 test "a request that a reset dropped isn't paired later, and overlaps nothing" {
@@ -341,12 +345,14 @@ test "a request that a reset dropped isn't paired later, and overlaps nothing" {
         add_rows(ann, add_interface(ann, allows_overlap, :active_high), dropped_request),
         add_rows(ann, add_interface(ann, allows_overlap, :active_low), inverted),
       ] {
-        expect pairs_in(ann, verdict) == ["100,102,2"] and verdict.int_at("unanswered_count") == 0
+        expect pairs_in(ann, verdict) == ["100,102,2"]
+          and unpaired_in(verdict) == "1 cancelled, 0 unanswered"
       }
     }
 
     unnamed = add_rows(ann, add_interface(ann, allows_overlap: true), dropped_request)
-    expect pairs_in(ann, unnamed) == ["0,102,102"] and unnamed.int_at("unanswered_count") == 1
+    expect pairs_in(ann, unnamed) == ["0,102,102"]
+      and unpaired_in(unnamed) == "0 cancelled, 1 unanswered"
   })
 }
 
@@ -364,7 +370,7 @@ test "a reset cancels every outstanding request, but not an earlier break" {
     (bus, strict) =
       (add_interface(ann, true, :active_high), add_interface(ann, false, :active_high))
     verdict = add_rows(ann, bus, reset_with_two_waiting)
-    expect pairs_in(ann, verdict).is_empty() and verdict.int_at("unanswered_count") == 0
+    expect pairs_in(ann, verdict).is_empty() and unpaired_in(verdict) == "2 cancelled, 0 unanswered"
     expect rejection_in(add_rows(ann, bus, late_answer)) == "unexpected_acknowledge at 6"
     for rows in [reset_with_two_waiting, late_answer] {
       expect rejection_in(add_rows(ann, strict, rows)) == "overlapping_request at 2"
@@ -376,7 +382,62 @@ test "a request that's held through a reset is made again after it" {
   with_server(() => {
     ann = add_member("ann")
     verdict = add_rows(ann, add_interface(ann, true, :active_high), held_through_reset)
-    expect pairs_in(ann, verdict) == ["6,9,3"] and verdict.int_at("unanswered_count") == 1
+    expect pairs_in(ann, verdict) == ["6,9,3"]
+      and unpaired_in(verdict) == "1 cancelled, 1 unanswered"
+  })
+}
+
+test "the accepted traces' cancelled requests are counted beside the bounds, and in the sheet" {
+  with_server(() => {
+    ann = add_member("ann")
+    bus = add_interface(ann, true, :active_high)
+    for rows in [dropped_request, late_answer, held_through_reset] { _ = add_rows(ann, bus, rows) }
+    report = ann.get("/interfaces/{bus}/bounds")
+    expect bounds_of(ann, bus) == (2, 3) and report.int_at("pair_count") == 2
+    expect unpaired_in(report) == "2 cancelled, 1 unanswered"
+    expect download(ann, "/interfaces/{bus}/traces.csv")[1..] == [
+      "1,run.csv,accepted,1,0,2,2,,,,1",
+      "2,run.csv,rejected,,,,,unexpected_acknowledge,6,,",
+      "3,run.csv,accepted,1,1,3,3,,,,1",
+    ]
+  })
+}
+
+test "a dump's unknown values are passed over in its interface's reset" {
+  with_server(() => {
+    ann = add_member("ann")
+    bus = add_interface(ann, true, :active_high)
+    verdict = verdict_of(ann, upload(ann, bus, vcd_of("x1010x0100", "xx0000x001", "x100011000")))
+    expect pairs_in(ann, verdict) == ["7,9,2"]
+      and unpaired_in(verdict) == "1 cancelled, 0 unanswered"
+  })
+}
+
+const saved_before_resets: Sql = """
+  insert into interface (member_id, name, allows_overlap, request_signal, acknowledge_signal)
+    values (1, 'bus', true, 'req', 'ack');
+  with added as (
+    insert into trace (member_id, interface_id, file_name, verdict)
+    select 1, 1, 'old.csv', jsonb_build_object('status', 'accepted', 'pair_count', 1,
+      'unanswered_count', 1, 'fastest', pair, 'slowest', pair)
+    from jsonb_build_object('request_cycle', 0, 'acknowledge_cycle', 102, 'latency', 102) pair
+    returning id)
+  insert into trace_pairs (member_id, trace_id, request_cycles, acknowledge_cycles)
+    select 1, id, array[0], array[102] from added
+  """
+
+test "what was saved before resets were read has no reset, and nothing cancelled" {
+  earlier_steps = database.Migrations.steps[..13]
+  test_db.run(main, earlier_steps, inserts: [saved_before_resets], () => {
+    listed = admin().get("/interfaces")
+    expect listed.json_at("items.0.reset_signal") == "null"
+    expect listed.json_at("items.0.reset_active_low") == "false"
+    expect unpaired_in(admin().get("/traces/1")) == "0 cancelled, 1 unanswered"
+    expect unpaired_in(admin().get("/interfaces/1/bounds")) == "0 cancelled, 1 unanswered"
+    expect bounds_of(admin(), 1) == (102, 102)
+    expect download(admin(), "/interfaces/1/traces.csv")[1..]
+      == ["1,old.csv,accepted,1,1,102,102,,,,0"]
+    expect pairs_in(admin(), add_rows(admin(), 1, dropped_request)) == ["0,102,102"]
   })
 }
 
@@ -447,7 +508,7 @@ data ModelTrace { id: Int, outcome: Pairing? }
 
 fn ModelTrace.status(self) -> Str {
   match @outcome {
-    some(:paired(_, _)) => "accepted"
+    some(:paired(_, _, _)) => "accepted"
     some(:rejected(_)) => "rejected"
     none => "unreadable"
   }
@@ -488,13 +549,14 @@ fn checked_latencies(client: TestClient, trace: ModelTrace) -> List<Latency> {
     expect verdict.text_at("reason") == why.reason.name and verdict.int_at("cycle") == why.cycle
   }
 
-  some(:paired(pairs, unanswered)) = trace.outcome else {
+  some(:paired(pairs, unanswered, cancelled)) = trace.outcome else {
     expect client.get(path).status() == 409
     return []
   }
 
   expect verdict.int_at("pair_count") == pairs.size
   expect verdict.int_at("unanswered_count") == unanswered
+  expect verdict.int_at("cancelled_count") == cancelled
   rows = download(client, path)[1..].map(line => {
     cells = line.split(',').map(cell => cell.to_int() else panic("{cell} isn't a number"))
     Latency {
@@ -533,7 +595,9 @@ fn check_bounds(client: TestClient, bus: Int, uploaded: [ModelTrace]) {
   expect download(client, "/interfaces/{bus}/bounds.csv")[1..] == sheet
   expect report.int_at("pair_count") == rows.size
   expect report.int_at("unanswered_count")
-    == uploaded.sum(trace => if trace.outcome is some(:paired(_, count)) { count } else { 0 })
+    == uploaded.sum(trace => if trace.outcome is some(:paired(_, count, _)) { count } else { 0 })
+  expect report.int_at("cancelled_count")
+    == uploaded.sum(trace => if trace.outcome is some(:paired(_, _, count)) { count } else { 0 })
   for status in ["pending", "accepted", "rejected", "unreadable"] {
     expect report.int_at("traces.{status}") == uploaded.count(trace => trace.status() == status)
   }

@@ -16,7 +16,9 @@ pub type Reason = unexpected_acknowledge | overlapping_request
 // Why a trace's pairing is ambiguous, and the cycle where it broke.
 pub data Rejection is Json { reason: Reason, cycle: Cycle }
 
-pub type Pairing = paired(pairs: List<Pair>, unanswered: Size) | rejected(Rejection)
+pub type Pairing =
+  | paired(pairs: List<Pair>, unanswered: Size, cancelled: Size)
+  | rejected(Rejection)
 
 // Within a cycle, the request is counted first, and overlap is judged last. So an acknowledge can
 // answer a request from its own cycle, or make room for one. A reset cancels every outstanding
@@ -25,30 +27,31 @@ pub fn pair_edges(trace: Waveform, allows_overlap: Bool) -> Pairing {
   claim never panics
 
   // A trace is rejected if it breaks a rule, at the first cycle where it does, and not otherwise.
-  claim if result is :paired(pairs, unanswered) {
-    is_paired_as(trace.edges, pairs, unanswered, allows_overlap)
+  claim if result is :paired(pairs, unanswered, cancelled) {
+    is_paired_as(trace.edges, pairs, unanswered, cancelled, allows_overlap)
   }
 
   claim if result is :rejected(rejection) { is_first_break(trace.edges, rejection, allows_overlap) }
 
   // Where overlap is forbidden, no latency comes from a transfer that began during another.
-  claim if not allows_overlap and result is :paired(pairs, _) {
+  claim if not allows_overlap and result is :paired(pairs, _, _) {
     every n in 1..pairs.size { pairs[n - 1].acknowledge_cycle <= pairs[n].request_cycle }
   }
 
   // No latency includes the start of a reset.
-  claim if result is :paired(pairs, _) { avoids_resets(pairs, trace.edges) }
+  claim if result is :paired(pairs, _, _) { avoids_resets(pairs, trace.edges) }
 
   // Each pair has a request of its own, which was really made.
-  claim if result is :paired(pairs, _) {
+  claim if result is :paired(pairs, _, _) {
     are_distinct_requests(pairs.map(pair => pair.request_cycle), trace.edges)
   }
 
   // The requests from `pairs.size` on are outstanding.
-  var requests = List<Cycle>(), pairs = List<Pair>()
+  var requests = List<Cycle>(), pairs = List<Pair>(), cancelled: Size = 0
   for at, edges in trace.edges {
     invariant requests == uncancelled_requests(trace.edges[..at])
     invariant pairs.map(pair => pair.acknowledge_cycle) == acknowledge_cycles(trace.edges[..at])
+    invariant requests.size + cancelled == trace.edges[..at].count(one => one.request)
     invariant keeps_rules(trace.edges, at, allows_overlap)
 
     // Requests are answered in the order that they were made.
@@ -64,7 +67,11 @@ pub fn pair_edges(trace: Waveform, allows_overlap: Bool) -> Pairing {
       }
     }
 
-    if edges.reset { requests.truncate(pairs.size) }
+    if edges.reset {
+      cancelled += requests.size - pairs.size
+      requests.truncate(pairs.size)
+    }
+
     if edges.request { requests.push(edges.cycle) }
     if edges.acknowledge {
       request_cycle = requests.get(pairs.size)
@@ -78,22 +85,24 @@ pub fn pair_edges(trace: Waveform, allows_overlap: Bool) -> Pairing {
   }
 
   unanswered = requests.size - pairs.size
-  :paired(pairs, unanswered)
+  :paired(pairs, unanswered, cancelled)
 }
 
 // ## The rules, for claims
 
 // No rule is broken, and the nth acknowledge answers the nth request that wasn't cancelled, which
-// is the earliest that's still outstanding.
+// is the earliest that's still outstanding. Each request is counted once.
 pub spec fn is_paired_as(
   history: [Edges],
   pairs: [Pair],
   unanswered: Size,
+  cancelled: Size,
   allows_overlap: Bool,
 ) -> Bool {
   keeps_rules(history, history.size, allows_overlap)
     and pairs.map(pair => pair.acknowledge_cycle) == acknowledge_cycles(history)
     and pairs.size + unanswered == uncancelled_requests(history).size
+    and pairs.size + unanswered + cancelled == history.count(edges => edges.request)
     and every n in 0..pairs.size { pairs[n].request_cycle == uncancelled_requests(history)[n] }
 }
 

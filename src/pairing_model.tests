@@ -2,18 +2,19 @@
 import ./pairing { Pair, Pairing, Reason, Rejection }
 import ./waveform { Cycle }
 
-pub fn paired(cycles: [(Cycle, Cycle)], unanswered: Size = 0) -> Pairing {
+pub fn paired(cycles: [(Cycle, Cycle)], unanswered: Size = 0, cancelled: Size = 0) -> Pairing {
   pairs = cycles.map(((from, to)) => Pair(from, to))
-  :paired(pairs, unanswered)
+  :paired(pairs, unanswered, cancelled)
 }
 
 pub fn rejected(reason: Reason, cycle: Cycle) -> Pairing { :rejected(Rejection { reason, cycle }) }
 
 // Works from the levels, with a queue, and judges overlap as each request arrives.
 pub fn model(request: Str, acknowledge: Str, allows_overlap: Bool, reset: Str = "") -> Pairing {
-  var waiting = Deque<Cycle>(), cycles = List<(Cycle, Cycle)>()
+  var waiting = Deque<Cycle>(), cycles = List<(Cycle, Cycle)>(), cancelled = 0
   for cycle in 0..request.size {
     if reset.get(cycle) == '#' {
+      cancelled += waiting.size
       waiting.clear()
       continue
     }
@@ -35,5 +36,5 @@ pub fn model(request: Str, acknowledge: Str, allows_overlap: Bool, reset: Str = 
     }
   }
 
-  paired(cycles, waiting.size)
+  paired(cycles, waiting.size, cancelled)
 }

@@ -22,6 +22,7 @@ data Report {
   maximum: Bound?,
   pair_count: Int = 0,
   unanswered_count: Int = 0,
+  cancelled_count: Int = 0,
   traces: TraceCounts = TraceCounts {},
 }
 
@@ -50,6 +51,7 @@ fn report_on(all: [Trace]) -> Report {
         report.traces.accepted += 1
         report.pair_count += summary.pair_count
         report.unanswered_count += summary.unanswered_count
+        report.cancelled_count += summary.cancelled_count
       }
     }
   }
@@ -94,6 +96,7 @@ spec fn is_report_on(all: [Trace], report: Report) -> Bool {
     and report.traces.unreadable == all.count(trace => trace.verdict.value is :unreadable(_))
     and report.pair_count == all.sum(trace => summary_of(trace)?.pair_count else 0)
     and report.unanswered_count == all.sum(trace => summary_of(trace)?.unanswered_count else 0)
+    and report.cancelled_count == all.sum(trace => summary_of(trace)?.cancelled_count else 0)
 }
 
 spec fn summary_of(trace: Trace) -> verdicts.Summary? {

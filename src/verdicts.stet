@@ -5,7 +5,13 @@ import ./pairing { Pair, Pairing, Rejection }
 import ./waveform { Unreadable }
 
 // `fastest` and `slowest` are none if the trace has no pairs.
-pub data Summary { pair_count: Size, unanswered_count: Size, fastest: Pair?, slowest: Pair? }
+pub data Summary {
+  pair_count: Size,
+  unanswered_count: Size,
+  cancelled_count: Size = 0,  // Verdicts that were saved before resets were read don't have it.
+  fastest: Pair?,
+  slowest: Pair?,
+}
 
 pub type Verdict = pending | accepted(Summary) | rejected(Rejection) | unreadable(Unreadable)
 
@@ -16,16 +22,18 @@ pub Verdict is Json {
 
 pub fn judge(outcome: Pairing) -> Verdict {
   claim match outcome {
-    :paired(pairs, unanswered) => result is :accepted(summary)
+    :paired(pairs, unanswered, cancelled) => result is :accepted(summary)
       and summarizes(summary, pairs)
       and summary.unanswered_count == unanswered
+      and summary.cancelled_count == cancelled
     :rejected(rejection) => result == :rejected(rejection)
   }
 
   match outcome {
-    :paired(pairs, unanswered) => :accepted(Summary {
+    :paired(pairs, unanswered, cancelled) => :accepted(Summary {
       pair_count: pairs.size,
       unanswered_count: unanswered,
+      cancelled_count: cancelled,
       fastest: pairs.min_by(pair => pair.latency),
       slowest: pairs.max_by(pair => pair.latency),
     })
