@@ -114,6 +114,30 @@ def the_largest_dump():
     assert (report["pair_count"], report["unanswered_count"]) == (count - 1, 1), report
 
 
+def the_most_resets():
+    # A reset cancels a request, which is held through it and then answered a cycle later.
+    def rows(n):
+        return b"%d,1,0,1\n%d,1,1,0\n%d,1,0,1\n%d,0,1,1\n" % tuple(range(4 * n, 4 * n + 4))
+
+    def changes(n):
+        levels = [b"1r 0a 1s", b"xa 0s", b"0a 1s", b"0r 1a"]
+        return b"".join(
+            b"#%d 0c %b #%d 1c\n" % (8 * n + 2 * i, level, 8 * n + 2 * i + 1) for i, level in enumerate(levels)
+        )
+
+    header = b"$var reg 1 c clk $end $var reg 1 r req $end $var reg 1 a ack $end $var reg 1 s rst $end"
+    for content, count in [
+        largest_file(b"cycle,req,ack,rst\n", rows),
+        largest_file(header + b" $enddefinitions $end\n", changes),
+    ]:
+        interface = add_interface(reset_signal="rst", reset_active_low=True)
+        upload(interface, [content])
+        report = settled_bounds(interface)
+        assert latencies(report) == (1, 1), report
+        counts = report["pair_count"], report["cancelled_count"], report["unanswered_count"]
+        assert counts == (count, count, 0), report
+
+
 def the_largest_nonsense_gets_a_verdict():
     interface = add_interface()
     scopes = b"$scope m a $end " * (MAX_FILE // 32)
@@ -187,6 +211,7 @@ try:
     for check in [
         the_most_pairs_outlast_a_kill,
         the_largest_dump,
+        the_most_resets,
         the_largest_nonsense_gets_a_verdict,
         large_uploads_at_once,
         many_uploads_at_once,
