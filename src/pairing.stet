@@ -53,10 +53,10 @@ pub fn pair_edges(trace: Waveform, allows_overlap: Bool) -> Pairing {
     invariant pairs.map(pair => pair.acknowledge_cycle) == acknowledge_cycles(trace.edges[..at])
     invariant requests.size + cancelled == trace.edges[..at].count(one => one.request)
     invariant keeps_rules(trace.edges, at, allows_overlap)
-
-    // Requests are answered in the order that they were made.
     invariant are_distinct_requests(requests, trace.edges[..at])
     invariant pairs.size <= requests.size
+
+    // Requests are answered in the order that they were made.
     invariant every n in 0..pairs.size { pairs[n].request_cycle == requests[n] }
 
     // No reset has begun since any outstanding request was made.
