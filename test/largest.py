@@ -12,7 +12,6 @@ from concurrent.futures import ThreadPoolExecutor
 TOKEN = "a token that is only for this test"
 MAX_UPLOAD = 32 << 20
 MAX_FILE = MAX_UPLOAD - 200  # The rest is for the form around it.
-MAX_TRACES = 50_000
 opener = urllib.request.build_opener(urllib.request.ProxyHandler({}))
 
 
@@ -21,10 +20,6 @@ def call(method, path, body=None, content_type="application/json"):
     request = urllib.request.Request(os.environ["URL"] + path, body, headers, method=method)
     with opener.open(request, timeout=120) as reply:
         return reply.read()
-
-
-def run_sql(statement):
-    subprocess.run(["psql", os.environ["DATABASE_URL"], "-Xqc", statement], check=True)
 
 
 def wait_for(condition):
@@ -185,30 +180,22 @@ def deletions_race_the_analyses():
     assert latencies(report) == (1, 200) and report["pair_count"] == 200, report
 
 
-def the_most_and_wordiest_traces_are_reported():
-    # JSON writes the first of these characters as six bytes, and CSV writes the second as two.
-    for character in ["\x01", '"']:
-        interface = add_interface(request_signal=character * 1000)
-        [trace] = upload(interface, [b"cycle,ack\n"])
-        settled_bounds(interface)
-
-        # To upload and analyze this many would take over a minute.
-        for count in [999] + [1000] * (MAX_TRACES // 1000 - 1):
-            run_sql(f"""
-                insert into trace (member_id, interface_id, file_name, verdict)
-                select member_id, interface_id, repeat('"', 1000), verdict
-                from trace, generate_series(1, {count}) where id = {trace}""")
-
-        assert settled_bounds(interface)["traces"]["unreadable"] == MAX_TRACES
-        assert call("GET", f"/interfaces/{interface}/bounds.csv").count(b"\n") == 1
-        assert call("GET", f"/interfaces/{interface}/traces.csv").count(b"\n") == 1 + MAX_TRACES
-        call("DELETE", f"/interfaces/{interface}")
+def run(checks):
+    global server
+    server = start()
+    try:
+        wait_for(is_up)
+        for check in checks:
+            began = time.monotonic()
+            check()
+            print(f"{check.__name__}: {time.monotonic() - began:.1f} s", flush=True)
+    finally:
+        server.kill()
+        server.wait()
 
 
-server = start()
-try:
-    wait_for(is_up)
-    for check in [
+if __name__ == "__main__":
+    run([
         the_most_pairs_outlast_a_kill,
         the_largest_dump,
         the_most_resets,
@@ -216,11 +203,4 @@ try:
         large_uploads_at_once,
         many_uploads_at_once,
         deletions_race_the_analyses,
-        the_most_and_wordiest_traces_are_reported,
-    ]:
-        began = time.monotonic()
-        check()
-        print(f"{check.__name__}: {time.monotonic() - began:.1f} s", flush=True)
-finally:
-    server.kill()
-    server.wait()
+    ])
