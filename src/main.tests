@@ -603,12 +603,15 @@ fn check_bounds(client: TestClient, bus: Int, uploaded: [ModelTrace]) {
   }
 }
 
-test "drawn traces get a model's verdicts, and the bounds of all their latencies" (seed: u64) {
+test "drawn traces get a model's verdicts, and the bounds of all their latencies" (
+  seed: u64,
+  reset: ResetKind,
+) {
   set_time_limit(5m)
   with_server(() => {
     var rng = random.new(seed)
     ann = add_member("ann")
-    for (allows_overlap, reset) in ResetKind.all.flat_map(kind => [(false, kind), (true, kind)]) {
+    for allows_overlap in [false, true] {
       bus = add_interface(ann, allows_overlap, reset)
       var uploaded = List<ModelTrace>()
       for _ in 0..6 {
