@@ -6,22 +6,36 @@ None.
 ## Rules that must always hold
 1. Every latency in every accepted trace lies within the bounds that I'm given.
 2. Each bound is the latency of some pair in an accepted trace, so it can't be made tighter.
-3. Each acknowledge is paired with the earliest request that's neither answered nor cancelled, and no
-   pair reaches into or across a reset.
-4. My trace is rejected if an acknowledge answers no request, or if requests overlap where my
-   interface forbids it, and I'm told the first cycle where that happens. No other trace is rejected.
+3. In every handshake, each acknowledge is paired with the earliest request that's neither answered
+   nor cancelled, and no pair reaches into or across a reset.
+4. My trace is rejected if an acknowledge answers no request, if requests overlap where my interface
+   forbids it, or if a `valid_ready` request is withdrawn, and I'm told the first cycle where that
+   happens. No other trace is rejected.
 5. A rejected trace never affects the bounds.
 6. Once my upload is acknowledged, it's analyzed and counted once, even if the server crashes.
 7. No other engineer sees or changes my interfaces and traces.
 8. A trace's verdict agrees with the latencies that I can download, and never changes once it's given.
 9. Every request in an accepted trace is counted exactly once: paired, cancelled or unanswered.
+10. The same levels in the same cycles get the same verdict and pairs, whether my CSV file lists every
+    cycle, or skips rows, other than its last, that repeat the levels before.
+11. An interface that gives no handshake, no polarity for its request or acknowledge and no ready
+    gets the verdicts that it got before there were any.
 
 ## Other rules
-- An edge is a rising one: the signal is high in a cycle, and was low in the cycle before. So a
-  signal that's held high is one edge. Signals count as low before a trace begins.
+- The request or the acknowledge is active when it's high, or low with its `_active_low` flag. One
+  that has a ready is only active while that's high too, whatever the flag says. Both count as
+  inactive before a trace begins.
+- Under `rising`, a signal makes a request or an acknowledge when it becomes active, so one that's
+  held makes one. Under `pipelined`, it makes one in every cycle in which it's active.
+- Under `two_phase`, it makes one whenever it changes, except by going into reset. In the first cycle
+  in which both signals are known, and the first such after each reset, both being active is an idle
+  bus, and makes nothing. One that's active alone there has changed.
+- Under `valid_ready`, an acknowledge is a cycle in which both signals are active. A request is a
+  cycle in which the request signal is, unless it was active and unacknowledged in the cycle before.
+  If it goes inactive while it waits, outside reset, that's a `withdrawn_request`.
 - A cycle is in reset when my interface's reset is high, or low with `reset_active_low`. It's still
-  counted, but the request and the acknowledge count as low in it. So an acknowledge there answers
-  nothing and rejects nothing, and a signal that's high just after a reset has an edge there.
+  counted, but the request and the acknowledge count as inactive in it. So an acknowledge there
+  answers nothing and rejects nothing, and a signal that's active just after a reset has become so.
 - A cycle in reset cancels every outstanding request. A cancelled request has no latency, overlaps no
   later request, and isn't unanswered. Earlier pairs still count, and an earlier break still rejects
   the trace.
@@ -34,14 +48,22 @@ None.
 - An interface can't be changed, because its traces were judged by what it says. Its signals
   need different names.
 - A file that can't be read is `unreadable`, even if its pairing broke before the bad line.
-- A CSV file is unreadable if its interface has a request, an acknowledge or a reset that's named
-  `cycle`.
+- Requests, acknowledges and rejections can fall in the cycles that a CSV file skips. Its trace ends
+  with its last row's cycle.
+- A trace with over 3,000,000 requests, or over 3,000,000 acknowledges, is unreadable at the first row
+  at or after the cycle that passes the limit. Cancelled requests count, and so does all that follows
+  a break in the pairing. If that row is malformed too, the problem says so instead.
+- A CSV file is unreadable if its interface has a request, an acknowledge, a ready or a reset that's
+  named `cycle`. A ready has to be 0 or 1 even where its signal is inactive.
 - A VCD is unreadable if two of the signals' names find the same variable, as `req` and `tb.req` can.
   Two variables that are one net are read.
-- From the first cycle in which the request or the acknowledge is high, a VCD is unreadable if either
-  is sampled as x or z, since that could hide an edge. Before that cycle, each may be unknown until
-  it's first known, and counts as low. The problem names the first cycle that breaks either rule, and
-  the request if both are unknown there. Their samples in reset play no part in either rule.
+- From the first cycle in which the request or the acknowledge is active, a VCD is unreadable if
+  either is sampled as x or z, since that could hide a transfer. That holds in every handshake, so
+  `valid_ready`'s ready alone is enough. Before that cycle, each may be unknown until it's first known,
+  and counts as inactive. The problem names the first cycle that breaks either rule, and the request if
+  both are unknown there. Their samples in reset play no part in either rule.
+- For those two rules, a signal that has a ready is known to be inactive if it's inactive or its ready
+  is low. Otherwise it's unknown if either is, and the problem names the request or the acknowledge.
 - In a VCD, an unknown reset counts as active until it's first sampled as known. After that, it makes
   the dump unreadable, and is named before the other two.
 - A VCD is also unreadable if its clock becomes unknown, as at `$dumpoff`, and later rises again,
