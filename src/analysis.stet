@@ -124,8 +124,7 @@ fn shortened(problem: Str) -> Text {
 // Bytes that aren't UTF-8 are let through, since they do no harm in a comment or another signal.
 fn parse_either_format(content: [u8], interface: Interface) -> Waveform fails Unreadable {
   text = content.utf8_lossy()
-  (request, acknowledge) = (interface.request_signal, interface.acknowledge_signal)
-  reset = interface.reset()
+  (request, acknowledge, reset) = (interface.request(), interface.acknowledge(), interface.reset())
   if not vcd_trace.is_vcd(text) { return csv_trace.parse(text, request, acknowledge, reset) }
   vcd_trace.parse(text, Signals { clock: interface.clock_signal, request, acknowledge, reset })
 }

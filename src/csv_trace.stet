@@ -1,25 +1,25 @@
 // Reads a trace from CSV, which has a header, a column named "cycle" and a column for each signal.
 import csv
-import ./waveform { Cycle, Reset, Sample, Unreadable, Waveform }
+import ./waveform { Cycle, Reset, Sample, Side, Unreadable, Waveform }
 
 // A cell takes about 45 bytes however short it is, so a row of commas could fill the memory.
 const max_columns = 100_000
 
-pub fn parse(text: Str, request: Str, acknowledge: Str, reset: Reset?) -> Waveform {
+pub fn parse(text: Str, request: Side, acknowledge: Side, reset: Reset?) -> Waveform {
   read_rows(text, request, acknowledge, reset) catch csv.ParseError(e) {
     fail Unreadable { line: e.line, problem: e.kind.message().text() }
   }
 }
 
-fn read_rows(text: Str, request: Str, acknowledge: Str, reset: Reset?) -> Waveform {
+fn read_rows(text: Str, request: Side, acknowledge: Side, reset: Reset?) -> Waveform {
   // A `named_reader` would refuse a header that repeats the name of a column that's ignored.
   var reader = csv.reader(text, ',')
   reader.max_cells = max_columns
   if not reader.next() { fail unreadable(reader, "the file has no header") }
   column_count = reader.row.size
   cycle_column = find_column(reader, "cycle")
-  request_column = find_column(reader, request)
-  acknowledge_column = find_column(reader, acknowledge)
+  request_column = find_column(reader, request.signal)
+  acknowledge_column = find_column(reader, acknowledge.signal)
   reset_column = reset.map(named => find_column(reader, named.signal))
   if cycle_column == request_column
       or cycle_column == acknowledge_column
@@ -36,8 +36,8 @@ fn read_rows(text: Str, request: Str, acknowledge: Str, reset: Reset?) -> Wavefo
     sample = Sample {
       cycle: parse_cycle(reader.row[cycle_column])
         else fail unreadable(reader, "the cycle must be a whole number, from 0 to 2^63 - 1"),
-      request: level_in(reader, request_column, request),
-      acknowledge: level_in(reader, acknowledge_column, acknowledge),
+      request: request.is_active(level_in(reader, request_column, request.signal)),
+      acknowledge: acknowledge.is_active(level_in(reader, acknowledge_column, acknowledge.signal)),
       is_in_reset: reset is some(named)
         and reset_column is some(column)
         and named.is_active(level_in(reader, column, named.signal)),

@@ -1,10 +1,14 @@
 import ./diagrams { drawn }
 
-fn parse_usual(text: Str) -> Waveform { parse(text, "req", "ack", none) }
+fn parse_named(text: Str, request: Str, acknowledge: Str, reset: Reset? = none) -> Waveform {
+  parse(text, Side { signal: request }, Side { signal: acknowledge }, reset)
+}
+
+fn parse_usual(text: Str) -> Waveform { parse_named(text, "req", "ack") }
 
 test "columns are found by name, and cycles may be skipped" {
   text = "\u{feff}ready, data,cycle, valid\r\n0,\"a,b\",1, 1\r\n\r\n1,ff,4,1\r\n0,x,5,0"
-  expect parse(text, "valid", "ready", none) == drawn("_####_", "____#_")
+  expect parse_named(text, "valid", "ready") == drawn("_####_", "____#_")
 }
 
 test "a header alone is an idle trace" { expect parse_usual("cycle,req,ack\n").edges.is_empty() }
@@ -28,10 +32,12 @@ test "the cycles aren't read as a signal's levels" {
     ("req", "ack", Reset { signal: "cycle", is_active_low: false }),
   )
 
-  expect parse("cycle,req,ack\n0,0,0\n1,1,1\n", request, acknowledge, reset) fails Unreadable {
-    line: 1,
-    problem: "in CSV, a signal can't be named cycle",
-  }
+  expect parse_named(
+    "cycle,req,ack\n0,0,0\n1,1,1\n",
+    request,
+    acknowledge,
+    reset,
+  ) fails Unreadable { line: 1, problem: "in CSV, a signal can't be named cycle" }
 }
 
 test "a bad row is reported by its line" {
@@ -100,7 +106,7 @@ test "a header is read exactly when it has each of the three columns once" (
 }
 
 fn parse_with_reset(text: Str, is_active_low: Bool = false) -> Waveform {
-  parse(text, "req", "ack", Reset { signal: "rst", is_active_low })
+  parse_named(text, "req", "ack", Reset { signal: "rst", is_active_low })
 }
 
 test "an interface's reset needs one column" {
@@ -141,4 +147,13 @@ test "a reset of either polarity is read back, and holds across skipped cycles" 
 
   expect parse_with_reset(text, is_active_low).edges
     == drawn(diagrams[0], diagrams[1], diagrams[2]).edges
+}
+
+test "each signal has a polarity of its own" {
+  request = Side { signal: "req", is_active_low: each(false, true) }
+  acknowledge = Side { signal: "ack", is_active_low: each(false, true) }
+  expect parse("cycle,req,ack\n0,0,0\n1,0,1\n2,1,0\n3,1,1", request, acknowledge, none) == drawn(
+    if request.is_active_low { "##__" } else { "__##" },
+    if acknowledge.is_active_low { "#_#_" } else { "_#_#" },
+  )
 }

@@ -134,5 +134,14 @@ pub Migrations is db.Schema {
           add column reset_active_low boolean not null default false
         """,
     ).block_rollback(),
+    // The same goes for each later column that says how a trace is read.
+    db.step(
+      "add_polarity",
+      """
+        alter table interface
+          add column request_active_low boolean not null default false,
+          add column acknowledge_active_low boolean not null default false
+        """,
+    ).block_rollback(),
   ]
 }

@@ -11,7 +11,7 @@ import server/row
 import server/row_ids { Id }
 import server/verbs { Verbs }
 import ./access { Interfaces }
-import ./waveform { Reset }
+import ./waveform { Reset, Side }
 
 const max_interfaces_per_account = 1_000
 
@@ -30,9 +30,19 @@ pub data Interface is Row {
   clock_signal: Text,
   reset_signal: Text?,
   reset_active_low: Bool,
+  request_active_low: Bool,
+  acknowledge_active_low: Bool,
 }
 
 pub Interface is Json { writes_null = true }
+
+pub fn Interface.request(self) -> Side {
+  Side { signal: @request_signal, is_active_low: @request_active_low }
+}
+
+pub fn Interface.acknowledge(self) -> Side {
+  Side { signal: @acknowledge_signal, is_active_low: @acknowledge_active_low }
+}
 
 pub fn Interface.reset(self) -> Reset? {
   Reset { signal: try @reset_signal, is_active_low: @reset_active_low }
@@ -65,6 +75,8 @@ data NewInterface is Json {
   clock_signal: SignalName = "clk",
   reset_signal: SignalName? = none,
   reset_active_low: Bool = false,
+  request_active_low: Bool = false,
+  acknowledge_active_low: Bool = false,
 }
 
 fn add_interface(caller: SignedIn<Text>, edit tx: Tx, new: NewInterface) -> Created<Interface> {
@@ -87,9 +99,10 @@ fn add_interface(caller: SignedIn<Text>, edit tx: Tx, new: NewInterface) -> Crea
   Created(row.required(tx.execute_one<Interface>("""
     insert into {rows}
       (name, allows_overlap, request_signal, acknowledge_signal, clock_signal, reset_signal,
-        reset_active_low)
+        reset_active_low, request_active_low, acknowledge_active_low)
     values ({new.name}, {new.allows_overlap}, {new.request_signal}, {new.acknowledge_signal},
-      {new.clock_signal}, {new.reset_signal}, {new.reset_active_low})
+      {new.clock_signal}, {new.reset_signal}, {new.reset_active_low}, {new.request_active_low},
+      {new.acknowledge_active_low})
     returning *
     """)))
 }

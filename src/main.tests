@@ -474,6 +474,89 @@ fn vcd_of(request: Str, acknowledge: Str, rst: Str) -> Text {
   text
 }
 
+// ## Handshakes
+
+// An interface that allows overlap, unless `fields` says otherwise. They're JSON, without braces.
+fn post_interface(fields: Str) -> Reply {
+  overlap: Str = if fields.contains("allows_overlap") { "" } else { `"allows_overlap":true,` }
+  admin().post("/interfaces", "\{\"name\":\"bus\",{overlap}{fields}}")
+}
+
+fn bus_with(fields: Str) -> Int { post_interface(fields).int_at("id") }
+
+// Uploads a file, and returns its verdict and its pairs in words.
+fn outcome_of(bus: Int, content: Str) -> Text {
+  verdict = verdict_of(admin(), upload(admin(), bus, content))
+  status = verdict.text_at("status")
+  if status == "rejected" { return rejection_in(verdict) }
+  if status == "unreadable" {
+    return "line {verdict.int_at("line")}: {verdict.text_at("problem")}"
+  }
+
+  var words = pairs_in(admin(), verdict).map(row => row.cut_last(',').0.replace(",", " to "))
+  for name in ["cancelled", "unanswered"] {
+    count = verdict.int_at("{name}_count")
+    if count > 0 { words.push("{count} {name}") }
+  }
+
+  words.join(", ")
+}
+
+// Each signal has a name, and a level for each cycle. They're sent as a dump, where the clock rises
+// for cycle n on line n + 2, and if none is x, also as CSV, which has to get the same outcome.
+fn outcome_of_levels(bus: Int, signals: [(Str, Str)]) -> Text {
+  names = signals.map(((name, _)) => name)
+  declarations = names.map(name => "$var reg 1 {name} {name} $end").join(" ")
+  var dump = "$var reg 1 c clk $end {declarations} $enddefinitions $end"
+  var sheet = "cycle,{names.join(",")}"
+  for cycle in 0..signals[0].1.size {
+    changes = signals.map(((name, levels)) => "{Char(levels[cycle])}{name}").join(" ")
+    dump.add("\n#{2 * cycle} 0c {changes} #{2 * cycle + 1} 1c")
+    sheet.add("\n{cycle},{signals.map(((_, levels)) => "{Char(levels[cycle])}").join(",")}")
+  }
+
+  outcome = outcome_of(bus, dump)
+  if not signals.any(((_, levels)) => levels.has('x')) { expect outcome_of(bus, sheet) == outcome }
+  outcome
+}
+
+fn outcome_for(bus: Int, req: Str, ack: Str, rst: Str? = none) -> Text {
+  var signals: List<(Str, Str)> = [("req", req), ("ack", ack)]
+  if rst is some(levels) { signals.push(("rst", levels)) }
+  outcome_of_levels(bus, signals)
+}
+
+test "an interface shows how its handshake works, and a saved one has the defaults" {
+  test_db.run(main, database.Migrations.steps[..14], inserts: [one_interface], () => {
+    for n, (field, default, given) in [
+      ("request_active_low", "false", `"request_active_low":true`),
+      ("acknowledge_active_low", "false", `"acknowledge_active_low":true`),
+    ] {
+      expect admin().get("/interfaces").json_at("items.0.{field}") == default
+      expect post_interface(`"allows_overlap":false`).json_at(field) == default
+      added = post_interface(given)
+      expect given.ends_with("\"{field}\":{added.json_at(field)}")
+      expect admin().get("/interfaces").json_at("items.{2 * n + 2}") == added.body
+    }
+  })
+}
+
+test "an active-low signal is active when it's low" {
+  with_server(() => {
+    bus = bus_with(`"request_active_low":true,"acknowledge_active_low":true`)
+    expect outcome_for(bus, "11000011", "11111011") == "2 to 5"
+    expect outcome_for(bus, "x1011", "xx110") == "2 to 4"
+    expect outcome_for(bus, "x0111", "xx110") == "line 3: the acknowledge is unknown in cycle 1"
+
+    // It's inactive before the trace begins, and in reset.
+    one_low = bus_with(`"request_active_low":true,"reset_signal":"rst"`)
+    expect outcome_for(one_low, "0000", "0001", rst: "0100") == "2 to 3, 1 cancelled"
+    expect outcome_for(bus_with(`"acknowledge_active_low":true`), "0100", "1110") == "1 to 3"
+  })
+}
+
+// ## Drawn traces
+
 // The cycles that are in reset, given the levels of rst.
 fn ResetKind.cycles_in(self, rst: Str) -> Text {
   match self {
@@ -629,6 +712,8 @@ test "drawn traces get a model's verdicts, and the bounds of all their latencies
     }
   })
 }
+
+// ## Deletions, quotas, faults and access
 
 test "deleting a trace takes it out of the bounds, and deleting an interface leaves nothing" {
   with_server(() => {

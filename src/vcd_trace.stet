@@ -1,10 +1,10 @@
 // Reads a trace from a value change dump (IEEE 1364), which is what simulators write. A cycle is a
 // rising edge of the clock, counted from 0, and signals are sampled just before it, as a flip-flop
 // or an assertion would see them.
-import ./waveform { Cycle, Reset, Sample, Unreadable, Waveform }
+import ./waveform { Cycle, Reset, Sample, Side, Unreadable, Waveform }
 
 // The signals that matter, by their names or by their codes.
-pub data Signals { clock: Text, request: Text, acknowledge: Text, reset: Reset? = none }
+pub data Signals { clock: Text, request: Side, acknowledge: Side, reset: Reset? = none }
 
 pub fn is_vcd(text: Str) -> Bool { text.trim_start().starts_with("$") }
 
@@ -106,8 +106,8 @@ fn refuse_shared_variables(searches: [Search]) {
 fn read_declarations(edit words: Words, names: Signals) -> Signals {
   var searches: List<Search> = [
     Search { name: names.clock },
-    Search { name: names.request },
-    Search { name: names.acknowledge },
+    Search { name: names.request.signal },
+    Search { name: names.acknowledge.signal },
   ]
 
   if names.reset is some(reset) { searches.push(Search { name: reset.signal }) }
@@ -140,8 +140,8 @@ fn read_declarations(edit words: Words, names: Signals) -> Signals {
   refuse_shared_variables(searches)
   Signals {
     clock: searches[0].code(words),
-    request: searches[1].code(words),
-    acknowledge: searches[2].code(words),
+    request: Side { ..names.request, signal: searches[1].code(words) },
+    acknowledge: Side { ..names.acknowledge, signal: searches[2].code(words) },
     reset: names.reset.map(reset => Reset { ..reset, signal: searches[3].code(words) }),
   }
 }
@@ -189,9 +189,15 @@ const all_unknown = Levels {
   reset: :unknown,
 }
 
+// What a side's level would be if it were active when high.
+fn as_active_high(side: Side, level: Level) -> Level {
+  if level is :unknown { return :unknown }
+  if side.is_active(level is :high) { :high } else { :low }
+}
+
 // A step is all of the changes at one time. Their order in the file means nothing.
 type Sampler {
-  reset: Reset?,
+  codes: Signals,
   trace: Waveform = Waveform.new(),
   next_cycle: Cycle = 0,
   step_line: Size,
@@ -211,7 +217,13 @@ fn Sampler.end_step(edit self) {
 // unknown value could hide an edge, and an unknown clock could hide cycles. Either would make a
 // latency wrong.
 fn Sampler.sample(edit self) {
-  (cycle, levels) = (@next_cycle, @before_step)
+  cycle = @next_cycle
+  levels = Levels {
+    ..@before_step,
+    request: as_active_high(@codes.request, @before_step.request),
+    acknowledge: as_active_high(@codes.acknowledge, @before_step.acknowledge),
+  }
+
   if @is_count_lost {
     fail @unreadable("the clock is unknown before cycle {cycle}")
   }
@@ -220,8 +232,8 @@ fn Sampler.sample(edit self) {
     fail @unreadable("the reset is unknown in cycle {cycle}")
   }
 
-  is_in_reset =
-    @reset is some(reset) and (levels.reset is :unknown or reset.is_active(levels.reset is :high))
+  is_in_reset = @codes.reset is some(reset)
+    and (levels.reset is :unknown or reset.is_active(levels.reset is :high))
   if not is_in_reset { @refuse_unknown_handshake(cycle, levels) }
 
   sample = Sample {
@@ -236,7 +248,7 @@ fn Sampler.sample(edit self) {
   @next_cycle += 1
 }
 
-// Both have to be known in the first cycle where either is high, and so in each one after it.
+// Both have to be known in the first cycle where either is active, and so in each one after it.
 fn Sampler.refuse_unknown_handshake(self, cycle: Cycle, levels: Levels) {
   is_busy = levels.request is :high or levels.acknowledge is :high
   if levels.request is :unknown and (is_busy or @sampled.request is not :unknown) {
@@ -253,7 +265,7 @@ fn Sampler.unreadable(self, take problem: Text) -> Unreadable {
 }
 
 fn read_changes(edit words: Words, codes: Signals) -> Waveform {
-  var sampler = Sampler { reset: codes.reset, step_line: words.line }, time: u64 = 0
+  var sampler = Sampler { codes, step_line: words.line }, time: u64 = 0
   while words.next() is some(word) {
     match word {
       "$dumpvars" | "$dumpall" | "$dumpon" | "$end" => {}
@@ -290,14 +302,12 @@ fn read_change(edit words: Words, word: Str, codes: Signals, edit levels: Levels
     else => fail words.unreadable("a value change was expected")
   }
 
-  is_reset = codes.reset is some(reset) and code == reset.signal
-  if code != codes.clock and code != codes.request and code != codes.acknowledge and not is_reset {
-    return
-  }
+  if code == codes.clock { levels.clock = words.one_bit(level) }
+  if code == codes.request.signal { levels.request = words.one_bit(level) }
+  if code == codes.acknowledge.signal { levels.acknowledge = words.one_bit(level) }
+  if codes.reset is some(reset) and code == reset.signal { levels.reset = words.one_bit(level) }
+}
 
-  bit = level else fail words.unreadable("the value must be one bit")
-  if code == codes.clock { levels.clock = bit }
-  if code == codes.request { levels.request = bit }
-  if code == codes.acknowledge { levels.acknowledge = bit }
-  if is_reset { levels.reset = bit }
+fn Words.one_bit(self, level: Level?) -> Level {
+  level else fail @unreadable("the value must be one bit")
 }

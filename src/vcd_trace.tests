@@ -1,6 +1,8 @@
 import ./diagrams { drawn }
 
-fn named(request: Str = "req") -> Signals { Signals { clock: "clk", request, acknowledge: "ack" } }
+fn named(request: Str = "req", acknowledge: Str = "ack", clock: Str = "clk") -> Signals {
+  Signals { clock, request: Side { signal: request }, acknowledge: Side { signal: acknowledge } }
+}
 
 fn with_reset(signal: Str = "rst", is_active_low: Bool = false) -> Signals {
   Signals { ..named(), reset: Reset { signal, is_active_low } }
@@ -84,7 +86,7 @@ test "one variable isn't read as two of the signals" {
 
 test "the reset is found as the other signals are" {
   for (name, reset) in [("dut.req", "__##"), ("tb.dut.lane[0]", "____"), ("lane[1]", "####")] {
-    expect parse(dump, Signals { ..with_reset(name), request: "tb.req" })
+    expect parse(dump, Signals { ..with_reset(name), request: Side { signal: "tb.req" } })
       == drawn("_###", "___#", reset)
   }
 
@@ -94,7 +96,7 @@ test "the reset is found as the other signals are" {
     ("data", "data isn't one bit"),
     ("tb.ack", "tb.ack names the same variable as another signal"),
   ] {
-    expect parse(dump, Signals { ..with_reset(name), request: "tb.req" }) fails why
+    expect parse(dump, Signals { ..with_reset(name), request: Side { signal: "tb.req" } }) fails why
       and why.problem == problem
   }
 }
@@ -302,7 +304,7 @@ test "a name finds the net that was declared under it, if there's just one" (
 ) {
   (lines, variables) = header_of(declarations)
   for name in some_names {
-    expect codes_in(lines, named(name))?.request == only_code(meant_by(name, variables))
+    expect codes_in(lines, named(name))?.request.signal == only_code(meant_by(name, variables))
   }
 }
 
@@ -316,10 +318,10 @@ test "signals may share a net, but never a variable" (declarations: List<Declara
         and not ones.any(variable => others.has(variable))
 
       for names in [
-        Signals { clock: "clk", request: copy one, acknowledge: copy other },
-        Signals { clock: copy one, request: copy other, acknowledge: "ack" },
-        Signals { clock: copy one, request: "ack", acknowledge: copy other },
-        Signals { ..with_reset(other), request: copy one },
+        named(request: one, acknowledge: other),
+        named(request: other, acknowledge: "ack", clock: one),
+        named(request: "ack", acknowledge: other, clock: one),
+        Signals { ..with_reset(other), request: Side { signal: one } },
       ] {
         expect (codes_in(lines, names) is not none) == is_readable
       }
@@ -537,14 +539,23 @@ fn diagram_of(samples: Str) -> Text {
   samples.replace("1", "#").replace("0", "_").replace("x", "_")
 }
 
+// The levels that make a side active at each 1 in `samples`.
+fn Side.levels_for(self, samples: Str) -> Text {
+  if @is_active_low { samples.replace("0", "h").replace("1", "l") } else { samples }
+}
+
 test "every dump of five cycles is read, unless an unknown value could hide an edge" {
+  var names = named()
+  names.request.is_active_low = each(false, true)
+  names.acknowledge.is_active_low = each(false, true)
   signals = all_samples(5)
   for request in signals {
     for acknowledge in signals {
+      (req, ack) = (names.request.levels_for(request), names.acknowledge.levels_for(acknowledge))
       if first_harmful_unknown(request, acknowledge) is some(expected) {
-        expect parse_samples(request, acknowledge) fails why and why == expected
+        expect parse_samples(req, ack, "", names) fails why and why == expected
       } else {
-        expect parse_samples(request, acknowledge)
+        expect parse_samples(req, ack, "", names)
           == drawn(diagram_of(request), diagram_of(acknowledge))
       }
     }

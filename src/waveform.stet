@@ -8,7 +8,12 @@ pub data Reset { signal: Text, is_active_low: Bool }
 
 pub fn Reset.is_active(self, is_high: Bool) -> Bool { is_high != @is_active_low }
 
-// The two signals' levels in one cycle, where true is high, and whether that cycle is in reset.
+// An interface's request or its acknowledge.
+pub data Side { signal: Text, is_active_low: Bool = false }
+
+pub fn Side.is_active(self, is_high: Bool) -> Bool { is_high != @is_active_low }
+
+// Whether each of the two signals is active in one cycle, and whether that cycle is in reset.
 pub data Sample { cycle: Cycle, request: Bool, acknowledge: Bool, is_in_reset: Bool }
 
 // Which of the two signals rose in one cycle, and whether a reset began there.
@@ -24,7 +29,7 @@ pub type Waveform { pub readonly edges: List<Edges> = [], pub readonly latest: S
 
 pub fn Waveform.new() -> Waveform { Waveform {} }
 
-// Adds the next sample. Levels hold between samples, and count as low in reset and before the
+// Adds the next sample. Levels hold between samples, and count as inactive in reset and before the
 // first. Returns false if the sample isn't later than the one before.
 pub fn Waveform.record(edit self, sample: Sample) -> Bool {
   spec before = (old @latest)
