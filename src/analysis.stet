@@ -125,8 +125,12 @@ fn shortened(problem: Str) -> Text {
 fn parse_either_format(content: [u8], interface: Interface) -> Waveform fails Unreadable {
   text = content.utf8_lossy()
   (request, acknowledge, reset) = (interface.request(), interface.acknowledge(), interface.reset())
-  if not vcd_trace.is_vcd(text) { return csv_trace.parse(text, request, acknowledge, reset) }
-  vcd_trace.parse(text, Signals { clock: interface.clock_signal, request, acknowledge, reset })
+  if not vcd_trace.is_vcd(text) {
+    return csv_trace.parse(text, request, acknowledge, reset, interface.handshake)
+  }
+
+  names = Signals { clock: interface.clock_signal, request, acknowledge, reset }
+  vcd_trace.parse(text, names, interface.handshake)
 }
 
 // This runs in the transaction that ends the job, so it's committed once.

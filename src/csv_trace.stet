@@ -1,17 +1,29 @@
 // Reads a trace from CSV, which has a header, a column named "cycle" and a column for each signal.
 import csv
-import ./waveform { Cycle, Reset, Sample, Side, Unreadable, Waveform }
+import ./waveform { Cycle, Handshake, Reset, Sample, Side, Unreadable, Waveform }
 
 // A cell takes about 45 bytes however short it is, so a row of commas could fill the memory.
 const max_columns = 100_000
 
-pub fn parse(text: Str, request: Side, acknowledge: Side, reset: Reset?) -> Waveform {
-  read_rows(text, request, acknowledge, reset) catch csv.ParseError(e) {
+pub fn parse(
+  text: Str,
+  request: Side,
+  acknowledge: Side,
+  reset: Reset?,
+  handshake: Handshake,
+) -> Waveform {
+  read_rows(text, request, acknowledge, reset, handshake) catch csv.ParseError(e) {
     fail Unreadable { line: e.line, problem: e.kind.message().text() }
   }
 }
 
-fn read_rows(text: Str, request: Side, acknowledge: Side, reset: Reset?) -> Waveform {
+fn read_rows(
+  text: Str,
+  request: Side,
+  acknowledge: Side,
+  reset: Reset?,
+  handshake: Handshake,
+) -> Waveform {
   // A `named_reader` would refuse a header that repeats the name of a column that's ignored.
   var reader = csv.reader(text, ',')
   reader.max_cells = max_columns
@@ -27,7 +39,7 @@ fn read_rows(text: Str, request: Side, acknowledge: Side, reset: Reset?) -> Wave
     fail unreadable(reader, "in CSV, a signal can't be named cycle")
   }
 
-  var trace = Waveform.new()
+  var trace = Waveform.new(handshake)
   while reader.next() {
     if reader.row.size != column_count {
       fail unreadable(reader, "a row has a different number of cells than the header")
@@ -43,7 +55,7 @@ fn read_rows(text: Str, request: Side, acknowledge: Side, reset: Reset?) -> Wave
         and named.is_active(level_in(reader, column, named.signal)),
     }
 
-    if not trace.record(sample) { fail unreadable(reader, "the cycles must increase") }
+    trace.record(sample) catch refusal { fail unreadable(reader, refusal.problem) }
   }
 
   trace

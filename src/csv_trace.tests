@@ -1,7 +1,7 @@
 import ./diagrams { drawn }
 
 fn parse_named(text: Str, request: Str, acknowledge: Str, reset: Reset? = none) -> Waveform {
-  parse(text, Side { signal: request }, Side { signal: acknowledge }, reset)
+  parse(text, Side { signal: request }, Side { signal: acknowledge }, reset, :rising)
 }
 
 fn parse_usual(text: Str) -> Waveform { parse_named(text, "req", "ack") }
@@ -53,10 +53,10 @@ test "a cycle may be any Int that isn't negative" {
 }
 
 test "any levels are read back" (levels: List<(Bool, Bool)>) {
-  var text = "cycle,req,ack\n", expected = Waveform.new()
+  var text = "cycle,req,ack\n", expected = Waveform.new(:rising)
   for cycle, (request, acknowledge) in levels {
     text.add("{cycle},{if request { 1 } else { 0 }},{if acknowledge { 1 } else { 0 }}\n")
-    expect expected.record(Sample { cycle, request, acknowledge, is_in_reset: false })
+    expected.record(Sample { cycle, request, acknowledge, is_in_reset: false })
   }
 
   expect parse_usual(text) == expected
@@ -152,8 +152,64 @@ test "a reset of either polarity is read back, and holds across skipped cycles" 
 test "each signal has a polarity of its own" {
   request = Side { signal: "req", is_active_low: each(false, true) }
   acknowledge = Side { signal: "ack", is_active_low: each(false, true) }
-  expect parse("cycle,req,ack\n0,0,0\n1,0,1\n2,1,0\n3,1,1", request, acknowledge, none) == drawn(
-    if request.is_active_low { "##__" } else { "__##" },
-    if acknowledge.is_active_low { "#_#_" } else { "_#_#" },
+  expect parse("cycle,req,ack\n0,0,0\n1,0,1\n2,1,0\n3,1,1", request, acknowledge, none, :rising)
+    == drawn(
+      if request.is_active_low { "##__" } else { "__##" },
+      if acknowledge.is_active_low { "#_#_" } else { "_#_#" },
+    )
+}
+
+// Each word of `rows` is a row.
+fn parse_rows(rows: Str, handshake: Handshake) -> Waveform {
+  text = "cycle,req,ack,rst\n{rows.replace(" ", "\n")}"
+  reset = Reset { signal: "rst", is_active_low: false }
+  parse(text, Side { signal: "req" }, Side { signal: "ack" }, reset, handshake)
+}
+
+type Gap = Int where 0 <= it <= 4
+
+test "in every handshake, rows that repeat the levels before can be skipped" (
+  handshake: Handshake,
+  start: Gap,
+  rows: List<([Bool; 3], Gap)>,
+) {
+  var full = "", sparse = "", cycle: Int = start
+  for n, (levels, repeats) in rows {
+    cells = levels.map(is_high => if is_high { "1" } else { "0" }).join(",")
+    for repeat in 0..=repeats {
+      full.add("{cycle},{cells} ")
+      is_last = n == rows.size - 1 and repeat == repeats
+      if repeat == 0 or is_last { sparse.add("{cycle},{cells} ") }
+      cycle += 1
+    }
+  }
+
+  expect parse_rows(sparse, handshake) == parse_rows(full, handshake)
+}
+
+test "a trace may have 3,000,000 requests and as many acknowledges" {
+  set_time_limit(2m)
+  (rows, busy_cycles) = each(
+    ("0,1,1,0 3000000,0,0,0", 3_000_000),
+    ("1,1,1,0 3000000,1,1,0", 3_000_000),
+    ("0,1,0,0 3000000,0,1,0 6000000,0,0,0", 6_000_000),
+    ("0,1,1,1 9223372036854775806,1,1,0 9223372036854775807,1,1,0", 3),
   )
+
+  expect parse_rows(rows, :pipelined).edges.size == busy_cycles
+}
+
+test "one more is refused at the first row at or after its cycle, however long the skip" {
+  set_time_limit(2m)
+  (rows, line) = each(
+    ("0,1,0,0 3000000,1,0,0 3000001,0,0,0", 3),
+    ("0,0,1,0 3000000,0,1,0 3000001,0,0,0", 3),
+    ("0,1,0,0 3000001,0,0,0", 3),
+    ("0,0,1,0 3000001,0,0,1", 3),
+    ("0,1,1,0 9223372036854775807,1,1,0", 3),
+    ("0,1,0,0 2999999,1,0,0 3000000,0,0,1 4000000,1,0,0 4000001,0,0,0", 5),
+  )
+
+  expect parse_rows(rows, :pipelined) fails why
+    and why == Unreadable { line, problem: "too many requests or acknowledges" }
 }

@@ -143,5 +143,9 @@ pub Migrations is db.Schema {
           add column acknowledge_active_low boolean not null default false
         """,
     ).block_rollback(),
+    db.step(
+      "add_handshake",
+      "alter table interface add column handshake text not null default 'rising'",
+    ).block_rollback(),
   ]
 }

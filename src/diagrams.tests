@@ -1,10 +1,15 @@
 // Timing diagrams for tests. Each character is a cycle, counted from 0, where # is high and _ is
 // low. A reset's diagram has # in each cycle that's in reset, and may end early.
-import ./waveform { Sample, Waveform }
+import ./waveform { Handshake, Sample, Waveform }
 
-pub fn drawn(request: Str, acknowledge: Str, reset: Str = "") -> Waveform {
+pub fn drawn(
+  request: Str,
+  acknowledge: Str,
+  reset: Str = "",
+  handshake: Handshake = :rising,
+) -> Waveform {
   expect request.size == acknowledge.size
-  var drawing = Waveform.new()
+  var drawing = Waveform.new(handshake)
   for cycle in 0..request.size {
     sample = Sample {
       cycle,
@@ -13,7 +18,7 @@ pub fn drawn(request: Str, acknowledge: Str, reset: Str = "") -> Waveform {
       is_in_reset: reset.get(cycle) == '#',
     }
 
-    expect drawing.record(sample)
+    drawing.record(sample) catch refusal { panic("{refusal.problem}") }
   }
 
   drawing

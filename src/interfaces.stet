@@ -11,7 +11,7 @@ import server/row
 import server/row_ids { Id }
 import server/verbs { Verbs }
 import ./access { Interfaces }
-import ./waveform { Reset, Side }
+import ./waveform { Handshake, Reset, Side }
 
 const max_interfaces_per_account = 1_000
 
@@ -32,6 +32,7 @@ pub data Interface is Row {
   reset_active_low: Bool,
   request_active_low: Bool,
   acknowledge_active_low: Bool,
+  handshake: Handshake,
 }
 
 pub Interface is Json { writes_null = true }
@@ -77,6 +78,7 @@ data NewInterface is Json {
   reset_active_low: Bool = false,
   request_active_low: Bool = false,
   acknowledge_active_low: Bool = false,
+  handshake: Handshake = :rising,
 }
 
 fn add_interface(caller: SignedIn<Text>, edit tx: Tx, new: NewInterface) -> Created<Interface> {
@@ -99,10 +101,10 @@ fn add_interface(caller: SignedIn<Text>, edit tx: Tx, new: NewInterface) -> Crea
   Created(row.required(tx.execute_one<Interface>("""
     insert into {rows}
       (name, allows_overlap, request_signal, acknowledge_signal, clock_signal, reset_signal,
-        reset_active_low, request_active_low, acknowledge_active_low)
+        reset_active_low, request_active_low, acknowledge_active_low, handshake)
     values ({new.name}, {new.allows_overlap}, {new.request_signal}, {new.acknowledge_signal},
       {new.clock_signal}, {new.reset_signal}, {new.reset_active_low}, {new.request_active_low},
-      {new.acknowledge_active_low})
+      {new.acknowledge_active_low}, {new.handshake})
     returning *
     """)))
 }

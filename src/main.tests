@@ -531,6 +531,7 @@ test "an interface shows how its handshake works, and a saved one has the defaul
     for n, (field, default, given) in [
       ("request_active_low", "false", `"request_active_low":true`),
       ("acknowledge_active_low", "false", `"acknowledge_active_low":true`),
+      ("handshake", `"rising"`, `"handshake":"pipelined"`),
     ] {
       expect admin().get("/interfaces").json_at("items.0.{field}") == default
       expect post_interface(`"allows_overlap":false`).json_at(field) == default
@@ -552,6 +553,40 @@ test "an active-low signal is active when it's low" {
     one_low = bus_with(`"request_active_low":true,"reset_signal":"rst"`)
     expect outcome_for(one_low, "0000", "0001", rst: "0100") == "2 to 3, 1 cancelled"
     expect outcome_for(bus_with(`"acknowledge_active_low":true`), "0100", "1110") == "1 to 3"
+  })
+}
+
+test "an interface has to name a handshake that exists" {
+  with_server(() => {
+    for value in [`"level"`, `"Pipelined"`, `""`, "1", "null"] {
+      expect post_interface("\"handshake\":{value}").status() == 400
+    }
+  })
+}
+
+// Each word of `rows` is a row.
+fn outcome_of_rows(bus: Int, rows: Str) -> Text {
+  outcome_of(bus, "cycle,req,ack\n{rows.replace(" ", "\n")}")
+}
+
+test "a pipelined signal counts in every cycle in which it's active" {
+  with_server(() => {
+    bus = bus_with(`"handshake":"pipelined"`)
+    expect outcome_for(bus, "0111001000", "0000111010") == "1 to 4, 2 to 5, 3 to 6, 6 to 8"
+    expect bounds_of(admin(), bus) == (2, 3)
+    expect outcome_of_rows(bus, "0,1,0 2,0,0 5,0,1 9,0,0") == "unexpected_acknowledge at 7"
+
+    strict = bus_with(`"handshake":"pipelined","allows_overlap":false`)
+    expect outcome_for(strict, "0111001000", "0000111010") == "overlapping_request at 2"
+  })
+}
+
+test "a short file with too many requests is unreadable" {
+  with_server(() => {
+    bus = bus_with(`"handshake":"pipelined"`)
+    for row in ["3000000,1,1", "9223372036854775807,0,0"] {
+      expect outcome_of_rows(bus, "0,1,1 {row}") == "line 3: too many requests or acknowledges"
+    }
   })
 }
 

@@ -1,5 +1,6 @@
 import ./diagrams { drawn }
 import ./pairing_model { model, paired, rejected }
+import ./waveform { Handshake }
 
 test "overlapping requests are answered in order, or rejected where they're forbidden" {
   diagram = drawn("#_#_#_____", "___#___#_#")
@@ -36,23 +37,24 @@ fn all_diagrams(cycles: Size) -> List<Text> {
 
 test "every trace of eight cycles is paired as a plain model pairs it" {
   signals = all_diagrams(8)
-  allows_overlap = each(true, false)
+  (allows_overlap, handshake) = (each(true, false), each(Handshake.all))
   for request in signals {
     for acknowledge in signals {
-      expect pair_edges(drawn(request, acknowledge), allows_overlap)
-        == model(request, acknowledge, allows_overlap)
+      expect pair_edges(drawn(request, acknowledge, "", handshake), allows_overlap)
+        == model(request, acknowledge, allows_overlap, "", handshake)
     }
   }
 }
 
 test "every trace of six cycles with a reset is paired as a plain model pairs it" {
+  set_time_limit(2m)
   signals = all_diagrams(6)
-  allows_overlap = each(true, false)
+  (allows_overlap, handshake) = (each(true, false), each(Handshake.all))
   for request in signals {
     for acknowledge in signals {
       for reset in signals {
-        expect pair_edges(drawn(request, acknowledge, reset), allows_overlap)
-          == model(request, acknowledge, allows_overlap, reset)
+        expect pair_edges(drawn(request, acknowledge, reset, handshake), allows_overlap)
+          == model(request, acknowledge, allows_overlap, reset, handshake)
       }
     }
   }

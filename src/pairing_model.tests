@@ -1,6 +1,6 @@
 // A slow and plain way to pair a timing diagram, for tests to compare with.
 import ./pairing { Pair, Pairing, Reason, Rejection }
-import ./waveform { Cycle }
+import ./waveform { Cycle, Handshake }
 
 pub fn paired(cycles: [(Cycle, Cycle)], unanswered: Size = 0, cancelled: Size = 0) -> Pairing {
   pairs = cycles.map(((from, to)) => Pair(from, to))
@@ -10,7 +10,13 @@ pub fn paired(cycles: [(Cycle, Cycle)], unanswered: Size = 0, cancelled: Size = 
 pub fn rejected(reason: Reason, cycle: Cycle) -> Pairing { :rejected(Rejection { reason, cycle }) }
 
 // Works from the levels, with a queue, and judges overlap as each request arrives.
-pub fn model(request: Str, acknowledge: Str, allows_overlap: Bool, reset: Str = "") -> Pairing {
+pub fn model(
+  request: Str,
+  acknowledge: Str,
+  allows_overlap: Bool,
+  reset: Str = "",
+  handshake: Handshake = :rising,
+) -> Pairing {
   var waiting = Deque<Cycle>(), cycles = List<(Cycle, Cycle)>(), cancelled = 0
   for cycle in 0..request.size {
     if reset.get(cycle) == '#' {
@@ -20,8 +26,14 @@ pub fn model(request: Str, acknowledge: Str, allows_overlap: Bool, reset: Str = 
     }
 
     is_fresh = cycle == 0 or reset.get(cycle - 1) == '#'
-    is_requested = request[cycle] == '#' and (is_fresh or request[cycle - 1] == '_')
-    is_acknowledged = acknowledge[cycle] == '#' and (is_fresh or acknowledge[cycle - 1] == '_')
+    (is_requested, is_acknowledged) = match handshake {
+      :rising => (
+        request[cycle] == '#' and (is_fresh or request[cycle - 1] == '_'),
+        acknowledge[cycle] == '#' and (is_fresh or acknowledge[cycle - 1] == '_'),
+      )
+      :pipelined => (request[cycle] == '#', acknowledge[cycle] == '#')
+    }
+
     if is_requested {
       if waiting.size > 0 and not is_acknowledged and not allows_overlap {
         return rejected(:overlapping_request, cycle)

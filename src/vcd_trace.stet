@@ -1,7 +1,7 @@
 // Reads a trace from a value change dump (IEEE 1364), which is what simulators write. A cycle is a
 // rising edge of the clock, counted from 0, and signals are sampled just before it, as a flip-flop
 // or an assertion would see them.
-import ./waveform { Cycle, Reset, Sample, Side, Unreadable, Waveform }
+import ./waveform { Cycle, Handshake, Reset, Sample, Side, Unreadable, Waveform }
 
 // The signals that matter, by their names or by their codes.
 pub data Signals { clock: Text, request: Side, acknowledge: Side, reset: Reset? = none }
@@ -9,10 +9,10 @@ pub data Signals { clock: Text, request: Side, acknowledge: Side, reset: Reset? 
 pub fn is_vcd(text: Str) -> Bool { text.trim_start().starts_with("$") }
 
 // A name is a signal's whole path, such as tb.dut.req, or an end of it that no other signal has.
-pub fn parse(text: Str, names: Signals) -> Waveform {
+pub fn parse(text: Str, names: Signals, handshake: Handshake) -> Waveform {
   var words = Words { rest: text }
   codes = read_declarations(edit words, names)
-  read_changes(edit words, codes)
+  read_changes(edit words, codes, handshake)
 }
 
 // ## Words
@@ -198,7 +198,7 @@ fn as_active_high(side: Side, level: Level) -> Level {
 // A step is all of the changes at one time. Their order in the file means nothing.
 type Sampler {
   codes: Signals,
-  trace: Waveform = Waveform.new(),
+  trace: Waveform,
   next_cycle: Cycle = 0,
   step_line: Size,
   before_step: Levels = all_unknown,
@@ -243,7 +243,7 @@ fn Sampler.sample(edit self) {
     is_in_reset,
   }
 
-  if not @trace.record(sample) { panic("cycles are counted upward") }
+  @trace.record(sample) catch refusal { fail @unreadable(refusal.problem) }
   if is_in_reset { @sampled.reset = levels.reset } else { @sampled = levels }
   @next_cycle += 1
 }
@@ -264,8 +264,9 @@ fn Sampler.unreadable(self, take problem: Text) -> Unreadable {
   Unreadable { line: @step_line, problem }
 }
 
-fn read_changes(edit words: Words, codes: Signals) -> Waveform {
-  var sampler = Sampler { codes, step_line: words.line }, time: u64 = 0
+fn read_changes(edit words: Words, codes: Signals, handshake: Handshake) -> Waveform {
+  var sampler = Sampler { codes, trace: Waveform.new(handshake), step_line: words.line }
+  var time: u64 = 0
   while words.next() is some(word) {
     match word {
       "$dumpvars" | "$dumpall" | "$dumpon" | "$end" => {}

@@ -8,10 +8,12 @@ fn with_reset(signal: Str = "rst", is_active_low: Bool = false) -> Signals {
   Signals { ..named(), reset: Reset { signal, is_active_low } }
 }
 
+fn parse_rising(text: Str, names: Signals) -> Waveform { parse(text, names, :rising) }
+
 // The changes begin on line 2.
 fn parse_changes(changes: Str, names: Signals = named()) -> Waveform {
   header = "$var wire 1 c clk $end $var wire 1 r req $end $var wire 1 a ack $end"
-  parse("{header} $var wire 1 s rst $end $enddefinitions $end\n{changes}", names)
+  parse_rising("{header} $var wire 1 s rst $end $enddefinitions $end\n{changes}", names)
 }
 
 const dump: Str = """
@@ -45,26 +47,33 @@ const dump: Str = """
 
 test "signals are found by their path or its end, and sampled just before the clock rises" {
   expect is_vcd("\n {dump}") and not is_vcd("cycle,req,ack")
-  expect parse(dump, named("tb.req")) == drawn("_###", "___#")
-  expect parse(dump, named(each("tb.dut.req", "dut.req"))) == drawn("__##", "___#")
+  expect parse_rising(dump, named("tb.req")) == drawn("_###", "___#")
+  expect parse_rising(dump, named(each("tb.dut.req", "dut.req"))) == drawn("__##", "___#")
 
   // This one is high from the start, so the acknowledge has to be known there too.
-  expect parse(dump.replace("x(", "0("), named("lane[1]")) == drawn("####", "___#")
+  expect parse_rising(dump.replace("x(", "0("), named("lane[1]")) == drawn("####", "___#")
 }
 
 test "a name has to pick out one signal, of one bit" {
-  expect parse(dump, named("req")) fails Unreadable {
+  expect parse_rising(dump, named("req")) fails Unreadable {
     line: 10,
     problem: "several signals are named req",
   }
 
-  expect parse(dump, named("lane")) fails Unreadable {
+  expect parse_rising(dump, named("lane")) fails Unreadable {
     line: 12,
     problem: "several signals are named lane",
   }
 
-  expect parse(dump, named("data")) fails Unreadable { line: 7, problem: "data isn't one bit" }
-  expect parse(dump, named("eq")) fails Unreadable { line: 18, problem: "no signal is named eq" }
+  expect parse_rising(dump, named("data")) fails Unreadable {
+    line: 7,
+    problem: "data isn't one bit",
+  }
+
+  expect parse_rising(dump, named("eq")) fails Unreadable {
+    line: 18,
+    problem: "no signal is named eq",
+  }
 }
 
 test "a whole path wins over the end of a longer one, and two signals may be one net" {
@@ -74,11 +83,11 @@ test "a whole path wins over the end of a longer one, and two signals may be one
     0c 1r 0z #1 1c
     """
 
-  expect parse(text, named()) == drawn("#", "#")
+  expect parse_rising(text, named()) == drawn("#", "#")
 }
 
 test "one variable isn't read as two of the signals" {
-  expect parse(dump, named("tb.ack")) fails Unreadable {
+  expect parse_rising(dump, named("tb.ack")) fails Unreadable {
     line: 15,
     problem: "ack names the same variable as another signal",
   }
@@ -86,7 +95,7 @@ test "one variable isn't read as two of the signals" {
 
 test "the reset is found as the other signals are" {
   for (name, reset) in [("dut.req", "__##"), ("tb.dut.lane[0]", "____"), ("lane[1]", "####")] {
-    expect parse(dump, Signals { ..with_reset(name), request: Side { signal: "tb.req" } })
+    expect parse_rising(dump, Signals { ..with_reset(name), request: Side { signal: "tb.req" } })
       == drawn("_###", "___#", reset)
   }
 
@@ -96,8 +105,10 @@ test "the reset is found as the other signals are" {
     ("data", "data isn't one bit"),
     ("tb.ack", "tb.ack names the same variable as another signal"),
   ] {
-    expect parse(dump, Signals { ..with_reset(name), request: Side { signal: "tb.req" } }) fails why
-      and why.problem == problem
+    expect parse_rising(dump, Signals {
+      ..with_reset(name),
+      request: Side { signal: "tb.req" },
+    }) fails why and why.problem == problem
   }
 }
 
@@ -114,7 +125,7 @@ test "an event isn't read as a level" {
     0c 1r 0a #1 1c #2 0c #3 1c #4 0c 1r #5 1c
     """
 
-  expect parse(text, named()) fails Unreadable { line: 2, problem: "req isn't one bit" }
+  expect parse_rising(text, named()) fails Unreadable { line: 2, problem: "req isn't one bit" }
 }
 
 test "any kind of variable shows each of its pulses, or else is unreadable" {
@@ -140,7 +151,7 @@ test "any kind of variable shows each of its pulses, or else is unreadable" {
 fn two_pulses(kind_and_size: Str, rise: Str, fall: Str) -> Waveform {
   header = "$var reg 1 c clk $end $var {kind_and_size} r req $end $var reg 1 a ack $end"
   changes = "0c 0a {rise} #1 1c #2 0c {fall} #3 1c #4 0c {rise} #5 1c"
-  parse("{header} $enddefinitions $end {changes}", named())
+  parse_rising("{header} $enddefinitions $end {changes}", named())
 }
 
 test "a scope with no name doesn't hide the declaration after it" {
@@ -152,7 +163,7 @@ test "a scope with no name doesn't hide the declaration after it" {
     0c 1r 0z 0a #1 1c
     """
 
-  expect parse(text, named()) == drawn("#", "_")
+  expect parse_rising(text, named()) == drawn("#", "_")
 }
 
 test "only a clock that goes from low to high between two times makes a cycle" {
@@ -229,16 +240,16 @@ test "a malformed file is reported by its line" {
   change = each("#4", "#", "#-1", "#6.5", "1", "2r", "é", "b10 r", "b2 r", "r1.0 r", "b1", "$var")
   expect parse_changes("#5\n{change}\n") fails Unreadable { line: 3, .. }
   declaration = each("", "$upscope $end", "$var wire 1", "$scope", "req", "$end")
-  expect parse("$date\n$end {declaration}", named()) fails Unreadable { line: 2, .. }
+  expect parse_rising("$date\n$end {declaration}", named()) fails Unreadable { line: 2, .. }
 }
 
 test "what flip-flops drive at one edge is read at the next" (levels: List<(Bool, Bool, Bool)>) {
-  var changes = "1c", expected = Waveform.new()
+  var changes = "1c", expected = Waveform.new(:rising)
   for cycle, (request, acknowledge, is_clock_first) in levels {
     driven = " {if request { 1 } else { 0 }}r {if acknowledge { 1 } else { 0 }}a"
     changes.add(if is_clock_first { " 1c{driven}" } else { "{driven} 1c" })
     changes.add("\n#{10 * cycle + 5} 0c\n#{10 * cycle + 10}")
-    expect expected.record(Sample { cycle, request, acknowledge, is_in_reset: false })
+    expected.record(Sample { cycle, request, acknowledge, is_in_reset: false })
   }
 
   expect parse_changes("{changes} 1c") == expected

@@ -1,7 +1,14 @@
-// A trace as the cycles in which its request and acknowledge signals rise, and its resets begin.
-// Each file format is read into one of these.
+// A trace as the cycles in which it has a request or an acknowledge, and its resets begin. Each
+// file format is read into one of these.
+import json { Json }
+import sql { Row }
 
 pub type Cycle = Int where it >= 0
+
+// What counts as a request and an acknowledge, as `edges_at` says.
+pub type Handshake = rising | pipelined
+pub Handshake is Json
+pub Handshake is Row
 
 // An interface's reset signal.
 pub data Reset { signal: Text, is_active_low: Bool }
@@ -16,68 +23,140 @@ pub fn Side.is_active(self, is_high: Bool) -> Bool { is_high != @is_active_low }
 // Whether each of the two signals is active in one cycle, and whether that cycle is in reset.
 pub data Sample { cycle: Cycle, request: Bool, acknowledge: Bool, is_in_reset: Bool }
 
-// Which of the two signals rose in one cycle, and whether a reset began there.
+// Whether one cycle has a request or an acknowledge, and whether a reset began there.
 pub data Edges { cycle: Cycle, request: Bool, acknowledge: Bool, reset: Bool = false }
 
-pub type Waveform { pub readonly edges: List<Edges> = [], pub readonly latest: Sample? = none }
+fn Edges.has_any(self) -> Bool { @request or @acknowledge or @reset }
+
+// What happens in a sample's cycle. `before` is the cycle before, and is none as a trace begins.
+fn edges_at(handshake: Handshake, before: Sample?, now: Sample) -> Edges {
+  // Both signals count as inactive in reset, and before a trace begins.
+  spec request = now.request and not now.is_in_reset
+  spec acknowledge = now.acknowledge and not now.is_in_reset
+  spec had_request = before is some(last) and last.request and not last.is_in_reset
+  spec had_acknowledge = before is some(last) and last.acknowledge and not last.is_in_reset
+
+  claim result.cycle == now.cycle
+  claim result.reset == (now.is_in_reset and not (before is some(last) and last.is_in_reset))
+  claim if handshake is :rising {
+    result.request == (request and not had_request)
+      and result.acknowledge == (acknowledge and not had_acknowledge)
+  }
+
+  claim if handshake is :pipelined {
+    result.request == request and result.acknowledge == acknowledge
+  }
+
+  var edges = Edges { cycle: now.cycle, request: false, acknowledge: false }
+  if now.is_in_reset {
+    edges.reset = not (before is some(last) and last.is_in_reset)
+    return edges
+  }
+
+  (was_request, was_acknowledge) = if before is some(last) and not last.is_in_reset {
+    (last.request, last.acknowledge)
+  } else {
+    (false, false)
+  }
+
+  match handshake {
+    :rising => {
+      edges.request = now.request and not was_request
+      edges.acknowledge = now.acknowledge and not was_acknowledge
+    }
+    :pipelined => {
+      edges.request = now.request
+      edges.acknowledge = now.acknowledge
+    }
+  }
+
+  edges
+}
+
+// A trace may have this many requests, and as many acknowledges. A file's size doesn't limit them,
+// since one row of CSV can stand for any number of cycles.
+const max_count = 3_000_000
+
+// Why a sample can't be recorded.
+pub table Refusal | problem: Str {
+  out_of_order    | "the cycles must increase"
+  too_many        | "too many requests or acknowledges"
+}
+
+pub type Waveform {
+  pub readonly handshake: Handshake,
+  pub readonly edges: List<Edges> = [],
+  pub readonly latest: Sample? = none,
+  request_count: Size = 0,
+  acknowledge_count: Size = 0,
+}
   // The edges are in order of time, and no cycle is listed twice.
   claim every i in 0..@edges.size {
     every j in 0..i { @edges[j].cycle < @edges[i].cycle }
   }
   claim every edges in @edges { @latest is some(sample) and edges.cycle <= sample.cycle }
   claim every edges in @edges { not (edges.reset and (edges.request or edges.acknowledge)) }
+  claim @request_count == @edges.count(edges => edges.request) <= max_count
+  claim @acknowledge_count == @edges.count(edges => edges.acknowledge) <= max_count
 
-pub fn Waveform.new() -> Waveform { Waveform {} }
+pub fn Waveform.new(handshake: Handshake) -> Waveform { Waveform { handshake } }
 
-// Adds the next sample. Levels hold between samples, and count as inactive in reset and before the
-// first. Returns false if the sample isn't later than the one before.
-pub fn Waveform.record(edit self, sample: Sample) -> Bool {
-  spec before = (old @latest)
-  spec request_rose = not sample.is_in_reset
-    and sample.request
-    and not (before is some(last) and last.request and not last.is_in_reset)
-  spec acknowledge_rose = not sample.is_in_reset
-    and sample.acknowledge
-    and not (before is some(last) and last.acknowledge and not last.is_in_reset)
-  spec reset_began = sample.is_in_reset and not (before is some(last) and last.is_in_reset)
+// Adds the next sample, after any cycles that it skips, across which levels hold.
+pub fn Waveform.record(edit self, sample: Sample) {
+  spec is_later = not (old @latest is some(last) and sample.cycle <= last.cycle)
+  spec all = old @edges + edges_through(old @handshake, old @latest, sample)
+  spec fits = all.count(edges => edges.request) <= 3_000_000
+    and all.count(edges => edges.acknowledge) <= 3_000_000
 
-  claim result == not (before is some(last) and sample.cycle <= last.cycle)
-  claim @latest == if result { some(sample) } else { before }
-  claim @edges
-    == if result and (request_rose or acknowledge_rose or reset_began) {
-      old @edges + [
-        Edges {
-          cycle: sample.cycle,
-          request: request_rose,
-          acknowledge: acknowledge_rose,
-          reset: reset_began,
-        },
-      ]
-    } else {
-      old @edges
-    }
-
-  var edges = Edges {
-    cycle: sample.cycle,
-    request: sample.request and not sample.is_in_reset,
-    acknowledge: sample.acknowledge and not sample.is_in_reset,
-    reset: sample.is_in_reset,
+  claim if not is_later {
+    fails Refusal.out_of_order
+  } else if not fits {
+    fails Refusal.too_many
+  } else {
+    succeeds
   }
 
+  claim if succeeds { @edges == all and @latest == some(sample) } else { self == old self }
+  claim @handshake == old @handshake
+
+  // The same happens in each skipped cycle, so they're counted before any is listed.
+  held = edges_at(@handshake, @latest, @latest else sample)
+  var skipped: Cycle = 0
   if @latest is some(previous) {
-    if sample.cycle <= previous.cycle { return false }
-    if previous.is_in_reset {
-      edges.reset = false
-    } else {
-      if previous.request { edges.request = false }
-      if previous.acknowledge { edges.acknowledge = false }
-    }
+    if sample.cycle <= previous.cycle { fail Refusal.out_of_order }
+    if held.has_any() { skipped = sample.cycle - previous.cycle - 1 }
   }
 
-  if edges.request or edges.acknowledge or edges.reset { @edges.push(edges) }
+  edges = edges_at(@handshake, @latest, sample)
+  requests = (if held.request { skipped } else { 0 }) + (if edges.request { 1 } else { 0 })
+  acknowledges =
+    (if held.acknowledge { skipped } else { 0 }) + (if edges.acknowledge { 1 } else { 0 })
+  if requests > max_count - @request_count or acknowledges > max_count - @acknowledge_count {
+    fail Refusal.too_many
+  }
+
+  for cycle in sample.cycle - skipped..sample.cycle { @edges.push(Edges { ..held, cycle }) }
+  if edges.has_any() { @edges.push(edges) }
+  @request_count += requests
+  @acknowledge_count += acknowledges
   @latest = sample
-  true
 }
 
 // Why a file couldn't be read as a trace. Lines are counted from 1.
 pub data Unreadable { line: Size, problem: Text }
+
+// ## The rules, for claims
+
+// What a sample adds to a trace, worked out as if each skipped cycle had a sample of its own.
+spec fn edges_through(handshake: Handshake, latest: Sample?, sample: Sample) -> [Edges] {
+  if latest is some(last) and last.cycle + 1 < sample.cycle {
+    repeated = Sample { ..last, cycle: sample.cycle - 1 }
+    edges_through(handshake, latest, repeated) + listed(edges_at(handshake, repeated, sample))
+  } else {
+    listed(edges_at(handshake, latest, sample))
+  }
+}
+
+spec fn listed(edges: Edges) -> [Edges] {
+  if edges.request or edges.acknowledge or edges.reset { [edges] } else { [] }
+}

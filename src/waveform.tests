@@ -27,16 +27,16 @@ test "signals count as low in reset, so one that's high after it has an edge" {
 }
 
 test "levels hold across skipped cycles, and time only goes forward" {
-  var waveform = Waveform.new()
+  var waveform = Waveform.new(:rising)
   first = Sample { cycle: 5, request: true, acknowledge: false, is_in_reset: false }
-  expect waveform.record(first)
-  expect not waveform.record(Sample {
+  waveform.record(first)
+  expect waveform.record(Sample {
     ..first,
     cycle: each(4, 5),
     request: false,
     acknowledge: true,
-  })
+  }) fails :out_of_order
 
-  expect waveform.record(Sample { ..first, cycle: 90 })
+  waveform.record(Sample { ..first, cycle: 90 })
   expect waveform.edges == [Edges { cycle: 5, request: true, acknowledge: false }]
 }
