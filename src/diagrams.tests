@@ -1,5 +1,6 @@
-// Timing diagrams for tests. Each character is a cycle, counted from 0, where # is high and _ is
-// low. A reset's diagram has # in each cycle that's in reset, and may end early.
+// Timing diagrams for tests. Each character is a cycle, counted from 0, where # is active, _ is
+// inactive and x is unknown. A reset's diagram has # in each cycle that's in reset, and may end
+// early.
 import ./waveform { Handshake, Sample, Waveform }
 
 pub fn drawn(
@@ -16,6 +17,7 @@ pub fn drawn(
       request: request[cycle] == '#',
       acknowledge: acknowledge[cycle] == '#',
       is_in_reset: reset.get(cycle) == '#',
+      is_known: request[cycle] != 'x' and acknowledge[cycle] != 'x',
     }
 
     drawing.record(sample) catch refusal { panic("{refusal.problem}") }

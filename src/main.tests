@@ -581,6 +581,21 @@ test "a pipelined signal counts in every cycle in which it's active" {
   })
 }
 
+test "a two-phase signal counts whenever it changes, and its bus may start with both active" {
+  with_server(() => {
+    bus = bus_with(`"handshake":"two_phase"`)
+    expect outcome_for(bus, "0111110000000000", "0000111111111110") == "1 to 4, 6 to 15"
+    expect outcome_for(bus, "11000", "11110") == "2 to 4"
+    expect outcome_for(bus, "x11000", "x11110") == "3 to 5"
+    expect outcome_for(bus, "011000", "x11110") == "3 to 5"
+    expect outcome_for(bus, "01", "01") == "1 to 1"
+
+    with_reset = bus_with(`"handshake":"two_phase","reset_signal":"rst"`)
+    expect outcome_for(with_reset, "0111011", "0000001", rst: "0001100") == "5 to 6, 1 cancelled"
+    expect outcome_for(with_reset, "011100", "001110", rst: "001000") == "4 to 5, 1 cancelled"
+  })
+}
+
 test "a short file with too many requests is unreadable" {
   with_server(() => {
     bus = bus_with(`"handshake":"pipelined"`)

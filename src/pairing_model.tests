@@ -18,21 +18,27 @@ pub fn model(
   handshake: Handshake = :rising,
 ) -> Pairing {
   var waiting = Deque<Cycle>(), cycles = List<(Cycle, Cycle)>(), cancelled = 0
+  var has_been_known = false  // Whether both signals have, since the last reset.
   for cycle in 0..request.size {
     if reset.get(cycle) == '#' {
       cancelled += waiting.size
       waiting.clear()
+      has_been_known = false
       continue
     }
 
     is_fresh = cycle == 0 or reset.get(cycle - 1) == '#'
+    (req, ack) = (request[cycle] == '#', acknowledge[cycle] == '#')
+    last_req = not is_fresh and request[cycle - 1] == '#'
+    last_ack = not is_fresh and acknowledge[cycle - 1] == '#'
     (is_requested, is_acknowledged) = match handshake {
-      :rising => (
-        request[cycle] == '#' and (is_fresh or request[cycle - 1] == '_'),
-        acknowledge[cycle] == '#' and (is_fresh or acknowledge[cycle - 1] == '_'),
-      )
-      :pipelined => (request[cycle] == '#', acknowledge[cycle] == '#')
+      :rising => (req and not last_req, ack and not last_ack)
+      :pipelined => (req, ack)
+      :two_phase if req and ack and not has_been_known => (false, false)
+      :two_phase => (req != last_req, ack != last_ack)
     }
+
+    if request[cycle] != 'x' and acknowledge[cycle] != 'x' { has_been_known = true }
 
     if is_requested {
       if waiting.size > 0 and not is_acknowledged and not allows_overlap {

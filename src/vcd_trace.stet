@@ -241,6 +241,7 @@ fn Sampler.sample(edit self) {
     request: levels.request is :high,
     acknowledge: levels.acknowledge is :high,
     is_in_reset,
+    is_known: levels.request is not :unknown and levels.acknowledge is not :unknown,
   }
 
   @trace.record(sample) catch refusal { fail @unreadable(refusal.problem) }

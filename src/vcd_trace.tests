@@ -1,4 +1,6 @@
 import ./diagrams { drawn }
+import ./pairing
+import ./pairing_model { model }
 
 fn named(request: Str = "req", acknowledge: Str = "ack", clock: Str = "clk") -> Signals {
   Signals { clock, request: Side { signal: request }, acknowledge: Side { signal: acknowledge } }
@@ -11,9 +13,13 @@ fn with_reset(signal: Str = "rst", is_active_low: Bool = false) -> Signals {
 fn parse_rising(text: Str, names: Signals) -> Waveform { parse(text, names, :rising) }
 
 // The changes begin on line 2.
-fn parse_changes(changes: Str, names: Signals = named()) -> Waveform {
+fn parse_changes(
+  changes: Str,
+  names: Signals = named(),
+  handshake: Handshake = :rising,
+) -> Waveform {
   header = "$var wire 1 c clk $end $var wire 1 r req $end $var wire 1 a ack $end"
-  parse_rising("{header} $var wire 1 s rst $end $enddefinitions $end\n{changes}", names)
+  parse("{header} $var wire 1 s rst $end $enddefinitions $end\n{changes}", names, handshake)
 }
 
 const dump: Str = """
@@ -197,6 +203,7 @@ fn parse_samples(
   acknowledge: Str,
   reset: Str = "",
   names: Signals = named(),
+  handshake: Handshake = :rising,
 ) -> Waveform {
   var changes = ""
   for cycle in 0..request.size {
@@ -205,7 +212,7 @@ fn parse_samples(
     changes.add("#{2 * cycle} 0c {levels} #{2 * cycle + 1} 1c\n")
   }
 
-  parse_changes(changes, names)
+  parse_changes(changes, names, handshake)
 }
 
 test "a signal that has never been known isn't taken for low during a transfer" {
@@ -546,9 +553,7 @@ fn unknown_in(cycle: Cycle, name: Str) -> Unreadable {
   Unreadable { line: cycle + 2, problem: "the {name} is unknown in cycle {cycle}" }
 }
 
-fn diagram_of(samples: Str) -> Text {
-  samples.replace("1", "#").replace("0", "_").replace("x", "_")
-}
+fn diagram_of(samples: Str) -> Text { samples.replace("1", "#").replace("0", "_") }
 
 // The levels that make a side active at each 1 in `samples`.
 fn Side.levels_for(self, samples: Str) -> Text {
@@ -591,6 +596,21 @@ test "every dump of four cycles is read or refused as its reset says, of either 
   for request in signals {
     for acknowledge in signals {
       for reset in signals { check_with_reset(request, acknowledge, reset) }
+    }
+  }
+}
+
+test "in every handshake, each readable dump of four cycles is paired as a plain model pairs it" {
+  set_time_limit(2m)
+  (signals, handshake) = (all_samples(4), each(Handshake.all))
+  for reset in signals.filter(samples => not samples.has('x')) {
+    for request in signals {
+      for acknowledge in signals {
+        if first_harmful_unknown(request, acknowledge, reset) is not none { continue }
+        waveform = parse_samples(request, acknowledge, reset, with_reset(), handshake)
+        expect pairing.pair_edges(waveform, allows_overlap: true)
+          == model(diagram_of(request), diagram_of(acknowledge), true, diagram_of(reset), handshake)
+      }
     }
   }
 }

@@ -6,7 +6,7 @@ import sql { Row }
 pub type Cycle = Int where it >= 0
 
 // What counts as a request and an acknowledge, as `edges_at` says.
-pub type Handshake = rising | pipelined
+pub type Handshake = rising | pipelined | two_phase
 pub Handshake is Json
 pub Handshake is Row
 
@@ -21,7 +21,14 @@ pub data Side { signal: Text, is_active_low: Bool = false }
 pub fn Side.is_active(self, is_high: Bool) -> Bool { is_high != @is_active_low }
 
 // Whether each of the two signals is active in one cycle, and whether that cycle is in reset.
-pub data Sample { cycle: Cycle, request: Bool, acknowledge: Bool, is_in_reset: Bool }
+pub data Sample {
+  cycle: Cycle,
+  request: Bool,
+  acknowledge: Bool,
+  is_in_reset: Bool,
+  // In a dump, either signal may be unknown at first, and counts as inactive.
+  is_known: Bool = true,
+}
 
 // Whether one cycle has a request or an acknowledge, and whether a reset began there.
 pub data Edges { cycle: Cycle, request: Bool, acknowledge: Bool, reset: Bool = false }
@@ -35,6 +42,7 @@ fn edges_at(handshake: Handshake, before: Sample?, now: Sample) -> Edges {
   spec acknowledge = now.acknowledge and not now.is_in_reset
   spec had_request = before is some(last) and last.request and not last.is_in_reset
   spec had_acknowledge = before is some(last) and last.acknowledge and not last.is_in_reset
+  spec was_running = before is some(last) and last.is_known and not last.is_in_reset
 
   claim result.cycle == now.cycle
   claim result.reset == (now.is_in_reset and not (before is some(last) and last.is_in_reset))
@@ -45,6 +53,15 @@ fn edges_at(handshake: Handshake, before: Sample?, now: Sample) -> Edges {
 
   claim if handshake is :pipelined {
     result.request == request and result.acknowledge == acknowledge
+  }
+
+  claim if handshake is :two_phase {
+    if now.is_in_reset or (request and acknowledge and not was_running) {
+      not result.request and not result.acknowledge
+    } else {
+      result.request == (request != had_request)
+        and result.acknowledge == (acknowledge != had_acknowledge)
+    }
   }
 
   var edges = Edges { cycle: now.cycle, request: false, acknowledge: false }
@@ -67,6 +84,13 @@ fn edges_at(handshake: Handshake, before: Sample?, now: Sample) -> Edges {
     :pipelined => {
       edges.request = now.request
       edges.acknowledge = now.acknowledge
+    }
+    :two_phase => {
+      // The bus is idle whenever its signals agree, so it may start with both of them active.
+      is_first = not (before is some(last) and last.is_known and not last.is_in_reset)
+      if is_first and now.request and now.acknowledge { return edges }
+      edges.request = now.request != was_request
+      edges.acknowledge = now.acknowledge != was_acknowledge
     }
   }
 
