@@ -199,6 +199,17 @@ test "a trace may have 3,000,000 requests and as many acknowledges" {
   expect parse_rows(rows, :pipelined).edges.size == busy_cycles
 }
 
+test "only what the handshake counts is held against that limit" {
+  (rows, handshake, busy_cycles): (Str, Handshake, Int) = each(
+    ("0,1,1,0 9223372036854775807,1,1,0", :rising, 1),
+    ("0,1,0,0 9223372036854775807,1,1,0", :two_phase, 2),
+    ("0,1,0,0 9223372036854775807,1,1,0", :valid_ready, 2),
+    ("0,0,1,0 9223372036854775807,1,1,0", :valid_ready, 1),
+  )
+
+  expect parse_rows(rows, handshake).edges.size == busy_cycles
+}
+
 test "one more is refused at the first row at or after its cycle, however long the skip" {
   set_time_limit(2m)
   (rows, line) = each(

@@ -596,11 +596,40 @@ test "a two-phase signal counts whenever it changes, and its bus may start with 
   })
 }
 
-test "a short file with too many requests is unreadable" {
+test "a valid/ready request waits for ready, and ready alone means nothing" {
   with_server(() => {
-    bus = bus_with(`"handshake":"pipelined"`)
-    for row in ["3000000,1,1", "9223372036854775807,0,0"] {
-      expect outcome_of_rows(bus, "0,1,1 {row}") == "line 3: too many requests or acknowledges"
+    for overlap in [true, false] {
+      bus = bus_with("\"handshake\":\"valid_ready\",\"allows_overlap\":{overlap}")
+      expect outcome_for(bus, "0011111011", "1110011100") == "2 to 2, 3 to 5, 6 to 6, 1 unanswered"
+      expect outcome_of_rows(bus, "0,1,0 9223372036854775807,1,1") == "0 to 9223372036854775807"
+      expect bounds_of(admin(), bus) == (0, Int.max_value())
+    }
+  })
+}
+
+test "a valid/ready request can't be withdrawn, except by a reset" {
+  with_server(() => {
+    for overlap in [true, false] {
+      fields = "\"handshake\":\"valid_ready\",\"allows_overlap\":{overlap}"
+      (bus, with_reset) = (bus_with(fields), bus_with(fields + `,"reset_signal":"rst"`))
+      expect outcome_for(bus, "01100", "00010") == "withdrawn_request at 3"
+      expect download(admin(), "/interfaces/{bus}/traces.csv")[1]
+        .ends_with(",rejected,,,,,withdrawn_request,3,,")
+      expect outcome_for(with_reset, "01100", "00010", rst: "00010") == "1 cancelled"
+      expect outcome_for(with_reset, "01100", "00010", rst: "11111") == ""
+    }
+  })
+}
+
+test "a short file with too many requests is unreadable, even if its pairing broke first" {
+  with_server(() => {
+    for bus in [bus_with(`"handshake":"pipelined"`), bus_with(`"handshake":"valid_ready"`)] {
+      for row in ["3000000,1,1", "9223372036854775807,0,0"] {
+        expect outcome_of_rows(bus, "0,1,1 {row}") == "line 3: too many requests or acknowledges"
+      }
+
+      expect outcome_of_rows(bus, "0,1,0 1,0,1 3,1,1 3000003,0,0")
+        == "line 5: too many requests or acknowledges"
     }
   })
 }

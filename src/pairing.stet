@@ -11,7 +11,7 @@ pub fn Pair.new(request_cycle: Cycle, acknowledge_cycle: Cycle) -> Pair {
   Pair { request_cycle, acknowledge_cycle, latency: acknowledge_cycle - request_cycle }
 }
 
-pub type Reason = unexpected_acknowledge | overlapping_request
+pub type Reason = unexpected_acknowledge | overlapping_request | withdrawn_request
 
 // Why a trace's pairing is ambiguous, and the cycle where it broke.
 pub data Rejection is Json { reason: Reason, cycle: Cycle }
@@ -65,6 +65,10 @@ pub fn pair_edges(trace: Waveform, allows_overlap: Bool) -> Pairing {
       every earlier in trace.edges[..at] {
         if earlier.reset { earlier.cycle < requests[n] }
       }
+    }
+
+    if edges.withdrawal {
+      return :rejected(Rejection { reason: :withdrawn_request, cycle: edges.cycle })
     }
 
     if edges.reset {
@@ -148,6 +152,7 @@ spec fn acknowledge_cycles(history: [Edges]) -> [Int] {
 // The rule that's broken at the end of `history`, if any.
 spec fn broken_rule(history: [Edges], allows_overlap: Bool) -> Reason? {
   outstanding = uncancelled_requests(history).size - acknowledge_cycles(history).size
+  if history.last() is some(last) and last.withdrawal { return :withdrawn_request }
   if outstanding < 0 { return :unexpected_acknowledge }
   if outstanding > 1 and not allows_overlap { return :overlapping_request }
   none

@@ -36,6 +36,8 @@ pub fn model(
       :pipelined => (req, ack)
       :two_phase if req and ack and not has_been_known => (false, false)
       :two_phase => (req != last_req, ack != last_ack)
+      :valid_ready if not req and waiting.size > 0 => return rejected(:withdrawn_request, cycle)
+      :valid_ready => (req and waiting.is_empty(), req and ack)
     }
 
     if request[cycle] != 'x' and acknowledge[cycle] != 'x' { has_been_known = true }

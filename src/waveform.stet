@@ -6,7 +6,7 @@ import sql { Row }
 pub type Cycle = Int where it >= 0
 
 // What counts as a request and an acknowledge, as `edges_at` says.
-pub type Handshake = rising | pipelined | two_phase
+pub type Handshake = rising | pipelined | two_phase | valid_ready
 pub Handshake is Json
 pub Handshake is Row
 
@@ -31,9 +31,15 @@ pub data Sample {
 }
 
 // Whether one cycle has a request or an acknowledge, and whether a reset began there.
-pub data Edges { cycle: Cycle, request: Bool, acknowledge: Bool, reset: Bool = false }
+pub data Edges {
+  cycle: Cycle,
+  request: Bool,
+  acknowledge: Bool,
+  reset: Bool = false,
+  withdrawal: Bool = false,  // A valid/ready request went inactive while it was waiting.
+}
 
-fn Edges.has_any(self) -> Bool { @request or @acknowledge or @reset }
+fn Edges.has_any(self) -> Bool { @request or @acknowledge or @reset or @withdrawal }
 
 // What happens in a sample's cycle. `before` is the cycle before, and is none as a trace begins.
 fn edges_at(handshake: Handshake, before: Sample?, now: Sample) -> Edges {
@@ -64,6 +70,18 @@ fn edges_at(handshake: Handshake, before: Sample?, now: Sample) -> Edges {
     }
   }
 
+  claim if handshake is :valid_ready {
+    result.request == (request and not (had_request and not had_acknowledge))
+      and result.acknowledge == (request and acknowledge)
+  }
+
+  claim result.withdrawal
+    == (handshake is :valid_ready
+      and had_request
+      and not had_acknowledge
+      and not now.request
+      and not now.is_in_reset)
+
   var edges = Edges { cycle: now.cycle, request: false, acknowledge: false }
   if now.is_in_reset {
     edges.reset = not (before is some(last) and last.is_in_reset)
@@ -91,6 +109,12 @@ fn edges_at(handshake: Handshake, before: Sample?, now: Sample) -> Edges {
       if is_first and now.request and now.acknowledge { return edges }
       edges.request = now.request != was_request
       edges.acknowledge = now.acknowledge != was_acknowledge
+    }
+    :valid_ready => {
+      is_waiting = was_request and not was_acknowledge
+      edges.request = now.request and not is_waiting
+      edges.acknowledge = now.request and now.acknowledge
+      edges.withdrawal = is_waiting and not now.request
     }
   }
 
@@ -182,5 +206,5 @@ spec fn edges_through(handshake: Handshake, latest: Sample?, sample: Sample) -> 
 }
 
 spec fn listed(edges: Edges) -> [Edges] {
-  if edges.request or edges.acknowledge or edges.reset { [edges] } else { [] }
+  if edges.request or edges.acknowledge or edges.reset or edges.withdrawal { [edges] } else { [] }
 }
