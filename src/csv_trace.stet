@@ -30,11 +30,11 @@ fn read_rows(
   if not reader.next() { fail unreadable(reader, "the file has no header") }
   column_count = reader.row.size
   cycle_column = find_column(reader, "cycle")
-  request_column = find_column(reader, request.signal)
-  acknowledge_column = find_column(reader, acknowledge.signal)
+  request_columns = find_columns(reader, request)
+  acknowledge_columns = find_columns(reader, acknowledge)
   reset_column = reset.map(named => find_column(reader, named.signal))
-  if cycle_column == request_column
-      or cycle_column == acknowledge_column
+  if request_columns.has(cycle_column)
+      or acknowledge_columns.has(cycle_column)
       or reset_column == cycle_column {
     fail unreadable(reader, "in CSV, a signal can't be named cycle")
   }
@@ -48,8 +48,8 @@ fn read_rows(
     sample = Sample {
       cycle: parse_cycle(reader.row[cycle_column])
         else fail unreadable(reader, "the cycle must be a whole number, from 0 to 2^63 - 1"),
-      request: request.is_active(level_in(reader, request_column, request.signal)),
-      acknowledge: acknowledge.is_active(level_in(reader, acknowledge_column, acknowledge.signal)),
+      request: is_active_in(reader, request_columns, request),
+      acknowledge: is_active_in(reader, acknowledge_columns, acknowledge),
       is_in_reset: reset is some(named)
         and reset_column is some(column)
         and named.is_active(level_in(reader, column, named.signal)),
@@ -69,6 +69,26 @@ fn find_column(reader: csv.Reader, name: Str) -> Size {
 
   reader.row.find_where(cell => cell.trim() == name)
     else fail unreadable(reader, "no column is named {name}")
+}
+
+data SideColumns { signal: Size, ready: Size? }
+
+fn SideColumns.has(self, column: Size) -> Bool { @signal == column or @ready == column }
+
+fn find_columns(reader: csv.Reader, side: Side) -> SideColumns {
+  SideColumns {
+    signal: find_column(reader, side.signal),
+    ready: side.ready.map(name => find_column(reader, name)),
+  }
+}
+
+// The ready's cell is read even if the signal is inactive, so that a bad one is always refused.
+fn is_active_in(reader: csv.Reader, columns: SideColumns, side: Side) -> Bool {
+  is_high = level_in(reader, columns.signal, side.signal)
+  is_stalled = side.ready is some(name)
+    and columns.ready is some(column)
+    and not level_in(reader, column, name)
+  side.is_active(is_high) and not is_stalled
 }
 
 fn parse_cycle(cell: Str) -> Cycle? { Cycle.of(try cell.trim().to_int()) }

@@ -224,3 +224,37 @@ test "one more is refused at the first row at or after its cycle, however long t
   expect parse_rows(rows, :pipelined) fails why
     and why == Unreadable { line, problem: "too many requests or acknowledges" }
 }
+
+fn parse_stalled(
+  text: Str,
+  is_active_low: Bool = false,
+  readies: (Str, Str) = ("go", "done"),
+) -> Waveform {
+  request = Side { signal: "req", is_active_low, ready: readies.0 }
+  parse(text, request, Side { signal: "ack", is_active_low, ready: readies.1 }, none, :pipelined)
+}
+
+test "a signal only counts while its own ready is high, whatever its polarity" {
+  text = "cycle,req,go,ack,done\n0,0,0,1,1\n1,0,1,1,0\n3,1,0,0,1\n4,1,1,0,0\n6,1,1,0,1"
+  expect parse_stalled(text) == drawn("____###", "#______", "", :pipelined)
+  expect parse_stalled(text, is_active_low: true) == drawn("_##____", "___#__#", "", :pipelined)
+}
+
+test "a ready needs a column of its own, with 0 or 1 even where its signal is inactive" {
+  (text, line, problem): (Str, Size, Text) = each(
+    ("cycle,req,ack,go", 1, "no column is named done"),
+    ("cycle,req,ack,go,done,go", 1, "several columns are named go"),
+    ("cycle,req,ack,go,done\n0,0,0,x,1", 2, "go must be 0 or 1"),
+    ("cycle,req,ack,go,done\n0,0,0,1,", 2, "done must be 0 or 1"),
+  )
+
+  expect parse_stalled(text) fails why and why == Unreadable { line, problem }
+}
+
+test "the cycles aren't read as a ready's levels" {
+  readies: (Str, Str) = each(("cycle", "done"), ("go", "cycle"))
+  expect parse_stalled("cycle,req,ack,go,done\n0,1,1,1,1", false, readies) fails Unreadable {
+    line: 1,
+    problem: "in CSV, a signal can't be named cycle",
+  }
+}

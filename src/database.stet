@@ -147,5 +147,13 @@ pub Migrations is db.Schema {
       "add_handshake",
       "alter table interface add column handshake text not null default 'rising'",
     ).block_rollback(),
+    db.step(
+      "add_ready_signals",
+      """
+        alter table interface
+          add column request_ready_signal text,
+          add column acknowledge_ready_signal text
+        """,
+    ).block_rollback(),
   ]
 }

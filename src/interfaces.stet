@@ -33,16 +33,22 @@ pub data Interface is Row {
   request_active_low: Bool,
   acknowledge_active_low: Bool,
   handshake: Handshake,
+  request_ready_signal: Text?,
+  acknowledge_ready_signal: Text?,
 }
 
 pub Interface is Json { writes_null = true }
 
 pub fn Interface.request(self) -> Side {
-  Side { signal: @request_signal, is_active_low: @request_active_low }
+  Side { signal: @request_signal, is_active_low: @request_active_low, ready: @request_ready_signal }
 }
 
 pub fn Interface.acknowledge(self) -> Side {
-  Side { signal: @acknowledge_signal, is_active_low: @acknowledge_active_low }
+  Side {
+    signal: @acknowledge_signal,
+    is_active_low: @acknowledge_active_low,
+    ready: @acknowledge_ready_signal,
+  }
 }
 
 pub fn Interface.reset(self) -> Reset? {
@@ -79,17 +85,26 @@ data NewInterface is Json {
   request_active_low: Bool = false,
   acknowledge_active_low: Bool = false,
   handshake: Handshake = :rising,
+  request_ready_signal: SignalName? = none,
+  acknowledge_ready_signal: SignalName? = none,
 }
 
 fn add_interface(caller: SignedIn<Text>, edit tx: Tx, new: NewInterface) -> Created<Interface> {
   var names: List<Str> = [new.request_signal, new.acknowledge_signal, new.clock_signal]
   if new.reset_signal is some(name) { names.push(name) }
+  if new.request_ready_signal is some(name) { names.push(name) }
+  if new.acknowledge_ready_signal is some(name) { names.push(name) }
   if Set.of(names).size < names.size {
     fail error.bad_request("each signal needs a different name")
   }
 
   if new.reset_active_low and new.reset_signal is none {
     fail error.bad_request("reset_active_low needs a reset_signal")
+  }
+
+  has_ready = new.request_ready_signal is not none or new.acknowledge_ready_signal is not none
+  if has_ready and new.handshake is not :pipelined {
+    fail error.bad_request("a ready signal needs the pipelined handshake")
   }
 
   rows = access.interfaces(caller.owner())
@@ -101,10 +116,12 @@ fn add_interface(caller: SignedIn<Text>, edit tx: Tx, new: NewInterface) -> Crea
   Created(row.required(tx.execute_one<Interface>("""
     insert into {rows}
       (name, allows_overlap, request_signal, acknowledge_signal, clock_signal, reset_signal,
-        reset_active_low, request_active_low, acknowledge_active_low, handshake)
+        reset_active_low, request_active_low, acknowledge_active_low, handshake,
+        request_ready_signal, acknowledge_ready_signal)
     values ({new.name}, {new.allows_overlap}, {new.request_signal}, {new.acknowledge_signal},
       {new.clock_signal}, {new.reset_signal}, {new.reset_active_low}, {new.request_active_low},
-      {new.acknowledge_active_low}, {new.handshake})
+      {new.acknowledge_active_low}, {new.handshake}, {new.request_ready_signal},
+      {new.acknowledge_ready_signal})
     returning *
     """)))
 }

@@ -532,6 +532,12 @@ test "an interface shows how its handshake works, and a saved one has the defaul
       ("request_active_low", "false", `"request_active_low":true`),
       ("acknowledge_active_low", "false", `"acknowledge_active_low":true`),
       ("handshake", `"rising"`, `"handshake":"pipelined"`),
+      ("request_ready_signal", "null", `"handshake":"pipelined","request_ready_signal":"go"`),
+      (
+        "acknowledge_ready_signal",
+        "null",
+        `"handshake":"pipelined","acknowledge_ready_signal":"go"`,
+      ),
     ] {
       expect admin().get("/interfaces").json_at("items.0.{field}") == default
       expect post_interface(`"allows_overlap":false`).json_at(field) == default
@@ -618,6 +624,50 @@ test "a valid/ready request can't be withdrawn, except by a reset" {
       expect outcome_for(with_reset, "01100", "00010", rst: "00010") == "1 cancelled"
       expect outcome_for(with_reset, "01100", "00010", rst: "11111") == ""
     }
+  })
+}
+
+test "only a pipelined interface has readies, and each needs a name of its own" {
+  with_server(() => {
+    for field in ["request_ready_signal", "acknowledge_ready_signal"] {
+      ready = "\"{field}\":\"go\""
+      expect post_interface(ready).status() == 400
+      for handshake in ["rising", "two_phase", "valid_ready"] {
+        expect post_interface("\"handshake\":\"{handshake}\",{ready}").status() == 400
+      }
+
+      for name in ["req", "ack", "clk", "rst", "", "r".repeat(1_001)] {
+        fields = `"handshake":"pipelined","reset_signal":"rst",` + ready.replace("go", name)
+        expect post_interface(fields).status() == 400
+      }
+    }
+
+    expect post_interface(axi_lite.replace("arready", "rready")).status() == 400
+  })
+}
+
+const axi_lite: Str =
+  `"handshake":"pipelined","request_ready_signal":"arready","acknowledge_ready_signal":"rready"`
+
+test "a pipelined bus can stall on either side" {
+  with_server(() => {
+    bus = bus_with(axi_lite)
+    for (arready, expected) in [
+      ("x0011x11111", "3 to 7, 4 to 9"),
+      ("10011011111", "3 to 7, 4 to 9"),
+      ("x0x11x11111", "line 4: the request is unknown in cycle 2"),
+    ] {
+      signals: List<(Str, Str)> = [
+        ("req", "01111000000"),
+        ("arready", arready),
+        ("ack", "00000011110"),
+        ("rready", "11111101011"),
+      ]
+
+      expect outcome_of_levels(bus, signals) == expected
+    }
+
+    expect outcome_of(bus, "cycle,req,ack,rready\n") == "line 1: no column is named arready"
   })
 }
 
@@ -938,6 +988,7 @@ fn set_up_member(name: Str) -> Customer {
   member = add_member(name)
   bus = add_interface(member)
   _ = add_interface(member, reset: :active_low)
+  _ = member.post("/interfaces", "\{\"name\":\"{name}'s\",\"allows_overlap\":true,{axi_lite}}")
   for request in ["#__", "_#_"] {
     _ = verdict_of(member, upload(member, bus, csv_of(request, "__#"), "{name}.csv"))
   }

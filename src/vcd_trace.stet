@@ -111,6 +111,8 @@ fn read_declarations(edit words: Words, names: Signals) -> Signals {
   ]
 
   if names.reset is some(reset) { searches.push(Search { name: reset.signal }) }
+  if names.request.ready is some(name) { searches.push(Search { name }) }
+  if names.acknowledge.ready is some(name) { searches.push(Search { name }) }
 
   var path = "", outer_sizes = List<Size>()
   loop {
@@ -139,10 +141,26 @@ fn read_declarations(edit words: Words, names: Signals) -> Signals {
   if words.required() != "$end" { fail words.unreadable("$end was expected") }
   refuse_shared_variables(searches)
   Signals {
-    clock: searches[0].code(words),
-    request: Side { ..names.request, signal: searches[1].code(words) },
-    acknowledge: Side { ..names.acknowledge, signal: searches[2].code(words) },
-    reset: names.reset.map(reset => Reset { ..reset, signal: searches[3].code(words) }),
+    clock: code_for(names.clock, searches, words),
+    request: codes_for(names.request, searches, words),
+    acknowledge: codes_for(names.acknowledge, searches, words),
+    reset: names.reset.map(reset => Reset {
+      ..reset,
+      signal: code_for(reset.signal, searches, words),
+    }),
+  }
+}
+
+fn code_for(name: Str, searches: [Search], words: Words) -> Text {
+  search = searches.first_where(one => one.name == name) else panic("every name is searched for")
+  search.code(words)
+}
+
+fn codes_for(side: Side, searches: [Search], words: Words) -> Side {
+  Side {
+    ..side,
+    signal: code_for(side.signal, searches, words),
+    ready: side.ready.map(name => code_for(name, searches, words)),
   }
 }
 
@@ -180,19 +198,30 @@ table level_of(value: u8) -> Level? {
   else                            => none
 }
 
-data Levels { clock: Level, request: Level, acknowledge: Level, reset: Level }
+data Levels {
+  clock: Level,
+  request: Level,
+  acknowledge: Level,
+  reset: Level,
+  request_ready: Level,
+  acknowledge_ready: Level,
+}
 
 const all_unknown = Levels {
   clock: :unknown,
   request: :unknown,
   acknowledge: :unknown,
   reset: :unknown,
+  request_ready: :unknown,
+  acknowledge_ready: :unknown,
 }
 
-// What a side's level would be if it were active when high.
-fn as_active_high(side: Side, level: Level) -> Level {
-  if level is :unknown { return :unknown }
-  if side.is_active(level is :high) { :high } else { :low }
+// A side as one signal, which is high while the side counts as active. It's known to be low if its
+// own signal is inactive or its ready is low, whatever the other is.
+fn as_active_high(side: Side, level: Level, ready: Level) -> Level {
+  if level is not :unknown and not side.is_active(level is :high) { return :low }
+  if side.ready is not none and ready is not :high { return ready }
+  if level is :unknown { :unknown } else { :high }
 }
 
 // A step is all of the changes at one time. Their order in the file means nothing.
@@ -220,8 +249,10 @@ fn Sampler.sample(edit self) {
   cycle = @next_cycle
   levels = Levels {
     ..@before_step,
-    request: as_active_high(@codes.request, @before_step.request),
-    acknowledge: as_active_high(@codes.acknowledge, @before_step.acknowledge),
+    request: as_active_high(@codes.request, @before_step.request, @before_step.request_ready),
+    acknowledge: as_active_high(
+      @codes.acknowledge, @before_step.acknowledge, @before_step.acknowledge_ready,
+    ),
   }
 
   if @is_count_lost {
@@ -308,6 +339,13 @@ fn read_change(edit words: Words, word: Str, codes: Signals, edit levels: Levels
   if code == codes.request.signal { levels.request = words.one_bit(level) }
   if code == codes.acknowledge.signal { levels.acknowledge = words.one_bit(level) }
   if codes.reset is some(reset) and code == reset.signal { levels.reset = words.one_bit(level) }
+  if codes.request.ready is some(ready) and code == ready {
+    levels.request_ready = words.one_bit(level)
+  }
+
+  if codes.acknowledge.ready is some(ready) and code == ready {
+    levels.acknowledge_ready = words.one_bit(level)
+  }
 }
 
 fn Words.one_bit(self, level: Level?) -> Level {

@@ -614,3 +614,58 @@ test "in every handshake, each readable dump of four cycles is paired as a plain
     }
   }
 }
+
+// ## Dumps with stalls
+
+test "a ready is found as the other signals are" {
+  var names = named("tb.req")
+  names.request.ready = "dut.req"
+  names.acknowledge.ready = "lane[1]"
+  expect parse(dump, names, :pipelined) == drawn("__##", "___#", "", :pipelined)
+
+  edit side = if each(true, false) { names.request } else { names.acknowledge }
+  (name, problem): (Text, Text) = each(
+    ("go", "no signal is named go"),
+    ("req", "req names the same variable as another signal"),
+    ("data", "data isn't one bit"),
+    ("tb.ack", "tb.ack names the same variable as another signal"),
+  )
+
+  side.ready = name
+  expect parse(dump, names, :pipelined) fails why and why.problem == problem
+}
+
+// How a signal counts, given its ready. Each is active at 1.
+fn counted(samples: Str, ready: Str) -> Text {
+  List
+    .filled_by(samples.size, n => match (samples[n], ready[n]) {
+      ('0', _) | (_, '0') => "0"
+      ('1', '1') => "1"
+      else => "x"
+    })
+    .join("")
+}
+
+test "every dump of two cycles with stalls is read or refused as its signals count" {
+  var names = named()
+  names.request = Side { signal: "req", is_active_low: each(false, true), ready: "go" }
+  names.acknowledge = Side { signal: "ack", is_active_low: each(false, true), ready: "done" }
+  header = ["clk", "req", "go", "ack", "done"].map(name => "$var reg 1 {name} {name} $end")
+  for samples in all_samples(8) {
+    (req, go) = (names.request.levels_for(samples[0..2]), samples[2..4])
+    (ack, done) = (names.acknowledge.levels_for(samples[4..6]), samples[6..8])
+    var text = "{header.join(" ")} $enddefinitions $end"
+    for n in 0..2 {
+      levels = "{Char(req[n])}req {Char(go[n])}go {Char(ack[n])}ack {Char(done[n])}done"
+      text.add("\n#{2 * n} 0clk {levels} #{2 * n + 1} 1clk")
+    }
+
+    (request, acknowledge) = (counted(samples[0..2], go), counted(samples[4..6], done))
+    if first_harmful_unknown(request, acknowledge) is some(expected) {
+      expect parse(text, names, :pipelined) fails why and why == expected
+    } else {
+      expect parse(text, names, :pipelined)
+        == drawn(diagram_of(request), diagram_of(acknowledge), "", :pipelined)
+    }
+  }
+}

@@ -15,8 +15,9 @@ pub data Reset { signal: Text, is_active_low: Bool }
 
 pub fn Reset.is_active(self, is_high: Bool) -> Bool { is_high != @is_active_low }
 
-// An interface's request or its acknowledge.
-pub data Side { signal: Text, is_active_low: Bool = false }
+// An interface's request or its acknowledge. If it has a `ready`, it only counts as active while
+// that's high too.
+pub data Side { signal: Text, is_active_low: Bool = false, ready: Text? = none }
 
 pub fn Side.is_active(self, is_high: Bool) -> Bool { is_high != @is_active_low }
 
