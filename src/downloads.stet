@@ -2,6 +2,8 @@
 import csv
 import error
 import sql { Row }
+import tasks
+import server/auth
 import server/db { Tx }
 import server/http { SignedIn }
 import server/row_ids { Id }
@@ -18,7 +20,7 @@ pub fn add_routes(edit router: http.Router<Text>) {
   router.with(http.Options { cpu: 2s }, group => {
     group.query("GET /interfaces/:id/bounds.csv", download_bounds)
     group.query("GET /interfaces/:id/traces.csv", download_traces)
-    group.read("GET /traces/:id/latencies.csv", download_latencies)
+    group.stream("GET /traces/:id/latencies.csv", download_latencies)
   })
 }
 
@@ -91,13 +93,29 @@ fn download_traces(caller: SignedIn<Text>, edit tx: Tx, id: Id<Interfaces>) -> h
 
 data SavedPairs is Row { request_cycles: List<Cycle>, acknowledge_cycles: List<Cycle> }
 
-// This isn't a `query`, so that no connection is held while a long sheet is written.
-fn download_latencies(
-  caller: SignedIn<Text>,
-  id: Id<Traces>,
-  request: http.Request,
-) -> http.Response {
-  trace = error.found(db.find<Trace>(access.traces(caller.owner()), id))
+const rows_per_chunk = 1_000
+
+// A sheet can have 183 MB, which is too much to build in memory, so it's sent as it's written. No
+// connection is held meanwhile.
+fn download_latencies(caller: SignedIn<Text>, edit out: http.Stream, id: Id<Traces>) {
+  // A stream has no time limit of its own.
+  saved = tasks.limit_waits(30s, () => saved_pairs(caller.owner(), id))
+  head = http.bytes(200, sheets.content_type, []).as_attachment("trace-{id.value}-latencies.csv")
+  out.send_with(head, to => {
+    var sheet = csv.Writer.for_programs(',')
+    sheet.write_row(["request_cycle", "acknowledge_cycle", "latency"])
+    for n, request_cycle in saved.request_cycles {
+      pair = Pair(request_cycle, saved.acknowledge_cycles[n])
+      sheet.write_row(["{pair.request_cycle}", "{pair.acknowledge_cycle}", "{pair.latency}"])
+      if (n + 1) % rows_per_chunk == 0 { to.add(sheet.take_text()) }
+    }
+
+    to.add(sheet.take_text())
+  })
+}
+
+fn saved_pairs(owner: auth.Owner, id: Id<Traces>) -> SavedPairs {
+  trace = error.found(db.find<Trace>(access.traces(owner), id))
   match trace.verdict.value {
     :accepted(_) => {}
     :pending => fail error.conflict("the trace hasn't been analyzed yet", code: "pending")
@@ -105,20 +123,5 @@ fn download_latencies(
     :unreadable(_) => fail error.conflict("the trace couldn't be read", code: "unreadable")
   }
 
-  saved = error.found(
-    db.one<SavedPairs>("select * from {access.trace_pairs(caller.owner())} where trace_id = {id}")
-  )
-
-  sheets.download("trace-{id.value}-latencies.csv", request.compute(() => latency_sheet(saved)))
-}
-
-fn latency_sheet(saved: SavedPairs) -> csv.Writer {
-  var sheet = csv.Writer.for_programs(',')
-  sheet.write_row(["request_cycle", "acknowledge_cycle", "latency"])
-  for n, request_cycle in saved.request_cycles {
-    pair = Pair(request_cycle, saved.acknowledge_cycles[n])
-    sheet.write_row(["{pair.request_cycle}", "{pair.acknowledge_cycle}", "{pair.latency}"])
-  }
-
-  sheet
+  error.found(db.one<SavedPairs>("select * from {access.trace_pairs(owner)} where trace_id = {id}"))
 }

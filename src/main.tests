@@ -671,6 +671,18 @@ test "a pipelined bus can stall on either side" {
   })
 }
 
+test "a long sheet of latencies is sent whole, as a file" {
+  with_server(() => {
+    bus = bus_with(`"handshake":"pipelined"`)
+    verdict = verdict_of(admin(), upload(admin(), bus, "cycle,req,ack\n0,1,0\n2,1,1\n9001,1,1"))
+    expect pairs_in(admin(), verdict) == List.filled_by(9_000, n => "{n},{n + 2},2")
+    expect admin()
+      .get("/traces/1/latencies.csv")
+      .header("content-disposition")
+      .starts_with(`attachment; filename="trace-1-latencies.csv"`)
+  })
+}
+
 test "a short file with too many requests is unreadable, even if its pairing broke first" {
   with_server(() => {
     for bus in [bus_with(`"handshake":"pipelined"`), bus_with(`"handshake":"valid_ready"`)] {
@@ -988,7 +1000,10 @@ fn set_up_member(name: Str) -> Customer {
   member = add_member(name)
   bus = add_interface(member)
   _ = add_interface(member, reset: :active_low)
-  _ = member.post("/interfaces", "\{\"name\":\"{name}'s\",\"allows_overlap\":true,{axi_lite}}")
+  for fields in [axi_lite, `"handshake":"two_phase"`, `"handshake":"valid_ready"`] {
+    _ = member.post("/interfaces", "\{\"name\":\"{name}'s\",\"allows_overlap\":true,{fields}}")
+  }
+
   for request in ["#__", "_#_"] {
     _ = verdict_of(member, upload(member, bus, csv_of(request, "__#"), "{name}.csv"))
   }
