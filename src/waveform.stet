@@ -167,6 +167,7 @@ pub fn Waveform.record(edit self, sample: Sample) {
 
   claim if succeeds { @edges == all and @latest == some(sample) } else { self == old self }
   claim @handshake == old @handshake
+  claim never panics
 
   // The same happens in each skipped cycle, so they're counted before any is listed.
   held = edges_at(@handshake, @latest, @latest else sample)
@@ -174,6 +175,7 @@ pub fn Waveform.record(edit self, sample: Sample) {
   if @latest is some(previous) {
     if sample.cycle <= previous.cycle { fail Refusal.out_of_order }
     if held.has_any() { skipped = sample.cycle - previous.cycle - 1 }
+    proof skipped_cycles_are_alike(@handshake, previous, sample)
   }
 
   edges = edges_at(@handshake, @latest, sample)
@@ -184,7 +186,12 @@ pub fn Waveform.record(edit self, sample: Sample) {
     fail Refusal.too_many
   }
 
-  for cycle in sample.cycle - skipped..sample.cycle { @edges.push(Edges { ..held, cycle }) }
+  for cycle in sample.cycle - skipped..sample.cycle {
+    invariant @edges == old @edges + copies(held, sample.cycle - skipped, cycle)
+
+    @edges.push(Edges { ..held, cycle })
+  }
+
   if edges.has_any() { @edges.push(edges) }
   @request_count += requests
   @acknowledge_count += acknowledges
@@ -198,6 +205,8 @@ pub data Unreadable { line: Size, problem: Text }
 
 // What a sample adds to a trace, worked out as if each skipped cycle had a sample of its own.
 spec fn edges_through(handshake: Handshake, latest: Sample?, sample: Sample) -> [Edges] {
+  decreases sample.cycle
+
   if latest is some(last) and last.cycle + 1 < sample.cycle {
     repeated = Sample { ..last, cycle: sample.cycle - 1 }
     edges_through(handshake, latest, repeated) + listed(edges_at(handshake, repeated, sample))
@@ -208,4 +217,48 @@ spec fn edges_through(handshake: Handshake, latest: Sample?, sample: Sample) -> 
 
 spec fn listed(edges: Edges) -> [Edges] {
   if edges.request or edges.acknowledge or edges.reset or edges.withdrawal { [edges] } else { [] }
+}
+
+// A sample that repeats the levels before it can be left out, so long as another follows it.
+pub proof fn repeats_can_be_skipped(
+  handshake: Handshake,
+  last: Sample,
+  cycle: Cycle,
+  next: Sample,
+) {
+  require last.cycle < cycle < next.cycle
+  decreases next.cycle
+
+  spec repeated = Sample { ..last, cycle }
+
+  claim edges_through(handshake, last, repeated) + edges_through(handshake, repeated, next)
+    == edges_through(handshake, last, next)
+
+  if cycle + 1 < next.cycle {
+    repeats_can_be_skipped(handshake, last, cycle, Sample { ..last, cycle: next.cycle - 1 })
+  }
+}
+
+proof fn skipped_cycles_are_alike(handshake: Handshake, last: Sample, sample: Sample) {
+  require last.cycle < sample.cycle
+  decreases sample.cycle
+
+  claim edges_through(handshake, last, sample)
+    == copies(edges_at(handshake, last, last), last.cycle + 1, sample.cycle)
+      + listed(edges_at(handshake, last, sample))
+
+  if last.cycle + 1 < sample.cycle {
+    skipped_cycles_are_alike(handshake, last, Sample { ..last, cycle: sample.cycle - 1 })
+  }
+}
+
+// The same edges in each cycle of `from..to`.
+spec fn copies(edges: Edges, from: Cycle, to: Cycle) -> [Edges] {
+  claim result.count(one => one.request) == if edges.request { max(to - from, 0) } else { 0 }
+  claim result.count(one => one.acknowledge)
+    == if edges.acknowledge { max(to - from, 0) } else { 0 }
+  claim if not edges.has_any() { result.is_empty() }
+
+  if to <= from { return [] }
+  copies(edges, from, to - 1) + listed(Edges { ..edges, cycle: to - 1 })
 }
