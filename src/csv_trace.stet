@@ -93,7 +93,7 @@ fn is_active_in(reader: csv.Reader, columns: SideColumns, side: Side) -> Bool {
 
 fn parse_cycle(cell: Str) -> Cycle? { Cycle.of(try cell.trim().to_int()) }
 
-fn level_in(reader: csv.Reader, column: Size, name: Str) -> Bool {
+inline fn level_in(reader: csv.Reader, column: Size, name: Str) -> Bool {
   match reader.row[column].trim() {
     "0" => false
     "1" => true

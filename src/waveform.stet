@@ -151,7 +151,7 @@ pub type Waveform {
 pub fn Waveform.new(handshake: Handshake) -> Waveform { Waveform { handshake } }
 
 // Adds the next sample, after any cycles that it skips, across which levels hold.
-pub fn Waveform.record(edit self, sample: Sample) {
+pub inline fn Waveform.record(edit self, sample: Sample) {
   spec is_later = not (old @latest is some(last) and sample.cycle <= last.cycle)
   spec all = old @edges + edges_through(old @handshake, old @latest, sample)
   spec fits = all.count(edges => edges.request) <= 3_000_000
@@ -170,10 +170,10 @@ pub fn Waveform.record(edit self, sample: Sample) {
   claim never panics
 
   // The same happens in each skipped cycle, so they're counted before any is listed.
-  held = edges_at(@handshake, @latest, @latest else sample)
-  var skipped: Cycle = 0
+  var held = Edges { cycle: sample.cycle, request: false, acknowledge: false }, skipped: Cycle = 0
   if @latest is some(previous) {
     if sample.cycle <= previous.cycle { fail Refusal.out_of_order }
+    if sample.cycle - previous.cycle > 1 { held = edges_at(@handshake, previous, previous) }
     if held.has_any() { skipped = sample.cycle - previous.cycle - 1 }
     proof skipped_cycles_are_alike(@handshake, previous, sample)
   }
