@@ -1,7 +1,9 @@
 # Notes
 
 ## Open questions about the spec
-None.
+- Should an account's pairs be limited? A CSV file of two rows can now make 3,000,000 of them, which
+  take about 9 s to save and 48 MB before compression. So one small upload of 1,000 such files keeps a
+  server's analyses busy for over an hour. For now, only each trace is limited.
 
 ## Rules that must always hold
 1. Every latency in every accepted trace lies within the bounds that I'm given.
