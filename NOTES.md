@@ -1,9 +1,11 @@
 # Notes
 
 ## Open questions about the spec
-- Should an account's pairs be limited? A CSV file of two rows can now make 3,000,000 of them, which
-  take about 9 s to save and 48 MB before compression. So one small upload of 1,000 such files keeps a
-  server's analyses busy for over an hour. For now, only each trace is limited.
+- Should an accepted or rejected trace be able to move to an interface that would judge it
+  differently? The ticket on moves has it keep its verdict, but that would break rules 3 and 4, as by
+  putting overlapping requests in the bounds of an interface that forbids them. Judging it again would
+  break rule 8, and its file is gone. So such a move is refused, and so is one that can't be checked
+  without the file, as when a signal has another name, even the clock for a CSV file.
 
 ## Rules that must always hold
 1. Every latency in every accepted trace lies within the bounds that I'm given.
@@ -22,6 +24,9 @@
     cycle, or skips rows, other than its last, that repeat the levels before.
 11. An interface that gives no handshake, no polarity for its request or acknowledge and no ready
     gets the verdicts that it got before there were any.
+12. A trace is in exactly one interface at any moment, even if moves race with each other or the
+    server crashes.
+13. After a move, each interface's bounds and counts are those of the traces that it now has.
 
 ## Other rules
 - The request or the acknowledge is active when it's high, or low with its `_active_low` flag. One
@@ -49,6 +54,14 @@
   request has no latency and doesn't move the bounds, however long it waited.
 - An interface can't be changed, because its traces were judged by what it says. Its signals
   need different names.
+- A pending trace can be moved to any of my interfaces, and is judged by the one that it's in when it
+  gets its verdict. An unreadable one can be too, and stays unreadable even if that one could read it.
+- An accepted or rejected trace can only be moved to an interface that differs in nothing but `name`
+  and `allows_overlap`. If `allows_overlap` differs, its requests mustn't have overlapped, up to any
+  other break. Otherwise the move gets 409.
+- For a trace that was analyzed before there were moves, where overlap is allowed, that's told from
+  its pairs. So unless its handshake is `valid_ready`, it counts as overlapping if it's rejected, or has
+  a request that's unanswered or cancelled.
 - A file that can't be read is `unreadable`, even if its pairing broke before the bad line.
 - Requests, acknowledges and rejections can fall in the cycles that a CSV file skips. Its trace ends
   with its last row's cycle.
@@ -85,7 +98,7 @@
   for any account. One for account 1 works beside ADMIN_TOKEN, and outlasts a change to that.
 - Ids are counted across all accounts, so the gaps in mine show how many interfaces and traces the
   others have added in all.
-- An account's disk space isn't limited. Only its interfaces and traces are counted.
+- An account's pairs and disk space aren't limited. Only its interfaces and traces are counted.
 - A request that would pass a quota gets 409, with the code `quota`.
 - An upload also gets that if over 50,000 of the account's analyses would be waiting. A deleted
   trace's analysis counts until its turn comes, so this passes by itself.
