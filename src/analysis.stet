@@ -8,7 +8,8 @@ import server/auth
 import server/db { Tx }
 import server/jobs
 import server/jobs_sql
-import ./access
+import server/row_ids { Id }
+import ./access { Interfaces }
 import ./csv_trace
 import ./interfaces { Interface }
 import ./pairing { Pair }
@@ -53,9 +54,10 @@ const max_problem_bytes = 200
 
 data Analysis { verdict: Verdict, pairs: List<Pair> = [] }
 data Upload is Row { interface: Interface, content: List<u8> }
+data Finding { judged_by: Id<Interfaces>, analysis: Frozen<Analysis> }
 
 // Returns none if the trace has been deleted.
-fn load_and_analyze(owner: auth.Owner, job: jobs.Job<Wanted>) -> Frozen<Analysis>? {
+fn load_and_analyze(owner: auth.Owner, job: jobs.Job<Wanted>) -> Finding? {
   upload = try db.one<Upload>("""
     select interface.*, trace_file.content
     from {access.trace_files(owner)}
@@ -64,8 +66,9 @@ fn load_and_analyze(owner: auth.Owner, job: jobs.Job<Wanted>) -> Frozen<Analysis
     where trace_file.trace_id = {job.value.trace_id}
     """)
 
-  cores.compute(() => Frozen.of(analyze(upload.content, upload.interface)))
+  analysis = cores.compute(() => Frozen.of(analyze(upload.content, upload.interface)))
     else fail error.unavailable("the analysis was canceled, or the server is busy")
+  Finding { judged_by: upload.interface.id, analysis }
 }
 
 fn analyze(content: [u8], interface: Interface) -> Analysis {
@@ -134,14 +137,22 @@ fn parse_either_format(content: [u8], interface: Interface) -> Waveform fails Un
 }
 
 // This runs in the transaction that ends the job, so it's committed once.
-fn save(owner: auth.Owner, edit tx: Tx, wanted: Wanted, found: Frozen<Analysis>?) {
-  analysis = found else return
+fn save(owner: auth.Owner, edit tx: Tx, wanted: Wanted, found: Finding?) {
+  Finding { judged_by, analysis } = found else return
   id = wanted.trace_id
-  updated = tx.execute_and_count(
-    "update {access.traces(owner)} set verdict = {json.AsText(analysis.verdict)} where id = {id}"
-  )
+  updated = tx.execute_and_count("""
+    update {access.traces(owner)} set verdict = {json.AsText(analysis.verdict)}
+    where id = {id} and interface_id = {judged_by}
+    """)
 
-  if updated == 0 { return }  // The trace was deleted while it was being analyzed.
+  // The trace was deleted or moved while it was being analyzed. If it was moved, another job judges
+  // it by its new interface.
+  if updated == 0 {
+    was_moved = tx.one<Int>("select id from {access.traces(owner)} where id = {id}") is not none
+    if was_moved { enqueue(edit tx, owner, id) }
+    return
+  }
+
   tx.execute("delete from {access.trace_files(owner)} where trace_id = {id}")
   if analysis.verdict is :accepted(_) {
     requests = analysis.pairs.map(pair => pair.request_cycle)
