@@ -52,7 +52,8 @@ pub fn run() {
 // A report has all of an interface's verdicts in memory at once, so each has to be small.
 const max_problem_bytes = 200
 
-data Analysis { verdict: Verdict, pairs: List<Pair> = [] }
+// `has_overlap` says that requests overlap before any other rule is broken.
+data Analysis { verdict: Verdict, pairs: List<Pair> = [], has_overlap: Bool = false }
 data Upload is Row { interface: Interface, content: List<u8> }
 data Finding { judged_by: Id<Interfaces>, analysis: Frozen<Analysis> }
 
@@ -75,15 +76,11 @@ fn analyze(content: [u8], interface: Interface) -> Analysis {
   spec allows_overlap = interface.allows_overlap
 
   // A file that can be read is judged by its own edges, and by its interface's rule on overlap.
+  claim if parse(content, interface) returns trace { follows_rules(result, trace, allows_overlap) }
+
+  // The verdict and the pairs are right for the other rule too, exactly when there's no overlap.
   claim if parse(content, interface) returns trace {
-    match result.verdict {
-      :accepted(summary) => pairing.is_paired_as(
-        trace.edges, result.pairs, summary.unanswered_count, summary.cancelled_count,
-        allows_overlap,
-      )
-      :rejected(rejection) => pairing.is_first_break(trace.edges, rejection, allows_overlap)
-      :pending | :unreadable(_) => false
-    }
+    follows_rules(result, trace, not allows_overlap) == not result.has_overlap
   }
 
   claim if parse(content, interface) fails why { result.verdict == :unreadable(why) }
@@ -99,11 +96,27 @@ fn analyze(content: [u8], interface: Interface) -> Analysis {
   }
 
   trace = parse(content, interface) catch e { return Analysis { verdict: :unreadable(e) } }
-  outcome = pairing.pair_edges(trace, interface.allows_overlap)
+  var outcome = pairing.pair_edges(trace, allows_overlap: false)
+  has_overlap = outcome is :rejected(why) and why.reason is :overlapping_request
+  if has_overlap and interface.allows_overlap {
+    outcome = pairing.pair_edges(trace, allows_overlap: true)
+  }
+
   verdict = verdicts.judge(outcome)
   match take outcome {
-    :paired(pairs, _, _) => Analysis { verdict, pairs }
-    :rejected(_) => Analysis { verdict }
+    :paired(pairs, _, _) => Analysis { verdict, pairs, has_overlap }
+    :rejected(_) => Analysis { verdict, has_overlap }
+  }
+}
+
+spec fn follows_rules(analysis: Analysis, trace: Waveform, allows_overlap: Bool) -> Bool {
+  match analysis.verdict {
+    :accepted(summary) => pairing.is_paired_as(
+      trace.edges, analysis.pairs, summary.unanswered_count, summary.cancelled_count,
+      allows_overlap,
+    )
+    :rejected(rejection) => pairing.is_first_break(trace.edges, rejection, allows_overlap)
+    :pending | :unreadable(_) => false
   }
 }
 
@@ -141,7 +154,8 @@ fn save(owner: auth.Owner, edit tx: Tx, wanted: Wanted, found: Finding?) {
   Finding { judged_by, analysis } = found else return
   id = wanted.trace_id
   updated = tx.execute_and_count("""
-    update {access.traces(owner)} set verdict = {json.AsText(analysis.verdict)}
+    update {access.traces(owner)}
+    set verdict = {json.AsText(analysis.verdict)}, may_overlap = {analysis.has_overlap}
     where id = {id} and interface_id = {judged_by}
     """)
 

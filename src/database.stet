@@ -155,5 +155,11 @@ pub Migrations is db.Schema {
           add column acknowledge_ready_signal text
         """,
     ).block_rollback(),
+    // It's false if the trace's requests are known not to overlap before any other break, so that
+    // its verdict doesn't depend on `allows_overlap`.
+    db.step(
+      "add_may_overlap",
+      "alter table trace add column may_overlap boolean not null default true",
+    ),
   ]
 }

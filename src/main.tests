@@ -696,6 +696,36 @@ test "a short file with too many requests is unreadable, even if its pairing bro
   })
 }
 
+// ## Moves
+
+// Each has a file's rows, and whether its requests overlap before any other break.
+const overlap_cases: List<(Text, Bool)> = [
+  ("0,0,0,0", false),
+  ("0,1,0,0 1,0,0,0 2,1,1,0 3,0,0,0 5,0,1,0", false),  // back to back
+  ("0,1,0,0 1,0,0,0 2,1,0,0 3,0,1,0 4,0,0,0 5,0,1,0", true),
+  // after the first pair
+  ("0,1,1,0 1,0,0,0 2,1,0,0 3,0,0,0 4,1,0,0 5,0,1,0 6,0,0,0 7,0,1,0", true),
+  ("0,1,0,0 3,0,1,0 4,1,0,0", false),  // These two have the same pair, and one unanswered.
+  ("0,1,0,0 1,0,0,0 2,1,0,0 3,0,1,0", true),
+  (dropped_request, false),
+  (reset_with_two_waiting, true),
+  ("0,0,1,0 1,1,0,0 2,0,0,0 3,1,0,0", false),  // These two have an unexpected acknowledge.
+  (late_answer, true),
+]
+
+test "an analysis records whether requests overlapped, even if its pairs don't show that" {
+  with_server(() => {
+    for allows_overlap in [true, false] {
+      bus = add_interface(admin(), allows_overlap, :active_high)
+      for (rows, has_overlap) in overlap_cases {
+        id = add_rows(admin(), bus, rows).int_at("id")
+        expect test_db.rows("select id from trace where may_overlap").has([some("{id}")])
+          == has_overlap
+      }
+    }
+  })
+}
+
 // ## Drawn traces
 
 // The cycles that are in reset, given the levels of rst.
