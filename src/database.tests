@@ -18,6 +18,7 @@ type Write =
   | change_pairs
   | delete_pairs
   | move_trace
+  | move_with_verdict(Verdict)
   | change_interface
 
 fn send(edit tx: db.Tx, write: Write) {
@@ -36,6 +37,8 @@ fn send(edit tx: db.Tx, write: Write) {
     :change_pairs => tx.execute("update {pairs} set request_cycles = acknowledge_cycles")
     :delete_pairs => tx.execute("delete from {pairs}")
     :move_trace => tx.execute("update {traces} set interface_id = 2")
+    :move_with_verdict(verdict) =>
+      tx.execute("update {traces} set interface_id = 2, verdict = {json.AsText(verdict)}")
     :change_interface => tx.execute("update {access.interfaces(owner)} set allows_overlap = false")
   }
 }
@@ -128,10 +131,20 @@ test "no other trace can have pairs" {
 test "what a trace was judged by, and what was found, can't be changed" {
   (write, rule): (Write, Str) = each(
     (:set_verdict(:accepted(no_pairs)), "verdict_is_final"),
-    (:move_trace, "verdict_is_final"),
     (:change_pairs, "pairs_are_final"),
     (:change_interface, "interface_is_final"),
   )
 
   expect refusal([write], earlier: accept(their_summary)).contains(rule)
+}
+
+test "a trace can move, whether or not it has a verdict" {
+  earlier: List<Write> = each([], accept(their_summary))
+  expect refusal([:move_trace], earlier) == ""
+}
+
+test "a trace can't move as its verdict is given or changed" {
+  (verdict, earlier): (Verdict, List<Write>) =
+    each((rejected, []), (:accepted(no_pairs), accept(their_summary)))
+  expect refusal([:move_with_verdict(verdict)], earlier).contains("verdict_is_final")
 }

@@ -698,6 +698,182 @@ test "a short file with too many requests is unreadable, even if its pairing bro
 
 // ## Moves
 
+fn move(trace_id: Int, to: Int, client: TestClient = admin()) -> Reply {
+  client.post("/traces/{trace_id}/move", json.object().put("interface_id", to).finish())
+}
+
+// Each word of `rows` is a row.
+fn upload_rows(bus: Int, rows: Str) -> Int {
+  upload(admin(), bus, "cycle,req,ack\n{rows.replace(" ", "\n")}")
+}
+
+fn add_analyzed(bus: Int, rows: Str) -> Int {
+  verdict_of(admin(), upload_rows(bus, rows)).int_at("id")
+}
+
+fn report_of(bus: Int) -> Reply { admin().get("/interfaces/{bus}/bounds") }
+
+fn ids_in(bus: Int) -> List<Int> {
+  listed = admin().get("/interfaces/{bus}/traces")
+  List.filled_by(listed.int_at("items.size"), n => listed.int_at("items.{n}.id"))
+}
+
+// Expects the move to change nothing about the trace but its interface.
+fn expect_moved(trace_id: Int, to: Int) {
+  before = admin().get("/traces/{trace_id}")
+  moved = move(trace_id, to)
+  expect moved.status() == 200 and moved.body == admin().get("/traces/{trace_id}").body
+  field: Str = `"interface_id":`
+  expect moved.body
+    == before.body.replace("{field}{before.int_at("interface_id")},", "{field}{to},")
+}
+
+// The scene is given two interfaces, and then two traces in the first and one in the second.
+fn with_three_traces(scene: fn(Int, Int, [Int; 3])) {
+  with_server(() => {
+    (a, b) = (add_interface(admin()), add_interface(admin()))
+    first = add_analyzed(a, "0,1,0 2,0,1 3,1,0 8,0,1")
+    second = add_analyzed(a, "0,1,0 9,0,1")
+    scene(a, b, [first, second, add_analyzed(b, "0,1,0 3,0,1 4,1,0")])
+  })
+}
+
+test "a moved trace leaves one interface's bounds, counts and lists, and joins another's" {
+  with_three_traces((a, b, [first, second, third]) => {
+    expect_moved(second, to: b)
+    expect bounds_of(admin(), a) == (2, 5) and report_of(a).int_at("pair_count") == 2
+    expect report_of(a).int_at("traces.accepted") == 1
+    expect bounds_of(admin(), b) == (3, 9) and report_of(b).int_at("pair_count") == 2
+    expect report_of(b).int_at("unanswered_count") == 1
+    expect report_of(b).int_at("traces.accepted") == 2
+    expect ids_in(a) == [first] and ids_in(b) == [second, third]
+    expect download(admin(), "/interfaces/{a}/traces.csv")[1..]
+      == ["1,run.csv,accepted,2,0,2,5,,,,0"]
+    expect download(admin(), "/interfaces/{b}/traces.csv")[1..]
+      == ["2,run.csv,accepted,1,0,9,9,,,,0", "3,run.csv,accepted,1,1,3,3,,,,0"]
+    expect download(admin(), "/traces/{second}/latencies.csv")[1..] == ["0,9,9"]
+  })
+}
+
+test "a tie goes by id, and not by when a trace joined its interface" {
+  with_three_traces((a, b, [_, second, _]) => {
+    fourth = add_analyzed(b, "5,1,0 14,0,1")
+    for (to, trace_id, request, acknowledge) in [(b, second, 0, 9), (a, fourth, 5, 14)] {
+      expect_moved(second, to)
+      expect report_of(b).int_at("maximum.trace_id") == trace_id
+      expect download(admin(), "/interfaces/{b}/bounds.csv")[2]
+        == "maximum,9,{trace_id},{request},{acknowledge}"
+    }
+
+    expect bounds_of(admin(), a) == (2, 9)
+  })
+}
+
+test "a moved trace is deleted with its new interface, and not with its old one" {
+  with_three_traces((a, b, [first, second, third]) => {
+    for id in [first, second] { expect_moved(id, to: b) }
+    expect report_of(a).body
+      == `{"minimum":null,"maximum":null,"pair_count":0,"unanswered_count":0,"cancelled_count":0,`
+        + `"traces":{"pending":0,"accepted":0,"rejected":0,"unreadable":0}}`
+
+    expect admin().delete("/interfaces/{a}").status() == 204
+    expect ids_in(b) == [first, second, third]
+    expect bounds_of(admin(), b) == (2, 9) and report_of(b).int_at("pair_count") == 4
+
+    expect admin().delete("/interfaces/{b}").status() == 204
+    for id in [first, second, third] { expect admin().get("/traces/{id}").status() == 404 }
+    expect has_no_traces()
+  })
+}
+
+test "a rejected or unreadable trace moves with its verdict" {
+  with_three_traces((a, b, _) => {
+    rejected = verdict_of(admin(), upload_rows(a, "0,0,1"))
+    unreadable = verdict_of(admin(), upload(admin(), a, ""))
+    expect rejection_in(rejected) == "unexpected_acknowledge at 0"
+    for trace in [rejected, unreadable] { expect_moved(trace.int_at("id"), to: b) }
+    expect report_of(a).json_at("traces")
+      == `{"pending":0,"accepted":2,"rejected":0,"unreadable":0}`
+    expect report_of(b).json_at("traces")
+      == `{"pending":0,"accepted":1,"rejected":1,"unreadable":1}`
+    expect bounds_of(admin(), b) == (3, 3)
+  })
+}
+
+test "a trace that's moved while it's pending gets its verdict in its new interface" {
+  with_three_traces((a, b, _) => {
+    id = upload_rows(a, "0,1,0 20,0,1")
+    expect move(id, to: b).text_at("status") == "pending"
+    _ = verdict_of(admin(), id)
+    expect bounds_of(admin(), b) == (3, 20) and report_of(b).int_at("pair_count") == 2
+    expect bounds_of(admin(), a) == (2, 9) and report_of(a).int_at("pair_count") == 3
+  })
+}
+
+test "a move to the same interface changes nothing, and nor does one that's refused" {
+  with_three_traces((a, b, [first, second, _]) => {
+    expect_moved(first, to: a)
+    for path in ["/interfaces/{b}", "/traces/{second}"] {
+      expect admin().delete(path).status() == 204
+    }
+
+    expect move(first, to: b).status() == 404 and move(second, to: a).status() == 404
+    for id in [0, -1, Int.max_value()] { expect move(first, to: id).status() == 404 }
+
+    for body in [
+      "",
+      `{}`,
+      "1",
+      `{"interface_id":"B"}`,
+      `{"interface_id":"1"}`,
+      `{"interface_id":1.5}`,
+      `{"interface_id":null}`,
+    ] {
+      expect admin().post("/traces/{first}/move", body).status() == 400
+    }
+
+    ann = add_member("ann")
+    anns = add_interface(ann)
+    expect move(first, to: anns).status() == 404
+    for to in [a, anns] { expect move(first, to, client: ann).status() == 404 }
+    expect ids_in(a) == [first]
+  })
+}
+
+fn expect_conflict(trace_id: Int, to: Int, why: Str) {
+  before = admin().get("/traces/{trace_id}").body
+  refused = move(trace_id, to)
+  expect refused.status() == 409 and refused.contains(why)
+  expect admin().get("/traces/{trace_id}").body == before
+}
+
+test "a trace that's been paired can't move to an interface that reads files in another way" {
+  with_server(() => {
+    (with_reset, pipelined): (Str, Str) = (`"reset_signal":"rst"`, `"handshake":"pipelined"`)
+    for (usual, change) in [
+      (with_reset, `"request_signal":"go"`),
+      (with_reset, `"acknowledge_signal":"go"`),
+      (with_reset, `"clock_signal":"go"`),
+      (with_reset, `"request_active_low":true`),
+      (with_reset, `"acknowledge_active_low":true`),
+      (with_reset, `"reset_active_low":true`),
+      (with_reset, pipelined),
+      (pipelined, with_reset),
+      (pipelined, `"request_ready_signal":"go"`),
+      (pipelined, `"acknowledge_ready_signal":"go"`),
+    ] {
+      (bus, other) = (bus_with(usual), bus_with("{usual},{change}"))
+      for rows in ["0,1,1,0", "0,0,1,0"] {
+        expect_conflict(add_rows(admin(), bus, rows).int_at("id"), to: other, "other signals")
+      }
+
+      expect_moved(add_rows(admin(), bus, "?").int_at("id"), to: other)
+      renamed = admin().post("/interfaces", "\{\"name\":\"v2\",\"allows_overlap\":true,{usual}}")
+      for id in ids_in(bus) { expect_moved(id, to: renamed.int_at("id")) }
+    }
+  })
+}
+
 // Each has a file's rows, and whether its requests overlap before any other break.
 const overlap_cases: List<(Text, Bool)> = [
   ("0,0,0,0", false),
@@ -713,14 +889,24 @@ const overlap_cases: List<(Text, Bool)> = [
   (late_answer, true),
 ]
 
-test "an analysis records whether requests overlapped, even if its pairs don't show that" {
+test "a trace only moves to the other rule on overlap if its requests didn't overlap" {
   with_server(() => {
     for allows_overlap in [true, false] {
-      bus = add_interface(admin(), allows_overlap, :active_high)
+      (bus, same, other) = (
+        add_interface(admin(), allows_overlap, :active_high),
+        add_interface(admin(), allows_overlap, :active_high),
+        add_interface(admin(), not allows_overlap, :active_high),
+      )
+
       for (rows, has_overlap) in overlap_cases {
         id = add_rows(admin(), bus, rows).int_at("id")
-        expect test_db.rows("select id from trace where may_overlap").has([some("{id}")])
-          == has_overlap
+        if has_overlap {
+          expect_conflict(id, to: other, "overlap")
+        } else {
+          expect_moved(id, to: other)
+        }
+
+        expect_moved(id, to: same)
       }
     }
   })
@@ -970,6 +1156,7 @@ test "an account's quotas hold when requests race, and don't affect another's" {
 
     expect admin().get("/interfaces/2/bounds").int_at("traces.pending") == 51
     expect admin().get("/traces/1/latencies.csv").text_at("code") == "pending"
+    expect_moved(1, to: 3)  // A move uses no quota.
   })
 }
 
@@ -1035,7 +1222,8 @@ fn set_up_member(name: Str) -> Customer {
   }
 
   for request in ["#__", "_#_"] {
-    _ = verdict_of(member, upload(member, bus, csv_of(request, "__#"), "{name}.csv"))
+    id = verdict_of(member, upload(member, bus, csv_of(request, "__#"), "{name}.csv")).int_at("id")
+    _ = move(id, to: bus, client: member)
   }
 
   for list in ["/interfaces", "/interfaces/{bus}/traces"] {

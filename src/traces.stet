@@ -1,4 +1,4 @@
-// The routes that upload traces, and show what became of them.
+// The routes that upload and move traces, and show what became of them.
 import error
 import format { Flat }
 import json { Json }
@@ -27,6 +27,7 @@ pub fn add_routes(edit router: http.Router<Text>) {
 
   router.query("GET /interfaces/:id/traces", list_traces)
   router.query("GET /traces/:id", show_trace)
+  router.change("POST /traces/:id/move", move_trace)
   router.change("DELETE /traces/:id", delete_trace)
 }
 
@@ -135,6 +136,20 @@ fn list_traces(
 
 fn show_trace(caller: SignedIn<Text>, edit tx: Tx, id: Id<Traces>) -> TraceView {
   error.found(tx.find<Trace>(access.traces(caller.owner()), id)).view()
+}
+
+data Move is Json { interface_id: Id<Interfaces> }
+
+// The database's rules refuse, with 409, an interface that might not have given the trace's
+// verdict. The interface is locked before the trace, as it is when it's deleted.
+fn move_trace(caller: SignedIn<Text>, edit tx: Tx, id: Id<Traces>, move: Move) -> TraceView {
+  interface = interfaces.hold(edit tx, caller.owner(), move.interface_id)
+  moved = tx.execute_one<Trace>("""
+    update {access.traces(caller.owner())} set interface_id = {interface.id} where id = {id}
+    returning *
+    """)
+
+  error.found(moved).view()
 }
 
 // Its file and its pairs go with it. If it has a job, that finds nothing to do.
