@@ -209,5 +209,29 @@ pub Migrations is db.Schema {
         """,
       message: "the trace's requests may overlap, and it was judged by the other rule on that",
     ),
+    // The files of earlier traces are gone. Their pairs only show every overlap if each request has
+    // one. Under valid/ready, no request is made while another waits.
+    db.step(
+      "fill_may_overlap",
+      """
+        update trace set may_overlap = false
+        from interface
+        where interface.id = trace.interface_id and verdict ->> 'status' in ('accepted', 'rejected')
+          and case
+            when not allows_overlap or handshake = 'valid_ready'
+              then verdict ->> 'reason' is distinct from 'overlapping_request'
+            when verdict ->> 'unanswered_count' = '0'
+              and coalesce(verdict ->> 'cancelled_count', '0') = '0'
+              then not exists (
+                select 1
+                from trace_pairs saved, lateral (
+                  select unnest(saved.acknowledge_cycles) as acknowledge,
+                    unnest(saved.request_cycles[2:]) as next_request
+                ) pair
+                where saved.member_id = trace.member_id and saved.trace_id = trace.id
+                  and pair.next_request < pair.acknowledge)
+          end
+        """,
+    ),
   ]
 }

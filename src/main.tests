@@ -912,6 +912,48 @@ test "a trace only moves to the other rule on overlap if its requests didn't ove
   })
 }
 
+// Interfaces 1 and 2 forbid and allow overlap, and so do 3 and 4, under valid/ready. A trace's name
+// says whether it can move between the two.
+const saved_before_moves: Sql = """
+  insert into interface
+    (member_id, name, allows_overlap, request_signal, acknowledge_signal, handshake)
+    select 1, 'bus', n % 2 = 0, 'req', 'ack', case when n > 2 then 'valid_ready' else 'rising' end
+    from generate_series(1, 4) n;
+  insert into trace (member_id, interface_id, file_name, verdict)
+    select 1, bus, name, jsonb_build_object('status', 'rejected', 'reason', reason, 'cycle', 5)
+    from (values (1, 'moves', 'unexpected_acknowledge'), (1, 'stays', 'overlapping_request'),
+      (2, 'stays', 'unexpected_acknowledge'), (4, 'moves', 'withdrawn_request')
+    ) old (bus, name, reason);
+  with old (id, bus, name, requests, unanswered, cancelled) as (
+    values (5, 1, 'moves', array[0, 2, 4], 1, 1), (6, 4, 'moves', array[0, 3, 6], 1, 1),
+      (7, 2, 'moves', array[0, 2, 4], 0, 0), (8, 2, 'moves', array[0, 2, 4], 0, null),
+      (9, 2, 'stays', array[0, 1, 4], 0, 0), (10, 2, 'stays', array[0, 2, 3], 0, 0),
+      (11, 2, 'stays', array[0, 2, 4], 1, 0), (12, 2, 'stays', array[0, 2, 4], 0, 1)
+  ), added as (
+    insert into trace (id, member_id, interface_id, file_name, verdict)
+    select id, 1, bus, name, jsonb_strip_nulls(jsonb_build_object('status', 'accepted',
+      'pair_count', 3, 'unanswered_count', unanswered, 'cancelled_count', cancelled,
+      'fastest', pair, 'slowest', pair))
+    from old, jsonb_build_object('request_cycle', 0, 'acknowledge_cycle', 2, 'latency', 2) pair)
+  insert into trace_pairs (member_id, trace_id, request_cycles, acknowledge_cycles)
+    select 1, id, requests, array[2, requests[2] + 2, requests[3] + 2] from old
+  """
+
+test "a trace from before moves only changes its rule on overlap if it's known to have none" {
+  test_db.run(main, database.Migrations.steps[..17], inserts: [saved_before_moves], () => {
+    for id in 1..=12 {
+      trace = admin().get("/traces/{id}")
+      bus = trace.int_at("interface_id")
+      other = if bus % 2 == 0 { bus - 1 } else { bus + 1 }
+      if trace.text_at("file_name") == "moves" {
+        for to in [other, bus] { expect_moved(id, to) }
+      } else {
+        expect_conflict(id, to: other, "overlap")
+      }
+    }
+  })
+}
+
 // ## Drawn traces
 
 // The cycles that are in reset, given the levels of rst.
