@@ -57,8 +57,8 @@
 - A pending trace can be moved to any of my interfaces, and is judged by the one that it's in when it
   gets its verdict. An unreadable one can be too, and stays unreadable even if that one could read it.
 - An accepted or rejected trace can only be moved to an interface that differs in nothing but `name`
-  and `allows_overlap`. If `allows_overlap` differs, its requests mustn't have overlapped, up to any
-  other break. Otherwise the move gets 409.
+  and `allows_overlap`, or the move gets 409, `other_signals`. If `allows_overlap` differs, its requests
+  mustn't have overlapped before any other break, or it gets 409, `other_overlap_rule`.
 - For a trace that was analyzed before there were moves, where overlap is allowed, that's told from
   its pairs. So unless its handshake is `valid_ready`, it counts as overlapping if it's rejected, or has
   a request that's unanswered or cancelled.

@@ -149,6 +149,22 @@ fn parse_either_format(content: [u8], interface: Interface) -> Waveform fails Un
   vcd_trace.parse(text, names, interface.handshake)
 }
 
+pub type Mismatch = other_signals | other_overlap_rule
+
+// Why a verdict from `source` might be wrong in `target`. A pending trace has none yet, and an
+// unreadable one's says nothing about its pairing.
+pub fn mismatch(
+  verdict: Verdict,
+  may_overlap: Bool,
+  source: Interface,
+  target: Interface,
+) -> Mismatch? {
+  if verdict is :pending | :unreadable(_) { return none }
+  if not source.reads_like(target) { return :other_signals }
+  if may_overlap and source.allows_overlap != target.allows_overlap { return :other_overlap_rule }
+  none
+}
+
 // This runs in the transaction that ends the job, so it's committed once.
 fn save(owner: auth.Owner, edit tx: Tx, wanted: Wanted, found: Finding?) {
   Finding { judged_by, analysis } = found else return

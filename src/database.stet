@@ -172,43 +172,6 @@ pub Migrations is db.Schema {
         """,
     ).block_rollback(),
     db_rules.drop("verdict_is_final"),
-    // A trace that's been paired only moves to an interface that would give it the same verdict and
-    // pairs. A later column that says how a trace is read needs a rule like this one.
-    db_rules.on_update(
-      "move_keeps_signals",
-      "trace",
-      """
-        new.interface_id = old.interface_id or old.verdict ->> 'status' in ('pending', 'unreadable')
-          or exists (
-            select 1 from interface source, interface target
-            where source.id = old.interface_id and target.id = new.interface_id
-              and source.request_signal = target.request_signal
-              and source.acknowledge_signal = target.acknowledge_signal
-              and source.clock_signal = target.clock_signal
-              and source.reset_signal is not distinct from target.reset_signal
-              and source.reset_active_low = target.reset_active_low
-              and source.request_active_low = target.request_active_low
-              and source.acknowledge_active_low = target.acknowledge_active_low
-              and source.handshake = target.handshake
-              and source.request_ready_signal is not distinct from target.request_ready_signal
-              and source.acknowledge_ready_signal
-                is not distinct from target.acknowledge_ready_signal)
-        """,
-      message: "the trace was judged by other signals, polarities or another handshake",
-    ),
-    db_rules.on_update(
-      "move_keeps_overlap_rule",
-      "trace",
-      """
-        new.interface_id = old.interface_id or old.verdict ->> 'status' in ('pending', 'unreadable')
-          or not old.may_overlap
-          or exists (
-            select 1 from interface source, interface target
-            where source.id = old.interface_id and target.id = new.interface_id
-              and source.allows_overlap = target.allows_overlap)
-        """,
-      message: "the trace's requests may overlap, and it was judged by the other rule on that",
-    ),
     // The files of earlier traces are gone. Their pairs only show every overlap if each request has
     // one. Under valid/ready, no request is made while another waits.
     db.step(

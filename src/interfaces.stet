@@ -55,6 +55,12 @@ pub fn Interface.reset(self) -> Reset? {
   Reset { signal: try @reset_signal, is_active_low: @reset_active_low }
 }
 
+// Whether the two find the same edges in every file. A field that's added later is compared too.
+pub fn Interface.reads_like(self, other: Interface) -> Bool {
+  other
+    == Interface { ..self, id: other.id, name: other.name, allows_overlap: other.allows_overlap }
+}
+
 // Someone else's interface gets 404, as if it didn't exist.
 pub fn find(edit tx: Tx, owner: auth.Owner, id: Id<Interfaces>) -> Interface {
   error.found(tx.find<Interface>(access.interfaces(owner), id))

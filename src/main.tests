@@ -840,10 +840,10 @@ test "a move to the same interface changes nothing, and nor does one that's refu
   })
 }
 
-fn expect_conflict(trace_id: Int, to: Int, why: Str) {
+fn expect_conflict(trace_id: Int, to: Int, code: Str) {
   before = admin().get("/traces/{trace_id}").body
   refused = move(trace_id, to)
-  expect refused.status() == 409 and refused.contains(why)
+  expect refused.status() == 409 and refused.text_at("code") == code
   expect admin().get("/traces/{trace_id}").body == before
 }
 
@@ -864,7 +864,7 @@ test "a trace that's been paired can't move to an interface that reads files in 
     ] {
       (bus, other) = (bus_with(usual), bus_with("{usual},{change}"))
       for rows in ["0,1,1,0", "0,0,1,0"] {
-        expect_conflict(add_rows(admin(), bus, rows).int_at("id"), to: other, "other signals")
+        expect_conflict(add_rows(admin(), bus, rows).int_at("id"), to: other, "other_signals")
       }
 
       expect_moved(add_rows(admin(), bus, "?").int_at("id"), to: other)
@@ -901,7 +901,7 @@ test "a trace only moves to the other rule on overlap if its requests didn't ove
       for (rows, has_overlap) in overlap_cases {
         id = add_rows(admin(), bus, rows).int_at("id")
         if has_overlap {
-          expect_conflict(id, to: other, "overlap")
+          expect_conflict(id, to: other, "other_overlap_rule")
         } else {
           expect_moved(id, to: other)
         }
@@ -948,7 +948,7 @@ test "a trace from before moves only changes its rule on overlap if it's known t
       if trace.text_at("file_name") == "moves" {
         for to in [other, bus] { expect_moved(id, to) }
       } else {
-        expect_conflict(id, to: other, "overlap")
+        expect_conflict(id, to: other, "other_overlap_rule")
       }
     }
   })

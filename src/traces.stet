@@ -139,17 +139,31 @@ fn show_trace(caller: SignedIn<Text>, edit tx: Tx, id: Id<Traces>) -> TraceView 
 }
 
 data Move is Json { interface_id: Id<Interfaces> }
+data Movable is Row { trace: Trace, may_overlap: Bool }
 
-// The database's rules refuse, with 409, an interface that might not have given the trace's
-// verdict. The interface is locked before the trace, as it is when it's deleted.
+// The interface is locked before the trace, as it is when it's deleted. The trace's lock keeps out
+// other moves and its verdict, and keeps its old interface from being deleted.
 fn move_trace(caller: SignedIn<Text>, edit tx: Tx, id: Id<Traces>, move: Move) -> TraceView {
-  interface = interfaces.hold(edit tx, caller.owner(), move.interface_id)
-  moved = tx.execute_one<Trace>("""
-    update {access.traces(caller.owner())} set interface_id = {interface.id} where id = {id}
-    returning *
-    """)
+  (owner, rows) = (caller.owner(), access.traces(caller.owner()))
+  target = interfaces.hold(edit tx, owner, move.interface_id)
+  Movable { trace, may_overlap } =
+    error.found(tx.one<Movable>("select * from {rows} where id = {id} for no key update"))
 
-  error.found(moved).view()
+  source = interfaces.find(edit tx, owner, trace.interface_id)
+  match analysis.mismatch(trace.verdict.value, may_overlap, source, target) {
+    none => {}
+    some(:other_signals) => fail error.conflict(
+      "the trace was judged by other signals, polarities or another handshake",
+      code: "other_signals",
+    )
+    some(:other_overlap_rule) => fail error.conflict(
+      "the trace's requests may overlap, and it was judged by the other rule on that",
+      code: "other_overlap_rule",
+    )
+  }
+
+  tx.must_change("update {rows} set interface_id = {target.id} where id = {id}")
+  Trace { ..trace, interface_id: target.id }.view()
 }
 
 // Its file and its pairs go with it. If it has a job, that finds nothing to do.
