@@ -1255,6 +1255,92 @@ test "an upload is analyzed and counted once, through a crash or any other fault
   upload_through_faults(except: [:lost_request, :lost_reply])
 }
 
+// Interfaces 1 to 3 forbid overlap, and 4 allows it. Trace 1 is in the first, with a latency
+// of 102.
+const trace_to_move: Sql = """
+  insert into interface (member_id, name, allows_overlap, request_signal, acknowledge_signal)
+    select 1, 'bus', n = 4, 'req', 'ack' from generate_series(1, 4) n;
+  with added as (
+    insert into trace (member_id, interface_id, file_name, verdict)
+    select 1, 1, 'a.csv', jsonb_build_object('status', 'accepted', 'pair_count', 1,
+      'unanswered_count', 0, 'fastest', pair, 'slowest', pair)
+    from jsonb_build_object('request_cycle', 0, 'acknowledge_cycle', 102, 'latency', 102) pair
+    returning id)
+  insert into trace_pairs (member_id, trace_id, request_cycles, acknowledge_cycles)
+    select 1, id, array[0], array[102] from added
+  """
+
+fn with_trace_to_move(scene: fn()) {
+  test_db.run(main, database.Migrations.steps, inserts: [trace_to_move], scene)
+}
+
+// Expects just one of these interfaces to list trace 1 and count it, and returns that one.
+fn only_home(among: [Int]) -> Int {
+  home = admin().get("/traces/1").int_at("interface_id")
+  for bus in among {
+    expected: List<Int> = if bus == home { [1] } else { [] }
+    expect ids_in(bus) == expected and report_of(bus).int_at("pair_count") == expected.size
+  }
+
+  expect bounds_of(admin(), home) == (102, 102)
+  expect download(admin(), "/traces/1/latencies.csv")[1..] == ["0,102,102"]
+  home
+}
+
+test "moves that race leave a trace in one interface" {
+  set_time_limit(5m)
+  with_trace_to_move(() => {
+    replies = simulate(only: [], () => tasks.map_index(3, i => move(1, to: i + 1)))
+    expect replies.map(reply => reply.int_at("interface_id")) == [1, 2, 3]
+    expect only_home(among: [1, 2, 3]) is 1..=3
+  })
+}
+
+test "a move that races a deletion either comes before it, or gets 404" {
+  set_time_limit(5m)
+  deleted = each(1, 2)
+  with_trace_to_move(() => {
+    statuses = simulate(only: [], () => tasks.map_index(2, i => if i == 0 {
+      move(1, to: 2).status()
+    } else {
+      admin().delete("/interfaces/{deleted}").status()
+    }))
+
+    expect statuses == [200, 204] or statuses == [404, 204]
+    home = if statuses[0] == 200 { 2 } else { 1 }
+    expect if home == deleted { has_no_traces() } else { only_home(among: [home]) == home }
+  })
+}
+
+test "a move happens whole or not at all, through a crash or any other fault" {
+  set_time_limit(15m)
+  with_trace_to_move(() => {
+    reply = simulate(() => move(1, to: 2))
+    home = only_home(among: [1, 2])
+    expect home == 2 or (home == 1 and reply.end is not :status(200))
+    expect_moved(1, to: 2)
+  })
+}
+
+test "a move that races an analysis never brings an overlap to where it's forbidden" {
+  set_time_limit(5m)
+  with_trace_to_move(() => {
+    (id, status) = simulate(only: [], () => {
+      uploaded = upload(admin(), 4, csv_of("#_#___", "___#_#"))
+      (uploaded, move(uploaded, to: 2).status())
+    })
+
+    verdict = verdict_of(admin(), id)
+    expect (status, verdict.int_at("interface_id"), verdict.text_at("status")) is (
+      200,
+      2,
+      "rejected",
+    ) | (409, 4, "accepted")
+    expect report_of(2).int_at("pair_count") == 0
+    expect becomes_true(1m, () => test_db.rows("select id from st_jobs").is_empty())
+  })
+}
+
 fn set_up_member(name: Str) -> Customer {
   member = add_member(name)
   bus = add_interface(member)
