@@ -165,6 +165,27 @@ pub fn mismatch(
   none
 }
 
+pub proof fn moved_verdict_is_right(content: [u8], source: Interface, target: Interface) {
+  // If a trace that's been paired may move, its new interface can read its file, and its verdict
+  // and its pairs follow that one's rules.
+  claim if analyze(content, source) returns found {
+    if may_move(found, source, target) and found.verdict is not :unreadable(_) {
+      parse(content, target) returns trace and follows_rules(found, trace, target.allows_overlap)
+    }
+  }
+
+  // Where the two read files alike, it's only refused if they wouldn't.
+  claim if analyze(content, source) returns found {
+    if source.reads_like(target) and parse(content, target) returns trace {
+      may_move(found, source, target) == follows_rules(found, trace, target.allows_overlap)
+    }
+  }
+}
+
+spec fn may_move(found: Analysis, source: Interface, target: Interface) -> Bool {
+  mismatch(found.verdict, found.has_overlap, source, target) is none
+}
+
 // This runs in the transaction that ends the job, so it's committed once.
 fn save(owner: auth.Owner, edit tx: Tx, wanted: Wanted, found: Finding?) {
   Finding { judged_by, analysis } = found else return
