@@ -53,6 +53,11 @@ def upload(interface, files):
     return [trace["id"] for trace in json.loads(reply)["items"]]
 
 
+def move(trace, interface):
+    body = json.dumps({"interface_id": interface}).encode()
+    return json.loads(call("POST", f"/traces/{trace}/move", body))
+
+
 def settled_bounds(interface):
     def report():
         return json.loads(call("GET", f"/interfaces/{interface}/bounds"))
@@ -180,6 +185,32 @@ def deletions_race_the_analyses():
     assert latencies(report) == (1, 200) and report["pair_count"] == 200, report
 
 
+def moves_race_the_analyses_and_each_other():
+    def attempt(trace, interface):
+        try:
+            move(trace, interface)
+        except urllib.error.HTTPError as error:
+            assert (error.code, json.load(error).get("code")) == (409, "other_overlap_rule")
+
+    interfaces = [add_interface(), add_interface(allows_overlap=False), add_interface()]
+    overlapping = b"cycle,req,ack\n0,1,0\n1,0,0\n2,1,0\n3,0,1\n"
+    traces = []
+    with ThreadPoolExecutor(12) as pool:
+        for _ in range(20):
+            batch = upload(interfaces[0], [overlapping] * 4)
+            moves = itertools.product(range(5), batch, interfaces)
+            list(pool.map(lambda one: attempt(*one[1:]), moves))
+            traces += batch
+
+    found = []
+    for interface, status in zip(interfaces, ["accepted", "rejected", "accepted"]):
+        counts = settled_bounds(interface)["traces"]
+        listed = json.loads(call("GET", f"/interfaces/{interface}/traces?limit=100"))["items"]
+        assert counts[status] == sum(counts.values()) == len(listed), counts
+        found += [trace["id"] for trace in listed]
+    assert sorted(found) == traces
+
+
 def run(checks):
     global server
     server = start()
@@ -203,4 +234,5 @@ if __name__ == "__main__":
         large_uploads_at_once,
         many_uploads_at_once,
         deletions_race_the_analyses,
+        moves_race_the_analyses_and_each_other,
     ])

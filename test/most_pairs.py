@@ -4,7 +4,7 @@ import json
 import os
 from concurrent.futures import ThreadPoolExecutor
 
-from largest import MAX_FILE, add_interface, call, latencies, run, settled_bounds, upload
+from largest import MAX_FILE, add_interface, call, latencies, move, run, settled_bounds, upload
 
 MAX_PAIRS = 3_000_000
 
@@ -41,6 +41,16 @@ def the_widest_sheet_is_downloaded():
         assert all(pool.map(lambda trace: call("GET", f"/traces/{trace}/latencies.csv") == expected, traces))
 
 
+def the_most_pairs_move_before_and_after_their_verdict():
+    # Only the last two requests overlap, so the trace is paired to its end under both rules.
+    old, new = add_interface(handshake="pipelined"), add_interface(handshake="pipelined")
+    [trace] = upload(old, [b"cycle,req,ack\n0,1,1\n2999998,1,0\n3000000,0,0\n"])
+    assert move(trace, new)["interface_id"] == new
+    assert settled_bounds(new)["pair_count"] == MAX_PAIRS - 2
+    assert move(trace, old)["pair_count"] == MAX_PAIRS - 2
+    assert [settled_bounds(interface)["pair_count"] for interface in [old, new]] == [MAX_PAIRS - 2, 0]
+
+
 def the_longest_skips_get_verdicts():
     interface = add_interface(handshake="pipelined")
     traces = upload(interface, [b"cycle,req,ack\n0,1,1\n9223372036854775807,0,0\n"] * 100)
@@ -50,4 +60,9 @@ def the_longest_skips_get_verdicts():
 
 
 os.environ["STET_MEMORY"] = "1G"
-run([two_rows_make_the_most_pairs, the_widest_sheet_is_downloaded, the_longest_skips_get_verdicts])
+run([
+    two_rows_make_the_most_pairs,
+    the_widest_sheet_is_downloaded,
+    the_most_pairs_move_before_and_after_their_verdict,
+    the_longest_skips_get_verdicts,
+])
