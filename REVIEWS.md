@@ -1,0 +1,70 @@
+# Reviews
+
+## 2027-01-07, at 4e75502
+I found three bugs, and no wrong verdict, wrong bound or lost trace. Each was seen on the built
+server, with `STET_MEMORY=1G`, on four cores that it shared with Postgres 15.
+
+### What I tried
+- 6,400 drawn CSV and VCD traces, over every handshake, polarity, ready and reset, against a model of
+  my own. I then tried to move each to the other rule on overlap. Half were analyzed by the build from
+  before moves, and migrated. Every verdict, pair and bound agreed, and no move that was let through
+  was wrong.
+- About 24,000 uploads, moves and deletions from eight callers on two copies, with three `kill -9`s.
+- Strangers, repeated keys, odd bodies and file names, byte-order marks, line endings, quotes, files
+  that were cut or doubled, `$dumpoff`, and cycles up to 2^63 - 1.
+- Files of 32 MiB in many shapes, a full account of 50,000 accepted traces, and 600 traces with the
+  most pairs.
+
+### Bugs
+For 1 and 2, the interface is `{"name": "b", "allows_overlap": false, "handshake": "pipelined"}`, and
+each file is README.md's two rows that make the most pairs: `cycle,req,ack` `0,1,1` `3000000,0,0`.
+
+**1. An interface often can't be deleted while its large traces are being analyzed.**
+- Input: upload 40 of those files in one form, wait about 7 s, and send `DELETE /interfaces/:id`.
+- Right: 204, after no more than the saves that were under way, which take about 10 s. README.md says
+  that the route deletes an interface and its traces, and it's the one request that calls off a
+  mistaken upload before it fills the disk.
+- Seen: 503, "it can't be done now", after 30 s. Nothing was deleted, and more traces were analyzed and
+  saved meanwhile. With two copies, 9 of 11 tries failed, and three interfaces each failed three times
+  running. With one copy, 1 of 3 failed. Once all 40 had been analyzed, the deletion took 4 s.
+
+**2. An interface with several hundred large traces can't be deleted, even on an idle server.**
+- Input: upload 600 of those files in one form, wait until none is pending, which took 21 minutes
+  with two copies, and send `DELETE /interfaces/:id`.
+- Right: 204, and the interface and its traces are gone. It's within every limit, the owner has settled
+  that pairs are unlimited, and README.md's own example is an upload of 1,000 such files.
+- Seen: 503, "it can't be done now", after 30 s, in each of three tries, and all 600 traces were still
+  there. Deleting a single trace works, but nothing tells the caller to do that.
+
+**3. A crafted dump stays pending for good, and makes other accounts' uploads fail.** No simulator
+would write it, but any engineer can upload it.
+- Input: a `pipelined` interface whose clock, request, acknowledge, reset and two readies are named `a`,
+  `b.a`, `c.b.a`, `d.c.b.a`, `e.d.c.b.a` and `f.e.d.c.b.a`. The file is `$scope m f.e.d.c.b $end`, then
+  the line `$var a 1 ! a $end` 1,864,000 times, then `$enddefinitions $end`. That's under 32 MiB.
+- Right: `unreadable`, since two names find the same variable (NOTES.md). With three such names, it gets
+  that in 2 s. Rule 6 says that every acknowledged upload is analyzed, and README.md that 1 GiB is enough.
+- Seen: 202, and still pending after eight tries, each of which ran out of memory. While three such
+  traces were being retried, 11 of another account's 15 uploads of 32 MiB, sent one at a time, got 500
+  or 503. Without them, all 15 got 202.
+
+### For the owner to decide
+README.md or NOTES.md names or implies each of these. I tried them, and they could hurt a user.
+- **The moves that are needed most are refused,** though the ticket has no such refusal. A two-phase
+  trace, `0,1,0` `2,1,1` `3,0,1` `9,0,0`, that's sent to a `rising` interface is accepted with a maximum
+  of 2, and not 6. Moving it to the right one gets 409. So does a trace that was rejected for overlap,
+  on its way to an interface that allows it, and a CSV trace where only the clock's name differs. One
+  that's unreadable for its signals' names moves, but stays unreadable. The files are gone in each case.
+- **One account's large traces hold up everyone's small ones.** While 40 with the most pairs were being
+  analyzed, only 35 of another account's 200 two-row traces got a verdict in 150 s. Alone, 1,000 take 2 s.
+- **A request that hangs doesn't move the maximum.** `0,1,0` `2,0,1` `3,1,0` `1000,1,0` has a maximum of
+  2, though a request waited 997 cycles. Only `unanswered_count` hints at it, and bounds.csv lacks that.
+- **A trace that's cut mid-transfer can lower the minimum,** with no warning. `100,1,0` `101,0,1` has a
+  latency of 1, whenever its request really began.
+- **A dump that shows nothing is accepted,** with no pairs, as when its clock never rises or both signals
+  are always x. So a wrong clock can pass unnoticed.
+- **An `idempotency-key` that's reused with other files gets `already_done`,** and they aren't saved. A
+  script that takes that for success leaves their latencies out of the bounds.
+- **A token for account 1 is a second admin's token,** which NOTES.md says outlasts a change to
+  ADMIN_TOKEN. Any staff account can issue one.
+- **1 GiB only does for a few of the largest requests at once.** Of 12 uploads of 32 MiB, 4 got 500. Of 8
+  downloads of the most pairs, 3 got 503 or 507.
