@@ -68,3 +68,73 @@ README.md or NOTES.md names or implies each of these. I tried them, and they cou
   ADMIN_TOKEN. Any staff account can issue one.
 - **1 GiB only does for a few of the largest requests at once.** Of 12 uploads of 32 MiB, 4 got 500. Of 8
   downloads of the most pairs, 3 got 503 or 507.
+
+## 2027-01-07, again, at fddd3ee
+The code is the same as above, so those bugs are still open, and I looked elsewhere. I found four more.
+Three are wrong latencies from damaged or unusual files. I saw no lost trace, and no wrong answer for
+an ordinary file. The set-up was the same as above.
+
+### What I tried
+- Dumps in about 45 styles, some after Icarus, Verilator, VCS, GHDL and nvc, and files with damage in
+  the middle. All were written by hand, since there was no simulator.
+- 14,090 traces, uploaded with keys and retries and then moved, on two copies, through cut connections,
+  database outages of over 20 s, a frozen copy and restarts. Each was saved once, with the right verdict.
+- A slow link to the database, an upgrade from the first release with 3,800 traces pending, and a
+  restore from `pg_dump` with 2,193 pending.
+- Nested, encoded, chunked and cut forms, formulas in file names, paging through moves and deletions,
+  and racing for the quota of interfaces.
+- Stalled uploads, slow readers, a download through a deletion, a new token and a stop, and the largest
+  uploads and downloads, one at a time, while the most pairs were being analyzed.
+
+### Bugs
+For 1, 3 and 4, the interface is `{"name": "b", "allows_overlap": false}`. This dump rightly has one
+pair, with a latency of 3:
+
+    $var wire 1 ! clk $end $var wire 1 q req $end $var wire 1 a ack $end $enddefinitions $end
+    #0 0! 1q 0a #1 1! #2 0! #3 1! #4 0! #5 1! #6 0! 1a #7 1!
+
+**1. A dump that's damaged in the middle is often accepted, with latencies that never happened.**
+- Input: that dump with the 12 bytes ` #3 1! #4 0!` overwritten by NULs, as a crash or a network file
+  system can leave a block. Or with `#3 1!#4` for `#3 1! #4`, or with a stray word, as in `#3 running 1!`.
+- Right: `unreadable`, at line 2. None is valid VCD, since each changes a variable that was never
+  declared. NOTES.md refuses a dump from which cycles could be missing, and the same NULs at the end of
+  a dump do make it unreadable.
+- Seen: `accepted`, with a latency of 1 for the NULs, and 2 for the other two. I also zeroed one 4 KiB
+  block at a time in a 115 KB dump whose latencies are all 290. Of the 27 files, 10 were accepted, each
+  with a wrong latency, and the interface's bounds became 179 and 585. One more was rejected.
+
+**2. One account's deletion can stall another account's small reads for 30 s.** This is a further harm
+from the last review's bug 1, and uses its interface and files.
+- Input: with two copies, upload the 40 files, wait 7 s, and send `DELETE /interfaces/:id`. Then send 20
+  two-row uploads to that interface at once, through the same copy, as a regression that's still running
+  would. Meanwhile, have another account ask that copy for the bounds of an interface with one trace.
+- Right: that account's bounds in milliseconds, as at other times. It shares no row with the first.
+- Seen: 200 after 29.5 s, in both of two tries. With one copy and 16 files, the deletion worked, and the
+  other account waited 3 to 4 s.
+
+**3. A dump whose codes aren't UTF-8 has its signals mixed up.** The standard only allows ASCII, but a
+home-made writer that counts up from `!` writes such codes once it has enough signals.
+- Input: the dump above, with the single byte 0xA1 for the code `q`, and 0xA2 for `a`.
+- Right: a latency of 3, which it gets if the two are written in UTF-8, or else `unreadable`.
+- Seen: `accepted`, with a latency of 0, from cycle 3 to cycle 3.
+
+**4. `$dumpoff` and `$dumpon` at the time of a clock edge can add a cycle to a latency.** It needs the
+request's change before them and the clock's after, so it should be rare.
+- Input: the first line above, and then
+  `#0 0! 0q 0a #1 1q $dumpoff x! xq xa $end $dumpon 0! 1q 0a $end 1! #2 0! #3 1! #4 0! 1a #5 1!`.
+- Right: a latency of 1, from cycle 1 to 2, which it gets without those two commands, since README.md
+  samples signals just before the edge. Or `unreadable`, by NOTES.md's rule on `$dumpoff`.
+- Seen: `accepted`, with a latency of 2, from cycle 0 to 2.
+
+### For the owner to decide
+- **Damage that begins and ends in a CSV file's ignored column hides the rows between.** Under the
+  header `cycle,req,ack,data`, the rows `0,1,0,aa` `2,0,1,bb` `3,1,0,cc` `8,0,1,dd` have latencies of 2
+  and 5. With NULs from the second `a` to the first `c`, they're accepted with one of 8. Two stray quotes
+  in such a column hide rows too. README.md does say that other columns are ignored.
+- **A file that's sent with no name is dropped, and the upload still gets 202** if another has one, as
+  with `curl -F trace=@a.csv -F 'trace=<b.csv'`. NOTES.md says so, but its latencies miss the bounds.
+- **Ignored parts count toward the 1,000 files.** A form with 1,000 files and one text field gets 413.
+- **Some one-bit signals aren't found by their plain names.** `req [0:0]` is found as `req`, but
+  `req[0:0]` isn't, and `req [1] [0]` isn't found as `req[1][0]`. The trace is unreadable, and says why.
+- **A CSV file whose first column is `$time` is read as VCD,** as README.md says. Its problem is then
+  "the file ends too soon", at its last line, which doesn't lead to the cause.
