@@ -72,7 +72,8 @@ README.md or NOTES.md names or implies each of these. I tried them, and they cou
 ## 2027-01-07, again, at fddd3ee
 The code is the same as above, so those bugs are still open, and I looked elsewhere. I found four more.
 Three are wrong latencies from damaged or unusual files. I saw no lost trace, and no wrong answer for
-an ordinary file. The set-up was the same as above.
+an ordinary file. The set-up was the same as above. The gate then found a fifth, which can turn it red
+on any commit.
 
 ### What I tried
 - Dumps in about 45 styles, some after Icarus, Verilator, VCS, GHDL and nvc, and files with damage in
@@ -125,6 +126,15 @@ request's change before them and the clock's after, so it should be rare.
 - Right: a latency of 1, from cycle 1 to 2, which it gets without those two commands, since README.md
   samples signals just before the edge. Or `unreadable`, by NOTES.md's rule on `$dumpoff`.
 - Seen: `accepted`, with a latency of 2, from cycle 0 to 2.
+
+**5. Large uploads fail when the machine is slow for a few seconds, and so can the gate.**
+- Input: `large_uploads_at_once` in test/largest.py, which sends 12 uploads of 32 MiB at once. It ran
+  without `STET_MEMORY`. To force the 503, send the server SIGSTOP 0.8 s in, and SIGCONT 3.5 s later.
+- Right: 202 for each, as that test asks. They're within every limit that README.md gives.
+- Seen: in one run of the gate, on code that had passed it before, an upload got 503, "the transaction
+  was idle for too long between statements", and another "went over its CPU limit of 2000 ms". With the
+  pause, 28 of 36 uploads got that 503, and with one of 2 s, none did. Just those that got 202 were
+  saved. I couldn't bring on either failure by load alone, with 24 busy loops or 15 GiB of memory taken.
 
 ### For the owner to decide
 - **Damage that begins and ends in a CSV file's ignored column hides the rows between.** Under the
