@@ -85,6 +85,9 @@ fn analyze(content: [u8], interface: Interface) -> Analysis {
 
   claim if parse(content, interface) fails why { result.verdict == :unreadable(why) }
 
+  // Whatever a zeroed block hides, nothing is made of the rest.
+  claim if content.has(0) { result.verdict is :unreadable(_) }
+
   // Whatever the file and the interface have in them, the verdict is small.
   claim if result.verdict is :unreadable(why) { why.problem.size <= max_problem_bytes }
 

@@ -60,3 +60,97 @@ test "a long problem keeps both of its ends" {
   expect shortened("{"é".repeat(500)} isn't one bit")
     == "{"é".repeat(49)}…{"é".repeat(42)} isn't one bit"
 }
+
+// ## Damaged files
+
+const usual = Interface {
+  id: Id<Interfaces>(1),
+  name: "bus",
+  allows_overlap: false,
+  request_signal: "req",
+  acknowledge_signal: "ack",
+  clock_signal: "clk",
+  reset_signal: none,
+  reset_active_low: false,
+  request_active_low: false,
+  acknowledge_active_low: false,
+  handshake: :rising,
+  request_ready_signal: none,
+  acknowledge_ready_signal: none,
+}
+
+// Both have one pair, and parts that their readers pass over.
+const sound_sheet: Str = "note,cycle,req,ack,data\r\na,0,1,0,aa\r\n\r\nb,1,0,0,bb\nc,2,0,1,cc\n"
+const sound_dump: Str = """
+  $date today $end $scope module tb $end
+  $var reg 1 c clk $end $var reg 1 r req $end $var reg 1 a ack $end
+  $var reg 4 d data [3:0] $end $upscope $end $enddefinitions $end
+  #0 0c 1r 0a b1010 d #1 1c
+
+  #2 0c $comment one
+  two $end #3 1c #4 0c 1a
+  #5 1c
+  """
+
+test "a file is unreadable at the line where any run of its bytes is zeroed" {
+  sound = each(sound_sheet, sound_dump).bytes
+  expect analyze(sound, usual).pairs == [Pair(0, 2)]
+  for from in 0..sound.size {
+    line = sound[..from].split('\n').count()
+    for to in from + 1..=sound.size {
+      damaged = concat([sound[..from], List.filled(to - from, u8(0)), sound[to..]])
+      expect analyze(damaged, usual).verdict
+        == :unreadable(Unreadable { line, problem: "the line has a NUL byte" })
+    }
+  }
+}
+
+test "a bad line is named before a later one that has a NUL" {
+  expect analyze("cycle,req,ack\n0,x,0\n\u{0}", usual).verdict
+    == :unreadable(Unreadable { line: 2, problem: "req must be 0 or 1" })
+}
+
+// With so few, codes often match or nearly do. Some of the high bytes make UTF-8 together.
+const code_bytes: List<u8> = ['!', '#', '$', '1', 'b', 'B', 0xa1, 0xa2, 0xc3, 0xff]
+
+data Code { first: u8, second: u8? }
+
+fn Code.bytes(self) -> List<u8> {
+  picks: List<u8> = if @second is some(second) { [@first, second] } else { [@first] }
+  picks.map(pick => code_bytes[Int(pick) % code_bytes.size])
+}
+
+// A dump with one pair, whose third line has `change` at a time after the last cycle.
+fn dump_with(codes: [List<u8>], change: [u8]) -> List<u8> {
+  var dump = List<u8>()
+  for n, code in codes {
+    name = ["clk", "req", "ack"].get(n) else "other"
+    dump.extend(concat(["$var reg 1 ", code, " {name} $end "]))
+  }
+
+  dump.extend("$enddefinitions $end\n")
+  for time, levels in ["010", "110", "001", "101"] {
+    dump.extend("#{time} ")
+    for n in 0..3 { dump.extend(concat([levels[n..n + 1], codes[n], " "])) }
+    for other in codes[3..] { dump.extend(concat(["x", other, " "])) }
+  }
+
+  concat([dump, "\n#9 ", change, "\n#10"])
+}
+
+test "codes may be any bytes, and a dump is read exactly when it declares those that it changes" (
+  declared: [Code; 6],
+  changed: Code,
+) {
+  (codes, code) = (Set.of(declared.map(one => one.bytes())).keys(), changed.bytes())
+  if codes.size < 3 { return }
+  for value in ["0", "Z", "b1 ", "B1 ", "b10 ", "r1.5 ", "sword "] {
+    found = analyze(dump_with(codes, concat([value, code])), usual)
+    is_too_wide = value.size > 3 and codes[..3].has(code)
+    if codes.has(code) and not is_too_wide {
+      expect found.pairs == [Pair(0, 1)]
+    } else {
+      expect found.verdict is :unreadable(why) and why.line == 3
+    }
+  }
+}
