@@ -23,10 +23,11 @@
 10. The same levels in the same cycles get the same verdict and pairs, whether my CSV file lists every
     cycle, or skips rows, other than its last, that repeat the levels before.
 11. An interface that gives no handshake, no polarity for its request or acknowledge and no ready
-    gets the verdicts that it got before there were any.
+    gets the verdicts that it got before there were any, unless the file is damaged.
 12. A trace is in exactly one interface at any moment, even if moves race with each other or the
     server crashes.
 13. After a move, each interface's bounds and counts are those of the traces that it now has.
+14. A file with a zeroed block never affects my bounds.
 
 ## Other rules
 - The request or the acknowledge is active when it's high, or low with its `_active_low` flag. One
@@ -63,6 +64,8 @@
   its pairs. So unless its handshake is `valid_ready`, it counts as overlapping if it's rejected, or has
   a request that's unanswered or cancelled.
 - A file that can't be read is `unreadable`, even if its pairing broke before the bad line.
+- If a file has a NUL byte and another problem, the one on the earlier line is named, or the NUL if
+  they're on the same line.
 - Requests, acknowledges and rejections can fall in the cycles that a CSV file skips. Its trace ends
   with its last row's cycle.
 - A trace with over 3,000,000 requests, or over 3,000,000 acknowledges, is unreadable at the first row

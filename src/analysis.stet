@@ -125,10 +125,21 @@ spec fn follows_rules(analysis: Analysis, trace: Waveform, allows_overlap: Bool)
 
 fn parse(content: [u8], interface: Interface) -> Waveform fails Unreadable {
   claim if fails Unreadable(why) { why.problem.size <= max_problem_bytes }
+  claim if content.has(0) { fails }
 
-  parse_either_format(content, interface) catch e {
+  // A crash can leave a block of NULs, which may begin and end in what a reader passes over.
+  zeroed = content.find(0).map(at => Unreadable {
+    line: 1 + content[..at].count(byte => byte == '\n'),
+    problem: "the line has a NUL byte",
+  })
+
+  trace = parse_either_format(content, interface) catch e {
+    if zeroed is some(why) and why.line <= e.line { fail why }
     fail Unreadable { line: e.line, problem: shortened(e.problem) }
   }
+
+  if zeroed is some(why) { fail why }
+  trace
 }
 
 // A problem is only long if it quotes a long name, which may be at either end.
