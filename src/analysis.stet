@@ -151,16 +151,16 @@ fn shortened(problem: Str) -> Text {
   problem.first_bytes(half) + "…" + problem.last_bytes(half)
 }
 
-// Bytes that aren't UTF-8 are let through, since they do no harm in a comment or another signal.
 fn parse_either_format(content: [u8], interface: Interface) -> Waveform fails Unreadable {
-  text = content.utf8_lossy()
   (request, acknowledge, reset) = (interface.request(), interface.acknowledge(), interface.reset())
-  if not vcd_trace.is_vcd(text) {
+  if not vcd_trace.is_vcd(content) {
+    // Bytes that aren't UTF-8 are let through, since they do no harm in a column that's ignored.
+    text = content.utf8_lossy()
     return csv_trace.parse(text, request, acknowledge, reset, interface.handshake)
   }
 
   names = Signals { clock: interface.clock_signal, request, acknowledge, reset }
-  vcd_trace.parse(text, names, interface.handshake)
+  vcd_trace.parse(content, names, interface.handshake)
 }
 
 pub type Mismatch = other_signals | other_overlap_rule

@@ -3,36 +3,36 @@
 // or an assertion would see them.
 import ./waveform { Cycle, Handshake, Reset, Sample, Side, Unreadable, Waveform }
 
-// The signals that matter, by their names or by their codes.
+// The signals that matter, by their names.
 pub data Signals { clock: Text, request: Side, acknowledge: Side, reset: Reset? = none }
 
-pub fn is_vcd(text: Str) -> Bool { text.trim_start().starts_with("$") }
+pub fn is_vcd(content: [u8]) -> Bool { content.trim_start().starts_with("$") }
 
 // A name is a signal's whole path, such as tb.dut.req, or an end of it that no other signal has.
-pub fn parse(text: Str, names: Signals, handshake: Handshake) -> Waveform {
-  var words = Words { rest: text }
+pub fn parse(content: [u8], names: Signals, handshake: Handshake) -> Waveform {
+  var words = Words { rest: content }
   codes = read_declarations(edit words, names)
-  read_changes(edit words, codes, handshake)
+  read_changes(edit words, names, codes, handshake)
 }
 
 // ## Words
 
 const spaces = ascii_set(" \t\r\n")
 
-// `line` is that of the latest word.
-type Words { rest: Str, line: Size = 1 }
+// They're bytes, since a code needn't be UTF-8. `line` is that of the latest word.
+type Words { rest: [u8], line: Size = 1 }
 
-fn Words.next(edit self) -> Str? {
+fn Words.next(edit self) -> [u8]? {
   start = @rest.skip(0, spaces)
   if start == @rest.size { return none }
-  @line += @rest.bytes[..start].count(byte => byte == '\n')
+  @line += @rest[..start].count(byte => byte == '\n')
   from_word = @rest[start..]
   end = from_word.find_in(spaces) else from_word.size
   @rest = from_word[end..]
   from_word[..end]
 }
 
-fn Words.required(edit self) -> Str { @next() else fail @unreadable("the file ends too soon") }
+fn Words.required(edit self) -> [u8] { @next() else fail @unreadable("the file ends too soon") }
 
 fn Words.skip_command(edit self) {
   while @required() != "$end" {}
@@ -43,7 +43,7 @@ fn Words.unreadable(self, take problem: Text) -> Unreadable { Unreadable { line:
 // ## Declarations
 
 // The next word of a declaration, or none at its end. One that ran on would hide the next.
-fn Words.field(edit self) -> Str? {
+fn Words.field(edit self) -> [u8]? {
   match @required() {
     "$end" => none
     "$scope" | "$upscope" | "$var" | "$enddefinitions" => fail @unreadable("$end was expected")
@@ -51,7 +51,7 @@ fn Words.field(edit self) -> Str? {
   }
 }
 
-fn Words.required_field(edit self) -> Str {
+fn Words.required_field(edit self) -> [u8] {
   @field() else fail @unreadable("the declaration ends too soon")
 }
 
@@ -61,7 +61,7 @@ fn Words.skip_fields(edit self) {
 
 // Changes refer to a variable by its code. Variables that are the same net may share one, so
 // they're told apart by `place`, which is how much of the file follows.
-data Variable { place: Size, code: Text, is_one_bit: Bool, line: Size }
+data Variable { place: Size, code: List<u8>, is_one_bit: Bool, line: Size }
 
 // The variables whose path is `name`, and those whose path only ends with it.
 type Search { name: Text, exact: List<Variable> = [], partial: List<Variable> = [] }
@@ -76,7 +76,7 @@ fn Search.matches(self) -> [Variable] {
   if @exact.is_empty() { @partial[..] } else { @exact[..] }
 }
 
-fn Search.code(self, words: Words) -> Text {
+fn Search.code(self, words: Words) -> List<u8> {
   matches = @matches()
   first = matches.first() else fail words.unreadable("no signal is named {@name}")
   if matches.first_where(variable => variable.code != first.code) is some(other) {
@@ -103,7 +103,18 @@ fn refuse_shared_variables(searches: [Search]) {
   }
 }
 
-fn read_declarations(edit words: Words, names: Signals) -> Signals {
+// The codes of the signals that matter, and `all` that were declared.
+data Codes {
+  clock: List<u8>,
+  request: List<u8>,
+  request_ready: List<u8>?,
+  acknowledge: List<u8>,
+  acknowledge_ready: List<u8>?,
+  reset: List<u8>?,
+  all: Set<[u8]>,
+}
+
+fn read_declarations(edit words: Words, names: Signals) -> Codes {
   var searches: List<Search> = [
     Search { name: names.clock },
     Search { name: names.request.signal },
@@ -114,7 +125,7 @@ fn read_declarations(edit words: Words, names: Signals) -> Signals {
   if names.request.ready is some(name) { searches.push(Search { name }) }
   if names.acknowledge.ready is some(name) { searches.push(Search { name }) }
 
-  var path = "", outer_sizes = List<Size>()
+  var path = "", outer_sizes = List<Size>(), all = Set<[u8]>()
   loop {
     match words.required() {
       "$scope" => {
@@ -123,7 +134,7 @@ fn read_declarations(edit words: Words, names: Signals) -> Signals {
 
         // A scope with no name adds nothing to the path.
         if words.field() is some(name) {
-          path.add(".{name}")
+          path.add(".{name.utf8_lossy()}")
           words.skip_fields()
         }
       }
@@ -131,7 +142,7 @@ fn read_declarations(edit words: Words, names: Signals) -> Signals {
         path.truncate(outer_sizes.pop() else fail words.unreadable("there's no scope to leave"))
         words.skip_fields()
       }
-      "$var" => read_variable(edit words, edit path, edit searches)
+      "$var" => all.add(read_variable(edit words, edit path, edit searches))
       "$enddefinitions" => break
       word if word.starts_with("$") and word != "$end" => words.skip_command()
       else => fail words.unreadable("a declaration was expected")
@@ -140,50 +151,43 @@ fn read_declarations(edit words: Words, names: Signals) -> Signals {
 
   if words.required() != "$end" { fail words.unreadable("$end was expected") }
   refuse_shared_variables(searches)
-  Signals {
+  Codes {
     clock: code_for(names.clock, searches, words),
-    request: codes_for(names.request, searches, words),
-    acknowledge: codes_for(names.acknowledge, searches, words),
-    reset: names.reset.map(reset => Reset {
-      ..reset,
-      signal: code_for(reset.signal, searches, words),
-    }),
+    request: code_for(names.request.signal, searches, words),
+    request_ready: names.request.ready.map(name => code_for(name, searches, words)),
+    acknowledge: code_for(names.acknowledge.signal, searches, words),
+    acknowledge_ready: names.acknowledge.ready.map(name => code_for(name, searches, words)),
+    reset: names.reset.map(reset => code_for(reset.signal, searches, words)),
+    all,
   }
 }
 
-fn code_for(name: Str, searches: [Search], words: Words) -> Text {
+fn code_for(name: Str, searches: [Search], words: Words) -> List<u8> {
   search = searches.first_where(one => one.name == name) else panic("every name is searched for")
   search.code(words)
 }
 
-fn codes_for(side: Side, searches: [Search], words: Words) -> Side {
-  Side {
-    ..side,
-    signal: code_for(side.signal, searches, words),
-    ready: side.ready.map(name => code_for(name, searches, words)),
-  }
-}
-
-// The variable's name is added to `path` and taken off again, since a path can be too long to copy
-// for each variable.
-fn read_variable(edit words: Words, edit path: Text, edit searches: [Search]) {
+// Returns the variable's code. Its name is added to `path` and taken off again, since a path can be
+// too long to copy for each variable.
+fn read_variable(edit words: Words, edit path: Text, edit searches: [Search]) -> [u8] {
   // An event is declared with a size of 1, but has no level, and is never written as low.
   (kind, size) = (words.required_field(), words.required_field())
   is_one_bit = size == "1" and kind != "event"
-  code: Text = words.required()  // It may be any word, even a keyword.
+  code = words.required()  // It may be any word, even a keyword.
   variable = Variable { place: words.rest.size, code, is_one_bit, line: words.line }
   scope_size = path.size
-  path.add(".{words.required_field()}")
+  path.add(".{words.required_field().utf8_lossy()}")
   for edit search in searches { search.consider(path, variable) }
 
   // One bit of a bus is declared as `req [2]`, and can also be asked for as req[2].
   if words.field() is some(selection) {
-    path.add(selection)
+    path.add(selection.utf8_lossy())
     for edit search in searches { search.consider(path, variable) }
     words.skip_fields()
   }
 
   path.truncate(scope_size)
+  code
 }
 
 // ## Changes
@@ -226,7 +230,7 @@ fn as_active_high(side: Side, level: Level, ready: Level) -> Level {
 
 // A step is all of the changes at one time. Their order in the file means nothing.
 type Sampler {
-  codes: Signals,
+  signals: Signals,
   trace: Waveform,
   next_cycle: Cycle = 0,
   step_line: Size,
@@ -249,9 +253,9 @@ fn Sampler.sample(edit self) {
   cycle = @next_cycle
   levels = Levels {
     ..@before_step,
-    request: as_active_high(@codes.request, @before_step.request, @before_step.request_ready),
+    request: as_active_high(@signals.request, @before_step.request, @before_step.request_ready),
     acknowledge: as_active_high(
-      @codes.acknowledge, @before_step.acknowledge, @before_step.acknowledge_ready,
+      @signals.acknowledge, @before_step.acknowledge, @before_step.acknowledge_ready,
     ),
   }
 
@@ -263,7 +267,7 @@ fn Sampler.sample(edit self) {
     fail @unreadable("the reset is unknown in cycle {cycle}")
   }
 
-  is_in_reset = @codes.reset is some(reset)
+  is_in_reset = @signals.reset is some(reset)
     and (levels.reset is :unknown or reset.is_active(levels.reset is :high))
   if not is_in_reset { @refuse_unknown_handshake(cycle, levels) }
 
@@ -296,8 +300,13 @@ fn Sampler.unreadable(self, take problem: Text) -> Unreadable {
   Unreadable { line: @step_line, problem }
 }
 
-fn read_changes(edit words: Words, codes: Signals, handshake: Handshake) -> Waveform {
-  var sampler = Sampler { codes, trace: Waveform.new(handshake), step_line: words.line }
+fn read_changes(
+  edit words: Words,
+  signals: Signals,
+  codes: Codes,
+  handshake: Handshake,
+) -> Waveform {
+  var sampler = Sampler { signals, trace: Waveform.new(handshake), step_line: words.line }
   var time: u64 = 0
   while words.next() is some(word) {
     match word {
@@ -326,24 +335,29 @@ fn read_changes(edit words: Words, codes: Signals, handshake: Handshake) -> Wave
 
 // A single bit is followed directly by its code, as in `1!`. A vector, a real number or a string is
 // a word of its own, as in `b1010 !`.
-fn read_change(edit words: Words, word: Str, codes: Signals, edit levels: Levels) {
+fn read_change(edit words: Words, word: [u8], codes: Codes, edit levels: Levels) {
   kind = word[0].lower_ascii()
-  (level, code): (Level?, Str) = match kind {
+  (level, code): (Level?, [u8]) = match kind {
     'b' if word.size == 2 => (level_of(word[1].lower_ascii()), words.required())
     'b' | 'r' | 's' => (none, words.required())
     _ if word.size > 1 and level_of(kind) is some(level) => (some(level), word[1..])
     else => fail words.unreadable("a value change was expected")
   }
 
+  // A lost space or a stray word swallows a change, and leaves a code like this.
+  if not codes.all.has(code) {
+    fail words.unreadable("no variable has the code {code.utf8_lossy()}")
+  }
+
   if code == codes.clock { levels.clock = words.one_bit(level) }
-  if code == codes.request.signal { levels.request = words.one_bit(level) }
-  if code == codes.acknowledge.signal { levels.acknowledge = words.one_bit(level) }
-  if codes.reset is some(reset) and code == reset.signal { levels.reset = words.one_bit(level) }
-  if codes.request.ready is some(ready) and code == ready {
+  if code == codes.request { levels.request = words.one_bit(level) }
+  if code == codes.acknowledge { levels.acknowledge = words.one_bit(level) }
+  if codes.reset is some(reset) and code == reset { levels.reset = words.one_bit(level) }
+  if codes.request_ready is some(ready) and code == ready {
     levels.request_ready = words.one_bit(level)
   }
 
-  if codes.acknowledge.ready is some(ready) and code == ready {
+  if codes.acknowledge_ready is some(ready) and code == ready {
     levels.acknowledge_ready = words.one_bit(level)
   }
 }

@@ -19,7 +19,8 @@ fn parse_changes(
   handshake: Handshake = :rising,
 ) -> Waveform {
   header = "$var wire 1 c clk $end $var wire 1 r req $end $var wire 1 a ack $end"
-  parse("{header} $var wire 1 s rst $end $enddefinitions $end\n{changes}", names, handshake)
+  others = "$var wire 1 s rst $end $var wire 1 rr x $end $var wire 1 cc y $end $var wire 2 # z $end"
+  parse("{header} {others} $enddefinitions $end\n{changes}", names, handshake)
 }
 
 const dump: Str = """
@@ -309,10 +310,11 @@ fn only_code(variables: [Declared]) -> Text? {
   if variables.all(variable => variable.code == first.code) { first.code } else { none }
 }
 
-fn codes_in(lines: [Text], names: Signals) -> Signals? {
+fn request_code_in(lines: [Text], names: Signals) -> Text? {
   text = lines.join("\n")
   var words = Words { rest: text }
-  read_declarations(edit words, names) catch _ { return none }
+  codes = read_declarations(edit words, names) catch _ { return none }
+  codes.request.utf8_lossy()
 }
 
 const some_names: List<Text> = ["valid", "tb.valid", "dut.valid", "tb.dut.valid", "dut.ready"]
@@ -322,7 +324,7 @@ test "a name finds the net that was declared under it, if there's just one" (
 ) {
   (lines, variables) = header_of(declarations)
   for name in some_names {
-    expect codes_in(lines, named(name))?.request.signal == only_code(meant_by(name, variables))
+    expect request_code_in(lines, named(name)) == only_code(meant_by(name, variables))
   }
 }
 
@@ -341,7 +343,7 @@ test "signals may share a net, but never a variable" (declarations: List<Declara
         named(request: "ack", acknowledge: other, clock: one),
         Signals { ..with_reset(other), request: Side { signal: one } },
       ] {
-        expect (codes_in(lines, names) is not none) == is_readable
+        expect (request_code_in(lines, names) is not none) == is_readable
       }
     }
   }
@@ -354,7 +356,7 @@ test "a declaration that has lost its end, or a variable its name, is never read
   for n, line in lines {
     for damaged in [line.trim_suffix("$end"), "$var wire 1 n0 $end", "$var wire 1 $end"] {
       spoiled = lines[..n] + [copy damaged] + lines[n + 1..] + ["#0 $dumpvars 0c $end"]
-      expect codes_in(spoiled, named("valid")) is none
+      expect request_code_in(spoiled, named("valid")) is none
     }
   }
 }
