@@ -696,7 +696,7 @@ test "a short file with too many requests is unreadable, even if its pairing bro
   })
 }
 
-// ## Damaged files
+// ## Damaged files, and dead clocks
 
 const sound_header: Str =
   "$var wire 1 ! clk $end $var wire 1 q req $end $var wire 1 a ack $end $enddefinitions $end"
@@ -748,6 +748,22 @@ test "a dump's codes are told apart even if they aren't UTF-8" {
     expect outcome_of(bus, dump.replace("1a", ['1', 0xa3]))
       == "line 2: no variable has the code \u{fffd}"
     expect outcome_of(bus, concat(["$date 3 M", [0xe4], "rz $end ", sound_dump])) == "0 to 3"
+  })
+}
+
+test "a dump whose clock never rises is unreadable, unlike an idle trace" {
+  with_server(() => {
+    bus = add_interface(admin())
+    expect outcome_of(bus, "{sound_header}\n#0 0! 1q 0a #6 1a #7 0q #8 0a")
+      == "line 2: the clock never rises"
+    expect outcome_of(bus, sound_header) == "line 1: the clock never rises"
+    expect outcome_of(bus, "{sound_header}\n#0 0! 0q 0a #1 1! #2 0! #3 1!") == ""
+    expect outcome_of(bus, "cycle,req,ack\n") == ""
+
+    // Any other problem is named first.
+    expect outcome_of(bus, "{sound_header}\n#1 0!\n#0\n#2") == "line 3: time goes backward"
+    expect outcome_of(bus, "{sound_header}\n$comment {nuls(1)} $end")
+      == "line 2: the line has a NUL byte"
   })
 }
 
