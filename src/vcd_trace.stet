@@ -10,6 +10,9 @@ pub fn is_vcd(content: [u8]) -> Bool { content.trim_start().starts_with("$") }
 
 // A name is a signal's whole path, such as tb.dut.req, or an end of it that no other signal has.
 pub fn parse(content: [u8], names: Signals, handshake: Handshake) -> Waveform {
+  // A dump is never judged without a cycle to judge it by.
+  claim if succeeds { result.latest is not none }
+
   var words = Words { rest: content }
   codes = read_declarations(edit words, names)
   read_changes(edit words, names, codes, handshake)

@@ -523,6 +523,23 @@ test "a signal that becomes unknown again is reported at the first cycle that it
   expect parse_changes(noisy.changes) fails why and why.problem == problem and why.line == line
 }
 
+test "a dump is read exactly when its clock goes from low to high, whatever else changes" {
+  ending = each("", "\n", " \r\n\t\n\n")
+  for clock in all_samples(each(0..5)) {
+    var changes = "0r 0a"
+    for time, level in clock.bytes {
+      changes.add("\n#{time} {Char(level)}c {time % 2}r {time % 2}cc")
+    }
+
+    if clock.contains("01") {
+      expect parse_changes(changes + ending).latest?.cycle == clock.count("01") - 1
+    } else {
+      expect parse_changes(changes + ending) fails why
+        and why == Unreadable { line: 2 + clock.size, problem: "the clock never rises" }
+    }
+  }
+}
+
 // ## Dumps with unknown values anywhere
 
 // Every way to sample a signal for this many cycles.
