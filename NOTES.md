@@ -23,7 +23,8 @@
 10. The same levels in the same cycles get the same verdict and pairs, whether my CSV file lists every
     cycle, or skips rows, other than its last, that repeat the levels before.
 11. An interface that gives no handshake, no polarity for its request or acknowledge and no ready
-    gets the verdicts that it got before there were any, unless the file is damaged.
+    gets the verdicts that it got before there were any, unless the file is damaged or is a dump
+    whose clock never rises.
 12. A trace is in exactly one interface at any moment, even if moves race with each other or the
     server crashes.
 13. After a move, each interface's bounds and counts are those of the traces that it now has.
@@ -86,6 +87,8 @@
   the dump unreadable, and is named before the other two.
 - A VCD is also unreadable if its clock becomes unknown, as at `$dumpoff`, and later rises again,
   since cycles could be missing. A rise that's written before `$dumpoff`, at the same time, counts.
+- A clock only rises by going from low to high between two times. So one that only goes from unknown
+  to high, or glitches within one time, never rises.
 - In a VCD, a scope with no name adds nothing to a signal's path.
 - An unreadable trace's `problem` has at most 200 bytes, and a longer one loses its middle.
 - If several pairs achieve a bound, the earliest one in the earliest trace is named.

@@ -1075,14 +1075,20 @@ fn upload_drawn(
   edit rng: random.Rng,
 ) -> ModelTrace {
   (request, acknowledge, rst) = draw_diagram(edit rng, allows_overlap, reset)
-  content = if rng.below(2) == 0 {
-    csv_of(request, acknowledge, rst)
-  } else {
+  is_dump = rng.below(2) != 0
+  content = if is_dump {
     vcd_of(request, acknowledge, rst)
+  } else {
+    csv_of(request, acknowledge, rst)
   }
 
   if rng.below(8) == 0 {
     return ModelTrace { id: upload(client, bus, "{content}\n?"), outcome: none }
+  }
+
+  // Its clock never rises.
+  if is_dump and request.is_empty() {
+    return ModelTrace { id: upload(client, bus, content), outcome: none }
   }
 
   ModelTrace {

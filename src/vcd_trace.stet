@@ -309,6 +309,8 @@ fn read_changes(
   codes: Codes,
   handshake: Handshake,
 ) -> Waveform {
+  claim if succeeds { result.latest is not none }
+
   var sampler = Sampler { signals, trace: Waveform.new(handshake), step_line: words.line }
   var time: u64 = 0
   while words.next() is some(word) {
@@ -333,6 +335,7 @@ fn read_changes(
   }
 
   sampler.end_step()
+  if sampler.trace.latest is none { fail words.unreadable("the clock never rises") }
   sampler.trace
 }
 

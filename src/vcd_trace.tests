@@ -260,7 +260,11 @@ test "what flip-flops drive at one edge is read at the next" (levels: List<(Bool
     expected.record(Sample { cycle, request, acknowledge, is_in_reset: false })
   }
 
-  expect parse_changes("{changes} 1c") == expected
+  if levels.is_empty() {
+    expect parse_changes("{changes} 1c") fails Unreadable { problem: "the clock never rises", .. }
+  } else {
+    expect parse_changes("{changes} 1c") == expected
+  }
 }
 
 // ## Dumps with any declarations
@@ -472,7 +476,9 @@ test "only the level just before each edge counts, and one that isn't known yet 
     acknowledges.add(sample_of(acknowledge))
   }
 
-  if first_harmful_unknown(requests, acknowledges) is some(expected) {
+  if cycles.is_empty() {
+    expect parse_changes(noisy.changes) fails Unreadable { problem: "the clock never rises", .. }
+  } else if first_harmful_unknown(requests, acknowledges) is some(expected) {
     expect parse_changes(noisy.changes) fails why and why.problem == expected.problem
   } else {
     expect parse_changes(noisy.changes) == drawn(diagram_of(requests), diagram_of(acknowledges))
@@ -491,8 +497,16 @@ test "stopping a dump at any point keeps all that it has shown" (
   var shown = ""
   for word in noisy.changes.words() {
     shown.add(" {word}")
-    expected = parse_changes(shown) catch _ { continue }  // It ends inside a change.
-    expect parse_changes("{shown} $dumpoff xc xr xa $end") == expected
+    stopped = "{shown} $dumpoff xc xr xa $end"
+    expected = parse_changes(shown) catch e {
+      if e.problem == "the clock never rises" {
+        expect parse_changes(stopped) fails why and why == e
+      }
+
+      continue  // Otherwise, it ends inside a change.
+    }
+
+    expect parse_changes(stopped) == expected
   }
 }
 
