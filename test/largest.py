@@ -15,8 +15,8 @@ MAX_FILE = MAX_UPLOAD - 200  # The rest is for the form around it.
 opener = urllib.request.build_opener(urllib.request.ProxyHandler({}))
 
 
-def call(method, path, body=None, content_type="application/json"):
-    headers = {"authorization": f"Bearer {TOKEN}", "content-type": content_type}
+def call(method, path, body=None, content_type="application/json", token=TOKEN):
+    headers = {"authorization": f"Bearer {token}", "content-type": content_type}
     request = urllib.request.Request(os.environ["URL"] + path, body, headers, method=method)
     with opener.open(request, timeout=120) as reply:
         return reply.read()
@@ -41,15 +41,21 @@ def start():
     return subprocess.Popen([os.environ["PROGRAM"]], env={**os.environ, "ADMIN_TOKEN": TOKEN})
 
 
-def add_interface(**signals):
+def add_account():
+    """Returns its token."""
+    account = json.loads(call("POST", "/accounts", b'{"name": "bo", "role": "member"}'))["id"]
+    return json.loads(call("POST", f"/accounts/{account}/token"))["token"]
+
+
+def add_interface(token=TOKEN, **signals):
     body = json.dumps({"name": "bus", "allows_overlap": True, **signals}).encode()
-    return json.loads(call("POST", "/interfaces", body))["id"]
+    return json.loads(call("POST", "/interfaces", body, token=token))["id"]
 
 
-def upload(interface, files):
+def upload(interface, files, token=TOKEN):
     part = b'--edge\r\ncontent-disposition: form-data; name="trace"; filename="t"\r\n\r\n%b\r\n'
     body = b"".join(part % file for file in files) + b"--edge--\r\n"
-    reply = call("POST", f"/interfaces/{interface}/traces", body, "multipart/form-data; boundary=edge")
+    reply = call("POST", f"/interfaces/{interface}/traces", body, "multipart/form-data; boundary=edge", token)
     return [trace["id"] for trace in json.loads(reply)["items"]]
 
 
@@ -58,9 +64,9 @@ def move(trace, interface):
     return json.loads(call("POST", f"/traces/{trace}/move", body))
 
 
-def settled_bounds(interface):
+def settled_bounds(interface, token=TOKEN):
     def report():
-        return json.loads(call("GET", f"/interfaces/{interface}/bounds"))
+        return json.loads(call("GET", f"/interfaces/{interface}/bounds", token=token))
 
     wait_for(lambda: report()["traces"]["pending"] == 0)
     return report()
