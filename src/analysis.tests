@@ -154,3 +154,56 @@ test "codes may be any bytes, and a dump is read exactly when it declares those 
     }
   }
 }
+
+// ## Memory
+
+// Each name is the end of the next, so that one variable can fit them all.
+const nested = Interface {
+  ..usual,
+  handshake: :pipelined,
+  clock_signal: "a",
+  request_signal: "b.a",
+  acknowledge_signal: "c.b.a",
+  reset_signal: "d.c.b.a",
+  request_ready_signal: "e.d.c.b.a",
+  acknowledge_ready_signal: "f.e.d.c.b.a",
+}
+
+const usual_header: Str =
+  "$var a 1 c clk $end $var a 1 r req $end $var a 1 a ack $end $enddefinitions $end 1r 0a "
+
+// The middle part is repeated until the file is large. There, N stands for a number that goes up,
+// and ? for a byte that isn't UTF-8.
+table Shape        | start: Str                          | middle: Str             | end: Str {
+  one_net          | "$scope m f.e.d.c.b $end "          | "$var a 1 ! a $end "    | "$enddefinitions $end"
+  many_nets        | "$scope m f.e.d.c.b $end "          | "$var a 1 N a $end "    | "$enddefinitions $end"
+  many_selections  | "$scope m g.f.e.d.c.b $end "        | "$var a 1 N a .a $end " | "$enddefinitions $end"
+  many_scopes      | ""                                  | "$scope m ? $end "      | "$enddefinitions $end"
+  long_scope       | "$scope m "                         | "?"                     | " $end $var a 1 ! a $end"
+  long_name        | "$var a 1 ! "                       | "?"                     | " [0] $end"
+  long_selection   | "$var a 1 ! a "                     | "?"                     | " $end"
+  long_code        | "$scope m f.e.d.c.b $end $var a 1 " | "?"                     | " a $end $enddefinitions $end"
+  long_comment     | "$comment "                         | "?"                     | " $end"
+  long_change      | "{usual_header}1"                   | "?"                     | ""
+  many_cycles      | usual_header                        | "#N0 0c #N1 1c "        | ""
+  many_columns     | "cycle"                             | ",?"                    | ""
+  long_column      | "cycle,req,ack,"                    | "?"                     | ""
+  long_cell        | "cycle,req,ack,data\n0,1,1,"        | "?"                     | ""
+  long_quoted_cell | "cycle,req,ack,data\n0,1,1,\""      | "?\"\""                 | "\""
+  many_rows        | "cycle,req,ack\n"                   | "N0,1,0\nN1,0,1\n"      | ""
+}
+
+fn Shape.file(self, size: Size) -> List<u8> {
+  var file = copy @start.bytes
+  while file.size < size { file.extend(@middle.replace("N", "{file.size}")) }
+  concat([file, @end]).replace("?", [0xff])
+}
+
+// Two analyses of 32 MiB then take half of the 1 GiB that README.md asks for. The pairs that a CSV
+// file makes by skipping cycles have a limit of their own, which test/most_pairs.py tries.
+test "whatever a file repeats, its analysis takes no more than eight times its size" {
+  set_time_limit(2m)
+  (file, interface) = (each(Shape.all).file(2 << 20), each(usual, nested))
+  limits = tasks.Limits { memory: 8 * file.size }
+  expect tasks.isolated(limits, () => analyze(file, interface).verdict) is not :pending
+}
