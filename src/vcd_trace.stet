@@ -62,44 +62,57 @@ fn Words.skip_fields(edit self) {
   while @field() is not none {}
 }
 
-// Changes refer to a variable by its code. Variables that are the same net may share one, so
-// they're told apart by `place`, which is how much of the file follows.
-data Variable { place: Size, code: List<u8>, is_one_bit: Bool, line: Size }
-
-// The variables whose path is `name`, and those whose path only ends with it.
-type Search { name: Text, exact: List<Variable> = [], partial: List<Variable> = [] }
+// Whether a name is a variable's whole path, or only an end of it.
+type Fit = no | partial | exact
 
 // `path` has a dot before each of its parts.
-fn Search.consider(edit self, path: Str, variable: Variable) {
-  scope = path.strip_suffix(@name) else return
-  if scope == "." { @exact.push(variable) } else if scope.ends_with(".") { @partial.push(variable) }
+fn fit_of(name: Str, path: Str) -> Fit {
+  scope = path.strip_suffix(name) else return :no
+  if scope == "." { :exact } else if scope.ends_with(".") { :partial } else { :no }
 }
 
-fn Search.matches(self) -> [Variable] {
-  if @exact.is_empty() { @partial[..] } else { @exact[..] }
+// Changes refer to a variable by its code. Variables that are the same net may share one, so
+// they're told apart by `place`, which is how much of the file follows. `fits` has one for each
+// name.
+data Variable { place: Size, code: [u8], is_one_bit: Bool, line: Size, fits: List<Fit> }
+
+type Search { names: List<Str>, kept: List<Variable> = [] }
+
+// The names can fit millions of variables. Of those that they fit alike, a problem can only be
+// about the first, or the first with another code, so no more are kept.
+fn Search.consider(edit self, take variable: Variable) {
+  is_known = @kept.any(one => one.fits == variable.fits and one.code == variable.code)
+  if not is_known and @kept.count(one => one.fits == variable.fits) < 2 { @kept.push(variable) }
 }
 
-fn Search.code(self, words: Words) -> List<u8> {
-  matches = @matches()
-  first = matches.first() else fail words.unreadable("no signal is named {@name}")
+// The variables whose path is `name`, or else those whose path ends with it.
+fn Search.matches(self, name: Str) -> List<Variable> {
+  n = @names.find(name) else panic("every name is searched for")
+  exact = @kept.filter(variable => variable.fits[n] is :exact)
+  if exact.is_empty() { @kept.filter(variable => variable.fits[n] is :partial) } else { exact }
+}
+
+fn Search.code(self, name: Str, words: Words) -> [u8] {
+  matches = @matches(name)
+  first = matches.first() else fail words.unreadable("no signal is named {name}")
   if matches.first_where(variable => variable.code != first.code) is some(other) {
-    fail Unreadable { line: other.line, problem: "several signals are named {@name}" }
+    fail Unreadable { line: other.line, problem: "several signals are named {name}" }
   }
 
   if not first.is_one_bit {
-    fail Unreadable { line: first.line, problem: "{@name} isn't one bit" }
+    fail Unreadable { line: first.line, problem: "{name} isn't one bit" }
   }
 
   first.code
 }
 
 // Names such as req and tb.req can find the same variable, whose edges would answer themselves.
-fn refuse_shared_variables(searches: [Search]) {
+fn Search.refuse_shared_variables(self) {
   var places = Set<Size>()
-  for search in searches {
-    for variable in search.matches() {
+  for name in @names {
+    for variable in @matches(name) {
       if not places.add(variable.place) {
-        problem = "{search.name} names the same variable as another signal"
+        problem = "{name} names the same variable as another signal"
         fail Unreadable { line: variable.line, problem }
       }
     }
@@ -108,25 +121,20 @@ fn refuse_shared_variables(searches: [Search]) {
 
 // The codes of the signals that matter, and `all` that were declared.
 data Codes {
-  clock: List<u8>,
-  request: List<u8>,
-  request_ready: List<u8>?,
-  acknowledge: List<u8>,
-  acknowledge_ready: List<u8>?,
-  reset: List<u8>?,
+  clock: [u8],
+  request: [u8],
+  request_ready: [u8]?,
+  acknowledge: [u8],
+  acknowledge_ready: [u8]?,
+  reset: [u8]?,
   all: Set<[u8]>,
 }
 
 fn read_declarations(edit words: Words, names: Signals) -> Codes {
-  var searches: List<Search> = [
-    Search { name: names.clock },
-    Search { name: names.request.signal },
-    Search { name: names.acknowledge.signal },
-  ]
-
-  if names.reset is some(reset) { searches.push(Search { name: reset.signal }) }
-  if names.request.ready is some(name) { searches.push(Search { name }) }
-  if names.acknowledge.ready is some(name) { searches.push(Search { name }) }
+  var search = Search { names: [names.clock, names.request.signal, names.acknowledge.signal] }
+  if names.reset is some(reset) { search.names.push(reset.signal) }
+  if names.request.ready is some(name) { search.names.push(name) }
+  if names.acknowledge.ready is some(name) { search.names.push(name) }
 
   var path = "", outer_sizes = List<Size>(), all = Set<[u8]>()
   loop {
@@ -137,7 +145,7 @@ fn read_declarations(edit words: Words, names: Signals) -> Codes {
 
         // A scope with no name adds nothing to the path.
         if words.field() is some(name) {
-          path.add(".{name.utf8_lossy()}")
+          add_part(edit path, name)
           words.skip_fields()
         }
       }
@@ -145,7 +153,11 @@ fn read_declarations(edit words: Words, names: Signals) -> Codes {
         path.truncate(outer_sizes.pop() else fail words.unreadable("there's no scope to leave"))
         words.skip_fields()
       }
-      "$var" => all.add(read_variable(edit words, edit path, edit searches))
+      "$var" => {
+        variable = read_variable(edit words, edit path, search.names)
+        all.add(variable.code)
+        search.consider(variable)
+      }
       "$enddefinitions" => break
       word if word.starts_with("$") and word != "$end" => words.skip_command()
       else => fail words.unreadable("a declaration was expected")
@@ -153,44 +165,46 @@ fn read_declarations(edit words: Words, names: Signals) -> Codes {
   }
 
   if words.required() != "$end" { fail words.unreadable("$end was expected") }
-  refuse_shared_variables(searches)
+  search.refuse_shared_variables()
   Codes {
-    clock: code_for(names.clock, searches, words),
-    request: code_for(names.request.signal, searches, words),
-    request_ready: names.request.ready.map(name => code_for(name, searches, words)),
-    acknowledge: code_for(names.acknowledge.signal, searches, words),
-    acknowledge_ready: names.acknowledge.ready.map(name => code_for(name, searches, words)),
-    reset: names.reset.map(reset => code_for(reset.signal, searches, words)),
+    clock: search.code(names.clock, words),
+    request: search.code(names.request.signal, words),
+    request_ready: names.request.ready.map(name => search.code(name, words)),
+    acknowledge: search.code(names.acknowledge.signal, words),
+    acknowledge_ready: names.acknowledge.ready.map(name => search.code(name, words)),
+    reset: names.reset.map(reset => search.code(reset.signal, words)),
     all,
   }
 }
 
-fn code_for(name: Str, searches: [Search], words: Words) -> List<u8> {
-  search = searches.first_where(one => one.name == name) else panic("every name is searched for")
-  search.code(words)
+fn add_part(edit path: Text, name: [u8]) {
+  path.push('.')
+  path.add(name.utf8_lossy())
 }
 
-// Returns the variable's code. Its name is added to `path` and taken off again, since a path can be
-// too long to copy for each variable.
-fn read_variable(edit words: Words, edit path: Text, edit searches: [Search]) -> [u8] {
+// The variable's name is added to `path` and taken off again, since a path can be too long to copy
+// for each variable.
+fn read_variable(edit words: Words, edit path: Text, names: [Str]) -> Variable {
   // An event is declared with a size of 1, but has no level, and is never written as low.
   (kind, size) = (words.required_field(), words.required_field())
   is_one_bit = size == "1" and kind != "event"
   code = words.required()  // It may be any word, even a keyword.
-  variable = Variable { place: words.rest.size, code, is_one_bit, line: words.line }
-  scope_size = path.size
-  path.add(".{words.required_field().utf8_lossy()}")
-  for edit search in searches { search.consider(path, variable) }
+  (place, line, scope_size) = (words.rest.size, words.line, path.size)
+  add_part(edit path, words.required_field())
+  var fits = names.map(name => fit_of(name, path))
 
   // One bit of a bus is declared as `req [2]`, and can also be asked for as req[2].
   if words.field() is some(selection) {
     path.add(selection.utf8_lossy())
-    for edit search in searches { search.consider(path, variable) }
+    for n, edit fit in fits {
+      if fit is :no { fit = fit_of(names[n], path) }
+    }
+
     words.skip_fields()
   }
 
   path.truncate(scope_size)
-  code
+  Variable { place, code, is_one_bit, line, fits }
 }
 
 // ## Changes

@@ -100,6 +100,22 @@ test "one variable isn't read as two of the signals" {
   }
 }
 
+test "a problem names the first variable that causes it, however many alike come before" {
+  alike = "$var reg 1 r req $end\n".repeat(3)
+  header = "$var reg 1 c clk $end $var reg 1 a ack $end $scope module tb $end\n{alike}"
+  rivals = "$var reg 1 y req $end\n$var reg 1 z req $end $enddefinitions $end"
+  expect parse_rising(header + rivals, named()) fails Unreadable {
+    line: 5,
+    problem: "several signals are named req",
+  }
+
+  inner = "$scope module dut $end\n{alike} $enddefinitions $end"
+  expect parse_rising(header + inner, named("req", "dut.req")) fails Unreadable {
+    line: 6,
+    problem: "dut.req names the same variable as another signal",
+  }
+}
+
 test "the reset is found as the other signals are" {
   for (name, reset) in [("dut.req", "__##"), ("tb.dut.lane[0]", "____"), ("lane[1]", "####")] {
     expect parse_rising(dump, Signals { ..with_reset(name), request: Side { signal: "tb.req" } })
