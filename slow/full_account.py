@@ -5,19 +5,13 @@
     DATA=$(mktemp -d) PROGRAM=tmp/main PORT=8099 URL=http://127.0.0.1:8099 \\
         kit/bin/with-database slow/full_account.py
 """
-import os
-import subprocess
 import sys
 from pathlib import Path
 
 sys.path.insert(0, str(Path(__file__).resolve().parent.parent / "test"))
-from largest import add_interface, call, run, settled_bounds, upload
+from largest import add_interface, call, run, run_sql, settled_bounds, upload
 
 MAX_TRACES = 50_000
-
-
-def run_sql(statement):
-    subprocess.run(["psql", os.environ["DATABASE_URL"], "-Xqc", statement], check=True)
 
 
 def the_most_and_wordiest_traces_are_reported():

@@ -22,11 +22,24 @@ def call(method, path, body=None, content_type="application/json", token=TOKEN):
         return reply.read()
 
 
-def wait_for(condition):
-    deadline = time.monotonic() + 180
+def wait_for(condition, seconds=180):
+    deadline = time.monotonic() + seconds
     while not condition():
         assert time.monotonic() < deadline, "timed out"
         time.sleep(0.1)
+
+
+def status_of(request, *arguments):
+    """Returns the status of a request that's refused, or None."""
+    try:
+        request(*arguments)
+    except urllib.error.HTTPError as error:
+        return error.code
+
+
+def run_sql(statement):
+    command = ["psql", os.environ["DATABASE_URL"], "-XqAtc", statement]
+    return subprocess.run(command, check=True, stdout=subprocess.PIPE, text=True).stdout.strip()
 
 
 def is_up():
@@ -37,8 +50,16 @@ def is_up():
         return False
 
 
-def start():
-    return subprocess.Popen([os.environ["PROGRAM"]], env={**os.environ, "ADMIN_TOKEN": TOKEN})
+def start(**settings):
+    return subprocess.Popen([os.environ["PROGRAM"]], env={**os.environ, "ADMIN_TOKEN": TOKEN, **settings})
+
+
+def restart():
+    global server
+    server.kill()
+    server.wait()
+    server = start()
+    wait_for(is_up)
 
 
 def add_account():
@@ -87,14 +108,10 @@ def largest_file(header, piece):
 
 
 def the_most_pairs_outlast_a_kill():
-    global server
     content, count = largest_file(b"cycle,req,ack\n", lambda n: b"%d,1,0\n%d,0,1\n" % (2 * n, 2 * n + 1))
     interface = add_interface()
     [trace] = upload(interface, [content])
-    server.kill()
-    server.wait()
-    server = start()
-    wait_for(is_up)
+    restart()
 
     report = settled_bounds(interface)
     assert latencies(report) == (1, 1) and report["pair_count"] == count, report
