@@ -1279,6 +1279,78 @@ test "an account's quotas hold when requests race, and don't affect another's" {
   })
 }
 
+// Locks every one of the admin's traces, as the slowest of saves or removals would, for as long as
+// `scene` runs. It holds their interfaces too, as an upload does.
+fn while_traces_are_busy(scene: fn()) {
+  owner = test_db.owner("1")
+  var connection = test_db.of_scene()
+  connection.idle_transaction_timeout = none
+  with db.Pool = db.new_pool(), Db = connection {
+    db.transaction_no_retry(tx => {
+      _ = tx.all<Int>("select id from {access.interfaces(owner)} for key share")
+      _ = tx.all<Int>("select id from {access.traces(owner)} for update")
+      scene()
+    }) catch e {
+      panic("{e}")
+    }
+  }
+}
+
+// Sends every route that names an interface or a trace, including those that are added later.
+fn expect_gone(bus: Int, trace_ids: [Int], other: Int) {
+  for (method, pattern) in scenarios.served_routes() {
+    ids: List<Int> = if pattern.starts_with("/traces/:id") { trace_ids } else { [bus] }
+    if not pattern.contains(":id") or pattern.starts_with("/accounts") { continue }
+    for id in ids {
+      path = pattern.replace(":id", "{id}")
+      reply = match (method[..], pattern.cut_last('/').1) {
+        ("POST", some("traces")) => send_form(admin(), id, [:file("trace", "a", "", "")])
+        ("POST", some("move")) => move(id, to: other)
+        else => admin().call(method, path, "")
+      }
+
+      expect reply.status() == 404
+    }
+  }
+
+  listed = admin().get("/interfaces")
+  for n in 0..listed.int_at("items.size") { expect listed.int_at("items.{n}.id") != bus }
+}
+
+test "a deletion takes effect at once on every route, however long its traces stay busy" {
+  with_three_traces((a, b, [first, second, third]) => {
+    ids = [first, second, add_analyzed(a, "0,0,1"), add_analyzed(a, "?")]
+    while_traces_are_busy(() => {
+      expect admin().with_timeout(1s).delete("/interfaces/{a}").status() == 204
+      expect_gone(a, ids, other: b)
+      expect move(third, to: a).status() == 404
+      expect ids_in(b) == [third]
+      kill()
+    })
+
+    start([])
+    expect_gone(a, ids, other: b)
+    expect becomes_true(5m, () => test_db.rows("select id from interface") == [["{b}"]])
+    expect test_db.rows("select trace_id from trace_pairs") == [["{third}"]]
+    expect bounds_of(admin(), b) == (3, 3)
+  })
+}
+
+test "a deletion frees its quotas at once, however long its traces stay busy" {
+  set_time_limit(5m)
+  test_db.run(main, database.Migrations.steps, inserts: [nearly_full], () => {
+    last = add_interface(admin())
+    files = List.filled(52, multipart.Part.file("trace", "a.csv", "", ""))
+    while_traces_are_busy(() => {
+      expect admin().with_timeout(1s).delete("/interfaces/2").status() == 204  // It has 51 traces.
+      expect post_interface(`"allows_overlap":true`).status() == 201
+      expect post_interface(`"allows_overlap":true`).status() == 409
+      expect send_form(admin(), last, files).status() == 202
+      expect send_form(admin(), last, files[..1]).status() == 409
+    })
+  })
+}
+
 // Simulations try fewer cases when a run is long, so theirs start with an interface in place.
 const one_interface: Sql = """
   insert into interface (member_id, name, allows_overlap, request_signal, acknowledge_signal)
@@ -1386,6 +1458,53 @@ test "a move that races a deletion either comes before it, or gets 404" {
     expect statuses == [200, 204] or statuses == [404, 204]
     home = if statuses[0] == 200 { 2 } else { 1 }
     expect if home == deleted { has_no_traces() } else { only_home(among: [home]) == home }
+  })
+}
+
+test "a move never brings back a trace that a deletion has taken" {
+  set_time_limit(5m)
+  with_trace_to_move(() => {
+    statuses = simulate(only: [:slow], () => tasks.map_index(2, i => if i == 0 {
+      move(1, to: 2).status()
+    } else {
+      _ = admin().delete("/interfaces/1")
+      admin().get("/traces/1").status()
+    }))
+
+    // A request that's held up for long enough gets 503.
+    if statuses.has(404) {
+      expect not statuses.has(200) and admin().get("/traces/1").status() == 404
+    }
+
+    if statuses[0] == 200 {
+      wait(1m)
+      expect only_home(among: [2]) == 2
+    }
+  })
+}
+
+test "a deletion happens whole or not at all, through a crash or any other fault" {
+  set_time_limit(15m)
+  with_trace_to_move(() => {
+    reply = simulate(() => {
+      sent = admin().delete("/interfaces/1")
+      wait(1s)  // Its rows are removed in this time.
+      sent
+    })
+
+    if admin().get("/interfaces/1/bounds").status() == 200 {
+      expect reply.end is not :status(204)
+      wait(1m)
+      expect only_home(among: [1]) == 1
+    } else {
+      // If the reply to its commit is lost, the server can only say that it doesn't know.
+      if reply.end is :status(status) {
+        expect status == 204 or reply.contains("may have been done")
+      }
+
+      expect admin().get("/traces/1").status() == 404
+      expect becomes_true(15m, has_no_traces)
+    }
   })
 }
 
