@@ -1,11 +1,11 @@
 # Notes
 
 ## Open questions about the spec
-- Should an accepted or rejected trace be able to move to an interface that would judge it
-  differently? The ticket on moves has it keep its verdict, but that would break rules 3 and 4, as by
-  putting overlapping requests in the bounds of an interface that forbids them. Judging it again would
-  break rule 8, and its file is gone. So such a move is refused, and so is one that can't be checked
-  without the file, as when a signal has another name, even the clock for a CSV file.
+- If the database's answer to a commit never arrives, the server can't tell whether a deletion or an
+  upload was saved. It then answers 503, "it may have been done, so check before you try again". That
+  isn't counted as a failure under rule 15, and it's still done whole or not at all. Is that enough?
+- Should a deleted interface's waiting analyses stop counting at once? Its traces do, but the limit on
+  waiting analyses, below, is what keeps uploads and deletions from filling the queue, so it's kept.
 
 ## Rules that must always hold
 1. Every latency in every accepted trace lies within the bounds that I'm given.
@@ -29,6 +29,8 @@
     server crashes.
 13. After a move, each interface's bounds and counts are those of the traces that it now has.
 14. A file with a zeroed block never affects my bounds.
+15. A deletion that gets 204 is for good, even through a crash, and one that fails removes nothing.
+16. With 1 GiB of memory, every trace that I upload and don't delete gets a verdict.
 
 ## Other rules
 - The request or the acknowledge is active when it's high, or low with its `_active_low` flag. One
@@ -97,6 +99,7 @@
 - An upload that reuses an `idempotency-key` isn't compared with the first. It gets 409,
   `already_done`, and saves nothing, even if its files differ.
 - A part of an upload that has no file name isn't a trace, and is ignored.
+- A move that races its trace's interface's deletion either comes first and saves the trace, or gets 404.
 - A file is deleted once it has been analyzed, and only its verdict and its pairs are kept.
 - An analysis that fails through a fault of the service's is retried without end, and its trace stays
   pending until it succeeds.

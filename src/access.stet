@@ -37,7 +37,8 @@ pub fn sign_in(request: http.SignInRequest, admin_token: keys.Key) -> auth.SignI
 }
 
 // ## Tables
-// Every row belongs to one account.
+// Every row belongs to one account. A deleted interface is hidden, with its traces, until
+// src/removal.stet has removed them.
 
 pub type Accounts {}
 
@@ -55,6 +56,7 @@ pub type Interfaces {}
 Interfaces is tables.OfMember {
   name = "interface"
   member_column = "member_id"
+  shown_if = "not interface.is_deleted"
 }
 
 // This allows an `Id<Interfaces>`. A change that replies with a row's text needs one, so that the
@@ -66,11 +68,16 @@ pub Interfaces is row_ids.Table {
 
 pub fn interfaces(owner: auth.Owner) -> sql.Writable<Interfaces> { Interfaces.writable(owner) }
 
+pub fn deleted_interfaces(owner: auth.Owner) -> sql.Writable<Interfaces> {
+  Interfaces.writable(owner, hidden: :included).where("interface.is_deleted")
+}
+
 pub type Traces {}
 
 Traces is tables.OfMember {
   name = "trace"
   member_column = "member_id"
+  shown_with = [tables.by<Interfaces>("interface_id")]
 }
 
 pub Traces is row_ids.Table {
@@ -80,11 +87,17 @@ pub Traces is row_ids.Table {
 
 pub fn traces(owner: auth.Owner) -> sql.Writable<Traces> { Traces.writable(owner) }
 
+pub fn deleted_traces(owner: auth.Owner) -> sql.Writable<Traces> {
+  Traces.writable(owner, hidden: :included)
+    .where("trace.interface_id in (select interface.id from {deleted_interfaces(owner)})")
+}
+
 pub type TraceFiles {}
 
 TraceFiles is tables.OfMember {
   name = "trace_file"
   member_column = "member_id"
+  shown_with = [tables.by<Traces>("trace_id")]
 }
 
 pub fn trace_files(owner: auth.Owner) -> sql.Writable<TraceFiles> { TraceFiles.writable(owner) }
@@ -94,6 +107,7 @@ pub type TracePairs {}
 TracePairs is tables.OfMember {
   name = "trace_pairs"
   member_column = "member_id"
+  shown_with = [tables.by<Traces>("trace_id")]
 }
 
 pub fn trace_pairs(owner: auth.Owner) -> sql.Writable<TracePairs> { TracePairs.writable(owner) }

@@ -196,5 +196,17 @@ pub Migrations is db.Schema {
           end
         """,
     ),
+    // A deleted interface is hidden until its rows have been removed. An older build would show it.
+    db.step(
+      "add_is_deleted",
+      "alter table interface add column is_deleted boolean not null default false",
+    ).block_rollback(),
+    // The only update is the one that hides it for good, so no other change is ever seen.
+    db_rules.on_update(
+      "shown_interface_is_final",
+      "interface",
+      "new.is_deleted and not old.is_deleted",
+    ),
+    db_rules.drop("interface_is_final"),
   ]
 }

@@ -20,6 +20,8 @@ type Write =
   | move_trace
   | move_with_verdict(Verdict)
   | change_interface
+  | delete_interface
+  | restore_interface
 
 fn send(edit tx: db.Tx, write: Write) {
   owner = test_db.owner("1")
@@ -40,6 +42,9 @@ fn send(edit tx: db.Tx, write: Write) {
     :move_with_verdict(verdict) =>
       tx.execute("update {traces} set interface_id = 2, verdict = {json.AsText(verdict)}")
     :change_interface => tx.execute("update {access.interfaces(owner)} set allows_overlap = false")
+    :delete_interface => tx.execute("update {access.interfaces(owner)} set is_deleted = true")
+    :restore_interface =>
+      tx.execute("update {access.deleted_interfaces(owner)} set is_deleted = false")
   }
 }
 
@@ -136,6 +141,10 @@ test "what a trace was judged by, and what was found, can't be changed" {
   )
 
   expect refusal([write], earlier: accept(their_summary)).contains(rule)
+}
+
+test "a deleted interface can't be brought back" {
+  expect refusal([:restore_interface], earlier: [:delete_interface]).contains("interface_is_final")
 }
 
 test "a trace can move, whether or not it has a verdict" {

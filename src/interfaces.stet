@@ -11,6 +11,7 @@ import server/row
 import server/row_ids { Id }
 import server/verbs { Verbs }
 import ./access { Interfaces }
+import ./removal
 import ./waveform { Handshake, Reset, Side }
 
 const max_interfaces_per_account = 1_000
@@ -66,10 +67,28 @@ pub fn find(edit tx: Tx, owner: auth.Owner, id: Id<Interfaces>) -> Interface {
   error.found(tx.find<Interface>(access.interfaces(owner), id))
 }
 
-// Like `find`, and keeps it from being deleted until the commit. Several can hold it at once.
+// Like `find`, and keeps its row from being removed until the commit. Several can hold it at once,
+// and it can be deleted meanwhile.
 pub fn hold(edit tx: Tx, owner: auth.Owner, id: Id<Interfaces>) -> Interface {
   error.found(
     tx.one<Interface>("select * from {access.interfaces(owner)} where id = {id} for key share")
+  )
+}
+
+// Like `find`, and keeps either from being deleted until the commit. They may be the same one.
+pub fn lock_both(
+  edit tx: Tx,
+  owner: auth.Owner,
+  one: Id<Interfaces>,
+  other: Id<Interfaces>,
+) -> (Interface, Interface) {
+  locked = tx.all<Interface>("""
+    select * from {access.interfaces(owner)} where id in ({one}, {other}) order by id for no key update
+    """)
+
+  (
+    error.found(locked.first_where(interface => interface.id == one)),
+    error.found(locked.first_where(interface => interface.id == other)),
   )
 }
 
@@ -132,7 +151,9 @@ fn add_interface(caller: SignedIn<Text>, edit tx: Tx, new: NewInterface) -> Crea
     """)))
 }
 
-// Its traces go with it.
+// Its traces are hidden with it. This doesn't wait for an upload or an analysis.
 fn delete_interface(caller: SignedIn<Text>, edit tx: Tx, id: Id<Interfaces>) {
-  tx.must_change("delete from {access.interfaces(caller.owner())} where id = {id}")
+  owner = caller.owner()
+  tx.must_change("update {access.interfaces(owner)} set is_deleted = true where id = {id}")
+  removal.enqueue(edit tx, owner, id.value)
 }

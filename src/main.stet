@@ -15,6 +15,7 @@ import ./analysis
 import ./database
 import ./downloads
 import ./interfaces
+import ./removal
 import ./reports
 import ./traces
 
@@ -25,6 +26,7 @@ fn add_routes(edit router: http.Router<Text>) {
   reports.add_routes(edit router)
   downloads.add_routes(edit router)
   router.background(analysis.run)
+  router.background(removal.run)
   router.health("/healthz", () => true)
 }
 

@@ -853,7 +853,7 @@ test "a moved trace is deleted with its new interface, and not with its old one"
 
     expect admin().delete("/interfaces/{b}").status() == 204
     for id in [first, second, third] { expect admin().get("/traces/{id}").status() == 404 }
-    expect has_no_traces()
+    expect becomes_true(1m, has_no_traces)
   })
 }
 
@@ -1203,7 +1203,7 @@ test "deleting a trace takes it out of the bounds, and deleting an interface lea
 
     expect ann.delete("/interfaces/{bus}").status() == 204
     expect ann.get("/interfaces/{bus}/bounds").status() == 404
-    expect has_no_traces()
+    expect becomes_true(1m, has_no_traces)
   })
 }
 
@@ -1457,6 +1457,7 @@ test "a move that races a deletion either comes before it, or gets 404" {
 
     expect statuses == [200, 204] or statuses == [404, 204]
     home = if statuses[0] == 200 { 2 } else { 1 }
+    wait(1m)
     expect if home == deleted { has_no_traces() } else { only_home(among: [home]) == home }
   })
 }

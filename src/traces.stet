@@ -78,13 +78,21 @@ fn upload(
   if form.files.is_empty() { fail error.bad_request("the form has no file") }
 
   var items = List<TraceView>()
-  for file in form.files {
-    file_name = file.header.client_file_name
-    if file_name.size > max_file_name_bytes { fail error.bad_request("a file's name is too long") }
-    items.push(add_trace(edit tx, owner, interface.id, file_name, file.content).view())
+  {
+    for file in form.files {
+      file_name = file.header.client_file_name
+      if file_name.size > max_file_name_bytes {
+        fail error.bad_request("a file's name is too long")
+      }
+
+      items.push(add_trace(edit tx, owner, interface.id, file_name, file.content).view())
+    }
+
+    enforce_quota(edit tx, owner)
+  } catch error.Error { status: 403, .. } {
+    fail error.not_found()  // A row can't be added to an interface that has just been deleted.
   }
 
-  enforce_quota(edit tx, owner)
   Accepted(Uploaded { items })
 }
 
@@ -141,15 +149,19 @@ fn show_trace(caller: SignedIn<Text>, edit tx: Tx, id: Id<Traces>) -> TraceView 
 data Move is Json { interface_id: Id<Interfaces> }
 data Movable is Row { trace: Trace, may_overlap: Bool }
 
-// The interface is locked before the trace, as it is when it's deleted. The trace's lock keeps out
-// other moves and its verdict, and keeps its old interface from being deleted.
+// The trace's lock keeps out other moves and its verdict. That can be a long wait, so the
+// interfaces are locked after it, or their deletion would wait too. A move to no interface doesn't
+// wait at all.
 fn move_trace(caller: SignedIn<Text>, edit tx: Tx, id: Id<Traces>, move: Move) -> TraceView {
   (owner, rows) = (caller.owner(), access.traces(caller.owner()))
-  target = interfaces.hold(edit tx, owner, move.interface_id)
-  Movable { trace, may_overlap } =
-    error.found(tx.one<Movable>("select * from {rows} where id = {id} for no key update"))
+  Movable { trace, may_overlap } = error.found(tx.one<Movable>("""
+    select * from {rows}
+    where id = {id}
+      and exists (select 1 from {access.interfaces(owner)} where interface.id = {move.interface_id})
+    for no key update
+    """))
 
-  source = interfaces.find(edit tx, owner, trace.interface_id)
+  (source, target) = interfaces.lock_both(edit tx, owner, trace.interface_id, move.interface_id)
   match analysis.mismatch(trace.verdict.value, may_overlap, source, target) {
     none => {}
     some(:other_signals) => fail error.conflict(
