@@ -1279,16 +1279,25 @@ test "an account's quotas hold when requests race, and don't affect another's" {
   })
 }
 
-// Locks every one of the admin's traces, as the slowest of saves or removals would, for as long as
-// `scene` runs. It holds their interfaces too, as an upload does.
-fn while_traces_are_busy(scene: fn()) {
+// `:every_trace` is locked as by the slowest of saves or removals, with each interface held as an
+// upload holds it.
+type Lock = every_trace | interface(Int)
+
+fn while_locked(lock: Lock, scene: fn()) {
   owner = test_db.owner("1")
   var connection = test_db.of_scene()
   connection.idle_transaction_timeout = none
   with db.Pool = db.new_pool(), Db = connection {
     db.transaction_no_retry(tx => {
-      _ = tx.all<Int>("select id from {access.interfaces(owner)} for key share")
-      _ = tx.all<Int>("select id from {access.traces(owner)} for update")
+      buses = access.interfaces(owner)
+      match lock {
+        :every_trace => {
+          _ = tx.all<Int>("select id from {buses} for key share")
+          _ = tx.all<Int>("select id from {access.traces(owner)} for update")
+        }
+        :interface(id) => _ = tx.all<Int>("select id from {buses} where id = {id} for update")
+      }
+
       scene()
     }) catch e {
       panic("{e}")
@@ -1320,7 +1329,7 @@ fn expect_gone(bus: Int, trace_ids: [Int], other: Int) {
 test "a deletion takes effect at once on every route, however long its traces stay busy" {
   with_three_traces((a, b, [first, second, third]) => {
     ids = [first, second, add_analyzed(a, "0,0,1"), add_analyzed(a, "?")]
-    while_traces_are_busy(() => {
+    while_locked(:every_trace, () => {
       expect admin().with_timeout(1s).delete("/interfaces/{a}").status() == 204
       expect_gone(a, ids, other: b)
       expect move(third, to: a).status() == 404
@@ -1341,7 +1350,7 @@ test "a deletion frees its quotas at once, however long its traces stay busy" {
   test_db.run(main, database.Migrations.steps, inserts: [nearly_full], () => {
     last = add_interface(admin())
     files = List.filled(52, multipart.Part.file("trace", "a.csv", "", ""))
-    while_traces_are_busy(() => {
+    while_locked(:every_trace, () => {
       expect admin().with_timeout(1s).delete("/interfaces/2").status() == 204  // It has 51 traces.
       expect post_interface(`"allows_overlap":true`).status() == 201
       expect post_interface(`"allows_overlap":true`).status() == 409
@@ -1481,6 +1490,25 @@ test "a move never brings back a trace that a deletion has taken" {
       wait(1m)
       expect only_home(among: [2]) == 2
     }
+  })
+}
+
+test "a deletion waits for a move that's about to commit" {
+  with_trace_to_move(() => {
+    _ = tasks.map_index(3, i => {
+      wait(1s * i)
+      match i {
+        // This holds the move up inside the database, where a simulation can't.
+        0 => while_locked(:interface(2), () => wait(3s))
+        1 => expect move(1, to: 2).status() == 200
+        else => {
+          expect admin().delete("/interfaces/1").status() == 204
+          expect admin().get("/traces/1").status() == 200
+        }
+      }
+    })
+
+    expect only_home(among: [2]) == 2
   })
 }
 
