@@ -1413,6 +1413,37 @@ test "an upload is analyzed and counted once, through a crash or any other fault
   upload_through_faults(except: [:lost_request, :lost_reply])
 }
 
+// The server is paused at a different point of the upload in each run. Returns the reply, and how
+// many traces were accepted in the end.
+fn upload_through_pause(pause: Duration, check: fn(Reply, Int)) {
+  delay = 1ms * each(0..40)
+  with_interface(() => {
+    file: multipart.Part = :file("trace", "a", "", "cycle,req,ack\n0,1,1")
+    replies = tasks.map_index(2, i => if i == 0 {
+      some(send_form(admin().with_timeout(1h), 1, [file, file]))
+    } else {
+      wait(delay)
+      scenarios.main_host().pause(pause)
+      none
+    })
+
+    wait(pause + 1m)
+    check(replies[0] else panic("the first task uploads"), report_of(1).int_at("traces.accepted"))
+  })
+}
+
+test "an upload gets 202 through a stall of 10 s, wherever that falls" {
+  set_time_limit(5m)
+  upload_through_pause(10s, (reply, accepted) => expect reply.status() == 202 and accepted == 2)
+}
+
+test "an upload that's refused after a longer stall saves nothing" {
+  set_time_limit(5m)
+  upload_through_pause(each(25s, 45s), (reply, accepted) => {
+    expect (reply.status(), accepted) is (202, 2) | (503, 0)
+  })
+}
+
 // Interfaces 1 to 3 forbid overlap, and 4 allows it. Trace 1 is in the first, with a latency
 // of 102.
 const trace_to_move: Sql = """
