@@ -48,6 +48,7 @@ fn main() {
   // Serializable uploads would conflict with each other, and a large one is slow to run again. So
   // a handler has to lock whatever its checks rely on.
   var opened = db.open_from_settings(db.all_read_committed())
+  opened.idle_transaction_timeout = traces.stall_allowance
   opened.migrate<database.Migrations>()
 
   // Up to four cores serve requests. They share what's created above, and the database's
