@@ -3,7 +3,7 @@
 import json
 import os
 
-from largest import MAX_FILE, add_account, add_interface, call, run, settled_bounds, upload
+from largest import MAX_FILE, add_account, add_interface, call, largest_file, run, settled_bounds, upload
 
 
 def add_nested_interface():
@@ -38,5 +38,14 @@ def every_name_finds_every_variable():
         assert (verdict["line"], verdict["problem"]) == (2, "b.a names the same variable as another signal"), verdict
 
 
+def every_variable_has_a_code_of_its_own():
+    def variable(n):
+        return b"$var a 1 %c%c%c a $end\n" % (33 + n % 200, 33 + n // 200 % 200, 33 + n // 40_000)
+
+    dump, count = largest_file(b"", variable)
+    for verdict in upload_beside_another_account([dump] * 3):
+        assert (verdict["line"], verdict["problem"]) == (count, "the file ends too soon"), verdict
+
+
 os.environ["STET_MEMORY"] = "1G"
-run([every_name_finds_every_variable])
+run([every_name_finds_every_variable, every_variable_has_a_code_of_its_own])
