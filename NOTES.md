@@ -63,6 +63,8 @@
 - An accepted or rejected trace can only be moved to an interface that differs in nothing but `name`
   and `allows_overlap`, or the move gets 409, `other_signals`. If `allows_overlap` differs, its requests
   mustn't have overlapped before any other break, or it gets 409, `other_overlap_rule`.
+- If a move races the deletion of the interface that the trace is leaving, it either comes first, and the
+  trace is kept, or gets 404.
 - For a trace that was analyzed before there were moves, where overlap is allowed, that's told from
   its pairs. So unless its handshake is `valid_ready`, it counts as overlapping if it's rejected, or has
   a request that's unanswered or cancelled.
@@ -99,7 +101,6 @@
 - An upload that reuses an `idempotency-key` isn't compared with the first. It gets 409,
   `already_done`, and saves nothing, even if its files differ.
 - A part of an upload that has no file name isn't a trace, and is ignored.
-- A move that races its trace's interface's deletion either comes first and saves the trace, or gets 404.
 - A file is deleted once it has been analyzed, and only its verdict and its pairs are kept.
 - An analysis that fails through a fault of the service's is retried without end, and its trace stays
   pending until it succeeds.
