@@ -1244,6 +1244,22 @@ test "an upload that races its interface's deletion leaves nothing" {
   })
 }
 
+test "an upload gets 202 or 404 and leaves nothing, wherever in it a deletion falls" {
+  set_time_limit(5m)
+  delay = 1ms * each(0..30)
+  with_interface(() => {
+    files = List.filled(4, multipart.Part.file("trace", "a.csv", "", "cycle,req,ack\n0,1,1"))
+    _ = tasks.map_index(2, i => if i == 0 {
+      expect send_form(admin(), 1, files).status() is 202 | 404
+    } else {
+      wait(delay)
+      expect admin().delete("/interfaces/1").status() == 204
+    })
+
+    expect becomes_true(1m, has_no_traces)
+  })
+}
+
 // The admin has room for one more interface, and one more trace. These traces have no jobs, so they
 // stay pending.
 const nearly_full: Sql = """

@@ -53,7 +53,8 @@ def a_deletion_calls_off_a_large_upload():
         call("GET", f"/interfaces/{others}/bounds", token=token)
         assert time.monotonic() - began < 2, "the other account waited"
         assert deletion.result() is None
-        assert {one.result() for one in uploads} <= {None, 404}
+        refusals = {one.result() for one in uploads}
+        assert refusals <= {None, 404}, refusals
         expect_gone(interface, traces)
 
     restart()
@@ -61,5 +62,17 @@ def a_deletion_calls_off_a_large_upload():
     wait_for(lambda: stored_rows() == [1, 1, 0, 1])  # Those are the other account's.
 
 
+def uploads_race_deletions():
+    before = stored_rows()
+    with ThreadPoolExecutor(21) as pool:
+        for n in range(100):
+            interface = add_interface()
+            requests = [(upload, interface, [TWO_ROWS])] * 20
+            requests.insert(n % 10, (call, "DELETE", f"/interfaces/{interface}"))
+            refusals = list(pool.map(lambda request: status_of(*request), requests))
+            assert refusals.pop(n % 10) is None and set(refusals) <= {None, 404}, refusals
+    wait_for(lambda: stored_rows() == before)
+
+
 if __name__ == "__main__":
-    run([a_deletion_calls_off_a_large_upload])
+    run([a_deletion_calls_off_a_large_upload, uploads_race_deletions])
