@@ -87,6 +87,12 @@ pub Traces is row_ids.Table {
 
 pub fn traces(owner: auth.Owner) -> sql.Writable<Traces> { Traces.writable(owner) }
 
+// An upload's interface may be deleted while it's adding rows, which are then deleted too. With the
+// usual rows, it would get 403.
+pub fn traces_for_upload(owner: auth.Owner) -> sql.Writable<Traces> {
+  Traces.writable(owner, hidden: :included)
+}
+
 pub fn deleted_traces(owner: auth.Owner) -> sql.Writable<Traces> {
   Traces.writable(owner, hidden: :included)
     .where("trace.interface_id in (select interface.id from {deleted_interfaces(owner)})")
@@ -101,6 +107,10 @@ TraceFiles is tables.OfMember {
 }
 
 pub fn trace_files(owner: auth.Owner) -> sql.Writable<TraceFiles> { TraceFiles.writable(owner) }
+
+pub fn trace_files_for_upload(owner: auth.Owner) -> sql.Writable<TraceFiles> {
+  TraceFiles.writable(owner, hidden: :included)
+}
 
 pub type TracePairs {}
 

@@ -200,7 +200,8 @@ spec fn may_move(found: Analysis, source: Interface, target: Interface) -> Bool 
   mismatch(found.verdict, found.has_overlap, source, target) is none
 }
 
-// This runs in the transaction that ends the job, so it's committed once.
+// This runs in the transaction that ends the job, so it's committed once. If the interface is
+// deleted partway, it can fail, and the next try finds nothing to do.
 fn save(owner: auth.Owner, edit tx: Tx, wanted: Wanted, found: Finding?) {
   Finding { judged_by, analysis } = found else return
   id = wanted.trace_id

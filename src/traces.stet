@@ -82,21 +82,13 @@ fn upload(
   if form.files.is_empty() { fail error.bad_request("the form has no file") }
 
   var items = List<TraceView>()
-  {
-    for file in form.files {
-      file_name = file.header.client_file_name
-      if file_name.size > max_file_name_bytes {
-        fail error.bad_request("a file's name is too long")
-      }
-
-      items.push(add_trace(edit tx, owner, interface.id, file_name, file.content).view())
-    }
-
-    enforce_quota(edit tx, owner)
-  } catch error.Error { status: 403, .. } {
-    fail error.not_found()  // A row can't be added to an interface that has just been deleted.
+  for file in form.files {
+    file_name = file.header.client_file_name
+    if file_name.size > max_file_name_bytes { fail error.bad_request("a file's name is too long") }
+    items.push(add_trace(edit tx, owner, interface.id, file_name, file.content).view())
   }
 
+  enforce_quota(edit tx, owner)
   Accepted(Uploaded { items })
 }
 
@@ -108,13 +100,13 @@ fn add_trace(
   content: [u8],
 ) -> Trace {
   trace = row.required(tx.execute_one<Trace>("""
-    insert into {access.traces(owner)} (interface_id, file_name, verdict)
+    insert into {access.traces_for_upload(owner)} (interface_id, file_name, verdict)
     values ({interface_id}, {file_name}, {json.AsText(Verdict.pending)})
     returning *
     """))
 
   tx.execute(
-    "insert into {access.trace_files(owner)} (trace_id, content) values ({trace.id}, {content})"
+    "insert into {access.trace_files_for_upload(owner)} (trace_id, content) values ({trace.id}, {content})"
   )
 
   analysis.enqueue(edit tx, owner, trace.id.value)
