@@ -16,6 +16,9 @@ import server/test_db
 import server/two_worlds
 import ./pairing { Pair, Pairing }
 import ./pairing_model { model }
+import ./scenes/files {
+  Levels, csv_rows, dropped_request, late_answer, levels, reset_with_two_waiting, rows_with_reset,
+}
 
 with scenarios
 
@@ -52,18 +55,6 @@ fn add_interface(
   client.post("/interfaces", body.finish()).int_at("id")
 }
 
-// A trace in CSV, from a diagram where # is high and _ is low.
-fn csv_of(request: Str, acknowledge: Str, rst: Str? = none) -> Text {
-  var text: Text = if rst is none { "cycle,req,ack\n" } else { "cycle,req,ack,rst\n" }
-  for cycle in 0..request.size {
-    var levels = "{request[cycle..cycle + 1]},{acknowledge[cycle..cycle + 1]}"
-    if rst is some(third) { levels.add(",{third[cycle..cycle + 1]}") }
-    text.add("{cycle},{levels.replace("#", "1").replace("_", "0")}\n")
-  }
-
-  text
-}
-
 fn send_form(client: TestClient, interface_id: Int, parts: [multipart.Part]) -> Reply {
   form = multipart.encode(parts) catch e { panic("the form is malformed: {e}") }
   client.with_header("content-type", form.content_type)
@@ -82,8 +73,9 @@ fn verdict_of(client: TestClient, trace_id: Int) -> Reply {
   client.get("/traces/{trace_id}")
 }
 
-fn add_trace(client: TestClient, interface_id: Int, request: Str, acknowledge: Str) -> Int {
-  verdict_of(client, upload(client, interface_id, csv_of(request, acknowledge))).int_at("id")
+// Uploads a file, and returns its trace's id once that has a verdict.
+fn add_trace(client: TestClient, interface_id: Int, content: [u8], name: Str = "run.csv") -> Int {
+  verdict_of(client, upload(client, interface_id, content, name)).int_at("id")
 }
 
 fn bounds_of(client: TestClient, interface_id: Int) -> (Int, Int) {
@@ -148,7 +140,7 @@ test "each file in an upload becomes a pending trace" {
   with_server(() => {
     ann = add_member("ann")
     (bus, other) = (add_interface(ann), add_interface(ann))
-    content = csv_of("#_", "_#")
+    content = levels("10", "01").csv()
     reply =
       send_form(ann, bus, [:file("trace", "a.csv", "", content), :file("x", "b", "", content)])
     expect reply.status() == 202
@@ -166,7 +158,7 @@ test "each file in an upload becomes a pending trace" {
 test "an upload that's refused saves nothing" {
   with_server(() => {
     ann = add_member("ann")
-    (bus, content, long_name) = (add_interface(ann), csv_of("#_", "_#"), "a".repeat(1_001))
+    (bus, content, long_name) = (add_interface(ann), levels("10", "01").csv(), "a".repeat(1_001))
     good: multipart.Part = :file("trace", "a.csv", "", content)
     expect send_form(ann, bus, [:field("trace", content)]).status() == 400
     expect send_form(ann, bus, [good, :file("trace", long_name, "", content)]).status() == 400
@@ -180,8 +172,8 @@ test "an upload under a key that's been used saves nothing, even if its files di
   with_server(() => {
     ann = add_member("ann")
     (bus, keyed) = (add_interface(ann), ann.with_header("idempotency-key", "run 1"))
-    _ = upload(keyed, bus, csv_of("#_", "_#"))
-    other = csv_of("#__", "__#")
+    _ = upload(keyed, bus, levels("10", "01").csv())
+    other = levels("100", "001").csv()
     expect send_form(keyed, bus, [:file("trace", "b", "", other)]).text_at("code") == "already_done"
     expect test_db.rows("select id from trace").size == 1
   })
@@ -189,7 +181,7 @@ test "an upload under a key that's been used saves nothing, even if its files di
 
 test "a trace is judged by its own interface's rule on overlap" {
   with_server(() => {
-    (ann, content) = (add_member("ann"), csv_of("#_#____#", "___#__#_"))
+    (ann, content) = (add_member("ann"), levels("10100001", "00010010").csv())
     accepted = verdict_of(ann, upload(ann, add_interface(ann, allows_overlap: true), content))
     expect accepted.text_at("status") == "accepted"
     expect accepted.int_at("pair_count") == 2 and accepted.int_at("unanswered_count") == 1
@@ -221,8 +213,8 @@ test "dumps and CSV are mined together, by the interface's names for its signals
       #0 0c 0v 0r #5 1c 1v #10 0c #15 1c #20 0c #25 1c 1r #30 0c #35 1c
       """
 
-    _ = verdict_of(ann, upload(ann, bus, concat(["$comment ", [0xff], " $end ", dump]), "run.vcd"))
-    _ = verdict_of(ann, upload(ann, bus, "cycle,ready,valid\n10,0,1\n17,1,1\n"))
+    _ = add_trace(ann, bus, concat(["$comment ", [0xff], " $end ", dump]), "run.vcd")
+    _ = add_trace(ann, bus, "cycle,ready,valid\n10,0,1\n17,1,1\n")
     expect bounds_of(ann, bus) == (2, 7)
   })
 }
@@ -243,16 +235,18 @@ test "the bounds come from an interface's accepted traces alone" {
   with_server(() => {
     ann = add_member("ann")
     (bus, other) = (add_interface(ann), add_interface(ann))
-    _ = add_trace(ann, other, "#________", "________#")
-    _ = add_trace(ann, bus, "#_#________", "#_______#_#")  // Its pairs have latencies of 0 and 6.
-    _ = verdict_of(ann, upload(ann, bus, "cycle,req,ack\n0,1,0\n99,0,1\n100,0,x"))
-    _ = add_trace(ann, bus, "#_", "__")
+    _ = add_trace(ann, other, levels("100000000", "000000001").csv())
+
+    // Its pairs have latencies of 0 and 6.
+    _ = add_trace(ann, bus, levels("10100000000", "10000000101").csv())
+    _ = add_trace(ann, bus, "cycle,req,ack\n0,1,0\n99,0,1\n100,0,x")
+    _ = add_trace(ann, bus, levels("10", "00").csv())
     empty = ann.get("/interfaces/{bus}/bounds")
     expect empty.json_at("minimum") == "null" and empty.json_at("maximum") == "null"
 
-    slow = add_trace(ann, bus, "#___#____", "___#____#")
+    slow = add_trace(ann, bus, levels("100010000", "000100001").csv())
     expect bounds_of(ann, bus) == (3, 4)
-    fast = add_trace(ann, bus, "_#__#___#", "___#___#_")
+    fast = add_trace(ann, bus, levels("010010001", "000100010").csv())
     expect bounds_of(ann, bus) == (2, 4) and bounds_of(ann, other) == (8, 8)
 
     report = ann.get("/interfaces/{bus}/bounds")
@@ -290,11 +284,11 @@ test "the bounds, each trace's verdict and each pair can be downloaded" {
     bounds_header = "bound,latency,trace_id,request_cycle,acknowledge_cycle"
     expect download(ann, "/interfaces/{bus}/bounds.csv") == [bounds_header]
 
-    _ = add_trace(ann, bus, "_#_#____#", "_____#_#_")
-    _ = add_trace(ann, bus, "#__#_____", "__#_____#")
-    _ = add_trace(ann, bus, "#___", "_#_#")
-    _ = verdict_of(ann, upload(ann, bus, "cycle,req", name: "=1+1"))
-    _ = add_trace(ann, bus, "_", "_")
+    _ = add_trace(ann, bus, levels("010100001", "000001010").csv())
+    _ = add_trace(ann, bus, levels("100100000", "001000001").csv())
+    _ = add_trace(ann, bus, levels("1000", "0101").csv())
+    _ = add_trace(ann, bus, "cycle,req", name: "=1+1")
+    _ = add_trace(ann, bus, levels("0", "0").csv())
 
     expect download(ann, "/interfaces/{bus}/bounds.csv")
       == [bounds_header, "minimum,2,2,0,2", "maximum,5,2,3,8"]
@@ -321,11 +315,6 @@ test "the bounds, each trace's verdict and each pair can be downloaded" {
   })
 }
 
-// Each word of `rows` is a row.
-fn add_rows(client: TestClient, interface_id: Int, rows: Str) -> Reply {
-  verdict_of(client, upload(client, interface_id, "cycle,req,ack,rst\n{rows.replace(" ", "\n")}"))
-}
-
 fn pairs_in(client: TestClient, verdict: Reply) -> List<Text> {
   copy download(client, "/traces/{verdict.int_at("id")}/latencies.csv")[1..]
 }
@@ -334,31 +323,31 @@ fn unpaired_in(reply: Reply) -> Text {
   "{reply.int_at("cancelled_count")} cancelled, {reply.int_at("unanswered_count")} unanswered"
 }
 
-const dropped_request: Str = "0,1,0,0 5,0,0,1 7,0,0,0 100,1,0,0 102,0,1,0"
-
 test "a request that a reset dropped isn't paired later, and overlaps nothing" {
   with_server(() => {
     ann = add_member("ann")
-    inverted: Str = "0,1,0,1 5,0,0,0 7,0,0,1 100,1,0,1 102,0,1,1"
+    inverted = rows_with_reset("0,1,0,1 5,0,0,0 7,0,0,1 100,1,0,1 102,0,1,1")
     for allows_overlap in [true, false] {
       for verdict in [
-        add_rows(ann, add_interface(ann, allows_overlap, :active_high), dropped_request),
-        add_rows(ann, add_interface(ann, allows_overlap, :active_low), inverted),
+        verdict_of(
+          ann,
+          upload(ann, add_interface(ann, allows_overlap, :active_high), dropped_request),
+        ),
+        verdict_of(ann, upload(ann, add_interface(ann, allows_overlap, :active_low), inverted)),
       ] {
         expect pairs_in(ann, verdict) == ["100,102,2"]
           and unpaired_in(verdict) == "1 cancelled, 0 unanswered"
       }
     }
 
-    unnamed = add_rows(ann, add_interface(ann, allows_overlap: true), dropped_request)
+    unnamed =
+      verdict_of(ann, upload(ann, add_interface(ann, allows_overlap: true), dropped_request))
     expect pairs_in(ann, unnamed) == ["0,102,102"]
       and unpaired_in(unnamed) == "0 cancelled, 1 unanswered"
   })
 }
 
-const reset_with_two_waiting: Str = "0,1,0,0 1,0,0,0 2,1,0,0 4,0,1,1 5,0,0,0"
-const late_answer: Str = "{reset_with_two_waiting} 6,0,1,0"
-const held_through_reset: Str = "0,1,0,0 3,1,0,1 6,1,0,0 9,0,1,0 10,1,0,0"
+const held_through_reset = rows_with_reset("0,1,0,0 3,1,0,1 6,1,0,0 9,0,1,0 10,1,0,0")
 
 fn rejection_in(verdict: Reply) -> Text {
   "{verdict.text_at("reason")} at {verdict.int_at("cycle")}"
@@ -369,11 +358,12 @@ test "a reset cancels every outstanding request, but not an earlier break" {
     ann = add_member("ann")
     (bus, strict) =
       (add_interface(ann, true, :active_high), add_interface(ann, false, :active_high))
-    verdict = add_rows(ann, bus, reset_with_two_waiting)
+    verdict = verdict_of(ann, upload(ann, bus, reset_with_two_waiting))
     expect pairs_in(ann, verdict).is_empty() and unpaired_in(verdict) == "2 cancelled, 0 unanswered"
-    expect rejection_in(add_rows(ann, bus, late_answer)) == "unexpected_acknowledge at 6"
-    for rows in [reset_with_two_waiting, late_answer] {
-      expect rejection_in(add_rows(ann, strict, rows)) == "overlapping_request at 2"
+    expect rejection_in(verdict_of(ann, upload(ann, bus, late_answer)))
+      == "unexpected_acknowledge at 6"
+    for file in [reset_with_two_waiting, late_answer] {
+      expect rejection_in(verdict_of(ann, upload(ann, strict, file))) == "overlapping_request at 2"
     }
   })
 }
@@ -381,7 +371,8 @@ test "a reset cancels every outstanding request, but not an earlier break" {
 test "a request that's held through a reset is made again after it" {
   with_server(() => {
     ann = add_member("ann")
-    verdict = add_rows(ann, add_interface(ann, true, :active_high), held_through_reset)
+    verdict =
+      verdict_of(ann, upload(ann, add_interface(ann, true, :active_high), held_through_reset))
     expect pairs_in(ann, verdict) == ["6,9,3"]
       and unpaired_in(verdict) == "1 cancelled, 1 unanswered"
   })
@@ -391,7 +382,7 @@ test "the accepted traces' cancelled requests are counted beside the bounds, and
   with_server(() => {
     ann = add_member("ann")
     bus = add_interface(ann, true, :active_high)
-    for rows in [dropped_request, late_answer, held_through_reset] { _ = add_rows(ann, bus, rows) }
+    for file in [dropped_request, late_answer, held_through_reset] { _ = add_trace(ann, bus, file) }
     report = ann.get("/interfaces/{bus}/bounds")
     expect bounds_of(ann, bus) == (2, 3) and report.int_at("pair_count") == 2
     expect unpaired_in(report) == "2 cancelled, 1 unanswered"
@@ -407,7 +398,10 @@ test "a dump's unknown values are passed over in its interface's reset" {
   with_server(() => {
     ann = add_member("ann")
     bus = add_interface(ann, true, :active_high)
-    verdict = verdict_of(ann, upload(ann, bus, vcd_of("x1010x0100", "xx0000x001", "x100011000")))
+    verdict = verdict_of(
+      ann,
+      upload(ann, bus, levels("x1010x0100", "xx0000x001").plus("rst", "x100011000").vcd()),
+    )
     expect pairs_in(ann, verdict) == ["7,9,2"]
       and unpaired_in(verdict) == "1 cancelled, 0 unanswered"
   })
@@ -437,7 +431,8 @@ test "what was saved before resets were read has no reset, and nothing cancelled
     expect bounds_of(admin(), 1) == (102, 102)
     expect download(admin(), "/interfaces/1/traces.csv")[1..]
       == ["1,old.csv,accepted,1,1,102,102,,,,0"]
-    expect pairs_in(admin(), add_rows(admin(), 1, dropped_request)) == ["0,102,102"]
+    expect pairs_in(admin(), verdict_of(admin(), upload(admin(), 1, dropped_request)))
+      == ["0,102,102"]
   })
 }
 
@@ -447,31 +442,19 @@ test "of the pairs that achieve a bound, the earliest in the earliest trace is n
     bus = add_interface(ann)
 
     // Both have latencies of 1, 3, 1 and 3. The second trace's pairs are at earlier cycles.
-    first = add_trace(ann, bus, "__#_#___#_#___", "___#___#_#___#")
-    second = add_trace(ann, bus, "#_#___#_#___", "_#___#_#___#")
+    first = add_trace(ann, bus, levels("00101000101000", "00010001010001").csv())
+    second = add_trace(ann, bus, levels("101000101000", "010001010001").csv())
     expect download(ann, "/interfaces/{bus}/bounds.csv")[1..]
       == ["minimum,1,{first},2,3", "maximum,3,{first},4,7"]
 
     expect ann.delete("/traces/{first}").status() == 204
-    _ = add_trace(ann, bus, "#___#_", "___#_#")
+    _ = add_trace(ann, bus, levels("100010", "000101").csv())
     report = ann.get("/interfaces/{bus}/bounds")
     for (bound, request_cycle) in [("minimum", 0), ("maximum", 2)] {
       expect report.int_at("{bound}.trace_id") == second
       expect report.int_at("{bound}.pair.request_cycle") == request_cycle
     }
   })
-}
-
-// The same diagram as a dump, where each level is set half a cycle before it's sampled.
-fn vcd_of(request: Str, acknowledge: Str, rst: Str) -> Text {
-  var text = "$var reg 1 c clk $end $var reg 1 r req $end $var reg 1 a ack $end"
-  text.add(" $var reg 1 s rst $end $enddefinitions $end")
-  for cycle in 0..request.size {
-    levels = "{Char(request[cycle])}r {Char(acknowledge[cycle])}a {Char(rst[cycle])}s"
-    text.add("\n#{2 * cycle} 0c {levels.replace("#", "1").replace("_", "0")} #{2 * cycle + 1} 1c")
-  }
-
-  text
 }
 
 // ## Handshakes
@@ -502,28 +485,11 @@ fn outcome_of(bus: Int, content: [u8]) -> Text {
   words.join(", ")
 }
 
-// Each signal has a name, and a level for each cycle. They're sent as a dump, where the clock rises
-// for cycle n on line n + 2, and if none is x, also as CSV, which has to get the same outcome.
-fn outcome_of_levels(bus: Int, signals: [(Str, Str)]) -> Text {
-  names = signals.map(((name, _)) => name)
-  declarations = names.map(name => "$var reg 1 {name} {name} $end").join(" ")
-  var dump = "$var reg 1 c clk $end {declarations} $enddefinitions $end"
-  var sheet = "cycle,{names.join(",")}"
-  for cycle in 0..signals[0].1.size {
-    changes = signals.map(((name, levels)) => "{Char(levels[cycle])}{name}").join(" ")
-    dump.add("\n#{2 * cycle} 0c {changes} #{2 * cycle + 1} 1c")
-    sheet.add("\n{cycle},{signals.map(((_, levels)) => "{Char(levels[cycle])}").join(",")}")
-  }
-
-  outcome = outcome_of(bus, dump)
-  if not signals.any(((_, levels)) => levels.has('x')) { expect outcome_of(bus, sheet) == outcome }
+// The levels are sent as a dump, and if none is x, also as CSV, which has to get the same outcome.
+fn outcome_of_levels(bus: Int, drawn: Levels) -> Text {
+  outcome = outcome_of(bus, drawn.vcd())
+  if not drawn.has_unknown() { expect outcome_of(bus, drawn.csv()) == outcome }
   outcome
-}
-
-fn outcome_for(bus: Int, req: Str, ack: Str, rst: Str? = none) -> Text {
-  var signals: List<(Str, Str)> = [("req", req), ("ack", ack)]
-  if rst is some(levels) { signals.push(("rst", levels)) }
-  outcome_of_levels(bus, signals)
 }
 
 test "an interface shows how its handshake works, and a saved one has the defaults" {
@@ -551,14 +517,17 @@ test "an interface shows how its handshake works, and a saved one has the defaul
 test "an active-low signal is active when it's low" {
   with_server(() => {
     bus = bus_with(`"request_active_low":true,"acknowledge_active_low":true`)
-    expect outcome_for(bus, "11000011", "11111011") == "2 to 5"
-    expect outcome_for(bus, "x1011", "xx110") == "2 to 4"
-    expect outcome_for(bus, "x0111", "xx110") == "line 3: the acknowledge is unknown in cycle 1"
+    expect outcome_of_levels(bus, levels("11000011", "11111011")) == "2 to 5"
+    expect outcome_of_levels(bus, levels("x1011", "xx110")) == "2 to 4"
+    expect outcome_of_levels(bus, levels("x0111", "xx110"))
+      == "line 3: the acknowledge is unknown in cycle 1"
 
     // It's inactive before the trace begins, and in reset.
     one_low = bus_with(`"request_active_low":true,"reset_signal":"rst"`)
-    expect outcome_for(one_low, "0000", "0001", rst: "0100") == "2 to 3, 1 cancelled"
-    expect outcome_for(bus_with(`"acknowledge_active_low":true`), "0100", "1110") == "1 to 3"
+    expect outcome_of_levels(one_low, levels("0000", "0001").plus("rst", "0100"))
+      == "2 to 3, 1 cancelled"
+    expect outcome_of_levels(bus_with(`"acknowledge_active_low":true`), levels("0100", "1110"))
+      == "1 to 3"
   })
 }
 
@@ -570,35 +539,35 @@ test "an interface has to name a handshake that exists" {
   })
 }
 
-// Each word of `rows` is a row.
-fn outcome_of_rows(bus: Int, rows: Str) -> Text {
-  outcome_of(bus, "cycle,req,ack\n{rows.replace(" ", "\n")}")
-}
-
 test "a pipelined signal counts in every cycle in which it's active" {
   with_server(() => {
     bus = bus_with(`"handshake":"pipelined"`)
-    expect outcome_for(bus, "0111001000", "0000111010") == "1 to 4, 2 to 5, 3 to 6, 6 to 8"
+    expect outcome_of_levels(bus, levels("0111001000", "0000111010"))
+      == "1 to 4, 2 to 5, 3 to 6, 6 to 8"
     expect bounds_of(admin(), bus) == (2, 3)
-    expect outcome_of_rows(bus, "0,1,0 2,0,0 5,0,1 9,0,0") == "unexpected_acknowledge at 7"
+    expect outcome_of(bus, csv_rows("0,1,0 2,0,0 5,0,1 9,0,0")) == "unexpected_acknowledge at 7"
 
     strict = bus_with(`"handshake":"pipelined","allows_overlap":false`)
-    expect outcome_for(strict, "0111001000", "0000111010") == "overlapping_request at 2"
+    expect outcome_of_levels(strict, levels("0111001000", "0000111010"))
+      == "overlapping_request at 2"
   })
 }
 
 test "a two-phase signal counts whenever it changes, and its bus may start with both active" {
   with_server(() => {
     bus = bus_with(`"handshake":"two_phase"`)
-    expect outcome_for(bus, "0111110000000000", "0000111111111110") == "1 to 4, 6 to 15"
-    expect outcome_for(bus, "11000", "11110") == "2 to 4"
-    expect outcome_for(bus, "x11000", "x11110") == "3 to 5"
-    expect outcome_for(bus, "011000", "x11110") == "3 to 5"
-    expect outcome_for(bus, "01", "01") == "1 to 1"
+    expect outcome_of_levels(bus, levels("0111110000000000", "0000111111111110"))
+      == "1 to 4, 6 to 15"
+    expect outcome_of_levels(bus, levels("11000", "11110")) == "2 to 4"
+    expect outcome_of_levels(bus, levels("x11000", "x11110")) == "3 to 5"
+    expect outcome_of_levels(bus, levels("011000", "x11110")) == "3 to 5"
+    expect outcome_of_levels(bus, levels("01", "01")) == "1 to 1"
 
     with_reset = bus_with(`"handshake":"two_phase","reset_signal":"rst"`)
-    expect outcome_for(with_reset, "0111011", "0000001", rst: "0001100") == "5 to 6, 1 cancelled"
-    expect outcome_for(with_reset, "011100", "001110", rst: "001000") == "4 to 5, 1 cancelled"
+    expect outcome_of_levels(with_reset, levels("0111011", "0000001").plus("rst", "0001100"))
+      == "5 to 6, 1 cancelled"
+    expect outcome_of_levels(with_reset, levels("011100", "001110").plus("rst", "001000"))
+      == "4 to 5, 1 cancelled"
   })
 }
 
@@ -606,8 +575,10 @@ test "a valid/ready request waits for ready, and ready alone means nothing" {
   with_server(() => {
     for overlap in [true, false] {
       bus = bus_with("\"handshake\":\"valid_ready\",\"allows_overlap\":{overlap}")
-      expect outcome_for(bus, "0011111011", "1110011100") == "2 to 2, 3 to 5, 6 to 6, 1 unanswered"
-      expect outcome_of_rows(bus, "0,1,0 9223372036854775807,1,1") == "0 to 9223372036854775807"
+      expect outcome_of_levels(bus, levels("0011111011", "1110011100"))
+        == "2 to 2, 3 to 5, 6 to 6, 1 unanswered"
+      expect outcome_of(bus, csv_rows("0,1,0 9223372036854775807,1,1"))
+        == "0 to 9223372036854775807"
       expect bounds_of(admin(), bus) == (0, Int.max_value())
     }
   })
@@ -618,11 +589,12 @@ test "a valid/ready request can't be withdrawn, except by a reset" {
     for overlap in [true, false] {
       fields = "\"handshake\":\"valid_ready\",\"allows_overlap\":{overlap}"
       (bus, with_reset) = (bus_with(fields), bus_with(fields + `,"reset_signal":"rst"`))
-      expect outcome_for(bus, "01100", "00010") == "withdrawn_request at 3"
+      expect outcome_of_levels(bus, levels("01100", "00010")) == "withdrawn_request at 3"
       expect download(admin(), "/interfaces/{bus}/traces.csv")[1]
         .ends_with(",rejected,,,,,withdrawn_request,3,,")
-      expect outcome_for(with_reset, "01100", "00010", rst: "00010") == "1 cancelled"
-      expect outcome_for(with_reset, "01100", "00010", rst: "11111") == ""
+      expect outcome_of_levels(with_reset, levels("01100", "00010").plus("rst", "00010"))
+        == "1 cancelled"
+      expect outcome_of_levels(with_reset, levels("01100", "00010").plus("rst", "11111")) == ""
     }
   })
 }
@@ -657,13 +629,8 @@ test "a pipelined bus can stall on either side" {
       ("10011011111", "3 to 7, 4 to 9"),
       ("x0x11x11111", "line 4: the request is unknown in cycle 2"),
     ] {
-      signals: List<(Str, Str)> = [
-        ("req", "01111000000"),
-        ("arready", arready),
-        ("ack", "00000011110"),
-        ("rready", "11111101011"),
-      ]
-
+      signals =
+        levels("01111000000", "00000011110").plus("arready", arready).plus("rready", "11111101011")
       expect outcome_of_levels(bus, signals) == expected
     }
 
@@ -687,10 +654,11 @@ test "a short file with too many requests is unreadable, even if its pairing bro
   with_server(() => {
     for bus in [bus_with(`"handshake":"pipelined"`), bus_with(`"handshake":"valid_ready"`)] {
       for row in ["3000000,1,1", "9223372036854775807,0,0"] {
-        expect outcome_of_rows(bus, "0,1,1 {row}") == "line 3: too many requests or acknowledges"
+        expect outcome_of(bus, csv_rows("0,1,1 {row}"))
+          == "line 3: too many requests or acknowledges"
       }
 
-      expect outcome_of_rows(bus, "0,1,0 1,0,1 3,1,1 3000003,0,0")
+      expect outcome_of(bus, csv_rows("0,1,0 1,0,1 3,1,1 3000003,0,0"))
         == "line 5: too many requests or acknowledges"
     }
   })
@@ -773,15 +741,6 @@ fn move(trace_id: Int, to: Int, client: TestClient = admin()) -> Reply {
   client.post("/traces/{trace_id}/move", json.object().put("interface_id", to).finish())
 }
 
-// Each word of `rows` is a row.
-fn upload_rows(bus: Int, rows: Str) -> Int {
-  upload(admin(), bus, "cycle,req,ack\n{rows.replace(" ", "\n")}")
-}
-
-fn add_analyzed(bus: Int, rows: Str) -> Int {
-  verdict_of(admin(), upload_rows(bus, rows)).int_at("id")
-}
-
 fn report_of(bus: Int) -> Reply { admin().get("/interfaces/{bus}/bounds") }
 
 fn ids_in(bus: Int) -> List<Int> {
@@ -803,9 +762,9 @@ fn expect_moved(trace_id: Int, to: Int) {
 fn with_three_traces(scene: fn(Int, Int, [Int; 3])) {
   with_server(() => {
     (a, b) = (add_interface(admin()), add_interface(admin()))
-    first = add_analyzed(a, "0,1,0 2,0,1 3,1,0 8,0,1")
-    second = add_analyzed(a, "0,1,0 9,0,1")
-    scene(a, b, [first, second, add_analyzed(b, "0,1,0 3,0,1 4,1,0")])
+    first = add_trace(admin(), a, csv_rows("0,1,0 2,0,1 3,1,0 8,0,1"))
+    second = add_trace(admin(), a, csv_rows("0,1,0 9,0,1"))
+    scene(a, b, [first, second, add_trace(admin(), b, csv_rows("0,1,0 3,0,1 4,1,0"))])
   })
 }
 
@@ -828,7 +787,7 @@ test "a moved trace leaves one interface's bounds, counts and lists, and joins a
 
 test "a tie goes by id, and not by when a trace joined its interface" {
   with_three_traces((a, b, [_, second, _]) => {
-    fourth = add_analyzed(b, "5,1,0 14,0,1")
+    fourth = add_trace(admin(), b, csv_rows("5,1,0 14,0,1"))
     for (to, trace_id, request, acknowledge) in [(b, second, 0, 9), (a, fourth, 5, 14)] {
       expect_moved(second, to)
       expect report_of(b).int_at("maximum.trace_id") == trace_id
@@ -859,7 +818,7 @@ test "a moved trace is deleted with its new interface, and not with its old one"
 
 test "a rejected or unreadable trace moves with its verdict" {
   with_three_traces((a, b, _) => {
-    rejected = verdict_of(admin(), upload_rows(a, "0,0,1"))
+    rejected = verdict_of(admin(), upload(admin(), a, csv_rows("0,0,1")))
     unreadable = verdict_of(admin(), upload(admin(), a, ""))
     expect rejection_in(rejected) == "unexpected_acknowledge at 0"
     for trace in [rejected, unreadable] { expect_moved(trace.int_at("id"), to: b) }
@@ -873,7 +832,7 @@ test "a rejected or unreadable trace moves with its verdict" {
 
 test "a trace that's moved while it's pending gets its verdict in its new interface" {
   with_three_traces((a, b, _) => {
-    id = upload_rows(a, "0,1,0 20,0,1")
+    id = upload(admin(), a, csv_rows("0,1,0 20,0,1"))
     expect move(id, to: b).text_at("status") == "pending"
     _ = verdict_of(admin(), id)
     expect bounds_of(admin(), b) == (3, 20) and report_of(b).int_at("pair_count") == 2
@@ -935,28 +894,30 @@ test "a trace that's been paired can't move to an interface that reads files in 
     ] {
       (bus, other) = (bus_with(usual), bus_with("{usual},{change}"))
       for rows in ["0,1,1,0", "0,0,1,0"] {
-        expect_conflict(add_rows(admin(), bus, rows).int_at("id"), to: other, "other_signals")
+        expect_conflict(add_trace(admin(), bus, rows_with_reset(rows)), to: other, "other_signals")
       }
 
-      expect_moved(add_rows(admin(), bus, "?").int_at("id"), to: other)
+      expect_moved(add_trace(admin(), bus, rows_with_reset("?")), to: other)
       renamed = admin().post("/interfaces", "\{\"name\":\"v2\",\"allows_overlap\":true,{usual}}")
       for id in ids_in(bus) { expect_moved(id, to: renamed.int_at("id")) }
     }
   })
 }
 
-// Each has a file's rows, and whether its requests overlap before any other break.
+// Each has a file, and whether its requests overlap before any other break.
 const overlap_cases: List<(Text, Bool)> = [
-  ("0,0,0,0", false),
-  ("0,1,0,0 1,0,0,0 2,1,1,0 3,0,0,0 5,0,1,0", false),  // back to back
-  ("0,1,0,0 1,0,0,0 2,1,0,0 3,0,1,0 4,0,0,0 5,0,1,0", true),
+  (rows_with_reset("0,0,0,0"), false),
+  (rows_with_reset("0,1,0,0 1,0,0,0 2,1,1,0 3,0,0,0 5,0,1,0"), false),  // back to back
+  (rows_with_reset("0,1,0,0 1,0,0,0 2,1,0,0 3,0,1,0 4,0,0,0 5,0,1,0"), true),
   // after the first pair
-  ("0,1,1,0 1,0,0,0 2,1,0,0 3,0,0,0 4,1,0,0 5,0,1,0 6,0,0,0 7,0,1,0", true),
-  ("0,1,0,0 3,0,1,0 4,1,0,0", false),  // These two have the same pair, and one unanswered.
-  ("0,1,0,0 1,0,0,0 2,1,0,0 3,0,1,0", true),
+  (rows_with_reset("0,1,1,0 1,0,0,0 2,1,0,0 3,0,0,0 4,1,0,0 5,0,1,0 6,0,0,0 7,0,1,0"), true),
+  // These two have the same pair, and one unanswered.
+  (rows_with_reset("0,1,0,0 3,0,1,0 4,1,0,0"), false),
+  (rows_with_reset("0,1,0,0 1,0,0,0 2,1,0,0 3,0,1,0"), true),
   (dropped_request, false),
   (reset_with_two_waiting, true),
-  ("0,0,1,0 1,1,0,0 2,0,0,0 3,1,0,0", false),  // These two have an unexpected acknowledge.
+  // These two have an unexpected acknowledge.
+  (rows_with_reset("0,0,1,0 1,1,0,0 2,0,0,0 3,1,0,0"), false),
   (late_answer, true),
 ]
 
@@ -969,8 +930,8 @@ test "a trace only moves to the other rule on overlap if its requests didn't ove
         add_interface(admin(), not allows_overlap, :active_high),
       )
 
-      for (rows, has_overlap) in overlap_cases {
-        id = add_rows(admin(), bus, rows).int_at("id")
+      for (file, has_overlap) in overlap_cases {
+        id = add_trace(admin(), bus, file)
         if has_overlap {
           expect_conflict(id, to: other, "other_overlap_rule")
         } else {
@@ -1027,30 +988,29 @@ test "a trace from before moves only changes its rule on overlap if it's known t
 
 // ## Drawn traces
 
-// The cycles that are in reset, given the levels of rst.
-fn ResetKind.cycles_in(self, rst: Str) -> Text {
-  match self {
+// What the plain model makes of these levels. It takes diagrams, with a # wherever a signal is
+// active.
+fn modeled(req: Str, ack: Str, rst: Str, allows_overlap: Bool, reset: ResetKind) -> Pairing {
+  in_reset: Text = match reset {
     :absent => ""
-    :active_high => rst
-    :active_low => rst.replace("#", "h").replace("_", "#").replace("h", "_")
+    :active_high => rst.replace("1", "#")
+    :active_low => rst.replace("0", "#")
   }
+
+  model(req.replace("1", "#"), ack.replace("1", "#"), allows_overlap, in_reset)
 }
 
 // Random levels soon break a rule, so most of the cycles that would are left idle.
-fn draw_diagram(
-  edit rng: random.Rng,
-  allows_overlap: Bool,
-  reset: ResetKind,
-) -> (Text, Text, Text) {
+fn draw_levels(edit rng: random.Rng, allows_overlap: Bool, reset: ResetKind) -> (Text, Text, Text) {
   var request = "", acknowledge = "", rst = ""
   for _ in 0..rng.below(40) {
-    rst.add(if (rng.below(6) == 0) != (reset is :active_low) { "#" } else { "_" })
-    next_request = request + if rng.below(3) == 0 { "#" } else { "_" }
-    next_acknowledge = acknowledge + if rng.below(3) == 0 { "#" } else { "_" }
-    outcome = model(next_request, next_acknowledge, allows_overlap, reset.cycles_in(rst))
+    rst.add(if (rng.below(6) == 0) != (reset is :active_low) { "1" } else { "0" })
+    next_request = request + if rng.below(3) == 0 { "1" } else { "0" }
+    next_acknowledge = acknowledge + if rng.below(3) == 0 { "1" } else { "0" }
+    outcome = modeled(next_request, next_acknowledge, rst, allows_overlap, reset)
     is_idle = outcome is :rejected(_) and rng.below(6) > 0
-    request = if is_idle { request + "_" } else { next_request }
-    acknowledge = if is_idle { acknowledge + "_" } else { next_acknowledge }
+    request = if is_idle { request + "0" } else { next_request }
+    acknowledge = if is_idle { acknowledge + "0" } else { next_acknowledge }
   }
 
   (request, acknowledge, rst)
@@ -1074,14 +1034,10 @@ fn upload_drawn(
   reset: ResetKind,
   edit rng: random.Rng,
 ) -> ModelTrace {
-  (request, acknowledge, rst) = draw_diagram(edit rng, allows_overlap, reset)
+  (request, acknowledge, rst) = draw_levels(edit rng, allows_overlap, reset)
   is_dump = rng.below(2) != 0
-  content = if is_dump {
-    vcd_of(request, acknowledge, rst)
-  } else {
-    csv_of(request, acknowledge, rst)
-  }
-
+  drawn = levels(request, acknowledge).plus("rst", rst)
+  content = if is_dump { drawn.vcd() } else { drawn.csv() }
   if rng.below(8) == 0 {
     return ModelTrace { id: upload(client, bus, "{content}\n?"), outcome: none }
   }
@@ -1093,7 +1049,7 @@ fn upload_drawn(
 
   ModelTrace {
     id: upload(client, bus, content),
-    outcome: model(request, acknowledge, allows_overlap, reset.cycles_in(rst)),
+    outcome: modeled(request, acknowledge, rst, allows_overlap, reset),
   }
 }
 
@@ -1195,7 +1151,10 @@ test "deleting a trace takes it out of the bounds, and deleting an interface lea
   with_server(() => {
     ann = add_member("ann")
     bus = add_interface(ann)
-    (_, slow) = (add_trace(ann, bus, "#___", "_#__"), add_trace(ann, bus, "#___", "___#"))
+    (_, slow) = (
+      add_trace(ann, bus, levels("1000", "0100").csv()),
+      add_trace(ann, bus, levels("1000", "0001").csv()),
+    )
     expect bounds_of(ann, bus) == (1, 3)
     expect ann.delete("/traces/{slow}").status() == 204
     expect bounds_of(ann, bus) == (1, 1)
@@ -1221,7 +1180,7 @@ test "a trace that's deleted as soon as it's uploaded leaves nothing" {
     ann = add_member("ann")
     bus = add_interface(ann)
     simulate(only: [], () => {
-      expect ann.delete("/traces/{upload(ann, bus, csv_of("#_", "_#"))}").status() == 204
+      expect ann.delete("/traces/{upload(ann, bus, levels("10", "01").csv())}").status() == 204
     })
 
     expect becomes_true(1m, has_no_traces)
@@ -1232,7 +1191,7 @@ test "an upload that races its interface's deletion leaves nothing" {
   set_time_limit(5m)
   with_server(() => {
     ann = add_member("ann")
-    (bus, content) = (add_interface(ann), csv_of("#_", "_#"))
+    (bus, content) = (add_interface(ann), levels("10", "01").csv())
     statuses = simulate(only: [], () => tasks.map_index(2, i => if i == 0 {
       send_form(ann, bus, [:file("trace", "a.csv", "", content)]).status()
     } else {
@@ -1277,7 +1236,7 @@ test "an account's quotas hold when requests race, and don't affect another's" {
     expect tasks.map_index(2, _ => admin().post("/interfaces", body).status()).sorted()
       == [201, 409]
 
-    content = csv_of("#_", "_#")
+    content = levels("10", "01").csv()
     file: multipart.Part = :file("trace", "a.csv", "", content)
     expect send_form(admin(), 1, [file, file]).text_at("code") == "quota"
 
@@ -1344,7 +1303,12 @@ fn expect_gone(bus: Int, trace_ids: [Int], other: Int) {
 
 test "a deletion takes effect at once on every route, however long its traces stay busy" {
   with_three_traces((a, b, [first, second, third]) => {
-    ids = [first, second, add_analyzed(a, "0,0,1"), add_analyzed(a, "?")]
+    ids = [
+      first,
+      second,
+      add_trace(admin(), a, csv_rows("0,0,1")),
+      add_trace(admin(), a, csv_rows("?")),
+    ]
     while_locked(:every_trace, () => {
       expect admin().with_timeout(1s).delete("/interfaces/{a}").status() == 204
       expect_gone(a, ids, other: b)
@@ -1389,7 +1353,7 @@ fn with_interface(scene: fn()) {
 // This runs many times, with a different fault inside `simulate` each time.
 fn upload_through_faults(only: [sim.FaultKind] = sim.FaultKind.all, except: [sim.FaultKind] = []) {
   with_interface(() => {
-    (good, bad) = (csv_of("#__", "__#"), csv_of("#___", "_#_#"))
+    (good, bad) = (levels("100", "001").csv(), levels("1000", "0101").csv())
     files: List<multipart.Part> = [:file("trace", "a", "", good), :file("trace", "b", "", bad)]
     client = admin().with_header("idempotency-key", "the one upload")
     reply = simulate(only, except, () => {
@@ -1598,7 +1562,7 @@ test "a move that races an analysis never brings an overlap to where it's forbid
   set_time_limit(5m)
   with_trace_to_move(() => {
     (id, status) = simulate(only: [], () => {
-      uploaded = upload(admin(), 4, csv_of("#_#___", "___#_#"))
+      uploaded = upload(admin(), 4, levels("101000", "000101").csv())
       (uploaded, move(uploaded, to: 2).status())
     })
 
@@ -1621,8 +1585,8 @@ fn set_up_member(name: Str) -> Customer {
     _ = member.post("/interfaces", "\{\"name\":\"{name}'s\",\"allows_overlap\":true,{fields}}")
   }
 
-  for request in ["#__", "_#_"] {
-    id = verdict_of(member, upload(member, bus, csv_of(request, "__#"), "{name}.csv")).int_at("id")
+  for request in ["100", "010"] {
+    id = add_trace(member, bus, levels(request, "001").csv(), "{name}.csv")
     _ = move(id, to: bus, client: member)
   }
 
@@ -1644,21 +1608,21 @@ test "each route keeps members apart" {
 // of his own, so that there's something for Ann's to be mixed into.
 fn add_bo() -> TestClient {
   bo = add_member("bo")
-  _ = add_trace(bo, add_interface(bo), "#___#___", "__#____#")
+  _ = add_trace(bo, add_interface(bo), levels("10001000", "00100001").csv())
   bo
 }
 
 test "nobody else can tell what's in Ann's trace" {
   set_time_limit(5m)
-  (request, acknowledge) = each(("#________", "________#"), ("#___", "_#_#"))
+  (request, acknowledge) = each(("100000000", "000000001"), ("1000", "0101"))
   two_worlds.run(with_server, worlds => {
     (bo, ann) = (add_bo(), add_member("ann"))
     bus = add_interface(ann)
     _ = worlds.secretly_either(
       owner: ann,
       outsiders: [bo, anonymous()],
-      () => verdict_of(ann, upload(ann, bus, csv_of("#_", "#_"), "one.csv")),
-      () => verdict_of(ann, upload(ann, bus, csv_of(request, acknowledge), "other.csv")),
+      () => verdict_of(ann, upload(ann, bus, levels("10", "10").csv(), "one.csv")),
+      () => verdict_of(ann, upload(ann, bus, levels(request, acknowledge).csv(), "other.csv")),
     )
   })
 }
@@ -1673,7 +1637,7 @@ test "nobody else can tell that Ann has an interface and a trace, except by a ne
     _ = worlds.secretly(
       owner: ann,
       outsiders: [bo, anonymous()],
-      () => verdict_of(ann, upload(ann, add_interface(ann), csv_of("#_", "#_"))),
+      () => verdict_of(ann, upload(ann, add_interface(ann), levels("10", "10").csv())),
     )
   })
 }
