@@ -42,17 +42,34 @@ fn add_member(name: Str) -> TestClient {
   with_token(name, admin().post("/accounts/{id}/token", "").text_at("token"))
 }
 
-type ResetKind = absent | active_high | active_low
+// One field of an interface, as JSON.
+fn field<T: json.Json>(name: Str, value: T) -> Text { "{json.quote(name)}:{json.encode(value)}" }
 
-fn add_interface(
-  client: TestClient,
-  allows_overlap: Bool = false,
-  reset: ResetKind = :absent,
-) -> Int {
-  var body = json.object().put("name", "{client.name}'s bus").put("allows_overlap", allows_overlap)
-  if reset is not :absent { body = body.put("reset_signal", "rst") }
-  if reset is :active_low { body = body.put("reset_active_low", true) }
-  client.post("/interfaces", body.finish()).int_at("id")
+const overlapping = field("allows_overlap", true)
+const pipelined = field("handshake", "pipelined")
+const two_phase = field("handshake", "two_phase")
+const valid_ready = field("handshake", "valid_ready")
+const with_reset = field("reset_signal", "rst")
+const request_low = field("request_active_low", true)
+const acknowledge_low = field("acknowledge_active_low", true)
+const reset_low = field("reset_active_low", true)
+
+const axi_lite: List<Text> = [
+  pipelined,
+  field("request_ready_signal", "arready"),
+  field("acknowledge_ready_signal", "rready"),
+]
+
+// The interface is named after its owner, and forbids overlap, unless `fields` say otherwise.
+fn post_interface(client: TestClient, fields: [Text] = []) -> Reply {
+  defaults = [field("name", "{client.name}'s bus"), field("allows_overlap", false)]
+  missing =
+    defaults.filter(default => not fields.any(given => given.starts_with(default.cut(':').0)))
+  client.post("/interfaces", "\{{(missing + fields).join(",")}}")
+}
+
+fn add_interface(client: TestClient, fields: [Text] = []) -> Int {
+  post_interface(client, fields).int_at("id")
 }
 
 fn send_form(client: TestClient, interface_id: Int, parts: [multipart.Part]) -> Reply {
@@ -85,28 +102,28 @@ fn bounds_of(client: TestClient, interface_id: Int) -> (Int, Int) {
 
 test "only staff hand out tokens, and a new token ends the last one" {
   with_server(() => {
-    (ann, body) = (add_member("ann"), `{"name":"bus","allows_overlap":false}`)
-    expect ann.post("/interfaces", body).status() == 201
-    expect anonymous().post("/interfaces", body).status() == 401
+    ann = add_member("ann")
+    expect post_interface(ann).status() == 201
+    expect post_interface(anonymous()).status() == 401
     expect ann.post("/accounts/2/token", "").status() == 403
     expect admin().post("/accounts/2/token", "").status() == 201
-    expect ann.post("/interfaces", body).status() == 401
+    expect post_interface(ann).status() == 401
   })
 }
 
 test "an interface has to say whether requests may overlap, and name different signals" {
   with_server(() => {
     ann = add_member("ann")
-    added = ann.post("/interfaces", `{"name":"bus","allows_overlap":true}`)
+    added = post_interface(ann, [overlapping])
     expect added.text_at("request_signal") == "req" and added.text_at("acknowledge_signal") == "ack"
-    for body in [
-      `{"name":"bus"}`,
-      `{"name":"","allows_overlap":true}`,
-      `{"name":"bus","allows_overlap":true,"request_signal":""}`,
-      `{"name":"bus","allows_overlap":true,"request_signal":"ack"}`,
-      `{"name":"bus","allows_overlap":true,"clock_signal":"req"}`,
+    expect ann.post("/interfaces", `{"name":"bus"}`).status() == 400
+    for (name, value) in [
+      ("name", ""),
+      ("request_signal", ""),
+      ("request_signal", "ack"),
+      ("clock_signal", "req"),
     ] {
-      expect ann.post("/interfaces", body).status() == 400
+      expect post_interface(ann, [overlapping, field(name, value)]).status() == 400
     }
   })
 }
@@ -114,21 +131,21 @@ test "an interface has to say whether requests may overlap, and name different s
 test "an interface may name a reset, which is none of its other signals" {
   with_server(() => {
     ann = add_member("ann")
-    usual = json.object().put("name", "bus").put("allows_overlap", true)
     for name in ["req", "ack", "clk", "", "r".repeat(1_001)] {
-      expect ann.post("/interfaces", usual.put("reset_signal", name).finish()).status() == 400
+      expect post_interface(ann, [field("reset_signal", name)]).status() == 400
     }
 
-    active_low = usual.put("reset_active_low", true)
-    expect ann.post("/interfaces", active_low.finish()).status() == 400
+    expect post_interface(ann, [reset_low]).status() == 400
 
-    for n, (body, signal, is_active_low) in [
-      (usual.finish(), "null", "false"),
-      (usual.put("reset_active_low", false).finish(), "null", "false"),
-      (usual.put("reset_signal", "rst").finish(), `"rst"`, "false"),
-      (active_low.put("reset_signal", "rst_n").finish(), `"rst_n"`, "true"),
-    ] {
-      added = ann.post("/interfaces", body)
+    resets: List<(List<Text>, Str, Str)> = [
+      ([], "null", "false"),
+      ([field("reset_active_low", false)], "null", "false"),
+      ([with_reset], `"rst"`, "false"),
+      ([reset_low, field("reset_signal", "rst_n")], `"rst_n"`, "true"),
+    ]
+
+    for n, (fields, signal, is_active_low) in resets {
+      added = post_interface(ann, fields)
       expect added.json_at("reset_signal") == signal
       expect added.json_at("reset_active_low") == is_active_low
       expect ann.get("/interfaces").json_at("items.{n}") == added.body
@@ -182,13 +199,13 @@ test "an upload under a key that's been used saves nothing, even if its files di
 test "a trace is judged by its own interface's rule on overlap" {
   with_server(() => {
     (ann, content) = (add_member("ann"), levels("10100001", "00010010").csv())
-    accepted = verdict_of(ann, upload(ann, add_interface(ann, allows_overlap: true), content))
+    accepted = verdict_of(ann, upload(ann, add_interface(ann, [overlapping]), content))
     expect accepted.text_at("status") == "accepted"
     expect accepted.int_at("pair_count") == 2 and accepted.int_at("unanswered_count") == 1
     expect accepted.json_at("fastest") == `{"request_cycle":0,"acknowledge_cycle":3,"latency":3}`
     expect accepted.json_at("slowest") == `{"request_cycle":2,"acknowledge_cycle":6,"latency":4}`
 
-    rejected = verdict_of(ann, upload(ann, add_interface(ann, allows_overlap: false), content))
+    rejected = verdict_of(ann, upload(ann, add_interface(ann), content))
     expect rejected.text_at("status") == "rejected"
     expect rejected.text_at("reason") == "overlapping_request" and rejected.int_at("cycle") == 2
     expect test_db.rows("select trace_id from trace_file").is_empty()
@@ -198,14 +215,11 @@ test "a trace is judged by its own interface's rule on overlap" {
 test "dumps and CSV are mined together, by the interface's names for its signals" {
   with_server(() => {
     ann = add_member("ann")
-    body = json.object()
-      .put("name", "axi")
-      .put("allows_overlap", false)
-      .put("request_signal", "valid")
-      .put("acknowledge_signal", "ready")
-      .put("clock_signal", "aclk")
-
-    bus = ann.post("/interfaces", body.finish()).int_at("id")
+    bus = add_interface(ann, [
+      field("request_signal", "valid"),
+      field("acknowledge_signal", "ready"),
+      field("clock_signal", "aclk"),
+    ])
     dump = """
       $scope module tb $end
       $var reg 1 c aclk $end $var reg 1 v valid $end $var reg 1 r ready $end
@@ -280,7 +294,7 @@ fn download(client: TestClient, path: Str) -> List<Text> {
 test "the bounds, each trace's verdict and each pair can be downloaded" {
   with_server(() => {
     ann = add_member("ann")
-    bus = add_interface(ann, allows_overlap: true)
+    bus = add_interface(ann, [overlapping])
     bounds_header = "bound,latency,trace_id,request_cycle,acknowledge_cycle"
     expect download(ann, "/interfaces/{bus}/bounds.csv") == [bounds_header]
 
@@ -331,17 +345,27 @@ test "a request that a reset dropped isn't paired later, and overlaps nothing" {
       for verdict in [
         verdict_of(
           ann,
-          upload(ann, add_interface(ann, allows_overlap, :active_high), dropped_request),
+          upload(
+            ann,
+            add_interface(ann, [field("allows_overlap", allows_overlap), with_reset]),
+            dropped_request,
+          ),
         ),
-        verdict_of(ann, upload(ann, add_interface(ann, allows_overlap, :active_low), inverted)),
+        verdict_of(
+          ann,
+          upload(
+            ann,
+            add_interface(ann, [field("allows_overlap", allows_overlap), with_reset, reset_low]),
+            inverted,
+          ),
+        ),
       ] {
         expect pairs_in(ann, verdict) == ["100,102,2"]
           and unpaired_in(verdict) == "1 cancelled, 0 unanswered"
       }
     }
 
-    unnamed =
-      verdict_of(ann, upload(ann, add_interface(ann, allows_overlap: true), dropped_request))
+    unnamed = verdict_of(ann, upload(ann, add_interface(ann, [overlapping]), dropped_request))
     expect pairs_in(ann, unnamed) == ["0,102,102"]
       and unpaired_in(unnamed) == "0 cancelled, 1 unanswered"
   })
@@ -357,7 +381,7 @@ test "a reset cancels every outstanding request, but not an earlier break" {
   with_server(() => {
     ann = add_member("ann")
     (bus, strict) =
-      (add_interface(ann, true, :active_high), add_interface(ann, false, :active_high))
+      (add_interface(ann, [overlapping, with_reset]), add_interface(ann, [with_reset]))
     verdict = verdict_of(ann, upload(ann, bus, reset_with_two_waiting))
     expect pairs_in(ann, verdict).is_empty() and unpaired_in(verdict) == "2 cancelled, 0 unanswered"
     expect rejection_in(verdict_of(ann, upload(ann, bus, late_answer)))
@@ -371,8 +395,10 @@ test "a reset cancels every outstanding request, but not an earlier break" {
 test "a request that's held through a reset is made again after it" {
   with_server(() => {
     ann = add_member("ann")
-    verdict =
-      verdict_of(ann, upload(ann, add_interface(ann, true, :active_high), held_through_reset))
+    verdict = verdict_of(
+      ann,
+      upload(ann, add_interface(ann, [overlapping, with_reset]), held_through_reset),
+    )
     expect pairs_in(ann, verdict) == ["6,9,3"]
       and unpaired_in(verdict) == "1 cancelled, 1 unanswered"
   })
@@ -381,7 +407,7 @@ test "a request that's held through a reset is made again after it" {
 test "the accepted traces' cancelled requests are counted beside the bounds, and in the sheet" {
   with_server(() => {
     ann = add_member("ann")
-    bus = add_interface(ann, true, :active_high)
+    bus = add_interface(ann, [overlapping, with_reset])
     for file in [dropped_request, late_answer, held_through_reset] { _ = add_trace(ann, bus, file) }
     report = ann.get("/interfaces/{bus}/bounds")
     expect bounds_of(ann, bus) == (2, 3) and report.int_at("pair_count") == 2
@@ -397,7 +423,7 @@ test "the accepted traces' cancelled requests are counted beside the bounds, and
 test "a dump's unknown values are passed over in its interface's reset" {
   with_server(() => {
     ann = add_member("ann")
-    bus = add_interface(ann, true, :active_high)
+    bus = add_interface(ann, [overlapping, with_reset])
     verdict = verdict_of(
       ann,
       upload(ann, bus, levels("x1010x0100", "xx0000x001").plus("rst", "x100011000").vcd()),
@@ -459,14 +485,6 @@ test "of the pairs that achieve a bound, the earliest in the earliest trace is n
 
 // ## Handshakes
 
-// An interface that allows overlap, unless `fields` says otherwise. They're JSON, without braces.
-fn post_interface(fields: Str) -> Reply {
-  overlap: Str = if fields.contains("allows_overlap") { "" } else { `"allows_overlap":true,` }
-  admin().post("/interfaces", "\{\"name\":\"bus\",{overlap}{fields}}")
-}
-
-fn bus_with(fields: Str) -> Int { post_interface(fields).int_at("id") }
-
 // Uploads a file, and returns its verdict and its pairs in words.
 fn outcome_of(bus: Int, content: [u8]) -> Text {
   verdict = verdict_of(admin(), upload(admin(), bus, content))
@@ -494,21 +512,18 @@ fn outcome_of_levels(bus: Int, drawn: Levels) -> Text {
 
 test "an interface shows how its handshake works, and a saved one has the defaults" {
   test_db.run(main, database.Migrations.steps[..14], inserts: [one_interface], () => {
-    for n, (field, default, given) in [
-      ("request_active_low", "false", `"request_active_low":true`),
-      ("acknowledge_active_low", "false", `"acknowledge_active_low":true`),
-      ("handshake", `"rising"`, `"handshake":"pipelined"`),
-      ("request_ready_signal", "null", `"handshake":"pipelined","request_ready_signal":"go"`),
-      (
-        "acknowledge_ready_signal",
-        "null",
-        `"handshake":"pipelined","acknowledge_ready_signal":"go"`,
-      ),
+    for n, (name, default, given) in [
+      ("request_active_low", "false", request_low),
+      ("acknowledge_active_low", "false", acknowledge_low),
+      ("handshake", `"rising"`, pipelined),
+      ("request_ready_signal", "null", field("request_ready_signal", "go")),
+      ("acknowledge_ready_signal", "null", field("acknowledge_ready_signal", "go")),
     ] {
-      expect admin().get("/interfaces").json_at("items.0.{field}") == default
-      expect post_interface(`"allows_overlap":false`).json_at(field) == default
-      added = post_interface(given)
-      expect given.ends_with("\"{field}\":{added.json_at(field)}")
+      expect admin().get("/interfaces").json_at("items.0.{name}") == default
+      expect post_interface(admin()).json_at(name) == default
+      fields: List<Text> = if name.contains("ready") { [pipelined, given] } else { [given] }
+      added = post_interface(admin(), fields)
+      expect given == "\"{name}\":{added.json_at(name)}"
       expect admin().get("/interfaces").json_at("items.{2 * n + 2}") == added.body
     }
   })
@@ -516,38 +531,38 @@ test "an interface shows how its handshake works, and a saved one has the defaul
 
 test "an active-low signal is active when it's low" {
   with_server(() => {
-    bus = bus_with(`"request_active_low":true,"acknowledge_active_low":true`)
+    bus = add_interface(admin(), [overlapping, request_low, acknowledge_low])
     expect outcome_of_levels(bus, levels("11000011", "11111011")) == "2 to 5"
     expect outcome_of_levels(bus, levels("x1011", "xx110")) == "2 to 4"
     expect outcome_of_levels(bus, levels("x0111", "xx110"))
       == "line 3: the acknowledge is unknown in cycle 1"
 
     // It's inactive before the trace begins, and in reset.
-    one_low = bus_with(`"request_active_low":true,"reset_signal":"rst"`)
+    one_low = add_interface(admin(), [overlapping, request_low, with_reset])
     expect outcome_of_levels(one_low, levels("0000", "0001").plus("rst", "0100"))
       == "2 to 3, 1 cancelled"
-    expect outcome_of_levels(bus_with(`"acknowledge_active_low":true`), levels("0100", "1110"))
-      == "1 to 3"
+    other_low = add_interface(admin(), [overlapping, acknowledge_low])
+    expect outcome_of_levels(other_low, levels("0100", "1110")) == "1 to 3"
   })
 }
 
 test "an interface has to name a handshake that exists" {
   with_server(() => {
     for value in [`"level"`, `"Pipelined"`, `""`, "1", "null"] {
-      expect post_interface("\"handshake\":{value}").status() == 400
+      expect post_interface(admin(), ["\"handshake\":{value}"]).status() == 400
     }
   })
 }
 
 test "a pipelined signal counts in every cycle in which it's active" {
   with_server(() => {
-    bus = bus_with(`"handshake":"pipelined"`)
+    bus = add_interface(admin(), [overlapping, pipelined])
     expect outcome_of_levels(bus, levels("0111001000", "0000111010"))
       == "1 to 4, 2 to 5, 3 to 6, 6 to 8"
     expect bounds_of(admin(), bus) == (2, 3)
     expect outcome_of(bus, csv_rows("0,1,0 2,0,0 5,0,1 9,0,0")) == "unexpected_acknowledge at 7"
 
-    strict = bus_with(`"handshake":"pipelined","allows_overlap":false`)
+    strict = add_interface(admin(), [pipelined])
     expect outcome_of_levels(strict, levels("0111001000", "0000111010"))
       == "overlapping_request at 2"
   })
@@ -555,7 +570,7 @@ test "a pipelined signal counts in every cycle in which it's active" {
 
 test "a two-phase signal counts whenever it changes, and its bus may start with both active" {
   with_server(() => {
-    bus = bus_with(`"handshake":"two_phase"`)
+    bus = add_interface(admin(), [overlapping, two_phase])
     expect outcome_of_levels(bus, levels("0111110000000000", "0000111111111110"))
       == "1 to 4, 6 to 15"
     expect outcome_of_levels(bus, levels("11000", "11110")) == "2 to 4"
@@ -563,10 +578,10 @@ test "a two-phase signal counts whenever it changes, and its bus may start with 
     expect outcome_of_levels(bus, levels("011000", "x11110")) == "3 to 5"
     expect outcome_of_levels(bus, levels("01", "01")) == "1 to 1"
 
-    with_reset = bus_with(`"handshake":"two_phase","reset_signal":"rst"`)
-    expect outcome_of_levels(with_reset, levels("0111011", "0000001").plus("rst", "0001100"))
+    resettable = add_interface(admin(), [overlapping, two_phase, with_reset])
+    expect outcome_of_levels(resettable, levels("0111011", "0000001").plus("rst", "0001100"))
       == "5 to 6, 1 cancelled"
-    expect outcome_of_levels(with_reset, levels("011100", "001110").plus("rst", "001000"))
+    expect outcome_of_levels(resettable, levels("011100", "001110").plus("rst", "001000"))
       == "4 to 5, 1 cancelled"
   })
 }
@@ -574,7 +589,7 @@ test "a two-phase signal counts whenever it changes, and its bus may start with 
 test "a valid/ready request waits for ready, and ready alone means nothing" {
   with_server(() => {
     for overlap in [true, false] {
-      bus = bus_with("\"handshake\":\"valid_ready\",\"allows_overlap\":{overlap}")
+      bus = add_interface(admin(), [valid_ready, field("allows_overlap", overlap)])
       expect outcome_of_levels(bus, levels("0011111011", "1110011100"))
         == "2 to 2, 3 to 5, 6 to 6, 1 unanswered"
       expect outcome_of(bus, csv_rows("0,1,0 9223372036854775807,1,1"))
@@ -587,43 +602,41 @@ test "a valid/ready request waits for ready, and ready alone means nothing" {
 test "a valid/ready request can't be withdrawn, except by a reset" {
   with_server(() => {
     for overlap in [true, false] {
-      fields = "\"handshake\":\"valid_ready\",\"allows_overlap\":{overlap}"
-      (bus, with_reset) = (bus_with(fields), bus_with(fields + `,"reset_signal":"rst"`))
+      rule = field("allows_overlap", overlap)
+      bus = add_interface(admin(), [valid_ready, rule])
+      resettable = add_interface(admin(), [valid_ready, rule, with_reset])
       expect outcome_of_levels(bus, levels("01100", "00010")) == "withdrawn_request at 3"
       expect download(admin(), "/interfaces/{bus}/traces.csv")[1]
         .ends_with(",rejected,,,,,withdrawn_request,3,,")
-      expect outcome_of_levels(with_reset, levels("01100", "00010").plus("rst", "00010"))
+      expect outcome_of_levels(resettable, levels("01100", "00010").plus("rst", "00010"))
         == "1 cancelled"
-      expect outcome_of_levels(with_reset, levels("01100", "00010").plus("rst", "11111")) == ""
+      expect outcome_of_levels(resettable, levels("01100", "00010").plus("rst", "11111")) == ""
     }
   })
 }
 
 test "only a pipelined interface has readies, and each needs a name of its own" {
   with_server(() => {
-    for field in ["request_ready_signal", "acknowledge_ready_signal"] {
-      ready = "\"{field}\":\"go\""
-      expect post_interface(ready).status() == 400
-      for handshake in ["rising", "two_phase", "valid_ready"] {
-        expect post_interface("\"handshake\":\"{handshake}\",{ready}").status() == 400
+    readies = ["request_ready_signal", "acknowledge_ready_signal"]
+    for ready in readies {
+      expect post_interface(admin(), [field(ready, "go")]).status() == 400
+      for handshake in [field("handshake", "rising"), two_phase, valid_ready] {
+        expect post_interface(admin(), [handshake, field(ready, "go")]).status() == 400
       }
 
       for name in ["req", "ack", "clk", "rst", "", "r".repeat(1_001)] {
-        fields = `"handshake":"pipelined","reset_signal":"rst",` + ready.replace("go", name)
-        expect post_interface(fields).status() == 400
+        expect post_interface(admin(), [pipelined, with_reset, field(ready, name)]).status() == 400
       }
     }
 
-    expect post_interface(axi_lite.replace("arready", "rready")).status() == 400
+    both_alike = readies.map(ready => field(ready, "rready"))
+    expect post_interface(admin(), both_alike + [pipelined]).status() == 400
   })
 }
 
-const axi_lite: Str =
-  `"handshake":"pipelined","request_ready_signal":"arready","acknowledge_ready_signal":"rready"`
-
 test "a pipelined bus can stall on either side" {
   with_server(() => {
-    bus = bus_with(axi_lite)
+    bus = add_interface(admin(), axi_lite + [overlapping])
     for (arready, expected) in [
       ("x0011x11111", "3 to 7, 4 to 9"),
       ("10011011111", "3 to 7, 4 to 9"),
@@ -640,7 +653,7 @@ test "a pipelined bus can stall on either side" {
 
 test "a long sheet of latencies is sent whole, as a file" {
   with_server(() => {
-    bus = bus_with(`"handshake":"pipelined"`)
+    bus = add_interface(admin(), [overlapping, pipelined])
     verdict = verdict_of(admin(), upload(admin(), bus, "cycle,req,ack\n0,1,0\n2,1,1\n9001,1,1"))
     expect pairs_in(admin(), verdict) == List.filled_by(9_000, n => "{n},{n + 2},2")
     expect admin()
@@ -652,7 +665,8 @@ test "a long sheet of latencies is sent whole, as a file" {
 
 test "a short file with too many requests is unreadable, even if its pairing broke first" {
   with_server(() => {
-    for bus in [bus_with(`"handshake":"pipelined"`), bus_with(`"handshake":"valid_ready"`)] {
+    for handshake in [pipelined, valid_ready] {
+      bus = add_interface(admin(), [overlapping, handshake])
       for row in ["3000000,1,1", "9223372036854775807,0,0"] {
         expect outcome_of(bus, csv_rows("0,1,1 {row}"))
           == "line 3: too many requests or acknowledges"
@@ -879,27 +893,27 @@ fn expect_conflict(trace_id: Int, to: Int, code: Str) {
 
 test "a trace that's been paired can't move to an interface that reads files in another way" {
   with_server(() => {
-    (with_reset, pipelined): (Str, Str) = (`"reset_signal":"rst"`, `"handshake":"pipelined"`)
     for (usual, change) in [
-      (with_reset, `"request_signal":"go"`),
-      (with_reset, `"acknowledge_signal":"go"`),
-      (with_reset, `"clock_signal":"go"`),
-      (with_reset, `"request_active_low":true`),
-      (with_reset, `"acknowledge_active_low":true`),
-      (with_reset, `"reset_active_low":true`),
+      (with_reset, field("request_signal", "go")),
+      (with_reset, field("acknowledge_signal", "go")),
+      (with_reset, field("clock_signal", "go")),
+      (with_reset, request_low),
+      (with_reset, acknowledge_low),
+      (with_reset, reset_low),
       (with_reset, pipelined),
       (pipelined, with_reset),
-      (pipelined, `"request_ready_signal":"go"`),
-      (pipelined, `"acknowledge_ready_signal":"go"`),
+      (pipelined, field("request_ready_signal", "go")),
+      (pipelined, field("acknowledge_ready_signal", "go")),
     ] {
-      (bus, other) = (bus_with(usual), bus_with("{usual},{change}"))
+      bus = add_interface(admin(), [overlapping, usual])
+      other = add_interface(admin(), [overlapping, usual, change])
       for rows in ["0,1,1,0", "0,0,1,0"] {
         expect_conflict(add_trace(admin(), bus, rows_with_reset(rows)), to: other, "other_signals")
       }
 
       expect_moved(add_trace(admin(), bus, rows_with_reset("?")), to: other)
-      renamed = admin().post("/interfaces", "\{\"name\":\"v2\",\"allows_overlap\":true,{usual}}")
-      for id in ids_in(bus) { expect_moved(id, to: renamed.int_at("id")) }
+      renamed = add_interface(admin(), [overlapping, usual, field("name", "v2")])
+      for id in ids_in(bus) { expect_moved(id, to: renamed) }
     }
   })
 }
@@ -925,9 +939,9 @@ test "a trace only moves to the other rule on overlap if its requests didn't ove
   with_server(() => {
     for allows_overlap in [true, false] {
       (bus, same, other) = (
-        add_interface(admin(), allows_overlap, :active_high),
-        add_interface(admin(), allows_overlap, :active_high),
-        add_interface(admin(), not allows_overlap, :active_high),
+        add_interface(admin(), [field("allows_overlap", allows_overlap), with_reset]),
+        add_interface(admin(), [field("allows_overlap", allows_overlap), with_reset]),
+        add_interface(admin(), [field("allows_overlap", not allows_overlap), with_reset]),
       )
 
       for (file, has_overlap) in overlap_cases {
@@ -987,6 +1001,16 @@ test "a trace from before moves only changes its rule on overlap if it's known t
 }
 
 // ## Drawn traces
+
+type ResetKind = absent | active_high | active_low
+
+fn ResetKind.fields(self) -> List<Text> {
+  match self {
+    :absent => []
+    :active_high => [with_reset]
+    :active_low => [with_reset, reset_low]
+  }
+}
 
 // What the plain model makes of these levels. It takes diagrams, with a # wherever a signal is
 // active.
@@ -1127,7 +1151,7 @@ test "drawn traces get a model's verdicts, and the bounds of all their latencies
     var rng = random.new(seed)
     ann = add_member("ann")
     for allows_overlap in [false, true] {
-      bus = add_interface(ann, allows_overlap, reset)
+      bus = add_interface(ann, reset.fields() + [field("allows_overlap", allows_overlap)])
       var uploaded = List<ModelTrace>()
       for _ in 0..6 {
         uploaded.push(upload_drawn(ann, bus, allows_overlap, reset, edit rng))
@@ -1232,9 +1256,7 @@ const nearly_full: Sql = """
 test "an account's quotas hold when requests race, and don't affect another's" {
   set_time_limit(5m)
   test_db.run(main, database.Migrations.steps, inserts: [nearly_full], () => {
-    body = `{"name":"bus","allows_overlap":true}`
-    expect tasks.map_index(2, _ => admin().post("/interfaces", body).status()).sorted()
-      == [201, 409]
+    expect tasks.map_index(2, _ => post_interface(admin()).status()).sorted() == [201, 409]
 
     content = levels("10", "01").csv()
     file: multipart.Part = :file("trace", "a.csv", "", content)
@@ -1332,8 +1354,8 @@ test "a deletion frees its quotas at once, however long its traces stay busy" {
     files = List.filled(52, multipart.Part.file("trace", "a.csv", "", ""))
     while_locked(:every_trace, () => {
       expect admin().with_timeout(1s).delete("/interfaces/2").status() == 204  // It has 51 traces.
-      expect post_interface(`"allows_overlap":true`).status() == 201
-      expect post_interface(`"allows_overlap":true`).status() == 409
+      expect post_interface(admin()).status() == 201
+      expect post_interface(admin()).status() == 409
       expect send_form(admin(), last, files).status() == 202
       expect send_form(admin(), last, files[..1]).status() == 409
     })
@@ -1580,9 +1602,9 @@ test "a move that races an analysis never brings an overlap to where it's forbid
 fn set_up_member(name: Str) -> Customer {
   member = add_member(name)
   bus = add_interface(member)
-  _ = add_interface(member, reset: :active_low)
-  for fields in [axi_lite, `"handshake":"two_phase"`, `"handshake":"valid_ready"`] {
-    _ = member.post("/interfaces", "\{\"name\":\"{name}'s\",\"allows_overlap\":true,{fields}}")
+  _ = add_interface(member, [with_reset, reset_low])
+  for fields in [axi_lite, [two_phase], [valid_ready]] {
+    _ = add_interface(member, fields + [overlapping])
   }
 
   for request in ["100", "010"] {
