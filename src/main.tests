@@ -72,14 +72,14 @@ fn add_interface(client: TestClient, fields: [Text] = []) -> Int {
   post_interface(client, fields).int_at("id")
 }
 
-fn send_form(client: TestClient, interface_id: Int, parts: [multipart.Part]) -> Reply {
+fn send_form(client: TestClient, bus: Int, parts: [multipart.Part]) -> Reply {
   form = multipart.encode(parts) catch e { panic("the form is malformed: {e}") }
   client.with_header("content-type", form.content_type)
-    .call_with_bytes("POST", "/interfaces/{interface_id}/traces", form.body)
+    .call_with_bytes("POST", "/interfaces/{bus}/traces", form.body)
 }
 
-fn upload(client: TestClient, interface_id: Int, content: [u8], name: Str = "run.csv") -> Int {
-  reply = send_form(client, interface_id, [:file("trace", name, "", content)])
+fn upload(client: TestClient, bus: Int, content: [u8], name: Str = "run.csv") -> Int {
+  reply = send_form(client, bus, [:file("trace", name, "", content)])
   expect reply.status() == 202
   reply.int_at("items.0.id")
 }
@@ -91,12 +91,12 @@ fn verdict_of(client: TestClient, trace_id: Int) -> Reply {
 }
 
 // Uploads a file, and returns its trace's id once that has a verdict.
-fn add_trace(client: TestClient, interface_id: Int, content: [u8], name: Str = "run.csv") -> Int {
-  verdict_of(client, upload(client, interface_id, content, name)).int_at("id")
+fn add_trace(client: TestClient, bus: Int, content: [u8], name: Str = "run.csv") -> Int {
+  verdict_of(client, upload(client, bus, content, name)).int_at("id")
 }
 
-fn bounds_of(client: TestClient, interface_id: Int) -> (Int, Int) {
-  reply = client.get("/interfaces/{interface_id}/bounds")
+fn bounds_of(client: TestClient, bus: Int) -> (Int, Int) {
+  reply = report_of(client, bus)
   (reply.int_at("minimum.pair.latency"), reply.int_at("maximum.pair.latency"))
 }
 
@@ -255,7 +255,7 @@ test "the bounds come from an interface's accepted traces alone" {
     _ = add_trace(ann, bus, levels("10100000000", "10000000101").csv())
     _ = add_trace(ann, bus, "cycle,req,ack\n0,1,0\n99,0,1\n100,0,x")
     _ = add_trace(ann, bus, levels("10", "00").csv())
-    empty = ann.get("/interfaces/{bus}/bounds")
+    empty = report_of(ann, bus)
     expect empty.json_at("minimum") == "null" and empty.json_at("maximum") == "null"
 
     slow = add_trace(ann, bus, levels("100010000", "000100001").csv())
@@ -263,7 +263,7 @@ test "the bounds come from an interface's accepted traces alone" {
     fast = add_trace(ann, bus, levels("010010001", "000100010").csv())
     expect bounds_of(ann, bus) == (2, 4) and bounds_of(ann, other) == (8, 8)
 
-    report = ann.get("/interfaces/{bus}/bounds")
+    report = report_of(ann, bus)
     expect report.int_at("minimum.trace_id") == fast and report.int_at("maximum.trace_id") == slow
     expect report.int_at("maximum.pair.request_cycle") == 4
     expect report.int_at("pair_count") == 4 and report.int_at("unanswered_count") == 2
@@ -281,7 +281,7 @@ test "traces that are uploaded at once are each counted once" {
     }
 
     expect bounds_of(ann, bus) == (1, 6)
-    expect ann.get("/interfaces/{bus}/bounds").int_at("pair_count") == 6
+    expect report_of(ann, bus).int_at("pair_count") == 6
   })
 }
 
@@ -409,7 +409,7 @@ test "the accepted traces' cancelled requests are counted beside the bounds, and
     ann = add_member("ann")
     bus = add_interface(ann, [overlapping, with_reset])
     for file in [dropped_request, late_answer, held_through_reset] { _ = add_trace(ann, bus, file) }
-    report = ann.get("/interfaces/{bus}/bounds")
+    report = report_of(ann, bus)
     expect bounds_of(ann, bus) == (2, 3) and report.int_at("pair_count") == 2
     expect unpaired_in(report) == "2 cancelled, 1 unanswered"
     expect download(ann, "/interfaces/{bus}/traces.csv")[1..] == [
@@ -453,7 +453,7 @@ test "what was saved before resets were read has no reset, and nothing cancelled
     expect listed.json_at("items.0.reset_signal") == "null"
     expect listed.json_at("items.0.reset_active_low") == "false"
     expect unpaired_in(admin().get("/traces/1")) == "0 cancelled, 1 unanswered"
-    expect unpaired_in(admin().get("/interfaces/1/bounds")) == "0 cancelled, 1 unanswered"
+    expect unpaired_in(report_of(admin(), 1)) == "0 cancelled, 1 unanswered"
     expect bounds_of(admin(), 1) == (102, 102)
     expect download(admin(), "/interfaces/1/traces.csv")[1..]
       == ["1,old.csv,accepted,1,1,102,102,,,,0"]
@@ -475,7 +475,7 @@ test "of the pairs that achieve a bound, the earliest in the earliest trace is n
 
     expect ann.delete("/traces/{first}").status() == 204
     _ = add_trace(ann, bus, levels("100010", "000101").csv())
-    report = ann.get("/interfaces/{bus}/bounds")
+    report = report_of(ann, bus)
     for (bound, request_cycle) in [("minimum", 0), ("maximum", 2)] {
       expect report.int_at("{bound}.trace_id") == second
       expect report.int_at("{bound}.pair.request_cycle") == request_cycle
@@ -486,15 +486,15 @@ test "of the pairs that achieve a bound, the earliest in the earliest trace is n
 // ## Handshakes
 
 // Uploads a file, and returns its verdict and its pairs in words.
-fn outcome_of(bus: Int, content: [u8]) -> Text {
-  verdict = verdict_of(admin(), upload(admin(), bus, content))
+fn outcome_of(client: TestClient, bus: Int, content: [u8]) -> Text {
+  verdict = verdict_of(client, upload(client, bus, content))
   status = verdict.text_at("status")
   if status == "rejected" { return rejection_in(verdict) }
   if status == "unreadable" {
     return "line {verdict.int_at("line")}: {verdict.text_at("problem")}"
   }
 
-  var words = pairs_in(admin(), verdict).map(row => row.cut_last(',').0.replace(",", " to "))
+  var words = pairs_in(client, verdict).map(row => row.cut_last(',').0.replace(",", " to "))
   for name in ["cancelled", "unanswered"] {
     count = verdict.int_at("{name}_count")
     if count > 0 { words.push("{count} {name}") }
@@ -504,9 +504,9 @@ fn outcome_of(bus: Int, content: [u8]) -> Text {
 }
 
 // The levels are sent as a dump, and if none is x, also as CSV, which has to get the same outcome.
-fn outcome_of_levels(bus: Int, drawn: Levels) -> Text {
-  outcome = outcome_of(bus, drawn.vcd())
-  if not drawn.has_unknown() { expect outcome_of(bus, drawn.csv()) == outcome }
+fn outcome_of_levels(client: TestClient, bus: Int, drawn: Levels) -> Text {
+  outcome = outcome_of(client, bus, drawn.vcd())
+  if not drawn.has_unknown() { expect outcome_of(client, bus, drawn.csv()) == outcome }
   outcome
 }
 
@@ -532,17 +532,17 @@ test "an interface shows how its handshake works, and a saved one has the defaul
 test "an active-low signal is active when it's low" {
   with_server(() => {
     bus = add_interface(admin(), [overlapping, request_low, acknowledge_low])
-    expect outcome_of_levels(bus, levels("11000011", "11111011")) == "2 to 5"
-    expect outcome_of_levels(bus, levels("x1011", "xx110")) == "2 to 4"
-    expect outcome_of_levels(bus, levels("x0111", "xx110"))
+    expect outcome_of_levels(admin(), bus, levels("11000011", "11111011")) == "2 to 5"
+    expect outcome_of_levels(admin(), bus, levels("x1011", "xx110")) == "2 to 4"
+    expect outcome_of_levels(admin(), bus, levels("x0111", "xx110"))
       == "line 3: the acknowledge is unknown in cycle 1"
 
     // It's inactive before the trace begins, and in reset.
     one_low = add_interface(admin(), [overlapping, request_low, with_reset])
-    expect outcome_of_levels(one_low, levels("0000", "0001").plus("rst", "0100"))
+    expect outcome_of_levels(admin(), one_low, levels("0000", "0001").plus("rst", "0100"))
       == "2 to 3, 1 cancelled"
     other_low = add_interface(admin(), [overlapping, acknowledge_low])
-    expect outcome_of_levels(other_low, levels("0100", "1110")) == "1 to 3"
+    expect outcome_of_levels(admin(), other_low, levels("0100", "1110")) == "1 to 3"
   })
 }
 
@@ -557,13 +557,14 @@ test "an interface has to name a handshake that exists" {
 test "a pipelined signal counts in every cycle in which it's active" {
   with_server(() => {
     bus = add_interface(admin(), [overlapping, pipelined])
-    expect outcome_of_levels(bus, levels("0111001000", "0000111010"))
+    expect outcome_of_levels(admin(), bus, levels("0111001000", "0000111010"))
       == "1 to 4, 2 to 5, 3 to 6, 6 to 8"
     expect bounds_of(admin(), bus) == (2, 3)
-    expect outcome_of(bus, csv_rows("0,1,0 2,0,0 5,0,1 9,0,0")) == "unexpected_acknowledge at 7"
+    expect outcome_of(admin(), bus, csv_rows("0,1,0 2,0,0 5,0,1 9,0,0"))
+      == "unexpected_acknowledge at 7"
 
     strict = add_interface(admin(), [pipelined])
-    expect outcome_of_levels(strict, levels("0111001000", "0000111010"))
+    expect outcome_of_levels(admin(), strict, levels("0111001000", "0000111010"))
       == "overlapping_request at 2"
   })
 }
@@ -571,17 +572,20 @@ test "a pipelined signal counts in every cycle in which it's active" {
 test "a two-phase signal counts whenever it changes, and its bus may start with both active" {
   with_server(() => {
     bus = add_interface(admin(), [overlapping, two_phase])
-    expect outcome_of_levels(bus, levels("0111110000000000", "0000111111111110"))
+    expect outcome_of_levels(admin(), bus, levels("0111110000000000", "0000111111111110"))
       == "1 to 4, 6 to 15"
-    expect outcome_of_levels(bus, levels("11000", "11110")) == "2 to 4"
-    expect outcome_of_levels(bus, levels("x11000", "x11110")) == "3 to 5"
-    expect outcome_of_levels(bus, levels("011000", "x11110")) == "3 to 5"
-    expect outcome_of_levels(bus, levels("01", "01")) == "1 to 1"
+    expect outcome_of_levels(admin(), bus, levels("11000", "11110")) == "2 to 4"
+    expect outcome_of_levels(admin(), bus, levels("x11000", "x11110")) == "3 to 5"
+    expect outcome_of_levels(admin(), bus, levels("011000", "x11110")) == "3 to 5"
+    expect outcome_of_levels(admin(), bus, levels("01", "01")) == "1 to 1"
 
     resettable = add_interface(admin(), [overlapping, two_phase, with_reset])
-    expect outcome_of_levels(resettable, levels("0111011", "0000001").plus("rst", "0001100"))
-      == "5 to 6, 1 cancelled"
-    expect outcome_of_levels(resettable, levels("011100", "001110").plus("rst", "001000"))
+    expect outcome_of_levels(
+      admin(),
+      resettable,
+      levels("0111011", "0000001").plus("rst", "0001100"),
+    ) == "5 to 6, 1 cancelled"
+    expect outcome_of_levels(admin(), resettable, levels("011100", "001110").plus("rst", "001000"))
       == "4 to 5, 1 cancelled"
   })
 }
@@ -590,9 +594,9 @@ test "a valid/ready request waits for ready, and ready alone means nothing" {
   with_server(() => {
     for overlap in [true, false] {
       bus = add_interface(admin(), [valid_ready, field("allows_overlap", overlap)])
-      expect outcome_of_levels(bus, levels("0011111011", "1110011100"))
+      expect outcome_of_levels(admin(), bus, levels("0011111011", "1110011100"))
         == "2 to 2, 3 to 5, 6 to 6, 1 unanswered"
-      expect outcome_of(bus, csv_rows("0,1,0 9223372036854775807,1,1"))
+      expect outcome_of(admin(), bus, csv_rows("0,1,0 9223372036854775807,1,1"))
         == "0 to 9223372036854775807"
       expect bounds_of(admin(), bus) == (0, Int.max_value())
     }
@@ -605,12 +609,13 @@ test "a valid/ready request can't be withdrawn, except by a reset" {
       rule = field("allows_overlap", overlap)
       bus = add_interface(admin(), [valid_ready, rule])
       resettable = add_interface(admin(), [valid_ready, rule, with_reset])
-      expect outcome_of_levels(bus, levels("01100", "00010")) == "withdrawn_request at 3"
+      expect outcome_of_levels(admin(), bus, levels("01100", "00010")) == "withdrawn_request at 3"
       expect download(admin(), "/interfaces/{bus}/traces.csv")[1]
         .ends_with(",rejected,,,,,withdrawn_request,3,,")
-      expect outcome_of_levels(resettable, levels("01100", "00010").plus("rst", "00010"))
+      expect outcome_of_levels(admin(), resettable, levels("01100", "00010").plus("rst", "00010"))
         == "1 cancelled"
-      expect outcome_of_levels(resettable, levels("01100", "00010").plus("rst", "11111")) == ""
+      expect outcome_of_levels(admin(), resettable, levels("01100", "00010").plus("rst", "11111"))
+        == ""
     }
   })
 }
@@ -644,10 +649,11 @@ test "a pipelined bus can stall on either side" {
     ] {
       signals =
         levels("01111000000", "00000011110").plus("arready", arready).plus("rready", "11111101011")
-      expect outcome_of_levels(bus, signals) == expected
+      expect outcome_of_levels(admin(), bus, signals) == expected
     }
 
-    expect outcome_of(bus, "cycle,req,ack,rready\n") == "line 1: no column is named arready"
+    expect outcome_of(admin(), bus, "cycle,req,ack,rready\n")
+      == "line 1: no column is named arready"
   })
 }
 
@@ -668,11 +674,11 @@ test "a short file with too many requests is unreadable, even if its pairing bro
     for handshake in [pipelined, valid_ready] {
       bus = add_interface(admin(), [overlapping, handshake])
       for row in ["3000000,1,1", "9223372036854775807,0,0"] {
-        expect outcome_of(bus, csv_rows("0,1,1 {row}"))
+        expect outcome_of(admin(), bus, csv_rows("0,1,1 {row}"))
           == "line 3: too many requests or acknowledges"
       }
 
-      expect outcome_of(bus, csv_rows("0,1,0 1,0,1 3,1,1 3000003,0,0"))
+      expect outcome_of(admin(), bus, csv_rows("0,1,0 1,0,1 3,1,1 3000003,0,0"))
         == "line 5: too many requests or acknowledges"
     }
   })
@@ -690,7 +696,7 @@ fn nuls(count: Size) -> Text { "\u{0}".repeat(count) }
 test "a damaged dump is unreadable, and leaves the bounds alone" {
   with_server(() => {
     bus = add_interface(admin())
-    expect outcome_of(bus, sound_dump) == "0 to 3"
+    expect outcome_of(admin(), bus, sound_dump) == "0 to 3"
     damages: List<(Str, Text, Str)> = [
       (" #3 1! #4 0!", nuls(12), "the line has a NUL byte"),
       (" #3 1! #4 0!", " $comment a{nuls(12)}b $end", "the line has a NUL byte"),
@@ -699,7 +705,7 @@ test "a damaged dump is unreadable, and leaves the bounds alone" {
     ]
 
     for (sound, damaged, problem) in damages {
-      expect outcome_of(bus, sound_dump.replace(sound, damaged)) == "line 2: {problem}"
+      expect outcome_of(admin(), bus, sound_dump.replace(sound, damaged)) == "line 2: {problem}"
     }
 
     expect bounds_of(admin(), bus) == (3, 3)
@@ -710,8 +716,8 @@ test "a CSV file is unreadable even if its NULs begin and end in a column that's
   with_server(() => {
     bus = add_interface(admin())
     sound: Str = "cycle,req,ack,data\n0,1,0,aa\n2,0,1,bb\n3,1,0,cc\n8,0,1,dd"
-    expect outcome_of(bus, sound) == "0 to 2, 3 to 8"
-    expect outcome_of(bus, sound.replace("a\n2,0,1,bb\n3,1,0,c", nuls(18)))
+    expect outcome_of(admin(), bus, sound) == "0 to 2, 3 to 8"
+    expect outcome_of(admin(), bus, sound.replace("a\n2,0,1,bb\n3,1,0,c", nuls(18)))
       == "line 2: the line has a NUL byte"
     expect bounds_of(admin(), bus) == (2, 5)
   })
@@ -726,47 +732,48 @@ test "a dump's codes are told apart even if they aren't UTF-8" {
       .replace(" a ", [' ', 0xa2, ' '])
       .replace("0a", ['0', 0xa2])
 
-    expect outcome_of(bus, dump.replace("1a", ['1', 0xa2])) == "0 to 3"
-    expect outcome_of(bus, dump.replace("1a", ['1', 0xa3]))
+    expect outcome_of(admin(), bus, dump.replace("1a", ['1', 0xa2])) == "0 to 3"
+    expect outcome_of(admin(), bus, dump.replace("1a", ['1', 0xa3]))
       == "line 2: no variable has the code \u{fffd}"
-    expect outcome_of(bus, concat(["$date 3 M", [0xe4], "rz $end ", sound_dump])) == "0 to 3"
+    expect outcome_of(admin(), bus, concat(["$date 3 M", [0xe4], "rz $end ", sound_dump]))
+      == "0 to 3"
   })
 }
 
 test "a dump whose clock never rises is unreadable, unlike an idle trace" {
   with_server(() => {
     bus = add_interface(admin())
-    expect outcome_of(bus, "{sound_header}\n#0 0! 1q 0a #6 1a #7 0q #8 0a")
+    expect outcome_of(admin(), bus, "{sound_header}\n#0 0! 1q 0a #6 1a #7 0q #8 0a")
       == "line 2: the clock never rises"
-    expect outcome_of(bus, sound_header) == "line 1: the clock never rises"
-    expect outcome_of(bus, "{sound_header}\n#0 0! 0q 0a #1 1! #2 0! #3 1!") == ""
-    expect outcome_of(bus, "cycle,req,ack\n") == ""
+    expect outcome_of(admin(), bus, sound_header) == "line 1: the clock never rises"
+    expect outcome_of(admin(), bus, "{sound_header}\n#0 0! 0q 0a #1 1! #2 0! #3 1!") == ""
+    expect outcome_of(admin(), bus, "cycle,req,ack\n") == ""
 
     // Any other problem is named first.
-    expect outcome_of(bus, "{sound_header}\n#1 0!\n#0\n#2") == "line 3: time goes backward"
-    expect outcome_of(bus, "{sound_header}\n$comment {nuls(1)} $end")
+    expect outcome_of(admin(), bus, "{sound_header}\n#1 0!\n#0\n#2") == "line 3: time goes backward"
+    expect outcome_of(admin(), bus, "{sound_header}\n$comment {nuls(1)} $end")
       == "line 2: the line has a NUL byte"
   })
 }
 
 // ## Moves
 
-fn move(trace_id: Int, to: Int, client: TestClient = admin()) -> Reply {
+fn move(client: TestClient, trace_id: Int, to: Int) -> Reply {
   client.post("/traces/{trace_id}/move", json.object().put("interface_id", to).finish())
 }
 
-fn report_of(bus: Int) -> Reply { admin().get("/interfaces/{bus}/bounds") }
+fn report_of(client: TestClient, bus: Int) -> Reply { client.get("/interfaces/{bus}/bounds") }
 
-fn ids_in(bus: Int) -> List<Int> {
-  listed = admin().get("/interfaces/{bus}/traces")
+fn ids_in(client: TestClient, bus: Int) -> List<Int> {
+  listed = client.get("/interfaces/{bus}/traces")
   List.filled_by(listed.int_at("items.size"), n => listed.int_at("items.{n}.id"))
 }
 
 // Expects the move to change nothing about the trace but its interface.
-fn expect_moved(trace_id: Int, to: Int) {
-  before = admin().get("/traces/{trace_id}")
-  moved = move(trace_id, to)
-  expect moved.status() == 200 and moved.body == admin().get("/traces/{trace_id}").body
+fn expect_moved(client: TestClient, trace_id: Int, to: Int) {
+  before = client.get("/traces/{trace_id}")
+  moved = move(client, trace_id, to)
+  expect moved.status() == 200 and moved.body == client.get("/traces/{trace_id}").body
   field: Str = `"interface_id":`
   expect moved.body
     == before.body.replace("{field}{before.int_at("interface_id")},", "{field}{to},")
@@ -784,13 +791,13 @@ fn with_three_traces(scene: fn(Int, Int, [Int; 3])) {
 
 test "a moved trace leaves one interface's bounds, counts and lists, and joins another's" {
   with_three_traces((a, b, [first, second, third]) => {
-    expect_moved(second, to: b)
-    expect bounds_of(admin(), a) == (2, 5) and report_of(a).int_at("pair_count") == 2
-    expect report_of(a).int_at("traces.accepted") == 1
-    expect bounds_of(admin(), b) == (3, 9) and report_of(b).int_at("pair_count") == 2
-    expect report_of(b).int_at("unanswered_count") == 1
-    expect report_of(b).int_at("traces.accepted") == 2
-    expect ids_in(a) == [first] and ids_in(b) == [second, third]
+    expect_moved(admin(), second, to: b)
+    expect bounds_of(admin(), a) == (2, 5) and report_of(admin(), a).int_at("pair_count") == 2
+    expect report_of(admin(), a).int_at("traces.accepted") == 1
+    expect bounds_of(admin(), b) == (3, 9) and report_of(admin(), b).int_at("pair_count") == 2
+    expect report_of(admin(), b).int_at("unanswered_count") == 1
+    expect report_of(admin(), b).int_at("traces.accepted") == 2
+    expect ids_in(admin(), a) == [first] and ids_in(admin(), b) == [second, third]
     expect download(admin(), "/interfaces/{a}/traces.csv")[1..]
       == ["1,run.csv,accepted,2,0,2,5,,,,0"]
     expect download(admin(), "/interfaces/{b}/traces.csv")[1..]
@@ -803,8 +810,8 @@ test "a tie goes by id, and not by when a trace joined its interface" {
   with_three_traces((a, b, [_, second, _]) => {
     fourth = add_trace(admin(), b, csv_rows("5,1,0 14,0,1"))
     for (to, trace_id, request, acknowledge) in [(b, second, 0, 9), (a, fourth, 5, 14)] {
-      expect_moved(second, to)
-      expect report_of(b).int_at("maximum.trace_id") == trace_id
+      expect_moved(admin(), second, to)
+      expect report_of(admin(), b).int_at("maximum.trace_id") == trace_id
       expect download(admin(), "/interfaces/{b}/bounds.csv")[2]
         == "maximum,9,{trace_id},{request},{acknowledge}"
     }
@@ -815,14 +822,14 @@ test "a tie goes by id, and not by when a trace joined its interface" {
 
 test "a moved trace is deleted with its new interface, and not with its old one" {
   with_three_traces((a, b, [first, second, third]) => {
-    for id in [first, second] { expect_moved(id, to: b) }
-    expect report_of(a).body
+    for id in [first, second] { expect_moved(admin(), id, to: b) }
+    expect report_of(admin(), a).body
       == `{"minimum":null,"maximum":null,"pair_count":0,"unanswered_count":0,"cancelled_count":0,`
         + `"traces":{"pending":0,"accepted":0,"rejected":0,"unreadable":0}}`
 
     expect admin().delete("/interfaces/{a}").status() == 204
-    expect ids_in(b) == [first, second, third]
-    expect bounds_of(admin(), b) == (2, 9) and report_of(b).int_at("pair_count") == 4
+    expect ids_in(admin(), b) == [first, second, third]
+    expect bounds_of(admin(), b) == (2, 9) and report_of(admin(), b).int_at("pair_count") == 4
 
     expect admin().delete("/interfaces/{b}").status() == 204
     for id in [first, second, third] { expect admin().get("/traces/{id}").status() == 404 }
@@ -835,10 +842,10 @@ test "a rejected or unreadable trace moves with its verdict" {
     rejected = verdict_of(admin(), upload(admin(), a, csv_rows("0,0,1")))
     unreadable = verdict_of(admin(), upload(admin(), a, ""))
     expect rejection_in(rejected) == "unexpected_acknowledge at 0"
-    for trace in [rejected, unreadable] { expect_moved(trace.int_at("id"), to: b) }
-    expect report_of(a).json_at("traces")
+    for trace in [rejected, unreadable] { expect_moved(admin(), trace.int_at("id"), to: b) }
+    expect report_of(admin(), a).json_at("traces")
       == `{"pending":0,"accepted":2,"rejected":0,"unreadable":0}`
-    expect report_of(b).json_at("traces")
+    expect report_of(admin(), b).json_at("traces")
       == `{"pending":0,"accepted":1,"rejected":1,"unreadable":1}`
     expect bounds_of(admin(), b) == (3, 3)
   })
@@ -847,22 +854,23 @@ test "a rejected or unreadable trace moves with its verdict" {
 test "a trace that's moved while it's pending gets its verdict in its new interface" {
   with_three_traces((a, b, _) => {
     id = upload(admin(), a, csv_rows("0,1,0 20,0,1"))
-    expect move(id, to: b).text_at("status") == "pending"
+    expect move(admin(), id, to: b).text_at("status") == "pending"
     _ = verdict_of(admin(), id)
-    expect bounds_of(admin(), b) == (3, 20) and report_of(b).int_at("pair_count") == 2
-    expect bounds_of(admin(), a) == (2, 9) and report_of(a).int_at("pair_count") == 3
+    expect bounds_of(admin(), b) == (3, 20) and report_of(admin(), b).int_at("pair_count") == 2
+    expect bounds_of(admin(), a) == (2, 9) and report_of(admin(), a).int_at("pair_count") == 3
   })
 }
 
 test "a move to the same interface changes nothing, and nor does one that's refused" {
   with_three_traces((a, b, [first, second, _]) => {
-    expect_moved(first, to: a)
+    expect_moved(admin(), first, to: a)
     for path in ["/interfaces/{b}", "/traces/{second}"] {
       expect admin().delete(path).status() == 204
     }
 
-    expect move(first, to: b).status() == 404 and move(second, to: a).status() == 404
-    for id in [0, -1, Int.max_value()] { expect move(first, to: id).status() == 404 }
+    expect move(admin(), first, to: b).status() == 404
+      and move(admin(), second, to: a).status() == 404
+    for id in [0, -1, Int.max_value()] { expect move(admin(), first, to: id).status() == 404 }
 
     for body in [
       "",
@@ -878,17 +886,17 @@ test "a move to the same interface changes nothing, and nor does one that's refu
 
     ann = add_member("ann")
     anns = add_interface(ann)
-    expect move(first, to: anns).status() == 404
-    for to in [a, anns] { expect move(first, to, client: ann).status() == 404 }
-    expect ids_in(a) == [first]
+    expect move(admin(), first, to: anns).status() == 404
+    for to in [a, anns] { expect move(ann, first, to).status() == 404 }
+    expect ids_in(admin(), a) == [first]
   })
 }
 
-fn expect_conflict(trace_id: Int, to: Int, code: Str) {
-  before = admin().get("/traces/{trace_id}").body
-  refused = move(trace_id, to)
+fn expect_conflict(client: TestClient, trace_id: Int, to: Int, code: Str) {
+  before = client.get("/traces/{trace_id}").body
+  refused = move(client, trace_id, to)
   expect refused.status() == 409 and refused.text_at("code") == code
-  expect admin().get("/traces/{trace_id}").body == before
+  expect client.get("/traces/{trace_id}").body == before
 }
 
 test "a trace that's been paired can't move to an interface that reads files in another way" {
@@ -908,12 +916,17 @@ test "a trace that's been paired can't move to an interface that reads files in 
       bus = add_interface(admin(), [overlapping, usual])
       other = add_interface(admin(), [overlapping, usual, change])
       for rows in ["0,1,1,0", "0,0,1,0"] {
-        expect_conflict(add_trace(admin(), bus, rows_with_reset(rows)), to: other, "other_signals")
+        expect_conflict(
+          admin(),
+          add_trace(admin(), bus, rows_with_reset(rows)),
+          to: other,
+          "other_signals",
+        )
       }
 
-      expect_moved(add_trace(admin(), bus, rows_with_reset("?")), to: other)
+      expect_moved(admin(), add_trace(admin(), bus, rows_with_reset("?")), to: other)
       renamed = add_interface(admin(), [overlapping, usual, field("name", "v2")])
-      for id in ids_in(bus) { expect_moved(id, to: renamed) }
+      for id in ids_in(admin(), bus) { expect_moved(admin(), id, to: renamed) }
     }
   })
 }
@@ -947,12 +960,12 @@ test "a trace only moves to the other rule on overlap if its requests didn't ove
       for (file, has_overlap) in overlap_cases {
         id = add_trace(admin(), bus, file)
         if has_overlap {
-          expect_conflict(id, to: other, "other_overlap_rule")
+          expect_conflict(admin(), id, to: other, "other_overlap_rule")
         } else {
-          expect_moved(id, to: other)
+          expect_moved(admin(), id, to: other)
         }
 
-        expect_moved(id, to: same)
+        expect_moved(admin(), id, to: same)
       }
     }
   })
@@ -992,9 +1005,9 @@ test "a trace from before moves only changes its rule on overlap if it's known t
       bus = trace.int_at("interface_id")
       other = if bus % 2 == 0 { bus - 1 } else { bus + 1 }
       if trace.text_at("file_name") == "moves" {
-        for to in [other, bus] { expect_moved(id, to) }
+        for to in [other, bus] { expect_moved(admin(), id, to) }
       } else {
-        expect_conflict(id, to: other, "other_overlap_rule")
+        expect_conflict(admin(), id, to: other, "other_overlap_rule")
       }
     }
   })
@@ -1114,7 +1127,7 @@ fn checked_latencies(client: TestClient, trace: ModelTrace) -> List<Latency> {
 // Works the bounds out from every row of each latencies.csv, which the server never does.
 fn check_bounds(client: TestClient, bus: Int, uploaded: [ModelTrace]) {
   rows = uploaded.flat_map(trace => checked_latencies(client, trace))
-  report = client.get("/interfaces/{bus}/bounds")
+  report = report_of(client, bus)
   latencies = rows.map(row => row.latency)
   var sheet = List<Text>()
   for (name, bound) in [("minimum", latencies.min()), ("maximum", latencies.max())] {
@@ -1185,7 +1198,7 @@ test "deleting a trace takes it out of the bounds, and deleting an interface lea
     expect ann.delete("/traces/{slow}").status() == 404
 
     expect ann.delete("/interfaces/{bus}").status() == 204
-    expect ann.get("/interfaces/{bus}/bounds").status() == 404
+    expect report_of(ann, bus).status() == 404
     expect becomes_true(1m, has_no_traces)
   })
 }
@@ -1270,9 +1283,9 @@ test "an account's quotas hold when requests race, and don't affect another's" {
     ann = add_member("ann")
     _ = upload(ann, add_interface(ann), content)
 
-    expect admin().get("/interfaces/2/bounds").int_at("traces.pending") == 51
+    expect report_of(admin(), 2).int_at("traces.pending") == 51
     expect admin().get("/traces/1/latencies.csv").text_at("code") == "pending"
-    expect_moved(1, to: 3)  // A move uses no quota.
+    expect_moved(admin(), 1, to: 3)  // A move uses no quota.
   })
 }
 
@@ -1303,23 +1316,23 @@ fn while_locked(lock: Lock, scene: fn()) {
 }
 
 // Sends every route that names an interface or a trace, including those that are added later.
-fn expect_gone(bus: Int, trace_ids: [Int], other: Int) {
+fn expect_gone(client: TestClient, bus: Int, trace_ids: [Int], other: Int) {
   for (method, pattern) in scenarios.served_routes() {
     ids: List<Int> = if pattern.starts_with("/traces/:id") { trace_ids } else { [bus] }
     if not pattern.contains(":id") or pattern.starts_with("/accounts") { continue }
     for id in ids {
       path = pattern.replace(":id", "{id}")
       reply = match (method[..], pattern.cut_last('/').1) {
-        ("POST", some("traces")) => send_form(admin(), id, [:file("trace", "a", "", "")])
-        ("POST", some("move")) => move(id, to: other)
-        else => admin().call(method, path, "")
+        ("POST", some("traces")) => send_form(client, id, [:file("trace", "a", "", "")])
+        ("POST", some("move")) => move(client, id, to: other)
+        else => client.call(method, path, "")
       }
 
       expect reply.status() == 404
     }
   }
 
-  listed = admin().get("/interfaces")
+  listed = client.get("/interfaces")
   for n in 0..listed.int_at("items.size") { expect listed.int_at("items.{n}.id") != bus }
 }
 
@@ -1333,14 +1346,14 @@ test "a deletion takes effect at once on every route, however long its traces st
     ]
     while_locked(:every_trace, () => {
       expect admin().with_timeout(1s).delete("/interfaces/{a}").status() == 204
-      expect_gone(a, ids, other: b)
-      expect move(third, to: a).status() == 404
-      expect ids_in(b) == [third]
+      expect_gone(admin(), a, ids, other: b)
+      expect move(admin(), third, to: a).status() == 404
+      expect ids_in(admin(), b) == [third]
       kill()
     })
 
     start([])
-    expect_gone(a, ids, other: b)
+    expect_gone(admin(), a, ids, other: b)
     expect becomes_true(5m, () => test_db.rows("select id from interface") == [["{b}"]])
     expect test_db.rows("select trace_id from trace_pairs") == [["{third}"]]
     expect bounds_of(admin(), b) == (3, 3)
@@ -1391,7 +1404,7 @@ fn upload_through_faults(only: [sim.FaultKind] = sim.FaultKind.all, except: [sim
     expect if count == 0 { again.status() == 202 } else { again.text_at("code") == "already_done" }
 
     expect becomes_true(15m, () => test_db.rows("select trace_id from trace_file").is_empty())
-    report = admin().get("/interfaces/1/bounds")
+    report = report_of(admin(), 1)
     expect report.json_at("traces") == `{"pending":0,"accepted":1,"rejected":1,"unreadable":0}`
     expect report.int_at("pair_count") == 1 and report.int_at("maximum.pair.latency") == 2
     expect test_db.rows("select trace_id from trace_pairs").size == 1
@@ -1430,7 +1443,10 @@ fn upload_through_pause(pause: Duration, check: fn(Reply, Int)) {
     })
 
     wait(pause + 1m)
-    check(replies[0] else panic("the first task uploads"), report_of(1).int_at("traces.accepted"))
+    check(
+      replies[0] else panic("the first task uploads"),
+      report_of(admin(), 1).int_at("traces.accepted"),
+    )
   })
 }
 
@@ -1466,24 +1482,25 @@ fn with_trace_to_move(scene: fn()) {
 }
 
 // Expects just one of these interfaces to list trace 1 and count it, and returns that one.
-fn only_home(among: [Int]) -> Int {
-  home = admin().get("/traces/1").int_at("interface_id")
+fn only_home(client: TestClient, among: [Int]) -> Int {
+  home = client.get("/traces/1").int_at("interface_id")
   for bus in among {
     expected: List<Int> = if bus == home { [1] } else { [] }
-    expect ids_in(bus) == expected and report_of(bus).int_at("pair_count") == expected.size
+    expect ids_in(client, bus) == expected
+      and report_of(client, bus).int_at("pair_count") == expected.size
   }
 
-  expect bounds_of(admin(), home) == (102, 102)
-  expect download(admin(), "/traces/1/latencies.csv")[1..] == ["0,102,102"]
+  expect bounds_of(client, home) == (102, 102)
+  expect download(client, "/traces/1/latencies.csv")[1..] == ["0,102,102"]
   home
 }
 
 test "moves that race leave a trace in one interface" {
   set_time_limit(5m)
   with_trace_to_move(() => {
-    replies = simulate(only: [], () => tasks.map_index(3, i => move(1, to: i + 1)))
+    replies = simulate(only: [], () => tasks.map_index(3, i => move(admin(), 1, to: i + 1)))
     expect replies.map(reply => reply.int_at("interface_id")) == [1, 2, 3]
-    expect only_home(among: [1, 2, 3]) is 1..=3
+    expect only_home(admin(), among: [1, 2, 3]) is 1..=3
   })
 }
 
@@ -1492,7 +1509,7 @@ test "a move that races a deletion either comes before it, or gets 404" {
   deleted = each(1, 2)
   with_trace_to_move(() => {
     statuses = simulate(only: [], () => tasks.map_index(2, i => if i == 0 {
-      move(1, to: 2).status()
+      move(admin(), 1, to: 2).status()
     } else {
       admin().delete("/interfaces/{deleted}").status()
     }))
@@ -1500,7 +1517,7 @@ test "a move that races a deletion either comes before it, or gets 404" {
     expect statuses == [200, 204] or statuses == [404, 204]
     home = if statuses[0] == 200 { 2 } else { 1 }
     wait(1m)
-    expect if home == deleted { has_no_traces() } else { only_home(among: [home]) == home }
+    expect if home == deleted { has_no_traces() } else { only_home(admin(), among: [home]) == home }
   })
 }
 
@@ -1508,7 +1525,7 @@ test "a move never brings back a trace that a deletion has taken" {
   set_time_limit(5m)
   with_trace_to_move(() => {
     statuses = simulate(only: [:slow], () => tasks.map_index(2, i => if i == 0 {
-      move(1, to: 2).status()
+      move(admin(), 1, to: 2).status()
     } else {
       _ = admin().delete("/interfaces/1")
       admin().get("/traces/1").status()
@@ -1521,7 +1538,7 @@ test "a move never brings back a trace that a deletion has taken" {
 
     if statuses[0] == 200 {
       wait(1m)
-      expect only_home(among: [2]) == 2
+      expect only_home(admin(), among: [2]) == 2
     }
   })
 }
@@ -1533,7 +1550,7 @@ test "a deletion waits for a move that's about to commit" {
       match i {
         // This holds the move up inside the database, where a simulation can't.
         0 => while_locked(:interface(2), () => wait(3s))
-        1 => expect move(1, to: 2).status() == 200
+        1 => expect move(admin(), 1, to: 2).status() == 200
         else => {
           expect admin().delete("/interfaces/1").status() == 204
           expect admin().get("/traces/1").status() == 200
@@ -1541,7 +1558,7 @@ test "a deletion waits for a move that's about to commit" {
       }
     })
 
-    expect only_home(among: [2]) == 2
+    expect only_home(admin(), among: [2]) == 2
   })
 }
 
@@ -1554,10 +1571,10 @@ test "a deletion happens whole or not at all, through a crash or any other fault
       sent
     })
 
-    if admin().get("/interfaces/1/bounds").status() == 200 {
+    if report_of(admin(), 1).status() == 200 {
       expect reply.end is not :status(204)
       wait(1m)
-      expect only_home(among: [1]) == 1
+      expect only_home(admin(), among: [1]) == 1
     } else {
       // If the reply to its commit is lost, the server can only say that it doesn't know.
       if reply.end is :status(status) {
@@ -1573,10 +1590,10 @@ test "a deletion happens whole or not at all, through a crash or any other fault
 test "a move happens whole or not at all, through a crash or any other fault" {
   set_time_limit(15m)
   with_trace_to_move(() => {
-    reply = simulate(() => move(1, to: 2))
-    home = only_home(among: [1, 2])
+    reply = simulate(() => move(admin(), 1, to: 2))
+    home = only_home(admin(), among: [1, 2])
     expect home == 2 or (home == 1 and reply.end is not :status(200))
-    expect_moved(1, to: 2)
+    expect_moved(admin(), 1, to: 2)
   })
 }
 
@@ -1585,7 +1602,7 @@ test "a move that races an analysis never brings an overlap to where it's forbid
   with_trace_to_move(() => {
     (id, status) = simulate(only: [], () => {
       uploaded = upload(admin(), 4, levels("101000", "000101").csv())
-      (uploaded, move(uploaded, to: 2).status())
+      (uploaded, move(admin(), uploaded, to: 2).status())
     })
 
     verdict = verdict_of(admin(), id)
@@ -1594,7 +1611,7 @@ test "a move that races an analysis never brings an overlap to where it's forbid
       2,
       "rejected",
     ) | (409, 4, "accepted")
-    expect report_of(2).int_at("pair_count") == 0
+    expect report_of(admin(), 2).int_at("pair_count") == 0
     expect becomes_true(1m, () => test_db.rows("select id from st_jobs").is_empty())
   })
 }
@@ -1609,7 +1626,7 @@ fn set_up_member(name: Str) -> Customer {
 
   for request in ["100", "010"] {
     id = add_trace(member, bus, levels(request, "001").csv(), "{name}.csv")
-    _ = move(id, to: bus, client: member)
+    _ = move(member, id, to: bus)
   }
 
   for list in ["/interfaces", "/interfaces/{bus}/traces"] {
