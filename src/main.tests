@@ -16,6 +16,7 @@ import server/test_db
 import server/two_worlds
 import ./pairing { Pair, Pairing }
 import ./pairing_model { model }
+import ./scenes/saved_rows { interface_row, migrations_before, trace_rows }
 import ./scenes/files {
   Levels, csv_rows, dropped_request, late_answer, levels, reset_with_two_waiting, rows_with_reset,
 }
@@ -28,7 +29,16 @@ const admin_token: Str = "the admin's token for tests"
 with Keys, KeyChecks =
   FakeKeys.with_keys([("DATABASE_URL", "".bytes), ("ADMIN_TOKEN", admin_token.bytes)])
 
-fn with_server(scene: fn()) { test_db.run(main, database.Migrations.steps, scene) }
+fn with_server(scene: fn()) { with_rows([], scene) }
+
+fn with_rows(inserts: [Sql], scene: fn()) {
+  after_upgrade(database.Migrations.steps, inserts, scene)
+}
+
+// The rows are saved under the `earlier` migrations, and the server runs the rest as it starts.
+fn after_upgrade(earlier: [db.Step], inserts: [Sql], scene: fn()) {
+  test_db.run(main, earlier, inserts: inserts, scene)
+}
 
 fn with_token(name: Str, token: Str) -> TestClient {
   as_user(name).with_header("authorization", "Bearer {token}")
@@ -433,22 +443,9 @@ test "a dump's unknown values are passed over in its interface's reset" {
   })
 }
 
-const saved_before_resets: Sql = """
-  insert into interface (member_id, name, allows_overlap, request_signal, acknowledge_signal)
-    values (1, 'bus', true, 'req', 'ack');
-  with added as (
-    insert into trace (member_id, interface_id, file_name, verdict)
-    select 1, 1, 'old.csv', jsonb_build_object('status', 'accepted', 'pair_count', 1,
-      'unanswered_count', 1, 'fastest', pair, 'slowest', pair)
-    from jsonb_build_object('request_cycle', 0, 'acknowledge_cycle', 102, 'latency', 102) pair
-    returning id)
-  insert into trace_pairs (member_id, trace_id, request_cycles, acknowledge_cycles)
-    select 1, id, array[0], array[102] from added
-  """
-
 test "what was saved before resets were read has no reset, and nothing cancelled" {
-  earlier_steps = database.Migrations.steps[..13]
-  test_db.run(main, earlier_steps, inserts: [saved_before_resets], () => {
+  saved = [interface_row(allows_overlap: true), trace_rows(unanswered_count: 1)]
+  after_upgrade(migrations_before(column: "reset_signal"), saved, () => {
     listed = admin().get("/interfaces")
     expect listed.json_at("items.0.reset_signal") == "null"
     expect listed.json_at("items.0.reset_active_low") == "false"
@@ -511,7 +508,8 @@ fn outcome_of_levels(client: TestClient, bus: Int, drawn: Levels) -> Text {
 }
 
 test "an interface shows how its handshake works, and a saved one has the defaults" {
-  test_db.run(main, database.Migrations.steps[..14], inserts: [one_interface], () => {
+  saved = [interface_row(allows_overlap: false)]
+  after_upgrade(migrations_before(column: "request_active_low"), saved, () => {
     for n, (name, default, given) in [
       ("request_active_low", "false", request_low),
       ("acknowledge_active_low", "false", acknowledge_low),
@@ -999,7 +997,7 @@ const saved_before_moves: Sql = """
   """
 
 test "a trace from before moves only changes its rule on overlap if it's known to have none" {
-  test_db.run(main, database.Migrations.steps[..17], inserts: [saved_before_moves], () => {
+  after_upgrade(migrations_before(column: "may_overlap"), [saved_before_moves], () => {
     for id in 1..=12 {
       trace = admin().get("/traces/{id}")
       bus = trace.int_at("interface_id")
@@ -1268,7 +1266,7 @@ const nearly_full: Sql = """
 
 test "an account's quotas hold when requests race, and don't affect another's" {
   set_time_limit(5m)
-  test_db.run(main, database.Migrations.steps, inserts: [nearly_full], () => {
+  with_rows([nearly_full], () => {
     expect tasks.map_index(2, _ => post_interface(admin()).status()).sorted() == [201, 409]
 
     content = levels("10", "01").csv()
@@ -1362,7 +1360,7 @@ test "a deletion takes effect at once on every route, however long its traces st
 
 test "a deletion frees its quotas at once, however long its traces stay busy" {
   set_time_limit(5m)
-  test_db.run(main, database.Migrations.steps, inserts: [nearly_full], () => {
+  with_rows([nearly_full], () => {
     last = add_interface(admin())
     files = List.filled(52, multipart.Part.file("trace", "a.csv", "", ""))
     while_locked(:every_trace, () => {
@@ -1375,15 +1373,8 @@ test "a deletion frees its quotas at once, however long its traces stay busy" {
   })
 }
 
-// Simulations try fewer cases when a run is long, so theirs start with an interface in place.
-const one_interface: Sql = """
-  insert into interface (member_id, name, allows_overlap, request_signal, acknowledge_signal)
-  values (1, 'bus', false, 'req', 'ack')
-  """
-
-fn with_interface(scene: fn()) {
-  test_db.run(main, database.Migrations.steps, inserts: [one_interface], scene)
-}
+// Simulations try fewer cases when a run is long, so theirs start with interface 1 in place.
+fn with_interface(scene: fn()) { with_rows([interface_row(allows_overlap: false)], scene) }
 
 // This runs many times, with a different fault inside `simulate` each time.
 fn upload_through_faults(only: [sim.FaultKind] = sim.FaultKind.all, except: [sim.FaultKind] = []) {
@@ -1464,21 +1455,9 @@ test "an upload that's refused after a longer stall saves nothing" {
 
 // Interfaces 1 to 3 forbid overlap, and 4 allows it. Trace 1 is in the first, with a latency
 // of 102.
-const trace_to_move: Sql = """
-  insert into interface (member_id, name, allows_overlap, request_signal, acknowledge_signal)
-    select 1, 'bus', n = 4, 'req', 'ack' from generate_series(1, 4) n;
-  with added as (
-    insert into trace (member_id, interface_id, file_name, verdict)
-    select 1, 1, 'a.csv', jsonb_build_object('status', 'accepted', 'pair_count', 1,
-      'unanswered_count', 0, 'fastest', pair, 'slowest', pair)
-    from jsonb_build_object('request_cycle', 0, 'acknowledge_cycle', 102, 'latency', 102) pair
-    returning id)
-  insert into trace_pairs (member_id, trace_id, request_cycles, acknowledge_cycles)
-    select 1, id, array[0], array[102] from added
-  """
-
-fn with_trace_to_move(scene: fn()) {
-  test_db.run(main, database.Migrations.steps, inserts: [trace_to_move], scene)
+fn with_saved_trace(scene: fn()) {
+  buses = [false, false, false, true].map(interface_row)
+  with_rows(buses + [trace_rows(unanswered_count: 0)], scene)
 }
 
 // Expects just one of these interfaces to list trace 1 and count it, and returns that one.
@@ -1497,7 +1476,7 @@ fn only_home(client: TestClient, among: [Int]) -> Int {
 
 test "moves that race leave a trace in one interface" {
   set_time_limit(5m)
-  with_trace_to_move(() => {
+  with_saved_trace(() => {
     replies = simulate(only: [], () => tasks.map_index(3, i => move(admin(), 1, to: i + 1)))
     expect replies.map(reply => reply.int_at("interface_id")) == [1, 2, 3]
     expect only_home(admin(), among: [1, 2, 3]) is 1..=3
@@ -1507,7 +1486,7 @@ test "moves that race leave a trace in one interface" {
 test "a move that races a deletion either comes before it, or gets 404" {
   set_time_limit(5m)
   deleted = each(1, 2)
-  with_trace_to_move(() => {
+  with_saved_trace(() => {
     statuses = simulate(only: [], () => tasks.map_index(2, i => if i == 0 {
       move(admin(), 1, to: 2).status()
     } else {
@@ -1523,7 +1502,7 @@ test "a move that races a deletion either comes before it, or gets 404" {
 
 test "a move never brings back a trace that a deletion has taken" {
   set_time_limit(5m)
-  with_trace_to_move(() => {
+  with_saved_trace(() => {
     statuses = simulate(only: [:slow], () => tasks.map_index(2, i => if i == 0 {
       move(admin(), 1, to: 2).status()
     } else {
@@ -1544,7 +1523,7 @@ test "a move never brings back a trace that a deletion has taken" {
 }
 
 test "a deletion waits for a move that's about to commit" {
-  with_trace_to_move(() => {
+  with_saved_trace(() => {
     _ = tasks.map_index(3, i => {
       wait(1s * i)
       match i {
@@ -1564,7 +1543,7 @@ test "a deletion waits for a move that's about to commit" {
 
 test "a deletion happens whole or not at all, through a crash or any other fault" {
   set_time_limit(15m)
-  with_trace_to_move(() => {
+  with_saved_trace(() => {
     reply = simulate(() => {
       sent = admin().delete("/interfaces/1")
       wait(1s)  // Its rows are removed in this time.
@@ -1589,7 +1568,7 @@ test "a deletion happens whole or not at all, through a crash or any other fault
 
 test "a move happens whole or not at all, through a crash or any other fault" {
   set_time_limit(15m)
-  with_trace_to_move(() => {
+  with_saved_trace(() => {
     reply = simulate(() => move(admin(), 1, to: 2))
     home = only_home(admin(), among: [1, 2])
     expect home == 2 or (home == 1 and reply.end is not :status(200))
@@ -1599,7 +1578,7 @@ test "a move happens whole or not at all, through a crash or any other fault" {
 
 test "a move that races an analysis never brings an overlap to where it's forbidden" {
   set_time_limit(5m)
-  with_trace_to_move(() => {
+  with_saved_trace(() => {
     (id, status) = simulate(only: [], () => {
       uploaded = upload(admin(), 4, levels("101000", "000101").csv())
       (uploaded, move(admin(), uploaded, to: 2).status())
