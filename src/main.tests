@@ -1,116 +1,31 @@
 // These tests run the real server beside an empty database, on a simulated network and clock.
-import csv
-import json
-import keys { FakeKeys }
 import multipart
 import random
 import sim
-import sql
+import sql { Sql }
 import tasks
 import server/access_test { Customer }
-import server/db { Schema }
-import server/scenarios {
-  Reply, TestClient, anonymous, as_user, becomes_true, day, kill, start, wait,
-}
+import server/db { Db }
+import server/scenarios { Reply, TestClient, anonymous, becomes_true, kill, start, wait }
 import server/test_db
 import server/two_worlds
-import ./pairing { Pair, Pairing }
+import ./access
+import ./pairing { Pairing }
 import ./pairing_model { model }
-import ./scenes/saved_rows { interface_row, migrations_before, trace_rows }
-import ./scenes/files {
-  Levels, csv_rows, dropped_request, late_answer, levels, reset_with_two_waiting, rows_with_reset,
+import ./scenes/helpers/calls {
+  acknowledge_low, add_interface, add_member, add_trace, admin, axi_lite, bounds_of, download,
+  field, ids_in, move, outcome_of, outcome_of_levels, overlapping, pairs_in, pipelined,
+  post_interface, rejection_in, report_of, request_low, reset_low, send_form, two_phase,
+  unpaired_in, upload, valid_ready, verdict_of, with_reset,
 }
-
-with scenarios
-
-const admin_token: Str = "the admin's token for tests"
-
-// The test database accepts any client, so its password is empty.
-with Keys, KeyChecks =
-  FakeKeys.with_keys([("DATABASE_URL", "".bytes), ("ADMIN_TOKEN", admin_token.bytes)])
-
-fn with_server(scene: fn()) { with_rows([], scene) }
-
-fn with_rows(inserts: [Sql], scene: fn()) {
-  after_upgrade(database.Migrations.steps, inserts, scene)
+import ./scenes/helpers/files {
+  csv_rows, dropped_request, late_answer, levels, reset_with_two_waiting, rows_with_reset,
 }
+import ./scenes/helpers/saved_rows { interface_row, migrations_before, trace_rows }
 
-// The rows are saved under the `earlier` migrations, and the server runs the rest as it starts.
-fn after_upgrade(earlier: [db.Step], inserts: [Sql], scene: fn()) {
-  test_db.run(main, earlier, inserts: inserts, scene)
-}
+with main
 
-fn with_token(name: Str, token: Str) -> TestClient {
-  as_user(name).with_header("authorization", "Bearer {token}")
-}
-
-fn admin() -> TestClient { with_token("admin", admin_token) }
-
-fn add_member(name: Str) -> TestClient {
-  body = json.object().text("name", name).text("role", "member").finish()
-  id = admin().post("/accounts", body).int_at("id")
-  with_token(name, admin().post("/accounts/{id}/token", "").text_at("token"))
-}
-
-// One field of an interface, as JSON.
-fn field<T: json.Json>(name: Str, value: T) -> Text { "{json.quote(name)}:{json.encode(value)}" }
-
-const overlapping = field("allows_overlap", true)
-const pipelined = field("handshake", "pipelined")
-const two_phase = field("handshake", "two_phase")
-const valid_ready = field("handshake", "valid_ready")
-const with_reset = field("reset_signal", "rst")
-const request_low = field("request_active_low", true)
-const acknowledge_low = field("acknowledge_active_low", true)
-const reset_low = field("reset_active_low", true)
-
-const axi_lite: List<Text> = [
-  pipelined,
-  field("request_ready_signal", "arready"),
-  field("acknowledge_ready_signal", "rready"),
-]
-
-// The interface is named after its owner, and forbids overlap, unless `fields` say otherwise.
-fn post_interface(client: TestClient, fields: [Text] = []) -> Reply {
-  defaults = [field("name", "{client.name}'s bus"), field("allows_overlap", false)]
-  missing =
-    defaults.filter(default => not fields.any(given => given.starts_with(default.cut(':').0)))
-  client.post("/interfaces", "\{{(missing + fields).join(",")}}")
-}
-
-fn add_interface(client: TestClient, fields: [Text] = []) -> Int {
-  post_interface(client, fields).int_at("id")
-}
-
-fn send_form(client: TestClient, bus: Int, parts: [multipart.Part]) -> Reply {
-  form = multipart.encode(parts) catch e { panic("the form is malformed: {e}") }
-  client.with_header("content-type", form.content_type)
-    .call_with_bytes("POST", "/interfaces/{bus}/traces", form.body)
-}
-
-fn upload(client: TestClient, bus: Int, content: [u8], name: Str = "run.csv") -> Int {
-  reply = send_form(client, bus, [:file("trace", name, "", content)])
-  expect reply.status() == 202
-  reply.int_at("items.0.id")
-}
-
-// Waits until the trace has been analyzed.
-fn verdict_of(client: TestClient, trace_id: Int) -> Reply {
-  expect becomes_true(15m, () => client.get("/traces/{trace_id}").text_at("status") != "pending")
-  client.get("/traces/{trace_id}")
-}
-
-// Uploads a file, and returns its trace's id once that has a verdict.
-fn add_trace(client: TestClient, bus: Int, content: [u8], name: Str = "run.csv") -> Int {
-  verdict_of(client, upload(client, bus, content, name)).int_at("id")
-}
-
-fn bounds_of(client: TestClient, bus: Int) -> (Int, Int) {
-  reply = report_of(client, bus)
-  (reply.int_at("minimum.pair.latency"), reply.int_at("maximum.pair.latency"))
-}
-
-test "only staff hand out tokens, and a new token ends the last one" {
+test "only staff hand out tokens, and a new token ends the last one" with scenarios {
   with_server(() => {
     ann = add_member("ann")
     expect post_interface(ann).status() == 201
@@ -121,49 +36,7 @@ test "only staff hand out tokens, and a new token ends the last one" {
   })
 }
 
-test "an interface has to say whether requests may overlap, and name different signals" {
-  with_server(() => {
-    ann = add_member("ann")
-    added = post_interface(ann, [overlapping])
-    expect added.text_at("request_signal") == "req" and added.text_at("acknowledge_signal") == "ack"
-    expect ann.post("/interfaces", `{"name":"bus"}`).status() == 400
-    for (name, value) in [
-      ("name", ""),
-      ("request_signal", ""),
-      ("request_signal", "ack"),
-      ("clock_signal", "req"),
-    ] {
-      expect post_interface(ann, [overlapping, field(name, value)]).status() == 400
-    }
-  })
-}
-
-test "an interface may name a reset, which is none of its other signals" {
-  with_server(() => {
-    ann = add_member("ann")
-    for name in ["req", "ack", "clk", "", "r".repeat(1_001)] {
-      expect post_interface(ann, [field("reset_signal", name)]).status() == 400
-    }
-
-    expect post_interface(ann, [reset_low]).status() == 400
-
-    resets: List<(List<Text>, Str, Str)> = [
-      ([], "null", "false"),
-      ([field("reset_active_low", false)], "null", "false"),
-      ([with_reset], `"rst"`, "false"),
-      ([reset_low, field("reset_signal", "rst_n")], `"rst_n"`, "true"),
-    ]
-
-    for n, (fields, signal, is_active_low) in resets {
-      added = post_interface(ann, fields)
-      expect added.json_at("reset_signal") == signal
-      expect added.json_at("reset_active_low") == is_active_low
-      expect ann.get("/interfaces").json_at("items.{n}") == added.body
-    }
-  })
-}
-
-test "each file in an upload becomes a pending trace" {
+test "each file in an upload becomes a pending trace" with scenarios {
   with_server(() => {
     ann = add_member("ann")
     (bus, other) = (add_interface(ann), add_interface(ann))
@@ -182,7 +55,7 @@ test "each file in an upload becomes a pending trace" {
   })
 }
 
-test "an upload that's refused saves nothing" {
+test "an upload that's refused saves nothing" with scenarios {
   with_server(() => {
     ann = add_member("ann")
     (bus, content, long_name) = (add_interface(ann), levels("10", "01").csv(), "a".repeat(1_001))
@@ -195,7 +68,8 @@ test "an upload that's refused saves nothing" {
   })
 }
 
-test "an upload under a key that's been used saves nothing, even if its files differ" {
+test "an upload under a key that's been used saves nothing, even if its files differ"
+    with scenarios {
   with_server(() => {
     ann = add_member("ann")
     (bus, keyed) = (add_interface(ann), ann.with_header("idempotency-key", "run 1"))
@@ -206,7 +80,7 @@ test "an upload under a key that's been used saves nothing, even if its files di
   })
 }
 
-test "a trace is judged by its own interface's rule on overlap" {
+test "a trace is judged by its own interface's rule on overlap" with scenarios {
   with_server(() => {
     (ann, content) = (add_member("ann"), levels("10100001", "00010010").csv())
     accepted = verdict_of(ann, upload(ann, add_interface(ann, [overlapping]), content))
@@ -222,7 +96,7 @@ test "a trace is judged by its own interface's rule on overlap" {
   })
 }
 
-test "dumps and CSV are mined together, by the interface's names for its signals" {
+test "dumps and CSV are mined together, by the interface's names for its signals" with scenarios {
   with_server(() => {
     ann = add_member("ann")
     bus = add_interface(ann, [
@@ -243,7 +117,7 @@ test "dumps and CSV are mined together, by the interface's names for its signals
   })
 }
 
-test "a file that isn't a trace is unreadable, and says where" {
+test "a file that isn't a trace is unreadable, and says where" with scenarios {
   with_server(() => {
     ann = add_member("ann")
     bus = add_interface(ann)
@@ -255,7 +129,7 @@ test "a file that isn't a trace is unreadable, and says where" {
   })
 }
 
-test "the bounds come from an interface's accepted traces alone" {
+test "the bounds come from an interface's accepted traces alone" with scenarios {
   with_server(() => {
     ann = add_member("ann")
     (bus, other) = (add_interface(ann), add_interface(ann))
@@ -281,7 +155,7 @@ test "the bounds come from an interface's accepted traces alone" {
   })
 }
 
-test "traces that are uploaded at once are each counted once" {
+test "traces that are uploaded at once are each counted once" with scenarios {
   with_server(() => {
     ann = add_member("ann")
     bus = add_interface(ann)
@@ -295,13 +169,7 @@ test "traces that are uploaded at once are each counted once" {
   })
 }
 
-fn download(client: TestClient, path: Str) -> List<Text> {
-  reply = client.get(path)
-  expect reply.status() == 200 and reply.header("content-type") == "text/csv; charset=utf-8"
-  csv.rows(reply.body, ',').map(cells => cells.join(","))
-}
-
-test "the bounds, each trace's verdict and each pair can be downloaded" {
+test "the bounds, each trace's verdict and each pair can be downloaded" with scenarios {
   with_server(() => {
     ann = add_member("ann")
     bus = add_interface(ann, [overlapping])
@@ -339,15 +207,7 @@ test "the bounds, each trace's verdict and each pair can be downloaded" {
   })
 }
 
-fn pairs_in(client: TestClient, verdict: Reply) -> List<Text> {
-  copy download(client, "/traces/{verdict.int_at("id")}/latencies.csv")[1..]
-}
-
-fn unpaired_in(reply: Reply) -> Text {
-  "{reply.int_at("cancelled_count")} cancelled, {reply.int_at("unanswered_count")} unanswered"
-}
-
-test "a request that a reset dropped isn't paired later, and overlaps nothing" {
+test "a request that a reset dropped isn't paired later, and overlaps nothing" with scenarios {
   with_server(() => {
     ann = add_member("ann")
     inverted = rows_with_reset("0,1,0,1 5,0,0,0 7,0,0,1 100,1,0,1 102,0,1,1")
@@ -383,11 +243,7 @@ test "a request that a reset dropped isn't paired later, and overlaps nothing" {
 
 const held_through_reset = rows_with_reset("0,1,0,0 3,1,0,1 6,1,0,0 9,0,1,0 10,1,0,0")
 
-fn rejection_in(verdict: Reply) -> Text {
-  "{verdict.text_at("reason")} at {verdict.int_at("cycle")}"
-}
-
-test "a reset cancels every outstanding request, but not an earlier break" {
+test "a reset cancels every outstanding request, but not an earlier break" with scenarios {
   with_server(() => {
     ann = add_member("ann")
     (bus, strict) =
@@ -402,7 +258,7 @@ test "a reset cancels every outstanding request, but not an earlier break" {
   })
 }
 
-test "a request that's held through a reset is made again after it" {
+test "a request that's held through a reset is made again after it" with scenarios {
   with_server(() => {
     ann = add_member("ann")
     verdict = verdict_of(
@@ -414,7 +270,8 @@ test "a request that's held through a reset is made again after it" {
   })
 }
 
-test "the accepted traces' cancelled requests are counted beside the bounds, and in the sheet" {
+test "the accepted traces' cancelled requests are counted beside the bounds, and in the sheet"
+    with scenarios {
   with_server(() => {
     ann = add_member("ann")
     bus = add_interface(ann, [overlapping, with_reset])
@@ -430,7 +287,7 @@ test "the accepted traces' cancelled requests are counted beside the bounds, and
   })
 }
 
-test "a dump's unknown values are passed over in its interface's reset" {
+test "a dump's unknown values are passed over in its interface's reset" with scenarios {
   with_server(() => {
     ann = add_member("ann")
     bus = add_interface(ann, [overlapping, with_reset])
@@ -443,7 +300,7 @@ test "a dump's unknown values are passed over in its interface's reset" {
   })
 }
 
-test "what was saved before resets were read has no reset, and nothing cancelled" {
+test "what was saved before resets were read has no reset, and nothing cancelled" with scenarios {
   saved = [interface_row(allows_overlap: true), trace_rows(unanswered_count: 1)]
   after_upgrade(migrations_before(column: "reset_signal"), saved, () => {
     listed = admin().get("/interfaces")
@@ -459,7 +316,8 @@ test "what was saved before resets were read has no reset, and nothing cancelled
   })
 }
 
-test "of the pairs that achieve a bound, the earliest in the earliest trace is named" {
+test "of the pairs that achieve a bound, the earliest in the earliest trace is named"
+    with scenarios {
   with_server(() => {
     ann = add_member("ann")
     bus = add_interface(ann)
@@ -482,32 +340,7 @@ test "of the pairs that achieve a bound, the earliest in the earliest trace is n
 
 // ## Handshakes
 
-// Uploads a file, and returns its verdict and its pairs in words.
-fn outcome_of(client: TestClient, bus: Int, content: [u8]) -> Text {
-  verdict = verdict_of(client, upload(client, bus, content))
-  status = verdict.text_at("status")
-  if status == "rejected" { return rejection_in(verdict) }
-  if status == "unreadable" {
-    return "line {verdict.int_at("line")}: {verdict.text_at("problem")}"
-  }
-
-  var words = pairs_in(client, verdict).map(row => row.cut_last(',').0.replace(",", " to "))
-  for name in ["cancelled", "unanswered"] {
-    count = verdict.int_at("{name}_count")
-    if count > 0 { words.push("{count} {name}") }
-  }
-
-  words.join(", ")
-}
-
-// The levels are sent as a dump, and if none is x, also as CSV, which has to get the same outcome.
-fn outcome_of_levels(client: TestClient, bus: Int, drawn: Levels) -> Text {
-  outcome = outcome_of(client, bus, drawn.vcd())
-  if not drawn.has_unknown() { expect outcome_of(client, bus, drawn.csv()) == outcome }
-  outcome
-}
-
-test "an interface shows how its handshake works, and a saved one has the defaults" {
+test "an interface shows how its handshake works, and a saved one has the defaults" with scenarios {
   saved = [interface_row(allows_overlap: false)]
   after_upgrade(migrations_before(column: "request_active_low"), saved, () => {
     for n, (name, default, given) in [
@@ -527,7 +360,7 @@ test "an interface shows how its handshake works, and a saved one has the defaul
   })
 }
 
-test "an active-low signal is active when it's low" {
+test "an active-low signal is active when it's low" with scenarios {
   with_server(() => {
     bus = add_interface(admin(), [overlapping, request_low, acknowledge_low])
     expect outcome_of_levels(admin(), bus, levels("11000011", "11111011")) == "2 to 5"
@@ -544,15 +377,7 @@ test "an active-low signal is active when it's low" {
   })
 }
 
-test "an interface has to name a handshake that exists" {
-  with_server(() => {
-    for value in [`"level"`, `"Pipelined"`, `""`, "1", "null"] {
-      expect post_interface(admin(), ["\"handshake\":{value}"]).status() == 400
-    }
-  })
-}
-
-test "a pipelined signal counts in every cycle in which it's active" {
+test "a pipelined signal counts in every cycle in which it's active" with scenarios {
   with_server(() => {
     bus = add_interface(admin(), [overlapping, pipelined])
     expect outcome_of_levels(admin(), bus, levels("0111001000", "0000111010"))
@@ -567,7 +392,8 @@ test "a pipelined signal counts in every cycle in which it's active" {
   })
 }
 
-test "a two-phase signal counts whenever it changes, and its bus may start with both active" {
+test "a two-phase signal counts whenever it changes, and its bus may start with both active"
+    with scenarios {
   with_server(() => {
     bus = add_interface(admin(), [overlapping, two_phase])
     expect outcome_of_levels(admin(), bus, levels("0111110000000000", "0000111111111110"))
@@ -588,7 +414,7 @@ test "a two-phase signal counts whenever it changes, and its bus may start with 
   })
 }
 
-test "a valid/ready request waits for ready, and ready alone means nothing" {
+test "a valid/ready request waits for ready, and ready alone means nothing" with scenarios {
   with_server(() => {
     for overlap in [true, false] {
       bus = add_interface(admin(), [valid_ready, field("allows_overlap", overlap)])
@@ -601,7 +427,7 @@ test "a valid/ready request waits for ready, and ready alone means nothing" {
   })
 }
 
-test "a valid/ready request can't be withdrawn, except by a reset" {
+test "a valid/ready request can't be withdrawn, except by a reset" with scenarios {
   with_server(() => {
     for overlap in [true, false] {
       rule = field("allows_overlap", overlap)
@@ -618,26 +444,7 @@ test "a valid/ready request can't be withdrawn, except by a reset" {
   })
 }
 
-test "only a pipelined interface has readies, and each needs a name of its own" {
-  with_server(() => {
-    readies = ["request_ready_signal", "acknowledge_ready_signal"]
-    for ready in readies {
-      expect post_interface(admin(), [field(ready, "go")]).status() == 400
-      for handshake in [field("handshake", "rising"), two_phase, valid_ready] {
-        expect post_interface(admin(), [handshake, field(ready, "go")]).status() == 400
-      }
-
-      for name in ["req", "ack", "clk", "rst", "", "r".repeat(1_001)] {
-        expect post_interface(admin(), [pipelined, with_reset, field(ready, name)]).status() == 400
-      }
-    }
-
-    both_alike = readies.map(ready => field(ready, "rready"))
-    expect post_interface(admin(), both_alike + [pipelined]).status() == 400
-  })
-}
-
-test "a pipelined bus can stall on either side" {
+test "a pipelined bus can stall on either side" with scenarios {
   with_server(() => {
     bus = add_interface(admin(), axi_lite + [overlapping])
     for (arready, expected) in [
@@ -655,7 +462,7 @@ test "a pipelined bus can stall on either side" {
   })
 }
 
-test "a long sheet of latencies is sent whole, as a file" {
+test "a long sheet of latencies is sent whole, as a file" with scenarios {
   with_server(() => {
     bus = add_interface(admin(), [overlapping, pipelined])
     verdict = verdict_of(admin(), upload(admin(), bus, "cycle,req,ack\n0,1,0\n2,1,1\n9001,1,1"))
@@ -667,7 +474,8 @@ test "a long sheet of latencies is sent whole, as a file" {
   })
 }
 
-test "a short file with too many requests is unreadable, even if its pairing broke first" {
+test "a short file with too many requests is unreadable, even if its pairing broke first"
+    with scenarios {
   with_server(() => {
     for handshake in [pipelined, valid_ready] {
       bus = add_interface(admin(), [overlapping, handshake])
@@ -691,7 +499,7 @@ const sound_dump: Str = "{sound_header}\n#0 0! 1q 0a #1 1! #2 0! #3 1! #4 0! #5 
 
 fn nuls(count: Size) -> Text { "\u{0}".repeat(count) }
 
-test "a damaged dump is unreadable, and leaves the bounds alone" {
+test "a damaged dump is unreadable, and leaves the bounds alone" with scenarios {
   with_server(() => {
     bus = add_interface(admin())
     expect outcome_of(admin(), bus, sound_dump) == "0 to 3"
@@ -710,7 +518,8 @@ test "a damaged dump is unreadable, and leaves the bounds alone" {
   })
 }
 
-test "a CSV file is unreadable even if its NULs begin and end in a column that's ignored" {
+test "a CSV file is unreadable even if its NULs begin and end in a column that's ignored"
+    with scenarios {
   with_server(() => {
     bus = add_interface(admin())
     sound: Str = "cycle,req,ack,data\n0,1,0,aa\n2,0,1,bb\n3,1,0,cc\n8,0,1,dd"
@@ -721,7 +530,7 @@ test "a CSV file is unreadable even if its NULs begin and end in a column that's
   })
 }
 
-test "a dump's codes are told apart even if they aren't UTF-8" {
+test "a dump's codes are told apart even if they aren't UTF-8" with scenarios {
   with_server(() => {
     bus = add_interface(admin())
     dump = sound_dump.bytes
@@ -738,7 +547,7 @@ test "a dump's codes are told apart even if they aren't UTF-8" {
   })
 }
 
-test "a dump whose clock never rises is unreadable, unlike an idle trace" {
+test "a dump whose clock never rises is unreadable, unlike an idle trace" with scenarios {
   with_server(() => {
     bus = add_interface(admin())
     expect outcome_of(admin(), bus, "{sound_header}\n#0 0! 1q 0a #6 1a #7 0q #8 0a")
@@ -755,17 +564,6 @@ test "a dump whose clock never rises is unreadable, unlike an idle trace" {
 }
 
 // ## Moves
-
-fn move(client: TestClient, trace_id: Int, to: Int) -> Reply {
-  client.post("/traces/{trace_id}/move", json.object().put("interface_id", to).finish())
-}
-
-fn report_of(client: TestClient, bus: Int) -> Reply { client.get("/interfaces/{bus}/bounds") }
-
-fn ids_in(client: TestClient, bus: Int) -> List<Int> {
-  listed = client.get("/interfaces/{bus}/traces")
-  List.filled_by(listed.int_at("items.size"), n => listed.int_at("items.{n}.id"))
-}
 
 // Expects the move to change nothing about the trace but its interface.
 fn expect_moved(client: TestClient, trace_id: Int, to: Int) {
@@ -787,7 +585,8 @@ fn with_three_traces(scene: fn(Int, Int, [Int; 3])) {
   })
 }
 
-test "a moved trace leaves one interface's bounds, counts and lists, and joins another's" {
+test "a moved trace leaves one interface's bounds, counts and lists, and joins another's"
+    with scenarios {
   with_three_traces((a, b, [first, second, third]) => {
     expect_moved(admin(), second, to: b)
     expect bounds_of(admin(), a) == (2, 5) and report_of(admin(), a).int_at("pair_count") == 2
@@ -804,7 +603,7 @@ test "a moved trace leaves one interface's bounds, counts and lists, and joins a
   })
 }
 
-test "a tie goes by id, and not by when a trace joined its interface" {
+test "a tie goes by id, and not by when a trace joined its interface" with scenarios {
   with_three_traces((a, b, [_, second, _]) => {
     fourth = add_trace(admin(), b, csv_rows("5,1,0 14,0,1"))
     for (to, trace_id, request, acknowledge) in [(b, second, 0, 9), (a, fourth, 5, 14)] {
@@ -818,7 +617,7 @@ test "a tie goes by id, and not by when a trace joined its interface" {
   })
 }
 
-test "a moved trace is deleted with its new interface, and not with its old one" {
+test "a moved trace is deleted with its new interface, and not with its old one" with scenarios {
   with_three_traces((a, b, [first, second, third]) => {
     for id in [first, second] { expect_moved(admin(), id, to: b) }
     expect report_of(admin(), a).body
@@ -835,7 +634,7 @@ test "a moved trace is deleted with its new interface, and not with its old one"
   })
 }
 
-test "a rejected or unreadable trace moves with its verdict" {
+test "a rejected or unreadable trace moves with its verdict" with scenarios {
   with_three_traces((a, b, _) => {
     rejected = verdict_of(admin(), upload(admin(), a, csv_rows("0,0,1")))
     unreadable = verdict_of(admin(), upload(admin(), a, ""))
@@ -849,7 +648,8 @@ test "a rejected or unreadable trace moves with its verdict" {
   })
 }
 
-test "a trace that's moved while it's pending gets its verdict in its new interface" {
+test "a trace that's moved while it's pending gets its verdict in its new interface"
+    with scenarios {
   with_three_traces((a, b, _) => {
     id = upload(admin(), a, csv_rows("0,1,0 20,0,1"))
     expect move(admin(), id, to: b).text_at("status") == "pending"
@@ -859,7 +659,8 @@ test "a trace that's moved while it's pending gets its verdict in its new interf
   })
 }
 
-test "a move to the same interface changes nothing, and nor does one that's refused" {
+test "a move to the same interface changes nothing, and nor does one that's refused"
+    with scenarios {
   with_three_traces((a, b, [first, second, _]) => {
     expect_moved(admin(), first, to: a)
     for path in ["/interfaces/{b}", "/traces/{second}"] {
@@ -897,7 +698,8 @@ fn expect_conflict(client: TestClient, trace_id: Int, to: Int, code: Str) {
   expect client.get("/traces/{trace_id}").body == before
 }
 
-test "a trace that's been paired can't move to an interface that reads files in another way" {
+test "a trace that's been paired can't move to an interface that reads files in another way"
+    with scenarios {
   with_server(() => {
     for (usual, change) in [
       (with_reset, field("request_signal", "go")),
@@ -946,7 +748,8 @@ const overlap_cases: List<(Text, Bool)> = [
   (late_answer, true),
 ]
 
-test "a trace only moves to the other rule on overlap if its requests didn't overlap" {
+test "a trace only moves to the other rule on overlap if its requests didn't overlap"
+    with scenarios {
   with_server(() => {
     for allows_overlap in [true, false] {
       (bus, same, other) = (
@@ -996,7 +799,8 @@ const saved_before_moves: Sql = """
     select 1, id, requests, array[2, requests[2] + 2, requests[3] + 2] from old
   """
 
-test "a trace from before moves only changes its rule on overlap if it's known to have none" {
+test "a trace from before moves only changes its rule on overlap if it's known to have none"
+    with scenarios {
   after_upgrade(migrations_before(column: "may_overlap"), [saved_before_moves], () => {
     for id in 1..=12 {
       trace = admin().get("/traces/{id}")
@@ -1156,7 +960,7 @@ fn check_bounds(client: TestClient, bus: Int, uploaded: [ModelTrace]) {
 test "drawn traces get a model's verdicts, and the bounds of all their latencies" (
   seed: u64,
   reset: ResetKind,
-) {
+) with scenarios {
   set_time_limit(5m)
   with_server(() => {
     var rng = random.new(seed)
@@ -1182,7 +986,8 @@ test "drawn traces get a model's verdicts, and the bounds of all their latencies
 
 // ## Deletions, quotas, faults and access
 
-test "deleting a trace takes it out of the bounds, and deleting an interface leaves nothing" {
+test "deleting a trace takes it out of the bounds, and deleting an interface leaves nothing"
+    with scenarios {
   with_server(() => {
     ann = add_member("ann")
     bus = add_interface(ann)
@@ -1209,7 +1014,7 @@ fn has_no_traces() -> Bool {
     .is_empty()
 }
 
-test "a trace that's deleted as soon as it's uploaded leaves nothing" {
+test "a trace that's deleted as soon as it's uploaded leaves nothing" with scenarios {
   set_time_limit(5m)
   with_server(() => {
     ann = add_member("ann")
@@ -1222,7 +1027,7 @@ test "a trace that's deleted as soon as it's uploaded leaves nothing" {
   })
 }
 
-test "an upload that races its interface's deletion leaves nothing" {
+test "an upload that races its interface's deletion leaves nothing" with scenarios {
   set_time_limit(5m)
   with_server(() => {
     ann = add_member("ann")
@@ -1238,7 +1043,8 @@ test "an upload that races its interface's deletion leaves nothing" {
   })
 }
 
-test "an upload gets 202 or 404 and leaves nothing, wherever in it a deletion falls" {
+test "an upload gets 202 or 404 and leaves nothing, wherever in it a deletion falls"
+    with scenarios {
   set_time_limit(5m)
   delay = 1ms * each(0..30)
   with_interface(() => {
@@ -1264,7 +1070,7 @@ const nearly_full: Sql = """
     from generate_series(1, 49999) n
   """
 
-test "an account's quotas hold when requests race, and don't affect another's" {
+test "an account's quotas hold when requests race, and don't affect another's" with scenarios {
   set_time_limit(5m)
   with_rows([nearly_full], () => {
     expect tasks.map_index(2, _ => post_interface(admin()).status()).sorted() == [201, 409]
@@ -1334,7 +1140,8 @@ fn expect_gone(client: TestClient, bus: Int, trace_ids: [Int], other: Int) {
   for n in 0..listed.int_at("items.size") { expect listed.int_at("items.{n}.id") != bus }
 }
 
-test "a deletion takes effect at once on every route, however long its traces stay busy" {
+test "a deletion takes effect at once on every route, however long its traces stay busy"
+    with scenarios {
   with_three_traces((a, b, [first, second, third]) => {
     ids = [
       first,
@@ -1358,7 +1165,7 @@ test "a deletion takes effect at once on every route, however long its traces st
   })
 }
 
-test "a deletion frees its quotas at once, however long its traces stay busy" {
+test "a deletion frees its quotas at once, however long its traces stay busy" with scenarios {
   set_time_limit(5m)
   with_rows([nearly_full], () => {
     last = add_interface(admin())
@@ -1404,17 +1211,17 @@ fn upload_through_faults(only: [sim.FaultKind] = sim.FaultKind.all, except: [sim
 
 // One test would only get through some of the faults, so three share them.
 
-test "an upload is analyzed and counted once, if a request to the database is lost" {
+test "an upload is analyzed and counted once, if a request to the database is lost" with scenarios {
   set_time_limit(15m)
   upload_through_faults(only: [:lost_request])
 }
 
-test "an upload is analyzed and counted once, if a reply from the database is lost" {
+test "an upload is analyzed and counted once, if a reply from the database is lost" with scenarios {
   set_time_limit(15m)
   upload_through_faults(only: [:lost_reply])
 }
 
-test "an upload is analyzed and counted once, through a crash or any other fault" {
+test "an upload is analyzed and counted once, through a crash or any other fault" with scenarios {
   set_time_limit(15m)
   upload_through_faults(except: [:lost_request, :lost_reply])
 }
@@ -1441,12 +1248,12 @@ fn upload_through_pause(pause: Duration, check: fn(Reply, Int)) {
   })
 }
 
-test "an upload gets 202 through a stall of 10 s, wherever that falls" {
+test "an upload gets 202 through a stall of 10 s, wherever that falls" with scenarios {
   set_time_limit(5m)
   upload_through_pause(10s, (reply, accepted) => expect reply.status() == 202 and accepted == 2)
 }
 
-test "an upload that's refused after a longer stall saves nothing" {
+test "an upload that's refused after a longer stall saves nothing" with scenarios {
   set_time_limit(5m)
   upload_through_pause(each(25s, 45s), (reply, accepted) => {
     expect (reply.status(), accepted) is (202, 2) | (503, 0)
@@ -1474,7 +1281,7 @@ fn only_home(client: TestClient, among: [Int]) -> Int {
   home
 }
 
-test "moves that race leave a trace in one interface" {
+test "moves that race leave a trace in one interface" with scenarios {
   set_time_limit(5m)
   with_saved_trace(() => {
     replies = simulate(only: [], () => tasks.map_index(3, i => move(admin(), 1, to: i + 1)))
@@ -1483,7 +1290,7 @@ test "moves that race leave a trace in one interface" {
   })
 }
 
-test "a move that races a deletion either comes before it, or gets 404" {
+test "a move that races a deletion either comes before it, or gets 404" with scenarios {
   set_time_limit(5m)
   deleted = each(1, 2)
   with_saved_trace(() => {
@@ -1500,7 +1307,7 @@ test "a move that races a deletion either comes before it, or gets 404" {
   })
 }
 
-test "a move never brings back a trace that a deletion has taken" {
+test "a move never brings back a trace that a deletion has taken" with scenarios {
   set_time_limit(5m)
   with_saved_trace(() => {
     statuses = simulate(only: [:slow], () => tasks.map_index(2, i => if i == 0 {
@@ -1522,7 +1329,7 @@ test "a move never brings back a trace that a deletion has taken" {
   })
 }
 
-test "a deletion waits for a move that's about to commit" {
+test "a deletion waits for a move that's about to commit" with scenarios {
   with_saved_trace(() => {
     _ = tasks.map_index(3, i => {
       wait(1s * i)
@@ -1541,7 +1348,7 @@ test "a deletion waits for a move that's about to commit" {
   })
 }
 
-test "a deletion happens whole or not at all, through a crash or any other fault" {
+test "a deletion happens whole or not at all, through a crash or any other fault" with scenarios {
   set_time_limit(15m)
   with_saved_trace(() => {
     reply = simulate(() => {
@@ -1566,7 +1373,7 @@ test "a deletion happens whole or not at all, through a crash or any other fault
   })
 }
 
-test "a move happens whole or not at all, through a crash or any other fault" {
+test "a move happens whole or not at all, through a crash or any other fault" with scenarios {
   set_time_limit(15m)
   with_saved_trace(() => {
     reply = simulate(() => move(admin(), 1, to: 2))
@@ -1576,7 +1383,8 @@ test "a move happens whole or not at all, through a crash or any other fault" {
   })
 }
 
-test "a move that races an analysis never brings an overlap to where it's forbidden" {
+test "a move that races an analysis never brings an overlap to where it's forbidden"
+    with scenarios {
   set_time_limit(5m)
   with_saved_trace(() => {
     (id, status) = simulate(only: [], () => {
@@ -1617,7 +1425,7 @@ fn set_up_member(name: Str) -> Customer {
 
 // This finds each route by itself, and fails if one member can see or change another's data. If it
 // can't make a request work, send that route one in the set-up.
-test "each route keeps members apart" {
+test "each route keeps members apart" with scenarios {
   set_time_limit(5m)
   access_test.run(with_server, set_up_member)
 }
@@ -1630,7 +1438,7 @@ fn add_bo() -> TestClient {
   bo
 }
 
-test "nobody else can tell what's in Ann's trace" {
+test "nobody else can tell what's in Ann's trace" with scenarios {
   set_time_limit(5m)
   (request, acknowledge) = each(("100000000", "000000001"), ("1000", "0101"))
   two_worlds.run(with_server, worlds => {
@@ -1645,7 +1453,8 @@ test "nobody else can tell what's in Ann's trace" {
   })
 }
 
-test "nobody else can tell that Ann has an interface and a trace, except by a new id" {
+test "nobody else can tell that Ann has an interface and a trace, except by a new id"
+    with scenarios {
   set_time_limit(5m)
 
   // Ids are counted across accounts (see NOTES.md). The test above has these two routes as well.

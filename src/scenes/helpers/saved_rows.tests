@@ -1,7 +1,7 @@
 // Rows for a scene to start with, which all belong to the admin.
 import sql { Sql }
 import server/db { Schema }
-import ../database { Migrations }
+import /src/database { Migrations }
 
 // The migrations that a database had run before this column was added.
 pub fn migrations_before(column: Str) -> List<db.Step> {
