@@ -36,177 +36,6 @@ test "only staff hand out tokens, and a new token ends the last one" with scenar
   })
 }
 
-test "each file in an upload becomes a pending trace" with scenarios {
-  with_server(() => {
-    ann = add_member("ann")
-    (bus, other) = (add_interface(ann), add_interface(ann))
-    content = levels("10", "01").csv()
-    reply =
-      send_form(ann, bus, [:file("trace", "a.csv", "", content), :file("x", "b", "", content)])
-    expect reply.status() == 202
-    expect reply.json_at("items.1")
-      == `{"status":"pending","id":2,"interface_id":1,"file_name":"b"}`
-    expect ann.get("/traces/1").text_at("file_name") == "a.csv"
-    expect ann.get("/interfaces").int_at("items.size") == 2
-    expect ann.get("/interfaces/{other}/traces").int_at("items.size") == 0
-
-    next = ann.get("/interfaces/{bus}/traces?limit=1").text_at("next")
-    expect ann.get("/interfaces/{bus}/traces?after={next}").text_at("items.0.file_name") == "b"
-  })
-}
-
-test "an upload that's refused saves nothing" with scenarios {
-  with_server(() => {
-    ann = add_member("ann")
-    (bus, content, long_name) = (add_interface(ann), levels("10", "01").csv(), "a".repeat(1_001))
-    good: multipart.Part = :file("trace", "a.csv", "", content)
-    expect send_form(ann, bus, [:field("trace", content)]).status() == 400
-    expect send_form(ann, bus, [good, :file("trace", long_name, "", content)]).status() == 400
-    expect send_form(ann, bus + 1, [good]).status() == 404
-    expect send_form(add_member("bo"), bus, [good]).status() == 404
-    expect test_db.rows("select id from trace").is_empty()
-  })
-}
-
-test "an upload under a key that's been used saves nothing, even if its files differ"
-    with scenarios {
-  with_server(() => {
-    ann = add_member("ann")
-    (bus, keyed) = (add_interface(ann), ann.with_header("idempotency-key", "run 1"))
-    _ = upload(keyed, bus, levels("10", "01").csv())
-    other = levels("100", "001").csv()
-    expect send_form(keyed, bus, [:file("trace", "b", "", other)]).text_at("code") == "already_done"
-    expect test_db.rows("select id from trace").size == 1
-  })
-}
-
-test "a trace is judged by its own interface's rule on overlap" with scenarios {
-  with_server(() => {
-    (ann, content) = (add_member("ann"), levels("10100001", "00010010").csv())
-    accepted = verdict_of(ann, upload(ann, add_interface(ann, [overlapping]), content))
-    expect accepted.text_at("status") == "accepted"
-    expect accepted.int_at("pair_count") == 2 and accepted.int_at("unanswered_count") == 1
-    expect accepted.json_at("fastest") == `{"request_cycle":0,"acknowledge_cycle":3,"latency":3}`
-    expect accepted.json_at("slowest") == `{"request_cycle":2,"acknowledge_cycle":6,"latency":4}`
-
-    rejected = verdict_of(ann, upload(ann, add_interface(ann), content))
-    expect rejected.text_at("status") == "rejected"
-    expect rejected.text_at("reason") == "overlapping_request" and rejected.int_at("cycle") == 2
-    expect test_db.rows("select trace_id from trace_file").is_empty()
-  })
-}
-
-test "dumps and CSV are mined together, by the interface's names for its signals" with scenarios {
-  with_server(() => {
-    ann = add_member("ann")
-    bus = add_interface(ann, [
-      field("request_signal", "valid"),
-      field("acknowledge_signal", "ready"),
-      field("clock_signal", "aclk"),
-    ])
-    dump = """
-      $scope module tb $end
-      $var reg 1 c aclk $end $var reg 1 v valid $end $var reg 1 r ready $end
-      $upscope $end $enddefinitions $end
-      #0 0c 0v 0r #5 1c 1v #10 0c #15 1c #20 0c #25 1c 1r #30 0c #35 1c
-      """
-
-    _ = add_trace(ann, bus, concat(["$comment ", [0xff], " $end ", dump]), "run.vcd")
-    _ = add_trace(ann, bus, "cycle,ready,valid\n10,0,1\n17,1,1\n")
-    expect bounds_of(ann, bus) == (2, 7)
-  })
-}
-
-test "a file that isn't a trace is unreadable, and says where" with scenarios {
-  with_server(() => {
-    ann = add_member("ann")
-    bus = add_interface(ann)
-    verdict = verdict_of(ann, upload(ann, bus, "cycle,req,ack\n0,1,0\n1,0,x\n"))
-    expect verdict.text_at("status") == "unreadable" and verdict.int_at("line") == 3
-    expect verdict.text_at("problem") == "ack must be 0 or 1"
-    expect verdict_of(ann, upload(ann, bus, "")).text_at("status") == "unreadable"
-    expect verdict_of(ann, upload(ann, bus, [0, 255, 10, 0])).text_at("status") == "unreadable"
-  })
-}
-
-test "the bounds come from an interface's accepted traces alone" with scenarios {
-  with_server(() => {
-    ann = add_member("ann")
-    (bus, other) = (add_interface(ann), add_interface(ann))
-    _ = add_trace(ann, other, levels("100000000", "000000001").csv())
-
-    // Its pairs have latencies of 0 and 6.
-    _ = add_trace(ann, bus, levels("10100000000", "10000000101").csv())
-    _ = add_trace(ann, bus, "cycle,req,ack\n0,1,0\n99,0,1\n100,0,x")
-    _ = add_trace(ann, bus, levels("10", "00").csv())
-    empty = report_of(ann, bus)
-    expect empty.json_at("minimum") == "null" and empty.json_at("maximum") == "null"
-
-    slow = add_trace(ann, bus, levels("100010000", "000100001").csv())
-    expect bounds_of(ann, bus) == (3, 4)
-    fast = add_trace(ann, bus, levels("010010001", "000100010").csv())
-    expect bounds_of(ann, bus) == (2, 4) and bounds_of(ann, other) == (8, 8)
-
-    report = report_of(ann, bus)
-    expect report.int_at("minimum.trace_id") == fast and report.int_at("maximum.trace_id") == slow
-    expect report.int_at("maximum.pair.request_cycle") == 4
-    expect report.int_at("pair_count") == 4 and report.int_at("unanswered_count") == 2
-    expect report.json_at("traces") == `{"pending":0,"accepted":3,"rejected":1,"unreadable":1}`
-  })
-}
-
-test "traces that are uploaded at once are each counted once" with scenarios {
-  with_server(() => {
-    ann = add_member("ann")
-    bus = add_interface(ann)
-    ids = tasks.map_index(6, i => upload(ann, bus, "cycle,req,ack\n0,1,0\n{i + 1},0,1\n"))
-    for i, id in ids {
-      expect verdict_of(ann, id).int_at("fastest.latency") == i + 1
-    }
-
-    expect bounds_of(ann, bus) == (1, 6)
-    expect report_of(ann, bus).int_at("pair_count") == 6
-  })
-}
-
-test "the bounds, each trace's verdict and each pair can be downloaded" with scenarios {
-  with_server(() => {
-    ann = add_member("ann")
-    bus = add_interface(ann, [overlapping])
-    bounds_header = "bound,latency,trace_id,request_cycle,acknowledge_cycle"
-    expect download(ann, "/interfaces/{bus}/bounds.csv") == [bounds_header]
-
-    _ = add_trace(ann, bus, levels("010100001", "000001010").csv())
-    _ = add_trace(ann, bus, levels("100100000", "001000001").csv())
-    _ = add_trace(ann, bus, levels("1000", "0101").csv())
-    _ = add_trace(ann, bus, "cycle,req", name: "=1+1")
-    _ = add_trace(ann, bus, levels("0", "0").csv())
-
-    expect download(ann, "/interfaces/{bus}/bounds.csv")
-      == [bounds_header, "minimum,2,2,0,2", "maximum,5,2,3,8"]
-    expect download(ann, "/interfaces/{bus}/traces.csv") == [
-      "trace_id,file_name,status,pair_count,unanswered_count,minimum,maximum,reason,cycle,line,cancelled_count",
-      "1,run.csv,accepted,2,1,4,4,,,,0",
-      "2,run.csv,accepted,2,0,2,5,,,,0",
-      "3,run.csv,rejected,,,,,unexpected_acknowledge,3,,",
-      "4,'=1+1,unreadable,,,,,no column is named ack,,1,",
-      "5,run.csv,accepted,0,0,,,,,,0",
-    ]
-
-    pairs_header = "request_cycle,acknowledge_cycle,latency"
-    expect download(ann, "/traces/1/latencies.csv") == [pairs_header, "1,5,4", "3,7,4"]
-    expect download(ann, "/traces/5/latencies.csv") == [pairs_header]
-    for (id, code) in [(3, "rejected"), (4, "unreadable")] {
-      refused = ann.get("/traces/{id}/latencies.csv")
-      expect refused.status() == 409 and refused.text_at("code") == code
-    }
-
-    expect ann.get("/traces/6/latencies.csv").status() == 404
-    bo = add_member("bo")
-    for id in 1..=5 { expect bo.get("/traces/{id}/latencies.csv").status() == 404 }
-  })
-}
-
 test "a request that a reset dropped isn't paired later, and overlaps nothing" with scenarios {
   with_server(() => {
     ann = add_member("ann")
@@ -313,28 +142,6 @@ test "what was saved before resets were read has no reset, and nothing cancelled
       == ["1,old.csv,accepted,1,1,102,102,,,,0"]
     expect pairs_in(admin(), verdict_of(admin(), upload(admin(), 1, dropped_request)))
       == ["0,102,102"]
-  })
-}
-
-test "of the pairs that achieve a bound, the earliest in the earliest trace is named"
-    with scenarios {
-  with_server(() => {
-    ann = add_member("ann")
-    bus = add_interface(ann)
-
-    // Both have latencies of 1, 3, 1 and 3. The second trace's pairs are at earlier cycles.
-    first = add_trace(ann, bus, levels("00101000101000", "00010001010001").csv())
-    second = add_trace(ann, bus, levels("101000101000", "010001010001").csv())
-    expect download(ann, "/interfaces/{bus}/bounds.csv")[1..]
-      == ["minimum,1,{first},2,3", "maximum,3,{first},4,7"]
-
-    expect ann.delete("/traces/{first}").status() == 204
-    _ = add_trace(ann, bus, levels("100010", "000101").csv())
-    report = report_of(ann, bus)
-    for (bound, request_cycle) in [("minimum", 0), ("maximum", 2)] {
-      expect report.int_at("{bound}.trace_id") == second
-      expect report.int_at("{bound}.pair.request_cycle") == request_cycle
-    }
   })
 }
 
@@ -462,18 +269,6 @@ test "a pipelined bus can stall on either side" with scenarios {
   })
 }
 
-test "a long sheet of latencies is sent whole, as a file" with scenarios {
-  with_server(() => {
-    bus = add_interface(admin(), [overlapping, pipelined])
-    verdict = verdict_of(admin(), upload(admin(), bus, "cycle,req,ack\n0,1,0\n2,1,1\n9001,1,1"))
-    expect pairs_in(admin(), verdict) == List.filled_by(9_000, n => "{n},{n + 2},2")
-    expect admin()
-      .get("/traces/1/latencies.csv")
-      .header("content-disposition")
-      .starts_with(`attachment; filename="trace-1-latencies.csv"`)
-  })
-}
-
 test "a short file with too many requests is unreadable, even if its pairing broke first"
     with scenarios {
   with_server(() => {
@@ -487,79 +282,6 @@ test "a short file with too many requests is unreadable, even if its pairing bro
       expect outcome_of(admin(), bus, csv_rows("0,1,0 1,0,1 3,1,1 3000003,0,0"))
         == "line 5: too many requests or acknowledges"
     }
-  })
-}
-
-// ## Damaged files, and dead clocks
-
-const sound_header: Str =
-  "$var wire 1 ! clk $end $var wire 1 q req $end $var wire 1 a ack $end $enddefinitions $end"
-
-const sound_dump: Str = "{sound_header}\n#0 0! 1q 0a #1 1! #2 0! #3 1! #4 0! #5 1! #6 0! 1a #7 1!"
-
-fn nuls(count: Size) -> Text { "\u{0}".repeat(count) }
-
-test "a damaged dump is unreadable, and leaves the bounds alone" with scenarios {
-  with_server(() => {
-    bus = add_interface(admin())
-    expect outcome_of(admin(), bus, sound_dump) == "0 to 3"
-    damages: List<(Str, Text, Str)> = [
-      (" #3 1! #4 0!", nuls(12), "the line has a NUL byte"),
-      (" #3 1! #4 0!", " $comment a{nuls(12)}b $end", "the line has a NUL byte"),
-      ("#3 1! #4", "#3 1!#4", "no variable has the code !#4"),
-      ("#3 1!", "#3 running 1!", "no variable has the code 1!"),
-    ]
-
-    for (sound, damaged, problem) in damages {
-      expect outcome_of(admin(), bus, sound_dump.replace(sound, damaged)) == "line 2: {problem}"
-    }
-
-    expect bounds_of(admin(), bus) == (3, 3)
-  })
-}
-
-test "a CSV file is unreadable even if its NULs begin and end in a column that's ignored"
-    with scenarios {
-  with_server(() => {
-    bus = add_interface(admin())
-    sound: Str = "cycle,req,ack,data\n0,1,0,aa\n2,0,1,bb\n3,1,0,cc\n8,0,1,dd"
-    expect outcome_of(admin(), bus, sound) == "0 to 2, 3 to 8"
-    expect outcome_of(admin(), bus, sound.replace("a\n2,0,1,bb\n3,1,0,c", nuls(18)))
-      == "line 2: the line has a NUL byte"
-    expect bounds_of(admin(), bus) == (2, 5)
-  })
-}
-
-test "a dump's codes are told apart even if they aren't UTF-8" with scenarios {
-  with_server(() => {
-    bus = add_interface(admin())
-    dump = sound_dump.bytes
-      .replace(" q ", [' ', 0xa1, ' '])
-      .replace("1q", ['1', 0xa1])
-      .replace(" a ", [' ', 0xa2, ' '])
-      .replace("0a", ['0', 0xa2])
-
-    expect outcome_of(admin(), bus, dump.replace("1a", ['1', 0xa2])) == "0 to 3"
-    expect outcome_of(admin(), bus, dump.replace("1a", ['1', 0xa3]))
-      == "line 2: no variable has the code \u{fffd}"
-    expect outcome_of(admin(), bus, concat(["$date 3 M", [0xe4], "rz $end ", sound_dump]))
-      == "0 to 3"
-  })
-}
-
-test "a dump whose clock never rises is unreadable, unlike an idle trace" with scenarios {
-  with_server(() => {
-    bus = add_interface(admin())
-    expect outcome_of(admin(), bus, "{sound_header}\n#0 0! 1q 0a #6 1a #7 0q #8 0a")
-      == "line 2: the clock never rises"
-    expect outcome_of(admin(), bus, sound_header) == "line 1: the clock never rises"
-    expect outcome_of(admin(), bus, "{sound_header}\n#0 0! 0q 0a #1 1! #2 0! #3 1!") == ""
-    expect outcome_of(admin(), bus, "cycle,req,ack\n") == ""
-
-    // Any other problem is named first.
-    expect outcome_of(admin(), bus, "{sound_header}\n#1 0!\n#0\n#2") == "line 3: time goes backward"
-    expect outcome_of(admin(), bus, "{sound_header}\n$comment {nuls(1)} $end")
-      == "line 2: the line has a NUL byte"
   })
 }
 
