@@ -14,9 +14,9 @@ import ./pairing { Pairing }
 import ./pairing_model { model }
 import ./scenes/helpers/calls {
   acknowledge_low, add_interface, add_member, add_trace, admin, axi_lite, bounds_of, download,
-  field, ids_in, move, outcome_of, outcome_of_levels, overlapping, pairs_in, pipelined,
-  post_interface, rejection_in, report_of, request_low, reset_low, send_form, two_phase,
-  unpaired_in, upload, valid_ready, verdict_of, with_reset,
+  field, ids_in, move, overlapping, pairs_in, pipelined, post_interface, rejection_in, report_of,
+  request_low, reset_low, send_form, two_phase, unpaired_in, upload, valid_ready, verdict_of,
+  with_reset,
 }
 import ./scenes/helpers/files {
   csv_rows, dropped_request, late_answer, levels, reset_with_two_waiting, rows_with_reset,
@@ -33,99 +33,6 @@ test "only staff hand out tokens, and a new token ends the last one" with scenar
     expect ann.post("/accounts/2/token", "").status() == 403
     expect admin().post("/accounts/2/token", "").status() == 201
     expect post_interface(ann).status() == 401
-  })
-}
-
-test "a request that a reset dropped isn't paired later, and overlaps nothing" with scenarios {
-  with_server(() => {
-    ann = add_member("ann")
-    inverted = rows_with_reset("0,1,0,1 5,0,0,0 7,0,0,1 100,1,0,1 102,0,1,1")
-    for allows_overlap in [true, false] {
-      for verdict in [
-        verdict_of(
-          ann,
-          upload(
-            ann,
-            add_interface(ann, [field("allows_overlap", allows_overlap), with_reset]),
-            dropped_request,
-          ),
-        ),
-        verdict_of(
-          ann,
-          upload(
-            ann,
-            add_interface(ann, [field("allows_overlap", allows_overlap), with_reset, reset_low]),
-            inverted,
-          ),
-        ),
-      ] {
-        expect pairs_in(ann, verdict) == ["100,102,2"]
-          and unpaired_in(verdict) == "1 cancelled, 0 unanswered"
-      }
-    }
-
-    unnamed = verdict_of(ann, upload(ann, add_interface(ann, [overlapping]), dropped_request))
-    expect pairs_in(ann, unnamed) == ["0,102,102"]
-      and unpaired_in(unnamed) == "0 cancelled, 1 unanswered"
-  })
-}
-
-const held_through_reset = rows_with_reset("0,1,0,0 3,1,0,1 6,1,0,0 9,0,1,0 10,1,0,0")
-
-test "a reset cancels every outstanding request, but not an earlier break" with scenarios {
-  with_server(() => {
-    ann = add_member("ann")
-    (bus, strict) =
-      (add_interface(ann, [overlapping, with_reset]), add_interface(ann, [with_reset]))
-    verdict = verdict_of(ann, upload(ann, bus, reset_with_two_waiting))
-    expect pairs_in(ann, verdict).is_empty() and unpaired_in(verdict) == "2 cancelled, 0 unanswered"
-    expect rejection_in(verdict_of(ann, upload(ann, bus, late_answer)))
-      == "unexpected_acknowledge at 6"
-    for file in [reset_with_two_waiting, late_answer] {
-      expect rejection_in(verdict_of(ann, upload(ann, strict, file))) == "overlapping_request at 2"
-    }
-  })
-}
-
-test "a request that's held through a reset is made again after it" with scenarios {
-  with_server(() => {
-    ann = add_member("ann")
-    verdict = verdict_of(
-      ann,
-      upload(ann, add_interface(ann, [overlapping, with_reset]), held_through_reset),
-    )
-    expect pairs_in(ann, verdict) == ["6,9,3"]
-      and unpaired_in(verdict) == "1 cancelled, 1 unanswered"
-  })
-}
-
-test "the accepted traces' cancelled requests are counted beside the bounds, and in the sheet"
-    with scenarios {
-  with_server(() => {
-    ann = add_member("ann")
-    bus = add_interface(ann, [overlapping, with_reset])
-    for file in [dropped_request, late_answer, held_through_reset] { _ = add_trace(ann, bus, file) }
-    report = report_of(ann, bus)
-    expect bounds_of(ann, bus) == (2, 3) and report.int_at("pair_count") == 2
-    expect unpaired_in(report) == "2 cancelled, 1 unanswered"
-    expect download(ann, "/interfaces/{bus}/traces.csv")[1..] == [
-      "1,run.csv,accepted,1,0,2,2,,,,1",
-      "2,run.csv,rejected,,,,,unexpected_acknowledge,6,,",
-      "3,run.csv,accepted,1,1,3,3,,,,1",
-    ]
-  })
-}
-
-test "a dump's unknown values are passed over in its interface's reset" with scenarios {
-  with_server(() => {
-    ann = add_member("ann")
-    bus = add_interface(ann, [overlapping, with_reset])
-    verdict = verdict_of(
-      ann,
-      upload(ann, bus, levels("x1010x0100", "xx0000x001").plus("rst", "x100011000").vcd()),
-    )
-    expect pairs_in(ann, verdict) == ["7,9,2"]
-      and unpaired_in(verdict) == "1 cancelled, 0 unanswered"
   })
 }
 
@@ -163,124 +70,6 @@ test "an interface shows how its handshake works, and a saved one has the defaul
       added = post_interface(admin(), fields)
       expect given == "\"{name}\":{added.json_at(name)}"
       expect admin().get("/interfaces").json_at("items.{2 * n + 2}") == added.body
-    }
-  })
-}
-
-test "an active-low signal is active when it's low" with scenarios {
-  with_server(() => {
-    bus = add_interface(admin(), [overlapping, request_low, acknowledge_low])
-    expect outcome_of_levels(admin(), bus, levels("11000011", "11111011")) == "2 to 5"
-    expect outcome_of_levels(admin(), bus, levels("x1011", "xx110")) == "2 to 4"
-    expect outcome_of_levels(admin(), bus, levels("x0111", "xx110"))
-      == "line 3: the acknowledge is unknown in cycle 1"
-
-    // It's inactive before the trace begins, and in reset.
-    one_low = add_interface(admin(), [overlapping, request_low, with_reset])
-    expect outcome_of_levels(admin(), one_low, levels("0000", "0001").plus("rst", "0100"))
-      == "2 to 3, 1 cancelled"
-    other_low = add_interface(admin(), [overlapping, acknowledge_low])
-    expect outcome_of_levels(admin(), other_low, levels("0100", "1110")) == "1 to 3"
-  })
-}
-
-test "a pipelined signal counts in every cycle in which it's active" with scenarios {
-  with_server(() => {
-    bus = add_interface(admin(), [overlapping, pipelined])
-    expect outcome_of_levels(admin(), bus, levels("0111001000", "0000111010"))
-      == "1 to 4, 2 to 5, 3 to 6, 6 to 8"
-    expect bounds_of(admin(), bus) == (2, 3)
-    expect outcome_of(admin(), bus, csv_rows("0,1,0 2,0,0 5,0,1 9,0,0"))
-      == "unexpected_acknowledge at 7"
-
-    strict = add_interface(admin(), [pipelined])
-    expect outcome_of_levels(admin(), strict, levels("0111001000", "0000111010"))
-      == "overlapping_request at 2"
-  })
-}
-
-test "a two-phase signal counts whenever it changes, and its bus may start with both active"
-    with scenarios {
-  with_server(() => {
-    bus = add_interface(admin(), [overlapping, two_phase])
-    expect outcome_of_levels(admin(), bus, levels("0111110000000000", "0000111111111110"))
-      == "1 to 4, 6 to 15"
-    expect outcome_of_levels(admin(), bus, levels("11000", "11110")) == "2 to 4"
-    expect outcome_of_levels(admin(), bus, levels("x11000", "x11110")) == "3 to 5"
-    expect outcome_of_levels(admin(), bus, levels("011000", "x11110")) == "3 to 5"
-    expect outcome_of_levels(admin(), bus, levels("01", "01")) == "1 to 1"
-
-    resettable = add_interface(admin(), [overlapping, two_phase, with_reset])
-    expect outcome_of_levels(
-      admin(),
-      resettable,
-      levels("0111011", "0000001").plus("rst", "0001100"),
-    ) == "5 to 6, 1 cancelled"
-    expect outcome_of_levels(admin(), resettable, levels("011100", "001110").plus("rst", "001000"))
-      == "4 to 5, 1 cancelled"
-  })
-}
-
-test "a valid/ready request waits for ready, and ready alone means nothing" with scenarios {
-  with_server(() => {
-    for overlap in [true, false] {
-      bus = add_interface(admin(), [valid_ready, field("allows_overlap", overlap)])
-      expect outcome_of_levels(admin(), bus, levels("0011111011", "1110011100"))
-        == "2 to 2, 3 to 5, 6 to 6, 1 unanswered"
-      expect outcome_of(admin(), bus, csv_rows("0,1,0 9223372036854775807,1,1"))
-        == "0 to 9223372036854775807"
-      expect bounds_of(admin(), bus) == (0, Int.max_value())
-    }
-  })
-}
-
-test "a valid/ready request can't be withdrawn, except by a reset" with scenarios {
-  with_server(() => {
-    for overlap in [true, false] {
-      rule = field("allows_overlap", overlap)
-      bus = add_interface(admin(), [valid_ready, rule])
-      resettable = add_interface(admin(), [valid_ready, rule, with_reset])
-      expect outcome_of_levels(admin(), bus, levels("01100", "00010")) == "withdrawn_request at 3"
-      expect download(admin(), "/interfaces/{bus}/traces.csv")[1]
-        .ends_with(",rejected,,,,,withdrawn_request,3,,")
-      expect outcome_of_levels(admin(), resettable, levels("01100", "00010").plus("rst", "00010"))
-        == "1 cancelled"
-      expect outcome_of_levels(admin(), resettable, levels("01100", "00010").plus("rst", "11111"))
-        == ""
-    }
-  })
-}
-
-test "a pipelined bus can stall on either side" with scenarios {
-  with_server(() => {
-    bus = add_interface(admin(), axi_lite + [overlapping])
-    for (arready, expected) in [
-      ("x0011x11111", "3 to 7, 4 to 9"),
-      ("10011011111", "3 to 7, 4 to 9"),
-      ("x0x11x11111", "line 4: the request is unknown in cycle 2"),
-    ] {
-      signals =
-        levels("01111000000", "00000011110").plus("arready", arready).plus("rready", "11111101011")
-      expect outcome_of_levels(admin(), bus, signals) == expected
-    }
-
-    expect outcome_of(admin(), bus, "cycle,req,ack,rready\n")
-      == "line 1: no column is named arready"
-  })
-}
-
-test "a short file with too many requests is unreadable, even if its pairing broke first"
-    with scenarios {
-  with_server(() => {
-    for handshake in [pipelined, valid_ready] {
-      bus = add_interface(admin(), [overlapping, handshake])
-      for row in ["3000000,1,1", "9223372036854775807,0,0"] {
-        expect outcome_of(admin(), bus, csv_rows("0,1,1 {row}"))
-          == "line 3: too many requests or acknowledges"
-      }
-
-      expect outcome_of(admin(), bus, csv_rows("0,1,0 1,0,1 3,1,1 3000003,0,0"))
-        == "line 5: too many requests or acknowledges"
     }
   })
 }

@@ -1,0 +1,105 @@
+// Traces that are reset during traffic.
+import server/scenarios
+import /src/main { with_server }
+import ./helpers/calls {
+  add_interface, add_member, add_trace, bounds_of, download, field, overlapping, pairs_in,
+  rejection_in, report_of, reset_low, unpaired_in, upload, verdict_of, with_reset,
+}
+import ./helpers/files {
+  dropped_request, late_answer, levels, reset_with_two_waiting, rows_with_reset,
+}
+
+with main
+
+const held_through_reset = rows_with_reset("0,1,0,0 3,1,0,1 6,1,0,0 9,0,1,0 10,1,0,0")
+
+test "a request that a reset dropped isn't paired later, and overlaps nothing" with scenarios {
+  with_server(() => {
+    ann = add_member("ann")
+    inverted = rows_with_reset("0,1,0,1 5,0,0,0 7,0,0,1 100,1,0,1 102,0,1,1")
+    for allows_overlap in [true, false] {
+      for verdict in [
+        verdict_of(
+          ann,
+          upload(
+            ann,
+            add_interface(ann, [field("allows_overlap", allows_overlap), with_reset]),
+            dropped_request,
+          ),
+        ),
+        verdict_of(
+          ann,
+          upload(
+            ann,
+            add_interface(ann, [field("allows_overlap", allows_overlap), with_reset, reset_low]),
+            inverted,
+          ),
+        ),
+      ] {
+        expect pairs_in(ann, verdict) == ["100,102,2"]
+          and unpaired_in(verdict) == "1 cancelled, 0 unanswered"
+      }
+    }
+
+    unnamed = verdict_of(ann, upload(ann, add_interface(ann, [overlapping]), dropped_request))
+    expect pairs_in(ann, unnamed) == ["0,102,102"]
+      and unpaired_in(unnamed) == "0 cancelled, 1 unanswered"
+  })
+}
+
+test "a reset cancels every outstanding request, but not an earlier break" with scenarios {
+  with_server(() => {
+    ann = add_member("ann")
+    (bus, strict) =
+      (add_interface(ann, [overlapping, with_reset]), add_interface(ann, [with_reset]))
+    verdict = verdict_of(ann, upload(ann, bus, reset_with_two_waiting))
+    expect pairs_in(ann, verdict).is_empty() and unpaired_in(verdict) == "2 cancelled, 0 unanswered"
+    expect rejection_in(verdict_of(ann, upload(ann, bus, late_answer)))
+      == "unexpected_acknowledge at 6"
+    for file in [reset_with_two_waiting, late_answer] {
+      expect rejection_in(verdict_of(ann, upload(ann, strict, file))) == "overlapping_request at 2"
+    }
+  })
+}
+
+test "a request that's held through a reset is made again after it" with scenarios {
+  with_server(() => {
+    ann = add_member("ann")
+    verdict = verdict_of(
+      ann,
+      upload(ann, add_interface(ann, [overlapping, with_reset]), held_through_reset),
+    )
+    expect pairs_in(ann, verdict) == ["6,9,3"]
+      and unpaired_in(verdict) == "1 cancelled, 1 unanswered"
+  })
+}
+
+test "the accepted traces' cancelled requests are counted beside the bounds, and in the sheet"
+    with scenarios {
+  with_server(() => {
+    ann = add_member("ann")
+    bus = add_interface(ann, [overlapping, with_reset])
+    for file in [dropped_request, late_answer, held_through_reset] { _ = add_trace(ann, bus, file) }
+    report = report_of(ann, bus)
+    expect bounds_of(ann, bus) == (2, 3) and report.int_at("pair_count") == 2
+    expect unpaired_in(report) == "2 cancelled, 1 unanswered"
+    expect download(ann, "/interfaces/{bus}/traces.csv")[1..] == [
+      "1,run.csv,accepted,1,0,2,2,,,,1",
+      "2,run.csv,rejected,,,,,unexpected_acknowledge,6,,",
+      "3,run.csv,accepted,1,1,3,3,,,,1",
+    ]
+  })
+}
+
+test "a dump's unknown values are passed over in its interface's reset" with scenarios {
+  with_server(() => {
+    ann = add_member("ann")
+    bus = add_interface(ann, [overlapping, with_reset])
+    verdict = verdict_of(
+      ann,
+      upload(ann, bus, levels("x1010x0100", "xx0000x001").plus("rst", "x100011000").vcd()),
+    )
+    expect pairs_in(ann, verdict) == ["7,9,2"]
+      and unpaired_in(verdict) == "1 cancelled, 0 unanswered"
+  })
+}
