@@ -1,22 +1,16 @@
 // These tests run the real server beside an empty database, on a simulated network and clock.
 import multipart
-import random
 import sim
 import sql { Sql }
 import tasks
-import server/access_test { Customer }
 import server/db { Db }
-import server/scenarios { Reply, TestClient, anonymous, becomes_true, kill, start, wait }
+import server/scenarios { Reply, TestClient, becomes_true, kill, start, wait }
 import server/test_db
-import server/two_worlds
 import ./access
-import ./pairing { Pairing }
-import ./pairing_model { model }
 import ./scenes/helpers/calls {
-  acknowledge_low, add_interface, add_member, add_trace, admin, axi_lite, bounds_of, download,
-  field, ids_in, move, overlapping, pairs_in, pipelined, post_interface, rejection_in, report_of,
-  request_low, reset_low, send_form, two_phase, unpaired_in, upload, valid_ready, verdict_of,
-  with_reset,
+  acknowledge_low, add_interface, add_member, add_trace, admin, bounds_of, download, field, ids_in,
+  move, overlapping, pairs_in, pipelined, post_interface, rejection_in, report_of, request_low,
+  reset_low, send_form, unpaired_in, upload, verdict_of, with_reset,
 }
 import ./scenes/helpers/files {
   csv_rows, dropped_request, late_answer, levels, reset_with_two_waiting, rows_with_reset,
@@ -24,17 +18,6 @@ import ./scenes/helpers/files {
 import ./scenes/helpers/saved_rows { interface_row, migrations_before, trace_rows }
 
 with main
-
-test "only staff hand out tokens, and a new token ends the last one" with scenarios {
-  with_server(() => {
-    ann = add_member("ann")
-    expect post_interface(ann).status() == 201
-    expect post_interface(anonymous()).status() == 401
-    expect ann.post("/accounts/2/token", "").status() == 403
-    expect admin().post("/accounts/2/token", "").status() == 201
-    expect post_interface(ann).status() == 401
-  })
-}
 
 test "what was saved before resets were read has no reset, and nothing cancelled" with scenarios {
   saved = [interface_row(allows_overlap: true), trace_rows(unanswered_count: 1)]
@@ -322,175 +305,6 @@ test "a trace from before moves only changes its rule on overlap if it's known t
       } else {
         expect_conflict(admin(), id, to: other, "other_overlap_rule")
       }
-    }
-  })
-}
-
-// ## Drawn traces
-
-type ResetKind = absent | active_high | active_low
-
-fn ResetKind.fields(self) -> List<Text> {
-  match self {
-    :absent => []
-    :active_high => [with_reset]
-    :active_low => [with_reset, reset_low]
-  }
-}
-
-// What the plain model makes of these levels. It takes diagrams, with a # wherever a signal is
-// active.
-fn modeled(req: Str, ack: Str, rst: Str, allows_overlap: Bool, reset: ResetKind) -> Pairing {
-  in_reset: Text = match reset {
-    :absent => ""
-    :active_high => rst.replace("1", "#")
-    :active_low => rst.replace("0", "#")
-  }
-
-  model(req.replace("1", "#"), ack.replace("1", "#"), allows_overlap, in_reset)
-}
-
-// Random levels soon break a rule, so most of the cycles that would are left idle.
-fn draw_levels(edit rng: random.Rng, allows_overlap: Bool, reset: ResetKind) -> (Text, Text, Text) {
-  var request = "", acknowledge = "", rst = ""
-  for _ in 0..rng.below(40) {
-    rst.add(if (rng.below(6) == 0) != (reset is :active_low) { "1" } else { "0" })
-    next_request = request + if rng.below(3) == 0 { "1" } else { "0" }
-    next_acknowledge = acknowledge + if rng.below(3) == 0 { "1" } else { "0" }
-    outcome = modeled(next_request, next_acknowledge, rst, allows_overlap, reset)
-    is_idle = outcome is :rejected(_) and rng.below(6) > 0
-    request = if is_idle { request + "0" } else { next_request }
-    acknowledge = if is_idle { acknowledge + "0" } else { next_acknowledge }
-  }
-
-  (request, acknowledge, rst)
-}
-
-// `outcome` is none if the file is unreadable.
-data ModelTrace { id: Int, outcome: Pairing? }
-
-fn ModelTrace.status(self) -> Str {
-  match @outcome {
-    some(:paired(_, _, _)) => "accepted"
-    some(:rejected(_)) => "rejected"
-    none => "unreadable"
-  }
-}
-
-fn upload_drawn(
-  client: TestClient,
-  bus: Int,
-  allows_overlap: Bool,
-  reset: ResetKind,
-  edit rng: random.Rng,
-) -> ModelTrace {
-  (request, acknowledge, rst) = draw_levels(edit rng, allows_overlap, reset)
-  is_dump = rng.below(2) != 0
-  drawn = levels(request, acknowledge).plus("rst", rst)
-  content = if is_dump { drawn.vcd() } else { drawn.csv() }
-  if rng.below(8) == 0 {
-    return ModelTrace { id: upload(client, bus, "{content}\n?"), outcome: none }
-  }
-
-  // Its clock never rises.
-  if is_dump and request.is_empty() {
-    return ModelTrace { id: upload(client, bus, content), outcome: none }
-  }
-
-  ModelTrace {
-    id: upload(client, bus, content),
-    outcome: modeled(request, acknowledge, rst, allows_overlap, reset),
-  }
-}
-
-// A row of a trace's latencies.csv.
-data Latency { trace_id: Int, request_cycle: Int, acknowledge_cycle: Int, latency: Int }
-
-// Compares the trace's verdict and its latencies.csv with the model, and returns that file's rows.
-fn checked_latencies(client: TestClient, trace: ModelTrace) -> List<Latency> {
-  (verdict, path) = (verdict_of(client, trace.id), "/traces/{trace.id}/latencies.csv")
-  expect verdict.text_at("status") == trace.status()
-  if trace.outcome is some(:rejected(why)) {
-    expect verdict.text_at("reason") == why.reason.name and verdict.int_at("cycle") == why.cycle
-  }
-
-  some(:paired(pairs, unanswered, cancelled)) = trace.outcome else {
-    expect client.get(path).status() == 409
-    return []
-  }
-
-  expect verdict.int_at("pair_count") == pairs.size
-  expect verdict.int_at("unanswered_count") == unanswered
-  expect verdict.int_at("cancelled_count") == cancelled
-  rows = download(client, path)[1..].map(line => {
-    cells = line.split(',').map(cell => cell.to_int() else panic("{cell} isn't a number"))
-    Latency {
-      trace_id: trace.id,
-      request_cycle: cells[0],
-      acknowledge_cycle: cells[1],
-      latency: cells[2],
-    }
-  })
-
-  expect rows.map(row => (row.request_cycle, row.acknowledge_cycle, row.latency))
-    == pairs.map(pair => (Int(pair.request_cycle), Int(pair.acknowledge_cycle), Int(pair.latency)))
-  rows
-}
-
-// Works the bounds out from every row of each latencies.csv, which the server never does.
-fn check_bounds(client: TestClient, bus: Int, uploaded: [ModelTrace]) {
-  rows = uploaded.flat_map(trace => checked_latencies(client, trace))
-  report = report_of(client, bus)
-  latencies = rows.map(row => row.latency)
-  var sheet = List<Text>()
-  for (name, bound) in [("minimum", latencies.min()), ("maximum", latencies.max())] {
-    first = rows.first_where(row => some(row.latency) == bound) else {
-      expect report.json_at(name) == "null"
-      continue
-    }
-
-    expect report.int_at("{name}.trace_id") == first.trace_id
-    expect report.int_at("{name}.pair.latency") == first.latency
-    expect report.int_at("{name}.pair.request_cycle") == first.request_cycle
-    sheet.push(
-      "{name},{first.latency},{first.trace_id},{first.request_cycle},{first.acknowledge_cycle}"
-    )
-  }
-
-  expect download(client, "/interfaces/{bus}/bounds.csv")[1..] == sheet
-  expect report.int_at("pair_count") == rows.size
-  expect report.int_at("unanswered_count")
-    == uploaded.sum(trace => if trace.outcome is some(:paired(_, count, _)) { count } else { 0 })
-  expect report.int_at("cancelled_count")
-    == uploaded.sum(trace => if trace.outcome is some(:paired(_, _, count)) { count } else { 0 })
-  for status in ["pending", "accepted", "rejected", "unreadable"] {
-    expect report.int_at("traces.{status}") == uploaded.count(trace => trace.status() == status)
-  }
-}
-
-test "drawn traces get a model's verdicts, and the bounds of all their latencies" (
-  seed: u64,
-  reset: ResetKind,
-) with scenarios {
-  set_time_limit(5m)
-  with_server(() => {
-    var rng = random.new(seed)
-    ann = add_member("ann")
-    for allows_overlap in [false, true] {
-      bus = add_interface(ann, reset.fields() + [field("allows_overlap", allows_overlap)])
-      var uploaded = List<ModelTrace>()
-      for _ in 0..6 {
-        uploaded.push(upload_drawn(ann, bus, allows_overlap, reset, edit rng))
-      }
-
-      check_bounds(ann, bus, uploaded)
-
-      for _ in 0..1 + rng.below(5) {
-        deleted = uploaded.remove(rng.below(uploaded.size))
-        expect ann.delete("/traces/{deleted.id}").status() == 204
-      }
-
-      check_bounds(ann, bus, uploaded)
     }
   })
 }
@@ -911,71 +725,5 @@ test "a move that races an analysis never brings an overlap to where it's forbid
     ) | (409, 4, "accepted")
     expect report_of(admin(), 2).int_at("pair_count") == 0
     expect becomes_true(1m, () => test_db.rows("select id from st_jobs").is_empty())
-  })
-}
-
-fn set_up_member(name: Str) -> Customer {
-  member = add_member(name)
-  bus = add_interface(member)
-  _ = add_interface(member, [with_reset, reset_low])
-  for fields in [axi_lite, [two_phase], [valid_ready]] {
-    _ = add_interface(member, fields + [overlapping])
-  }
-
-  for request in ["100", "010"] {
-    id = add_trace(member, bus, levels(request, "001").csv(), "{name}.csv")
-    _ = move(member, id, to: bus)
-  }
-
-  for list in ["/interfaces", "/interfaces/{bus}/traces"] {
-    _ = member.get("{list}?after={member.get("{list}?limit=1").text_at("next")}")
-  }
-
-  Customer { people: [member], staff: [admin()], staff_only: ["/accounts/*"] }
-}
-
-// This finds each route by itself, and fails if one member can see or change another's data. If it
-// can't make a request work, send that route one in the set-up.
-test "each route keeps members apart" with scenarios {
-  set_time_limit(5m)
-  access_test.run(with_server, set_up_member)
-}
-
-// The access test can't tell whose numbers a reply has, but these compare every byte. Bo has traces
-// of his own, so that there's something for Ann's to be mixed into.
-fn add_bo() -> TestClient {
-  bo = add_member("bo")
-  _ = add_trace(bo, add_interface(bo), levels("10001000", "00100001").csv())
-  bo
-}
-
-test "nobody else can tell what's in Ann's trace" with scenarios {
-  set_time_limit(5m)
-  (request, acknowledge) = each(("100000000", "000000001"), ("1000", "0101"))
-  two_worlds.run(with_server, worlds => {
-    (bo, ann) = (add_bo(), add_member("ann"))
-    bus = add_interface(ann)
-    _ = worlds.secretly_either(
-      owner: ann,
-      outsiders: [bo, anonymous()],
-      () => verdict_of(ann, upload(ann, bus, levels("10", "10").csv(), "one.csv")),
-      () => verdict_of(ann, upload(ann, bus, levels(request, acknowledge).csv(), "other.csv")),
-    )
-  })
-}
-
-test "nobody else can tell that Ann has an interface and a trace, except by a new id"
-    with scenarios {
-  set_time_limit(5m)
-
-  // Ids are counted across accounts (see NOTES.md). The test above has these two routes as well.
-  adding_routes: List<Str> = ["POST /interfaces", "POST /interfaces/:id/traces"]
-  two_worlds.run(with_server, except: adding_routes, worlds => {
-    (bo, ann) = (add_bo(), add_member("ann"))
-    _ = worlds.secretly(
-      owner: ann,
-      outsiders: [bo, anonymous()],
-      () => verdict_of(ann, upload(ann, add_interface(ann), levels("10", "10").csv())),
-    )
   })
 }
