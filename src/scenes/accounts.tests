@@ -9,9 +9,9 @@ import ./helpers/calls {
 }
 import ./helpers/files { levels }
 
-with main
+with scenarios, main
 
-test "only staff hand out tokens, and a new token ends the last one" with scenarios {
+test "only staff hand out tokens, and a new token ends the last one" {
   with_server(() => {
     ann = add_member("ann")
     expect post_interface(ann).status() == 201
@@ -44,7 +44,7 @@ fn set_up_member(name: Str) -> Customer {
 
 // This finds each route by itself, and fails if one member can see or change another's data. If it
 // can't make a request work, send that route one in the set-up.
-test "each route keeps members apart" with scenarios {
+test "each route keeps members apart" {
   set_time_limit(5m)
   access_test.run(with_server, set_up_member)
 }
@@ -57,7 +57,7 @@ fn add_bo() -> TestClient {
   bo
 }
 
-test "nobody else can tell what's in Ann's trace" with scenarios {
+test "nobody else can tell what's in Ann's trace" {
   set_time_limit(5m)
   (request, acknowledge) = each(("100000000", "000000001"), ("1000", "0101"))
   two_worlds.run(with_server, worlds => {
@@ -72,8 +72,7 @@ test "nobody else can tell what's in Ann's trace" with scenarios {
   })
 }
 
-test "nobody else can tell that Ann has an interface and a trace, except by a new id"
-    with scenarios {
+test "nobody else can tell that Ann has an interface and a trace, except by a new id" {
   set_time_limit(5m)
 
   // Ids are counted across accounts (see NOTES.md). The test above has these two routes as well.

@@ -3,7 +3,7 @@ import server/scenarios
 import /src/main { with_server }
 import ./helpers/calls { add_interface, admin, bounds_of, outcome_of }
 
-with main
+with scenarios, main
 
 const sound_header: Str =
   "$var wire 1 ! clk $end $var wire 1 q req $end $var wire 1 a ack $end $enddefinitions $end"
@@ -12,7 +12,7 @@ const sound_dump: Str = "{sound_header}\n#0 0! 1q 0a #1 1! #2 0! #3 1! #4 0! #5 
 
 fn nuls(count: Size) -> Text { "\u{0}".repeat(count) }
 
-test "a damaged dump is unreadable, and leaves the bounds alone" with scenarios {
+test "a damaged dump is unreadable, and leaves the bounds alone" {
   with_server(() => {
     bus = add_interface(admin())
     expect outcome_of(admin(), bus, sound_dump) == "0 to 3"
@@ -31,8 +31,7 @@ test "a damaged dump is unreadable, and leaves the bounds alone" with scenarios 
   })
 }
 
-test "a CSV file is unreadable even if its NULs begin and end in a column that's ignored"
-    with scenarios {
+test "a CSV file is unreadable even if its NULs begin and end in a column that's ignored" {
   with_server(() => {
     bus = add_interface(admin())
     sound: Str = "cycle,req,ack,data\n0,1,0,aa\n2,0,1,bb\n3,1,0,cc\n8,0,1,dd"
@@ -43,7 +42,7 @@ test "a CSV file is unreadable even if its NULs begin and end in a column that's
   })
 }
 
-test "a dump's codes are told apart even if they aren't UTF-8" with scenarios {
+test "a dump's codes are told apart even if they aren't UTF-8" {
   with_server(() => {
     bus = add_interface(admin())
     dump = sound_dump.bytes
@@ -60,7 +59,7 @@ test "a dump's codes are told apart even if they aren't UTF-8" with scenarios {
   })
 }
 
-test "a dump whose clock never rises is unreadable, unlike an idle trace" with scenarios {
+test "a dump whose clock never rises is unreadable, unlike an idle trace" {
   with_server(() => {
     bus = add_interface(admin())
     expect outcome_of(admin(), bus, "{sound_header}\n#0 0! 1q 0a #6 1a #7 0q #8 0a")

@@ -9,7 +9,7 @@ import ./helpers/calls {
 }
 import ./helpers/files { levels }
 
-with main
+with scenarios, main
 
 type ResetKind = absent | active_high | active_low
 
@@ -154,7 +154,7 @@ fn check_bounds(client: TestClient, bus: Int, uploaded: [ModelTrace]) {
 test "drawn traces get a model's verdicts, and the bounds of all their latencies" (
   seed: u64,
   reset: ResetKind,
-) with scenarios {
+) {
   set_time_limit(5m)
   with_server(() => {
     var rng = random.new(seed)

@@ -7,9 +7,9 @@ import ./helpers/calls {
 }
 import ./helpers/files { csv_rows, levels }
 
-with main
+with scenarios, main
 
-test "an active-low signal is active when it's low" with scenarios {
+test "an active-low signal is active when it's low" {
   with_server(() => {
     bus = add_interface(admin(), [overlapping, request_low, acknowledge_low])
     expect outcome_of_levels(admin(), bus, levels("11000011", "11111011")) == "2 to 5"
@@ -26,7 +26,7 @@ test "an active-low signal is active when it's low" with scenarios {
   })
 }
 
-test "a pipelined signal counts in every cycle in which it's active" with scenarios {
+test "a pipelined signal counts in every cycle in which it's active" {
   with_server(() => {
     bus = add_interface(admin(), [overlapping, pipelined])
     expect outcome_of_levels(admin(), bus, levels("0111001000", "0000111010"))
@@ -41,8 +41,7 @@ test "a pipelined signal counts in every cycle in which it's active" with scenar
   })
 }
 
-test "a two-phase signal counts whenever it changes, and its bus may start with both active"
-    with scenarios {
+test "a two-phase signal counts whenever it changes, and its bus may start with both active" {
   with_server(() => {
     bus = add_interface(admin(), [overlapping, two_phase])
     expect outcome_of_levels(admin(), bus, levels("0111110000000000", "0000111111111110"))
@@ -63,7 +62,7 @@ test "a two-phase signal counts whenever it changes, and its bus may start with 
   })
 }
 
-test "a valid/ready request waits for ready, and ready alone means nothing" with scenarios {
+test "a valid/ready request waits for ready, and ready alone means nothing" {
   with_server(() => {
     for overlap in [true, false] {
       bus = add_interface(admin(), [valid_ready, field("allows_overlap", overlap)])
@@ -76,7 +75,7 @@ test "a valid/ready request waits for ready, and ready alone means nothing" with
   })
 }
 
-test "a valid/ready request can't be withdrawn, except by a reset" with scenarios {
+test "a valid/ready request can't be withdrawn, except by a reset" {
   with_server(() => {
     for overlap in [true, false] {
       rule = field("allows_overlap", overlap)
@@ -93,7 +92,7 @@ test "a valid/ready request can't be withdrawn, except by a reset" with scenario
   })
 }
 
-test "a pipelined bus can stall on either side" with scenarios {
+test "a pipelined bus can stall on either side" {
   with_server(() => {
     bus = add_interface(admin(), axi_lite + [overlapping])
     for (arready, expected) in [
@@ -111,8 +110,7 @@ test "a pipelined bus can stall on either side" with scenarios {
   })
 }
 
-test "a short file with too many requests is unreadable, even if its pairing broke first"
-    with scenarios {
+test "a short file with too many requests is unreadable, even if its pairing broke first" {
   with_server(() => {
     for handshake in [pipelined, valid_ready] {
       bus = add_interface(admin(), [overlapping, handshake])

@@ -1,11 +1,12 @@
 // What an interface may say.
+import server/scenarios
 import /src/main { with_server }
 import ./helpers/calls {
   add_member, admin, field, overlapping, pipelined, post_interface, reset_low, two_phase,
   valid_ready, with_reset,
 }
 
-with main
+with scenarios, main
 
 test "an interface has to say whether requests may overlap, and name different signals" {
   with_server(() => {

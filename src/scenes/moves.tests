@@ -12,10 +12,9 @@ import ./helpers/files {
 }
 import ./helpers/setups { with_three_traces }
 
-with main
+with scenarios, main
 
-test "a moved trace leaves one interface's bounds, counts and lists, and joins another's"
-    with scenarios {
+test "a moved trace leaves one interface's bounds, counts and lists, and joins another's" {
   with_three_traces((a, b, [first, second, third]) => {
     expect_moved(admin(), second, to: b)
     expect bounds_of(admin(), a) == (2, 5) and report_of(admin(), a).int_at("pair_count") == 2
@@ -32,7 +31,7 @@ test "a moved trace leaves one interface's bounds, counts and lists, and joins a
   })
 }
 
-test "a tie goes by id, and not by when a trace joined its interface" with scenarios {
+test "a tie goes by id, and not by when a trace joined its interface" {
   with_three_traces((a, b, [_, second, _]) => {
     fourth = add_trace(admin(), b, csv_rows("5,1,0 14,0,1"))
     for (to, trace_id, request, acknowledge) in [(b, second, 0, 9), (a, fourth, 5, 14)] {
@@ -46,7 +45,7 @@ test "a tie goes by id, and not by when a trace joined its interface" with scena
   })
 }
 
-test "a moved trace is deleted with its new interface, and not with its old one" with scenarios {
+test "a moved trace is deleted with its new interface, and not with its old one" {
   with_three_traces((a, b, [first, second, third]) => {
     for id in [first, second] { expect_moved(admin(), id, to: b) }
     expect report_of(admin(), a).body
@@ -63,7 +62,7 @@ test "a moved trace is deleted with its new interface, and not with its old one"
   })
 }
 
-test "a rejected or unreadable trace moves with its verdict" with scenarios {
+test "a rejected or unreadable trace moves with its verdict" {
   with_three_traces((a, b, _) => {
     rejected = verdict_of(admin(), upload(admin(), a, csv_rows("0,0,1")))
     unreadable = verdict_of(admin(), upload(admin(), a, ""))
@@ -77,8 +76,7 @@ test "a rejected or unreadable trace moves with its verdict" with scenarios {
   })
 }
 
-test "a trace that's moved while it's pending gets its verdict in its new interface"
-    with scenarios {
+test "a trace that's moved while it's pending gets its verdict in its new interface" {
   with_three_traces((a, b, _) => {
     id = upload(admin(), a, csv_rows("0,1,0 20,0,1"))
     expect move(admin(), id, to: b).text_at("status") == "pending"
@@ -88,8 +86,7 @@ test "a trace that's moved while it's pending gets its verdict in its new interf
   })
 }
 
-test "a move to the same interface changes nothing, and nor does one that's refused"
-    with scenarios {
+test "a move to the same interface changes nothing, and nor does one that's refused" {
   with_three_traces((a, b, [first, second, _]) => {
     expect_moved(admin(), first, to: a)
     for path in ["/interfaces/{b}", "/traces/{second}"] {
@@ -120,8 +117,7 @@ test "a move to the same interface changes nothing, and nor does one that's refu
   })
 }
 
-test "a trace that's been paired can't move to an interface that reads files in another way"
-    with scenarios {
+test "a trace that's been paired can't move to an interface that reads files in another way" {
   with_server(() => {
     for (usual, change) in [
       (with_reset, field("request_signal", "go")),
@@ -170,8 +166,7 @@ const overlap_cases: List<(Text, Bool)> = [
   (late_answer, true),
 ]
 
-test "a trace only moves to the other rule on overlap if its requests didn't overlap"
-    with scenarios {
+test "a trace only moves to the other rule on overlap if its requests didn't overlap" {
   with_server(() => {
     for allows_overlap in [true, false] {
       (bus, same, other) = (

@@ -7,9 +7,9 @@ import ./helpers/calls {
 }
 import ./helpers/files { levels }
 
-with main
+with scenarios, main
 
-test "the bounds come from an interface's accepted traces alone" with scenarios {
+test "the bounds come from an interface's accepted traces alone" {
   with_server(() => {
     ann = add_member("ann")
     (bus, other) = (add_interface(ann), add_interface(ann))
@@ -35,8 +35,7 @@ test "the bounds come from an interface's accepted traces alone" with scenarios 
   })
 }
 
-test "of the pairs that achieve a bound, the earliest in the earliest trace is named"
-    with scenarios {
+test "of the pairs that achieve a bound, the earliest in the earliest trace is named" {
   with_server(() => {
     ann = add_member("ann")
     bus = add_interface(ann)
@@ -57,7 +56,7 @@ test "of the pairs that achieve a bound, the earliest in the earliest trace is n
   })
 }
 
-test "the bounds, each trace's verdict and each pair can be downloaded" with scenarios {
+test "the bounds, each trace's verdict and each pair can be downloaded" {
   with_server(() => {
     ann = add_member("ann")
     bus = add_interface(ann, [overlapping])
@@ -95,7 +94,7 @@ test "the bounds, each trace's verdict and each pair can be downloaded" with sce
   })
 }
 
-test "a long sheet of latencies is sent whole, as a file" with scenarios {
+test "a long sheet of latencies is sent whole, as a file" {
   with_server(() => {
     bus = add_interface(admin(), [overlapping, pipelined])
     verdict = verdict_of(admin(), upload(admin(), bus, "cycle,req,ack\n0,1,0\n2,1,1\n9001,1,1"))

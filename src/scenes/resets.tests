@@ -9,11 +9,11 @@ import ./helpers/files {
   dropped_request, late_answer, levels, reset_with_two_waiting, rows_with_reset,
 }
 
-with main
+with scenarios, main
 
 const held_through_reset = rows_with_reset("0,1,0,0 3,1,0,1 6,1,0,0 9,0,1,0 10,1,0,0")
 
-test "a request that a reset dropped isn't paired later, and overlaps nothing" with scenarios {
+test "a request that a reset dropped isn't paired later, and overlaps nothing" {
   with_server(() => {
     ann = add_member("ann")
     inverted = rows_with_reset("0,1,0,1 5,0,0,0 7,0,0,1 100,1,0,1 102,0,1,1")
@@ -47,7 +47,7 @@ test "a request that a reset dropped isn't paired later, and overlaps nothing" w
   })
 }
 
-test "a reset cancels every outstanding request, but not an earlier break" with scenarios {
+test "a reset cancels every outstanding request, but not an earlier break" {
   with_server(() => {
     ann = add_member("ann")
     (bus, strict) =
@@ -62,7 +62,7 @@ test "a reset cancels every outstanding request, but not an earlier break" with 
   })
 }
 
-test "a request that's held through a reset is made again after it" with scenarios {
+test "a request that's held through a reset is made again after it" {
   with_server(() => {
     ann = add_member("ann")
     verdict = verdict_of(
@@ -74,8 +74,7 @@ test "a request that's held through a reset is made again after it" with scenari
   })
 }
 
-test "the accepted traces' cancelled requests are counted beside the bounds, and in the sheet"
-    with scenarios {
+test "the accepted traces' cancelled requests are counted beside the bounds, and in the sheet" {
   with_server(() => {
     ann = add_member("ann")
     bus = add_interface(ann, [overlapping, with_reset])
@@ -91,7 +90,7 @@ test "the accepted traces' cancelled requests are counted beside the bounds, and
   })
 }
 
-test "a dump's unknown values are passed over in its interface's reset" with scenarios {
+test "a dump's unknown values are passed over in its interface's reset" {
   with_server(() => {
     ann = add_member("ann")
     bus = add_interface(ann, [overlapping, with_reset])

@@ -10,9 +10,9 @@ import ./helpers/checks { expect_conflict, expect_moved }
 import ./helpers/files { dropped_request }
 import ./helpers/saved_rows { interface_row, migrations_before, trace_rows }
 
-with main
+with scenarios, main
 
-test "what was saved before resets were read has no reset, and nothing cancelled" with scenarios {
+test "what was saved before resets were read has no reset, and nothing cancelled" {
   saved = [interface_row(allows_overlap: true), trace_rows(unanswered_count: 1)]
   after_upgrade(migrations_before(column: "reset_signal"), saved, () => {
     listed = admin().get("/interfaces")
@@ -28,7 +28,7 @@ test "what was saved before resets were read has no reset, and nothing cancelled
   })
 }
 
-test "an interface shows how its handshake works, and a saved one has the defaults" with scenarios {
+test "an interface shows how its handshake works, and a saved one has the defaults" {
   saved = [interface_row(allows_overlap: false)]
   after_upgrade(migrations_before(column: "request_active_low"), saved, () => {
     for n, (name, default, given) in [
@@ -75,8 +75,7 @@ const saved_before_moves: Sql = """
     select 1, id, requests, array[2, requests[2] + 2, requests[3] + 2] from old
   """
 
-test "a trace from before moves only changes its rule on overlap if it's known to have none"
-    with scenarios {
+test "a trace from before moves only changes its rule on overlap if it's known to have none" {
   after_upgrade(migrations_before(column: "may_overlap"), [saved_before_moves], () => {
     for id in 1..=12 {
       trace = admin().get("/traces/{id}")

@@ -10,9 +10,9 @@ import ./helpers/calls {
 }
 import ./helpers/files { levels }
 
-with main
+with scenarios, main
 
-test "each file in an upload becomes a pending trace" with scenarios {
+test "each file in an upload becomes a pending trace" {
   with_server(() => {
     ann = add_member("ann")
     (bus, other) = (add_interface(ann), add_interface(ann))
@@ -31,7 +31,7 @@ test "each file in an upload becomes a pending trace" with scenarios {
   })
 }
 
-test "an upload that's refused saves nothing" with scenarios {
+test "an upload that's refused saves nothing" {
   with_server(() => {
     ann = add_member("ann")
     (bus, content, long_name) = (add_interface(ann), levels("10", "01").csv(), "a".repeat(1_001))
@@ -44,8 +44,7 @@ test "an upload that's refused saves nothing" with scenarios {
   })
 }
 
-test "an upload under a key that's been used saves nothing, even if its files differ"
-    with scenarios {
+test "an upload under a key that's been used saves nothing, even if its files differ" {
   with_server(() => {
     ann = add_member("ann")
     (bus, keyed) = (add_interface(ann), ann.with_header("idempotency-key", "run 1"))
@@ -56,7 +55,7 @@ test "an upload under a key that's been used saves nothing, even if its files di
   })
 }
 
-test "a trace is judged by its own interface's rule on overlap" with scenarios {
+test "a trace is judged by its own interface's rule on overlap" {
   with_server(() => {
     (ann, content) = (add_member("ann"), levels("10100001", "00010010").csv())
     accepted = verdict_of(ann, upload(ann, add_interface(ann, [overlapping]), content))
@@ -72,7 +71,7 @@ test "a trace is judged by its own interface's rule on overlap" with scenarios {
   })
 }
 
-test "dumps and CSV are mined together, by the interface's names for its signals" with scenarios {
+test "dumps and CSV are mined together, by the interface's names for its signals" {
   with_server(() => {
     ann = add_member("ann")
     bus = add_interface(ann, [
@@ -93,7 +92,7 @@ test "dumps and CSV are mined together, by the interface's names for its signals
   })
 }
 
-test "a file that isn't a trace is unreadable, and says where" with scenarios {
+test "a file that isn't a trace is unreadable, and says where" {
   with_server(() => {
     ann = add_member("ann")
     bus = add_interface(ann)
@@ -105,7 +104,7 @@ test "a file that isn't a trace is unreadable, and says where" with scenarios {
   })
 }
 
-test "traces that are uploaded at once are each counted once" with scenarios {
+test "traces that are uploaded at once are each counted once" {
   with_server(() => {
     ann = add_member("ann")
     bus = add_interface(ann)
