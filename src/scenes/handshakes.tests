@@ -52,11 +52,8 @@ test "a two-phase signal counts whenever it changes, and its bus may start with 
     expect outcome_of_levels(admin(), bus, levels("01", "01")) == "1 to 1"
 
     resettable = add_interface(admin(), [overlapping, two_phase, with_reset])
-    expect outcome_of_levels(
-      admin(),
-      resettable,
-      levels("0111011", "0000001").plus("rst", "0001100"),
-    ) == "5 to 6, 1 cancelled"
+    cut_off = levels("0111011", "0000001").plus("rst", "0001100")
+    expect outcome_of_levels(admin(), resettable, cut_off) == "5 to 6, 1 cancelled"
     expect outcome_of_levels(admin(), resettable, levels("011100", "001110").plus("rst", "001000"))
       == "4 to 5, 1 cancelled"
   })

@@ -134,12 +134,8 @@ test "a trace that's been paired can't move to an interface that reads files in 
       bus = add_interface(admin(), [overlapping, usual])
       other = add_interface(admin(), [overlapping, usual, change])
       for rows in ["0,1,1,0", "0,0,1,0"] {
-        expect_conflict(
-          admin(),
-          add_trace(admin(), bus, rows_with_reset(rows)),
-          to: other,
-          "other_signals",
-        )
+        id = add_trace(admin(), bus, rows_with_reset(rows))
+        expect_conflict(admin(), id, to: other, "other_signals")
       }
 
       expect_moved(admin(), add_trace(admin(), bus, rows_with_reset("?")), to: other)

@@ -2,8 +2,8 @@
 import server/scenarios
 import /src/main { with_server }
 import ./helpers/calls {
-  add_interface, add_member, add_trace, bounds_of, download, field, overlapping, pairs_in,
-  rejection_in, report_of, reset_low, unpaired_in, upload, verdict_of, with_reset,
+  add_interface, add_member, add_trace, bounds_of, download, field, outcome_of, overlapping,
+  report_of, reset_low, unpaired_in, with_reset,
 }
 import ./helpers/files {
   dropped_request, late_answer, levels, reset_with_two_waiting, rows_with_reset,
@@ -18,46 +18,28 @@ test "a request that a reset dropped isn't paired later, and overlaps nothing" {
     ann = add_member("ann")
     inverted = rows_with_reset("0,1,0,1 5,0,0,0 7,0,0,1 100,1,0,1 102,0,1,1")
     for allows_overlap in [true, false] {
-      for verdict in [
-        verdict_of(
-          ann,
-          upload(
-            ann,
-            add_interface(ann, [field("allows_overlap", allows_overlap), with_reset]),
-            dropped_request,
-          ),
-        ),
-        verdict_of(
-          ann,
-          upload(
-            ann,
-            add_interface(ann, [field("allows_overlap", allows_overlap), with_reset, reset_low]),
-            inverted,
-          ),
-        ),
-      ] {
-        expect pairs_in(ann, verdict) == ["100,102,2"]
-          and unpaired_in(verdict) == "1 cancelled, 0 unanswered"
-      }
+      rule = field("allows_overlap", allows_overlap)
+      active_high = add_interface(ann, [rule, with_reset])
+      active_low = add_interface(ann, [rule, with_reset, reset_low])
+      expect outcome_of(ann, active_high, dropped_request) == "100 to 102, 1 cancelled"
+      expect outcome_of(ann, active_low, inverted) == "100 to 102, 1 cancelled"
     }
 
-    unnamed = verdict_of(ann, upload(ann, add_interface(ann, [overlapping]), dropped_request))
-    expect pairs_in(ann, unnamed) == ["0,102,102"]
-      and unpaired_in(unnamed) == "0 cancelled, 1 unanswered"
+    unnamed = add_interface(ann, [overlapping])
+    expect outcome_of(ann, unnamed, dropped_request) == "0 to 102, 1 unanswered"
   })
 }
 
 test "a reset cancels every outstanding request, but not an earlier break" {
   with_server(() => {
     ann = add_member("ann")
-    (bus, strict) =
-      (add_interface(ann, [overlapping, with_reset]), add_interface(ann, [with_reset]))
-    verdict = verdict_of(ann, upload(ann, bus, reset_with_two_waiting))
-    expect pairs_in(ann, verdict).is_empty() and unpaired_in(verdict) == "2 cancelled, 0 unanswered"
-    expect rejection_in(verdict_of(ann, upload(ann, bus, late_answer)))
-      == "unexpected_acknowledge at 6"
+    bus = add_interface(ann, [overlapping, with_reset])
+    expect outcome_of(ann, bus, reset_with_two_waiting) == "2 cancelled"
+    expect outcome_of(ann, bus, late_answer) == "unexpected_acknowledge at 6"
+
+    strict = add_interface(ann, [with_reset])
     for file in [reset_with_two_waiting, late_answer] {
-      expect rejection_in(verdict_of(ann, upload(ann, strict, file))) == "overlapping_request at 2"
+      expect outcome_of(ann, strict, file) == "overlapping_request at 2"
     }
   })
 }
@@ -65,12 +47,8 @@ test "a reset cancels every outstanding request, but not an earlier break" {
 test "a request that's held through a reset is made again after it" {
   with_server(() => {
     ann = add_member("ann")
-    verdict = verdict_of(
-      ann,
-      upload(ann, add_interface(ann, [overlapping, with_reset]), held_through_reset),
-    )
-    expect pairs_in(ann, verdict) == ["6,9,3"]
-      and unpaired_in(verdict) == "1 cancelled, 1 unanswered"
+    bus = add_interface(ann, [overlapping, with_reset])
+    expect outcome_of(ann, bus, held_through_reset) == "6 to 9, 1 cancelled, 1 unanswered"
   })
 }
 
@@ -94,11 +72,7 @@ test "a dump's unknown values are passed over in its interface's reset" {
   with_server(() => {
     ann = add_member("ann")
     bus = add_interface(ann, [overlapping, with_reset])
-    verdict = verdict_of(
-      ann,
-      upload(ann, bus, levels("x1010x0100", "xx0000x001").plus("rst", "x100011000").vcd()),
-    )
-    expect pairs_in(ann, verdict) == ["7,9,2"]
-      and unpaired_in(verdict) == "1 cancelled, 0 unanswered"
+    dump = levels("x1010x0100", "xx0000x001").plus("rst", "x100011000").vcd()
+    expect outcome_of(ann, bus, dump) == "7 to 9, 1 cancelled"
   })
 }

@@ -117,7 +117,14 @@ pub fn rejection_in(verdict: Reply) -> Text {
   "{verdict.text_at("reason")} at {verdict.int_at("cycle")}"
 }
 
-// Uploads a file, and returns its verdict and its pairs in words.
+fn pair_in_words(row: Str) -> Text {
+  cells = row.split(',').map(cell => cell.to_int() else panic("{cell} isn't a number"))
+  (request, acknowledge) = (cells[0], cells[1])
+  expect row == "{request},{acknowledge},{acknowledge - request}"
+  "{request} to {acknowledge}"
+}
+
+// Uploads a file, and returns its verdict and its pairs in words. A count of 0 is left out.
 pub fn outcome_of(client: TestClient, bus: Int, content: [u8]) -> Text {
   verdict = verdict_of(client, upload(client, bus, content))
   status = verdict.text_at("status")
@@ -126,7 +133,7 @@ pub fn outcome_of(client: TestClient, bus: Int, content: [u8]) -> Text {
     return "line {verdict.int_at("line")}: {verdict.text_at("problem")}"
   }
 
-  var words = pairs_in(client, verdict).map(row => row.cut_last(',').0.replace(",", " to "))
+  var words = pairs_in(client, verdict).map(row => pair_in_words(row))
   for name in ["cancelled", "unanswered"] {
     count = verdict.int_at("{name}_count")
     if count > 0 { words.push("{count} {name}") }

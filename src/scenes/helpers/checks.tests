@@ -1,16 +1,15 @@
 // What several scenes expect after a move or a deletion.
 import server/scenarios { TestClient }
 import server/test_db
-import ./calls { bounds_of, download, field, ids_in, move, report_of }
+import ./calls { bounds_of, download, ids_in, move, report_of }
 
 // Expects the move to change nothing about the trace but its interface.
 pub fn expect_moved(client: TestClient, trace_id: Int, to: Int) {
   before = client.get("/traces/{trace_id}")
   moved = move(client, trace_id, to)
   expect moved.status() == 200 and moved.body == client.get("/traces/{trace_id}").body
-  field: Str = `"interface_id":`
-  expect moved.body
-    == before.body.replace("{field}{before.int_at("interface_id")},", "{field}{to},")
+  key: Str = `"interface_id":`
+  expect moved.body == before.body.replace("{key}{before.int_at("interface_id")},", "{key}{to},")
 }
 
 pub fn expect_conflict(client: TestClient, trace_id: Int, to: Int, code: Str) {
@@ -20,7 +19,8 @@ pub fn expect_conflict(client: TestClient, trace_id: Int, to: Int, code: Str) {
   expect client.get("/traces/{trace_id}").body == before
 }
 
-// Expects just one of these interfaces to list trace 1 and count it, and returns that one.
+// Expects just one of these interfaces to list and count the trace from `with_saved_trace`, and
+// returns that one.
 pub fn only_home(client: TestClient, among: [Int]) -> Int {
   home = client.get("/traces/1").int_at("interface_id")
   for bus in among {
