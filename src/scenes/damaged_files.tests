@@ -2,13 +2,9 @@
 import server/scenarios
 import /src/main { with_server }
 import ./helpers/calls { add_interface, admin, bounds_of, outcome_of }
+import ./helpers/files { sound_dump, sound_header }
 
 with scenarios, main
-
-const sound_header: Str =
-  "$var wire 1 ! clk $end $var wire 1 q req $end $var wire 1 a ack $end $enddefinitions $end"
-
-const sound_dump: Str = "{sound_header}\n#0 0! 1q 0a #1 1! #2 0! #3 1! #4 0! #5 1! #6 0! 1a #7 1!"
 
 fn nuls(count: Size) -> Text { "\u{0}".repeat(count) }
 

@@ -76,3 +76,12 @@ test "only a pipelined interface has readies, and each needs a name of its own" 
     expect post_interface(admin(), both_alike + [pipelined]).status() == 400
   })
 }
+
+test "an interface's name may have 100 characters, and a signal's 1,000 bytes" {
+  with_server(() => {
+    for (name, most) in [("name", 100), ("request_signal", 500)] {
+      expect post_interface(admin(), [field(name, "é".repeat(most))]).status() == 201
+      expect post_interface(admin(), [field(name, "é".repeat(most + 1))]).status() == 400
+    }
+  })
+}

@@ -5,10 +5,10 @@ import server/scenarios
 import server/test_db
 import /src/main { with_server }
 import ./helpers/calls {
-  add_interface, add_member, add_trace, bounds_of, field, overlapping, report_of, send_form, upload,
-  verdict_of,
+  add_interface, add_member, add_trace, admin, bounds_of, field, overlapping, report_of, send_form,
+  upload, verdict_of,
 }
-import ./helpers/files { levels }
+import ./helpers/files { levels, sound_dump }
 
 with scenarios, main
 
@@ -115,5 +115,18 @@ test "traces that are uploaded at once are each counted once" {
 
     expect bounds_of(ann, bus) == (1, 6)
     expect report_of(ann, bus).int_at("pair_count") == 6
+  })
+}
+
+test "a form may have 1,000 parts, counting those that aren't files" {
+  set_time_limit(5m)
+  with_server(() => {
+    bus = add_interface(admin())
+    note: List<multipart.Part> = [:field("note", "nightly")]
+    dumps = List.filled(1_000, multipart.Part.file("trace", "run.vcd", "", sound_dump))
+    expect send_form(admin(), bus, note + dumps).status() == 413
+    expect test_db.rows("select id from trace").is_empty()
+    expect send_form(admin(), bus, note + dumps[..999]).status() == 202
+    expect test_db.rows("select id from trace").size == 999
   })
 }

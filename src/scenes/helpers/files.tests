@@ -11,6 +11,13 @@ pub const dropped_request = rows_with_reset("0,1,0,0 5,0,0,1 7,0,0,0 100,1,0,0 1
 pub const reset_with_two_waiting = rows_with_reset("0,1,0,0 1,0,0,0 2,1,0,0 4,0,1,1 5,0,0,0")
 pub const late_answer: Text = "{reset_with_two_waiting}\n6,0,1,0"
 
+pub const sound_header: Str =
+  "$var wire 1 ! clk $end $var wire 1 q req $end $var wire 1 a ack $end $enddefinitions $end"
+
+// It has one pair, from cycle 0 to 3.
+pub const sound_dump: Str =
+  "{sound_header}\n#0 0! 1q 0a #1 1! #2 0! #3 1! #4 0! #5 1! #6 0! 1a #7 1!"
+
 // Each signal has a name, and a level for each cycle, which is 0, 1 or x.
 pub type Levels { signals: Map<Text, Text> }
 
