@@ -14,6 +14,7 @@ import server/verbs { Verbs }
 import ./access { Interfaces, Traces }
 import ./analysis
 import ./interfaces
+import ./moves
 import ./verdicts { Verdict }
 
 const max_upload_bytes = 32 << 20
@@ -158,7 +159,7 @@ fn move_trace(caller: SignedIn<Text>, edit tx: Tx, id: Id<Traces>, move: Move) -
     """))
 
   (source, target) = interfaces.lock_both(edit tx, owner, trace.interface_id, move.interface_id)
-  match analysis.mismatch(trace.verdict.value, may_overlap, source, target) {
+  match moves.mismatch(trace.verdict.value, may_overlap, source, target) {
     none => {}
     some(:other_signals) => fail error.conflict(
       "the trace was judged by other signals, polarities or another handshake",

@@ -1,0 +1,48 @@
+// Reads an uploaded file as a waveform, with the reader for its format.
+import ./csv_trace
+import ./interfaces { Interface }
+import ./vcd_trace { Signals }
+import ./waveform { Unreadable, Waveform }
+
+// A report has all of an interface's verdicts in memory at once, so each has to be small.
+pub const max_problem_bytes = 200
+
+pub fn parse(content: [u8], interface: Interface) -> Waveform fails Unreadable {
+  claim if fails Unreadable(why) { why.problem.size <= max_problem_bytes }
+  claim if content.has(0) { fails }
+
+  // A crash can leave a block of NULs, which may begin and end in what a reader passes over.
+  zeroed = content.find(0).map(at => Unreadable {
+    line: 1 + content[..at].count(byte => byte == '\n'),
+    problem: "the line has a NUL byte",
+  })
+
+  trace = parse_either_format(content, interface) catch e {
+    if zeroed is some(why) and why.line <= e.line { fail why }
+    fail Unreadable { line: e.line, problem: shortened(e.problem) }
+  }
+
+  if zeroed is some(why) { fail why }
+  trace
+}
+
+// A problem is only long if it quotes a long name, which may be at either end.
+fn shortened(problem: Str) -> Text {
+  claim result.size <= max_problem_bytes
+
+  if problem.size <= max_problem_bytes { return problem }
+  half = (max_problem_bytes - "…".size) / 2
+  problem.first_bytes(half) + "…" + problem.last_bytes(half)
+}
+
+fn parse_either_format(content: [u8], interface: Interface) -> Waveform fails Unreadable {
+  (request, acknowledge, reset) = (interface.request(), interface.acknowledge(), interface.reset())
+  if not vcd_trace.is_vcd(content) {
+    // Bytes that aren't UTF-8 are let through, since they do no harm in a column that's ignored.
+    text = content.utf8_lossy()
+    return csv_trace.parse(text, request, acknowledge, reset, interface.handshake)
+  }
+
+  names = Signals { clock: interface.clock_signal, request, acknowledge, reset }
+  vcd_trace.parse(content, names, interface.handshake)
+}
