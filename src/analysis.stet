@@ -71,7 +71,7 @@ fn save(owner: auth.Owner, edit tx: Tx, wanted: Wanted, found: Finding?) {
   id = wanted.trace_id
   updated = tx.execute_and_count("""
     update {access.traces(owner)}
-    set verdict = {json.AsText(judgment.verdict)}, may_overlap = {judgment.has_overlap}
+    set verdict = {json.AsText(judgment.verdict)}, may_overlap = {judgment.may_overlap}
     where id = {id} and interface_id = {judged_by}
     """)
 

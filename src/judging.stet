@@ -5,8 +5,9 @@ import ./reading { max_problem_bytes, parse }
 import ./verdicts { Verdict }
 import ./waveform { Waveform }
 
-// `has_overlap` says that requests overlap before any other rule is broken.
-pub data Judgment { verdict: Verdict, pairs: List<Pair> = [], has_overlap: Bool = false }
+// `may_overlap` is true exactly when requests overlap before any other rule is broken. It's named
+// after its column, which is also true for a trace from before moves if that can't be told.
+pub data Judgment { verdict: Verdict, pairs: List<Pair> = [], may_overlap: Bool = false }
 
 pub fn judge_file(content: [u8], interface: Interface) -> Judgment {
   spec allows_overlap = interface.allows_overlap
@@ -16,7 +17,7 @@ pub fn judge_file(content: [u8], interface: Interface) -> Judgment {
 
   // The verdict and the pairs are right for the other rule too, exactly when there's no overlap.
   claim if parse(content, interface) returns trace {
-    follows_rules(result, trace, not allows_overlap) == not result.has_overlap
+    follows_rules(result, trace, not allows_overlap) == not result.may_overlap
   }
 
   claim if parse(content, interface) fails why { result.verdict == :unreadable(why) }
@@ -35,16 +36,19 @@ pub fn judge_file(content: [u8], interface: Interface) -> Judgment {
   }
 
   trace = parse(content, interface) catch e { return Judgment { verdict: :unreadable(e) } }
+
+  // A move needs to know whether requests overlap, even where they're allowed to. So the trace is
+  // first paired as if they weren't. That's also the right pairing unless an overlap stopped it.
   var outcome = pairing.pair_edges(trace, allows_overlap: false)
-  has_overlap = outcome is :rejected(why) and why.reason is :overlapping_request
-  if has_overlap and interface.allows_overlap {
+  may_overlap = outcome is :rejected(why) and why.reason is :overlapping_request
+  if may_overlap and interface.allows_overlap {
     outcome = pairing.pair_edges(trace, allows_overlap: true)
   }
 
   verdict = verdicts.judge(outcome)
   match take outcome {
-    :paired(pairs, _, _) => Judgment { verdict, pairs, has_overlap }
-    :rejected(_) => Judgment { verdict, has_overlap }
+    :paired(pairs, _, _) => Judgment { verdict, pairs, may_overlap }
+    :rejected(_) => Judgment { verdict, may_overlap }
   }
 }
 

@@ -41,5 +41,5 @@ pub proof fn moved_verdict_is_right(content: [u8], source: Interface, target: In
 }
 
 spec fn may_move(found: Judgment, source: Interface, target: Interface) -> Bool {
-  mismatch(found.verdict, found.has_overlap, source, target) is none
+  mismatch(found.verdict, found.may_overlap, source, target) is none
 }

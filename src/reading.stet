@@ -11,28 +11,23 @@ pub fn parse(content: [u8], interface: Interface) -> Waveform fails Unreadable {
   claim if fails Unreadable(why) { why.problem.size <= max_problem_bytes }
   claim if content.has(0) { fails }
 
-  // A crash can leave a block of NULs, which may begin and end in what a reader passes over.
-  zeroed = content.find(0).map(at => Unreadable {
-    line: 1 + content[..at].count(byte => byte == '\n'),
-    problem: "the line has a NUL byte",
-  })
-
-  trace = parse_either_format(content, interface) catch e {
-    if zeroed is some(why) and why.line <= e.line { fail why }
-    fail Unreadable { line: e.line, problem: shortened(e.problem) }
+  {
+    // A crash can leave a block of NULs, which may begin and end in what a reader passes over.
+    if content.find(0) is some(nul_at) { fail first_problem(content, nul_at, interface) }
+    parse_either_format(content, interface)
+  } catch why {
+    fail Unreadable { line: why.line, problem: shortened(why.problem) }
   }
-
-  if zeroed is some(why) { fail why }
-  trace
 }
 
-// A problem is only long if it quotes a long name, which may be at either end.
-fn shortened(problem: Str) -> Text {
-  claim result.size <= max_problem_bytes
+// What's wrong with a file that has a NUL. It's only read to look for a problem on an earlier line.
+fn first_problem(content: [u8], nul_at: Size, interface: Interface) -> Unreadable {
+  line = 1 + content[..nul_at].count(byte => byte == '\n')
+  _ = parse_either_format(content, interface) catch why {
+    if why.line < line { return why }
+  }
 
-  if problem.size <= max_problem_bytes { return problem }
-  half = (max_problem_bytes - "…".size) / 2
-  problem.first_bytes(half) + "…" + problem.last_bytes(half)
+  Unreadable { line, problem: "the line has a NUL byte" }
 }
 
 fn parse_either_format(content: [u8], interface: Interface) -> Waveform fails Unreadable {
@@ -45,4 +40,13 @@ fn parse_either_format(content: [u8], interface: Interface) -> Waveform fails Un
 
   names = Signals { clock: interface.clock_signal, request, acknowledge, reset }
   vcd_trace.parse(content, names, interface.handshake)
+}
+
+// A problem is only long if it quotes a long name, which may be at either end.
+fn shortened(problem: Str) -> Text {
+  claim result.size <= max_problem_bytes
+
+  if problem.size <= max_problem_bytes { return problem }
+  half = (max_problem_bytes - "…".size) / 2
+  problem.first_bytes(half) + "…" + problem.last_bytes(half)
 }
