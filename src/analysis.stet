@@ -59,8 +59,9 @@ fn load_and_analyze(owner: auth.Owner, job: jobs.Job<Wanted>) -> Finding? {
     where trace_file.trace_id = {job.value.trace_id}
     """)
 
-  judgment = cores.compute(() => Frozen.of(judge_file(upload.content, upload.interface)))
-    else fail error.unavailable("the analysis was canceled, or the server is busy")
+  judgment = cores.compute(
+    () => Frozen.of(judge_file(upload.content, upload.interface.description.value))
+  ) else fail error.unavailable("the analysis was canceled, or the server is busy")
   Finding { judged_by: upload.interface.id, judgment }
 }
 

@@ -1,6 +1,7 @@
 // An interface is one request-and-acknowledge handshake, whose traces are mined together. It can't
 // be changed, because its traces were judged by what it says.
 import error
+import format { Flat }
 import json { Json }
 import sql { Row }
 import server/auth
@@ -11,8 +12,8 @@ import server/row
 import server/row_ids { Id }
 import server/verbs { Verbs }
 import ./access { Interfaces }
+import ./descriptions { Description }
 import ./removal
-import ./waveform { Handshake, Reset, Side }
 
 const max_interfaces_per_account = 1_000
 
@@ -22,45 +23,9 @@ pub fn add_routes(edit router: http.Router<Text>) {
   router.change("DELETE /interfaces/:id", delete_interface)
 }
 
-pub data Interface is Row {
-  id: Id<Interfaces>,
-  name: Text,
-  allows_overlap: Bool,
-  request_signal: Text,
-  acknowledge_signal: Text,
-  clock_signal: Text,
-  reset_signal: Text?,
-  reset_active_low: Bool,
-  request_active_low: Bool,
-  acknowledge_active_low: Bool,
-  handshake: Handshake,
-  request_ready_signal: Text?,
-  acknowledge_ready_signal: Text?,
-}
+pub data Interface is Row { id: Id<Interfaces>, description: Flat<Description> }
 
 pub Interface is Json { writes_null = true }
-
-pub fn Interface.request(self) -> Side {
-  Side { signal: @request_signal, is_active_low: @request_active_low, ready: @request_ready_signal }
-}
-
-pub fn Interface.acknowledge(self) -> Side {
-  Side {
-    signal: @acknowledge_signal,
-    is_active_low: @acknowledge_active_low,
-    ready: @acknowledge_ready_signal,
-  }
-}
-
-pub fn Interface.reset(self) -> Reset? {
-  Reset { signal: try @reset_signal, is_active_low: @reset_active_low }
-}
-
-// Whether the two find the same edges in every file. A field that's added later is compared too.
-pub fn Interface.reads_like(self, other: Interface) -> Bool {
-  other
-    == Interface { ..self, id: other.id, name: other.name, allows_overlap: other.allows_overlap }
-}
 
 // Someone else's interface gets 404, as if it didn't exist.
 pub fn find(edit tx: Tx, owner: auth.Owner, id: Id<Interfaces>) -> Interface {
@@ -96,25 +61,7 @@ fn list_interfaces(caller: SignedIn<Text>, paging: owned.Wanted<100>) -> Page<In
   db.page<Interface>(access.interfaces(caller.owner()), "id", paging.page())
 }
 
-type Name = Text where 1 <= it.char_count() <= 100
-type SignalName = Text where 1 <= it.size <= 1_000
-
-data NewInterface is Json {
-  name: Name,
-  allows_overlap: Bool,
-  request_signal: SignalName = "req",
-  acknowledge_signal: SignalName = "ack",
-  clock_signal: SignalName = "clk",
-  reset_signal: SignalName? = none,
-  reset_active_low: Bool = false,
-  request_active_low: Bool = false,
-  acknowledge_active_low: Bool = false,
-  handshake: Handshake = :rising,
-  request_ready_signal: SignalName? = none,
-  acknowledge_ready_signal: SignalName? = none,
-}
-
-fn add_interface(caller: SignedIn<Text>, edit tx: Tx, new: NewInterface) -> Created<Interface> {
+fn add_interface(caller: SignedIn<Text>, edit tx: Tx, new: Description) -> Created<Interface> {
   var names: List<Str> = [new.request_signal, new.acknowledge_signal, new.clock_signal]
   if new.reset_signal is some(name) { names.push(name) }
   if new.request_ready_signal is some(name) { names.push(name) }

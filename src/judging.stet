@@ -1,5 +1,5 @@
 // Takes one file from its bytes to its verdict and its pairs.
-import ./interfaces { Interface }
+import ./descriptions { Description }
 import ./pairing { Pair }
 import ./reading { max_problem_bytes, parse }
 import ./verdicts { Verdict }
@@ -9,7 +9,7 @@ import ./waveform { Waveform }
 // after its column, which is also true for a trace from before moves if that can't be told.
 pub data Judgment { verdict: Verdict, pairs: List<Pair> = [], may_overlap: Bool = false }
 
-pub fn judge_file(content: [u8], interface: Interface) -> Judgment {
+pub fn judge_file(content: [u8], interface: Description) -> Judgment {
   spec allows_overlap = interface.allows_overlap
 
   // A file that can be read is judged by its own edges, and by its interface's rule on overlap.

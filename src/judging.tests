@@ -1,25 +1,9 @@
 import tasks
-import server/row_ids { Id }
-import ./access { Interfaces }
 import ./waveform { Unreadable }
 
 // ## Damaged files
 
-const usual = Interface {
-  id: Id<Interfaces>(1),
-  name: "bus",
-  allows_overlap: false,
-  request_signal: "req",
-  acknowledge_signal: "ack",
-  clock_signal: "clk",
-  reset_signal: none,
-  reset_active_low: false,
-  request_active_low: false,
-  acknowledge_active_low: false,
-  handshake: :rising,
-  request_ready_signal: none,
-  acknowledge_ready_signal: none,
-}
+const usual = Description { name: "bus", allows_overlap: false }
 
 // Both have one pair, and parts that their readers pass over.
 const sound_sheet: Str = "note,cycle,req,ack,data\r\na,0,1,0,aa\r\n\r\nb,1,0,0,bb\nc,2,0,1,cc\n"
@@ -100,7 +84,7 @@ test "codes may be any bytes, and a dump is read exactly when it declares those 
 // ## Memory
 
 // Each name is the end of the next, so that one variable can fit them all.
-const nested = Interface {
+const nested = Description {
   ..usual,
   handshake: :pipelined,
   clock_signal: "a",

@@ -1,6 +1,6 @@
 // Decides whether a trace may move to another interface. Its file isn't kept, so it can't be judged
 // again.
-import ./interfaces { Interface }
+import ./descriptions { Description }
 import ./judging { Judgment, follows_rules, judge_file }
 import ./reading { parse }
 import ./verdicts { Verdict }
@@ -12,8 +12,8 @@ pub type Mismatch = other_signals | other_overlap_rule
 pub fn mismatch(
   verdict: Verdict,
   may_overlap: Bool,
-  source: Interface,
-  target: Interface,
+  source: Description,
+  target: Description,
 ) -> Mismatch? {
   if verdict is :pending | :unreadable(_) { return none }
   if not source.reads_like(target) { return :other_signals }
@@ -23,7 +23,7 @@ pub fn mismatch(
 
 // ## The rules
 
-pub proof fn moved_verdict_is_right(content: [u8], source: Interface, target: Interface) {
+pub proof fn moved_verdict_is_right(content: [u8], source: Description, target: Description) {
   // If a trace that's been paired may move, its new interface can read its file, and its verdict
   // and its pairs follow that one's rules.
   claim if judge_file(content, source) returns found {
@@ -40,6 +40,6 @@ pub proof fn moved_verdict_is_right(content: [u8], source: Interface, target: In
   }
 }
 
-spec fn may_move(found: Judgment, source: Interface, target: Interface) -> Bool {
+spec fn may_move(found: Judgment, source: Description, target: Description) -> Bool {
   mismatch(found.verdict, found.may_overlap, source, target) is none
 }

@@ -1,13 +1,13 @@
 // Reads an uploaded file as a waveform, with the reader for its format.
 import ./csv_trace
-import ./interfaces { Interface }
+import ./descriptions { Description }
 import ./vcd_trace { Signals }
 import ./waveform { Unreadable, Waveform }
 
 // A report has all of an interface's verdicts in memory at once, so each has to be small.
 pub const max_problem_bytes = 200
 
-pub fn parse(content: [u8], interface: Interface) -> Waveform fails Unreadable {
+pub fn parse(content: [u8], interface: Description) -> Waveform fails Unreadable {
   claim if fails Unreadable(why) { why.problem.size <= max_problem_bytes }
   claim if content.has(0) { fails }
 
@@ -21,7 +21,7 @@ pub fn parse(content: [u8], interface: Interface) -> Waveform fails Unreadable {
 }
 
 // What's wrong with a file that has a NUL. It's only read to look for a problem on an earlier line.
-fn first_problem(content: [u8], nul_at: Size, interface: Interface) -> Unreadable {
+fn first_problem(content: [u8], nul_at: Size, interface: Description) -> Unreadable {
   line = 1 + content[..nul_at].count(byte => byte == '\n')
   _ = parse_either_format(content, interface) catch why {
     if why.line < line { return why }
@@ -30,7 +30,7 @@ fn first_problem(content: [u8], nul_at: Size, interface: Interface) -> Unreadabl
   Unreadable { line, problem: "the line has a NUL byte" }
 }
 
-fn parse_either_format(content: [u8], interface: Interface) -> Waveform fails Unreadable {
+fn parse_either_format(content: [u8], interface: Description) -> Waveform fails Unreadable {
   (request, acknowledge, reset) = (interface.request(), interface.acknowledge(), interface.reset())
   if not vcd_trace.is_vcd(content) {
     // Bytes that aren't UTF-8 are let through, since they do no harm in a column that's ignored.

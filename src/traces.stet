@@ -159,7 +159,9 @@ fn move_trace(caller: SignedIn<Text>, edit tx: Tx, id: Id<Traces>, move: Move) -
     """))
 
   (source, target) = interfaces.lock_both(edit tx, owner, trace.interface_id, move.interface_id)
-  match moves.mismatch(trace.verdict.value, may_overlap, source, target) {
+  match moves.mismatch(
+    trace.verdict.value, may_overlap, source.description.value, target.description.value,
+  ) {
     none => {}
     some(:other_signals) => fail error.conflict(
       "the trace was judged by other signals, polarities or another handshake",

@@ -1,0 +1,45 @@
+// What an engineer says about an interface, which is all that its traces are judged by.
+import json { Json }
+import sql { Row }
+import ./waveform { Handshake, Reset, Side }
+
+type Name = Text where 1 <= it.char_count() <= 100
+type SignalName = Text where 1 <= it.size <= 1_000
+
+pub data Description is Row {
+  name: Name,
+  allows_overlap: Bool,
+  request_signal: SignalName = "req",
+  acknowledge_signal: SignalName = "ack",
+  clock_signal: SignalName = "clk",
+  reset_signal: SignalName? = none,
+  reset_active_low: Bool = false,
+  request_active_low: Bool = false,
+  acknowledge_active_low: Bool = false,
+  handshake: Handshake = :rising,
+  request_ready_signal: SignalName? = none,
+  acknowledge_ready_signal: SignalName? = none,
+}
+
+pub Description is Json { writes_null = true }
+
+pub fn Description.request(self) -> Side {
+  Side { signal: @request_signal, is_active_low: @request_active_low, ready: @request_ready_signal }
+}
+
+pub fn Description.acknowledge(self) -> Side {
+  Side {
+    signal: @acknowledge_signal,
+    is_active_low: @acknowledge_active_low,
+    ready: @acknowledge_ready_signal,
+  }
+}
+
+pub fn Description.reset(self) -> Reset? {
+  Reset { signal: try @reset_signal, is_active_low: @reset_active_low }
+}
+
+// Whether the two find the same edges in every file. A field that's added later is compared too.
+pub fn Description.reads_like(self, other: Description) -> Bool {
+  other == Description { ..self, name: other.name, allows_overlap: other.allows_overlap }
+}
