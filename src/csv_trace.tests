@@ -1,14 +1,17 @@
+import ./descriptions { Description, usual }
 import ./diagrams { drawn }
+import ./waveform { Sample }
 
-fn parse_named(text: Str, request: Str, acknowledge: Str, reset: Reset? = none) -> Waveform {
-  parse(text, Side { signal: request }, Side { signal: acknowledge }, reset, :rising)
+fn parse_for(text: Str, interface: Description) -> Waveform {
+  parse(text, interface.signals(), interface.handshake)
 }
 
-fn parse_usual(text: Str) -> Waveform { parse_named(text, "req", "ack") }
+fn parse_usual(text: Str) -> Waveform { parse_for(text, usual) }
 
 test "columns are found by name, and cycles may be skipped" {
   text = "\u{feff}ready, data,cycle, valid\r\n0,\"a,b\",1, 1\r\n\r\n1,ff,4,1\r\n0,x,5,0"
-  expect parse_named(text, "valid", "ready") == drawn("_####_", "____#_")
+  interface = Description { ..usual, request_signal: "valid", acknowledge_signal: "ready" }
+  expect parse_for(text, interface) == drawn("_####_", "____#_")
 }
 
 test "a header alone is an idle trace" { expect parse_usual("cycle,req,ack\n").edges.is_empty() }
@@ -26,18 +29,16 @@ test "two other columns may have the same name" {
 }
 
 test "the cycles aren't read as a signal's levels" {
-  (request, acknowledge, reset): (Str, Str, Reset?) = each(
-    ("cycle", "ack", none),
-    ("req", "cycle", none),
-    ("req", "ack", Reset { signal: "cycle", is_active_low: false }),
+  interface = each(
+    Description { ..usual, request_signal: "cycle" },
+    Description { ..usual, acknowledge_signal: "cycle" },
+    Description { ..usual, reset_signal: "cycle" },
   )
 
-  expect parse_named(
-    "cycle,req,ack\n0,0,0\n1,1,1\n",
-    request,
-    acknowledge,
-    reset,
-  ) fails Unreadable { line: 1, problem: "in CSV, a signal can't be named cycle" }
+  expect parse_for("cycle,req,ack\n0,0,0\n1,1,1\n", interface) fails Unreadable {
+    line: 1,
+    problem: "in CSV, a signal can't be named cycle",
+  }
 }
 
 test "a bad row is reported by its line" {
@@ -83,12 +84,12 @@ test "leaving out rows where nothing changes, or moving columns, makes no differ
   expect parse_usual(text).edges == drawn(requests, acknowledges).edges
 }
 
-type Column = cycle | req | ack | data | blank
+type Heading = cycle | req | ack | data | blank
 
 test "a header is read exactly when it has each of the three columns once" (
-  others: List<(Column, u8)>,
+  others: List<(Heading, u8)>,
 ) {
-  var columns: List<Column> = [:cycle, :req, :ack]
+  var columns: List<Heading> = [:cycle, :req, :ack]
   for (column, place) in others { columns.insert(Int(place) % (columns.size + 1), column) }
   header = columns.map(column => if column is :blank { "" } else { column.name }).join(",")
   row = columns.map(column => match column {
@@ -106,7 +107,7 @@ test "a header is read exactly when it has each of the three columns once" (
 }
 
 fn parse_with_reset(text: Str, is_active_low: Bool = false) -> Waveform {
-  parse_named(text, "req", "ack", Reset { signal: "rst", is_active_low })
+  parse_for(text, Description { ..usual, reset_signal: "rst", reset_active_low: is_active_low })
 }
 
 test "an interface's reset needs one column" {
@@ -150,20 +151,18 @@ test "a reset of either polarity is read back, and holds across skipped cycles" 
 }
 
 test "each signal has a polarity of its own" {
-  request = Side { signal: "req", is_active_low: each(false, true) }
-  acknowledge = Side { signal: "ack", is_active_low: each(false, true) }
-  expect parse("cycle,req,ack\n0,0,0\n1,0,1\n2,1,0\n3,1,1", request, acknowledge, none, :rising)
-    == drawn(
-      if request.is_active_low { "##__" } else { "__##" },
-      if acknowledge.is_active_low { "#_#_" } else { "_#_#" },
-    )
+  (request_active_low, acknowledge_active_low) = (each(false, true), each(false, true))
+  interface = Description { ..usual, request_active_low, acknowledge_active_low }
+  expect parse_for("cycle,req,ack\n0,0,0\n1,0,1\n2,1,0\n3,1,1", interface) == drawn(
+    if request_active_low { "##__" } else { "__##" },
+    if acknowledge_active_low { "#_#_" } else { "_#_#" },
+  )
 }
 
 // Each word of `rows` is a row.
 fn parse_rows(rows: Str, handshake: Handshake) -> Waveform {
   text = "cycle,req,ack,rst\n{rows.replace(" ", "\n")}"
-  reset = Reset { signal: "rst", is_active_low: false }
-  parse(text, Side { signal: "req" }, Side { signal: "ack" }, reset, handshake)
+  parse_for(text, Description { ..usual, reset_signal: "rst", handshake })
 }
 
 type Gap = Int where 0 <= it <= 4
@@ -230,8 +229,14 @@ fn parse_stalled(
   is_active_low: Bool = false,
   readies: (Str, Str) = ("go", "done"),
 ) -> Waveform {
-  request = Side { signal: "req", is_active_low, ready: readies.0 }
-  parse(text, request, Side { signal: "ack", is_active_low, ready: readies.1 }, none, :pipelined)
+  parse_for(text, Description {
+    ..usual,
+    handshake: :pipelined,
+    request_active_low: is_active_low,
+    acknowledge_active_low: is_active_low,
+    request_ready_signal: readies.0,
+    acknowledge_ready_signal: readies.1,
+  })
 }
 
 test "a signal only counts while its own ready is high, whatever its polarity" {

@@ -1,6 +1,7 @@
 // What an engineer says about an interface, which is all that its traces are judged by.
 import json { Json }
 import sql { Row }
+import ./signals { Purpose, Signal }
 import ./waveform { Handshake, Reset, Side }
 
 type Name = Text where 1 <= it.char_count() <= 100
@@ -22,6 +23,22 @@ pub data Description is Row {
 }
 
 pub Description is Json { writes_null = true }
+
+// The signals that the interface has. If a file lacks several, the first of them is named.
+pub fn Description.signals(self) -> List<Signal> {
+  [
+    named(:clock, @clock_signal),
+    named(:request, @request_signal, @request_active_low),
+    named(:request_ready, @request_ready_signal),
+    named(:acknowledge, @acknowledge_signal, @acknowledge_active_low),
+    named(:acknowledge_ready, @acknowledge_ready_signal),
+    named(:reset, @reset_signal, @reset_active_low),
+  ].filter_map(signal => signal)
+}
+
+fn named(purpose: Purpose, name: SignalName?, is_active_low: Bool = false) -> Signal? {
+  Signal { purpose, name: try name, is_active_low }
+}
 
 pub fn Description.request(self) -> Side {
   Side { signal: @request_signal, is_active_low: @request_active_low, ready: @request_ready_signal }

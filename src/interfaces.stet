@@ -62,10 +62,7 @@ fn list_interfaces(caller: SignedIn<Text>, paging: owned.Wanted<100>) -> Page<In
 }
 
 fn add_interface(caller: SignedIn<Text>, edit tx: Tx, new: Description) -> Created<Interface> {
-  var names: List<Str> = [new.request_signal, new.acknowledge_signal, new.clock_signal]
-  if new.reset_signal is some(name) { names.push(name) }
-  if new.request_ready_signal is some(name) { names.push(name) }
-  if new.acknowledge_ready_signal is some(name) { names.push(name) }
+  names = new.signals().map(signal => signal.name)
   if Set.of(names).size < names.size {
     fail error.bad_request("each signal needs a different name")
   }

@@ -1,9 +1,8 @@
 import tasks
+import ./descriptions { usual }
 import ./waveform { Unreadable }
 
 // ## Damaged files
-
-const usual = Description { name: "bus", allows_overlap: false }
 
 // Both have one pair, and parts that their readers pass over.
 const sound_sheet: Str = "note,cycle,req,ack,data\r\na,0,1,0,aa\r\n\r\nb,1,0,0,bb\nc,2,0,1,cc\n"

@@ -35,7 +35,7 @@ fn parse_either_format(content: [u8], interface: Description) -> Waveform fails 
   if not vcd_trace.is_vcd(content) {
     // Bytes that aren't UTF-8 are let through, since they do no harm in a column that's ignored.
     text = content.utf8_lossy()
-    return csv_trace.parse(text, request, acknowledge, reset, interface.handshake)
+    return csv_trace.parse(text, interface.signals(), interface.handshake)
   }
 
   names = Signals { clock: interface.clock_signal, request, acknowledge, reset }
