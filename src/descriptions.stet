@@ -2,7 +2,7 @@
 import json { Json }
 import sql { Row }
 import ./signals { Purpose, Signal }
-import ./waveform { Handshake, Reset, Side }
+import ./waveform { Handshake }
 
 type Name = Text where 1 <= it.char_count() <= 100
 type SignalName = Text where 1 <= it.size <= 1_000
@@ -38,22 +38,6 @@ pub fn Description.signals(self) -> List<Signal> {
 
 fn named(purpose: Purpose, name: SignalName?, is_active_low: Bool = false) -> Signal? {
   Signal { purpose, name: try name, is_active_low }
-}
-
-pub fn Description.request(self) -> Side {
-  Side { signal: @request_signal, is_active_low: @request_active_low, ready: @request_ready_signal }
-}
-
-pub fn Description.acknowledge(self) -> Side {
-  Side {
-    signal: @acknowledge_signal,
-    is_active_low: @acknowledge_active_low,
-    ready: @acknowledge_ready_signal,
-  }
-}
-
-pub fn Description.reset(self) -> Reset? {
-  Reset { signal: try @reset_signal, is_active_low: @reset_active_low }
 }
 
 // Whether the two find the same edges in every file. A field that's added later is compared too.

@@ -1,7 +1,7 @@
 // Reads an uploaded file as a waveform, with the reader for its format.
 import ./csv_trace
 import ./descriptions { Description }
-import ./vcd_trace { Signals }
+import ./vcd_trace
 import ./waveform { Unreadable, Waveform }
 
 // A report has all of an interface's verdicts in memory at once, so each has to be small.
@@ -31,15 +31,11 @@ fn first_problem(content: [u8], nul_at: Size, interface: Description) -> Unreada
 }
 
 fn parse_either_format(content: [u8], interface: Description) -> Waveform fails Unreadable {
-  (request, acknowledge, reset) = (interface.request(), interface.acknowledge(), interface.reset())
-  if not vcd_trace.is_vcd(content) {
-    // Bytes that aren't UTF-8 are let through, since they do no harm in a column that's ignored.
-    text = content.utf8_lossy()
-    return csv_trace.parse(text, interface.signals(), interface.handshake)
-  }
+  (signals, handshake) = (interface.signals(), interface.handshake)
+  if vcd_trace.is_vcd(content) { return vcd_trace.parse(content, signals, handshake) }
 
-  names = Signals { clock: interface.clock_signal, request, acknowledge, reset }
-  vcd_trace.parse(content, names, interface.handshake)
+  // Bytes that aren't UTF-8 are let through, since they do no harm in a column that's ignored.
+  csv_trace.parse(content.utf8_lossy(), signals, handshake)
 }
 
 // A problem is only long if it quotes a long name, which may be at either end.

@@ -19,6 +19,8 @@ pub table Purpose   | if_absent: State {
 
 pub data Signal { purpose: Purpose, name: Text, is_active_low: Bool }
 
+pub fn Signal.is_ready(self) -> Bool { @purpose is :request_ready | :acknowledge_ready }
+
 fn Signal.state_at(self, level: Level) -> State {
   if level is :unknown { return :unknown }
   if (level is :low) == @is_active_low { :active } else { :inactive }

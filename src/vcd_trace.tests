@@ -1,26 +1,35 @@
+import ./descriptions { Description, usual }
 import ./diagrams { drawn }
 import ./pairing
 import ./pairing_model { model }
+import ./waveform { Sample }
 
-fn named(request: Str = "req", acknowledge: Str = "ack", clock: Str = "clk") -> Signals {
-  Signals { clock, request: Side { signal: request }, acknowledge: Side { signal: acknowledge } }
+fn named(request: Str = "req", acknowledge: Str = "ack", clock: Str = "clk") -> Description {
+  Description {
+    ..usual,
+    clock_signal: clock,
+    request_signal: request,
+    acknowledge_signal: acknowledge,
+  }
 }
 
-fn with_reset(signal: Str = "rst", is_active_low: Bool = false) -> Signals {
-  Signals { ..named(), reset: Reset { signal, is_active_low } }
+fn with_reset(signal: Str = "rst", is_active_low: Bool = false) -> Description {
+  Description { ..usual, reset_signal: signal, reset_active_low: is_active_low }
 }
 
-fn parse_rising(text: Str, names: Signals) -> Waveform { parse(text, names, :rising) }
+fn parse_rising(text: Str, interface: Description) -> Waveform {
+  parse(text, interface.signals(), :rising)
+}
 
 // The changes begin on line 2.
 fn parse_changes(
   changes: Str,
-  names: Signals = named(),
+  interface: Description = named(),
   handshake: Handshake = :rising,
 ) -> Waveform {
   header = "$var wire 1 c clk $end $var wire 1 r req $end $var wire 1 a ack $end"
   others = "$var wire 1 s rst $end $var wire 1 rr x $end $var wire 1 cc y $end $var wire 2 # z $end"
-  parse("{header} {others} $enddefinitions $end\n{changes}", names, handshake)
+  parse("{header} {others} $enddefinitions $end\n{changes}", interface.signals(), handshake)
 }
 
 const dump: Str = """
@@ -118,7 +127,7 @@ test "a problem names the first variable that causes it, however many alike come
 
 test "the reset is found as the other signals are" {
   for (name, reset) in [("dut.req", "__##"), ("tb.dut.lane[0]", "____"), ("lane[1]", "####")] {
-    expect parse_rising(dump, Signals { ..with_reset(name), request: Side { signal: "tb.req" } })
+    expect parse_rising(dump, Description { ..with_reset(name), request_signal: "tb.req" })
       == drawn("_###", "___#", reset)
   }
 
@@ -128,9 +137,9 @@ test "the reset is found as the other signals are" {
     ("data", "data isn't one bit"),
     ("tb.ack", "tb.ack names the same variable as another signal"),
   ] {
-    expect parse_rising(dump, Signals {
+    expect parse_rising(dump, Description {
       ..with_reset(name),
-      request: Side { signal: "tb.req" },
+      request_signal: "tb.req",
     }) fails why and why.problem == problem
   }
 }
@@ -219,7 +228,7 @@ fn parse_samples(
   request: Str,
   acknowledge: Str,
   reset: Str = "",
-  names: Signals = named(),
+  interface: Description = named(),
   handshake: Handshake = :rising,
 ) -> Waveform {
   var changes = ""
@@ -229,7 +238,7 @@ fn parse_samples(
     changes.add("#{2 * cycle} 0c {levels} #{2 * cycle + 1} 1c\n")
   }
 
-  parse_changes(changes, names, handshake)
+  parse_changes(changes, interface, handshake)
 }
 
 test "a signal that has never been known isn't taken for low during a transfer" {
@@ -330,11 +339,11 @@ fn only_code(variables: [Declared]) -> Text? {
   if variables.all(variable => variable.code == first.code) { first.code } else { none }
 }
 
-fn request_code_in(lines: [Text], names: Signals) -> Text? {
+fn request_code_in(lines: [Text], interface: Description) -> Text? {
   text = lines.join("\n")
   var words = Words { rest: text }
-  codes = read_declarations(edit words, names) catch _ { return none }
-  codes.request.utf8_lossy()
+  found = read_declarations(edit words, interface.signals()) catch _ { return none }
+  found.wires.first_where(wire => wire.signal.purpose is :request)?.code.utf8_lossy()
 }
 
 const some_names: List<Text> = ["valid", "tb.valid", "dut.valid", "tb.dut.valid", "dut.ready"]
@@ -357,13 +366,13 @@ test "signals may share a net, but never a variable" (declarations: List<Declara
         and only_code(others) is not none
         and not ones.any(variable => others.has(variable))
 
-      for names in [
+      for interface in [
         named(request: one, acknowledge: other),
         named(request: other, acknowledge: "ack", clock: one),
         named(request: "ack", acknowledge: other, clock: one),
-        Signals { ..with_reset(other), request: Side { signal: one } },
+        Description { ..with_reset(other), request_signal: one },
       ] {
-        expect (request_code_in(lines, names) is not none) == is_readable
+        expect (request_code_in(lines, interface) is not none) == is_readable
       }
     }
   }
@@ -526,14 +535,14 @@ test "stopping a dump at any point keeps all that it has shown" (
   }
 }
 
-type Signal = clock | request | acknowledge
+type Spoiled = clock | request | acknowledge
 
 test "a signal that becomes unknown again is reported at the first cycle that it could spoil" (
   start: Start,
   first: NoisyCycle,
   more: List<NoisyCycle>,
   spoiled: NoisyCycle,
-  signal: Signal,
+  signal: Spoiled,
 ) {
   var noisy = started(start)
   for cycle in [first] + more {
@@ -604,23 +613,24 @@ fn unknown_in(cycle: Cycle, name: Str) -> Unreadable {
 
 fn diagram_of(samples: Str) -> Text { samples.replace("1", "#").replace("0", "_") }
 
-// The levels that make a side active at each 1 in `samples`.
-fn Side.levels_for(self, samples: Str) -> Text {
-  if @is_active_low { samples.replace("0", "h").replace("1", "l") } else { samples }
+// The levels that make a signal active at each 1 in `samples`.
+fn levels_for(samples: Str, is_active_low: Bool) -> Text {
+  if is_active_low { samples.replace("0", "h").replace("1", "l") } else { samples }
 }
 
 test "every dump of five cycles is read, unless an unknown value could hide an edge" {
-  var names = named()
-  names.request.is_active_low = each(false, true)
-  names.acknowledge.is_active_low = each(false, true)
+  var interface = named()
+  interface.request_active_low = each(false, true)
+  interface.acknowledge_active_low = each(false, true)
   signals = all_samples(5)
   for request in signals {
     for acknowledge in signals {
-      (req, ack) = (names.request.levels_for(request), names.acknowledge.levels_for(acknowledge))
+      req = levels_for(request, interface.request_active_low)
+      ack = levels_for(acknowledge, interface.acknowledge_active_low)
       if first_harmful_unknown(request, acknowledge) is some(expected) {
-        expect parse_samples(req, ack, "", names) fails why and why == expected
+        expect parse_samples(req, ack, "", interface) fails why and why == expected
       } else {
-        expect parse_samples(req, ack, "", names)
+        expect parse_samples(req, ack, "", interface)
           == drawn(diagram_of(request), diagram_of(acknowledge))
       }
     }
@@ -629,11 +639,14 @@ test "every dump of five cycles is read, unless an unknown value could hide an e
 
 fn check_with_reset(request: Str, acknowledge: Str, reset: Str) {
   inverted = reset.replace("0", "h").replace("1", "l")
-  for (levels, names) in [(reset, with_reset()), (inverted[..], with_reset(is_active_low: true))] {
+  for (levels, interface) in [
+    (reset, with_reset()),
+    (inverted[..], with_reset(is_active_low: true)),
+  ] {
     if first_harmful_unknown(request, acknowledge, reset) is some(expected) {
-      expect parse_samples(request, acknowledge, levels, names) fails why and why == expected
+      expect parse_samples(request, acknowledge, levels, interface) fails why and why == expected
     } else {
-      expect parse_samples(request, acknowledge, levels, names)
+      expect parse_samples(request, acknowledge, levels, interface)
         == drawn(diagram_of(request), diagram_of(acknowledge), diagram_of(reset.replace("x", "1")))
     }
   }
@@ -667,12 +680,12 @@ test "in every handshake, each readable dump of four cycles is paired as a plain
 // ## Dumps with stalls
 
 test "a ready is found as the other signals are" {
-  var names = named("tb.req")
-  names.request.ready = "dut.req"
-  names.acknowledge.ready = "lane[1]"
-  expect parse(dump, names, :pipelined) == drawn("__##", "___#", "", :pipelined)
+  var interface = named("tb.req")
+  interface.request_ready_signal = "dut.req"
+  interface.acknowledge_ready_signal = "lane[1]"
+  expect parse(dump, interface.signals(), :pipelined) == drawn("__##", "___#", "", :pipelined)
 
-  edit side = if each(true, false) { names.request } else { names.acknowledge }
+  is_request = each(true, false)
   (name, problem): (Text, Text) = each(
     ("go", "no signal is named go"),
     ("req", "req names the same variable as another signal"),
@@ -680,8 +693,13 @@ test "a ready is found as the other signals are" {
     ("tb.ack", "tb.ack names the same variable as another signal"),
   )
 
-  side.ready = name
-  expect parse(dump, names, :pipelined) fails why and why.problem == problem
+  if is_request {
+    interface.request_ready_signal = name
+  } else {
+    interface.acknowledge_ready_signal = name
+  }
+
+  expect parse(dump, interface.signals(), :pipelined) fails why and why.problem == problem
 }
 
 // How a signal counts, given its ready. Each is active at 1.
@@ -696,13 +714,15 @@ fn counted(samples: Str, ready: Str) -> Text {
 }
 
 test "every dump of two cycles with stalls is read or refused as its signals count" {
-  var names = named()
-  names.request = Side { signal: "req", is_active_low: each(false, true), ready: "go" }
-  names.acknowledge = Side { signal: "ack", is_active_low: each(false, true), ready: "done" }
+  var interface = named()
+  interface.request_active_low = each(false, true)
+  interface.request_ready_signal = "go"
+  interface.acknowledge_active_low = each(false, true)
+  interface.acknowledge_ready_signal = "done"
   header = ["clk", "req", "go", "ack", "done"].map(name => "$var reg 1 {name} {name} $end")
   for samples in all_samples(8) {
-    (req, go) = (names.request.levels_for(samples[0..2]), samples[2..4])
-    (ack, done) = (names.acknowledge.levels_for(samples[4..6]), samples[6..8])
+    (req, go) = (levels_for(samples[0..2], interface.request_active_low), samples[2..4])
+    (ack, done) = (levels_for(samples[4..6], interface.acknowledge_active_low), samples[6..8])
     var text = "{header.join(" ")} $enddefinitions $end"
     for n in 0..2 {
       levels = "{Char(req[n])}req {Char(go[n])}go {Char(ack[n])}ack {Char(done[n])}done"
@@ -711,9 +731,9 @@ test "every dump of two cycles with stalls is read or refused as its signals cou
 
     (request, acknowledge) = (counted(samples[0..2], go), counted(samples[4..6], done))
     if first_harmful_unknown(request, acknowledge) is some(expected) {
-      expect parse(text, names, :pipelined) fails why and why == expected
+      expect parse(text, interface.signals(), :pipelined) fails why and why == expected
     } else {
-      expect parse(text, names, :pipelined)
+      expect parse(text, interface.signals(), :pipelined)
         == drawn(diagram_of(request), diagram_of(acknowledge), "", :pipelined)
     }
   }

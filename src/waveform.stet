@@ -10,17 +10,6 @@ pub type Handshake = rising | pipelined | two_phase | valid_ready
 pub Handshake is Json
 pub Handshake is Row
 
-// An interface's reset signal.
-pub data Reset { signal: Text, is_active_low: Bool }
-
-pub fn Reset.is_active(self, is_high: Bool) -> Bool { is_high != @is_active_low }
-
-// An interface's request or its acknowledge. If it has a `ready`, it only counts as active while
-// that's high too.
-pub data Side { signal: Text, is_active_low: Bool = false, ready: Text? = none }
-
-pub fn Side.is_active(self, is_high: Bool) -> Bool { is_high != @is_active_low }
-
 // Whether each of the two signals is active in one cycle, and whether that cycle is in reset.
 pub data Sample {
   cycle: Cycle,
