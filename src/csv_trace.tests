@@ -1,4 +1,4 @@
-import ./descriptions { Description, usual }
+import ./descriptions { Description, usual, with_names, with_reset }
 import ./diagrams { drawn }
 import ./waveform { Sample }
 
@@ -10,7 +10,7 @@ fn parse_usual(text: Str) -> Waveform { parse_for(text, usual) }
 
 test "columns are found by name, and cycles may be skipped" {
   text = "\u{feff}ready, data,cycle, valid\r\n0,\"a,b\",1, 1\r\n\r\n1,ff,4,1\r\n0,x,5,0"
-  interface = Description { ..usual, request_signal: "valid", acknowledge_signal: "ready" }
+  interface = with_names("valid", "ready")
   expect parse_for(text, interface) == drawn("_####_", "____#_")
 }
 
@@ -29,12 +29,7 @@ test "two other columns may have the same name" {
 }
 
 test "the cycles aren't read as a signal's levels" {
-  interface = each(
-    Description { ..usual, request_signal: "cycle" },
-    Description { ..usual, acknowledge_signal: "cycle" },
-    Description { ..usual, reset_signal: "cycle" },
-  )
-
+  interface = each(with_names("cycle"), with_names("req", "cycle"), with_reset("cycle"))
   expect parse_for("cycle,req,ack\n0,0,0\n1,1,1\n", interface) fails Unreadable {
     line: 1,
     problem: "in CSV, a signal can't be named cycle",
@@ -107,7 +102,7 @@ test "a header is read exactly when it has each of the three columns once" (
 }
 
 fn parse_with_reset(text: Str, is_active_low: Bool = false) -> Waveform {
-  parse_for(text, Description { ..usual, reset_signal: "rst", reset_active_low: is_active_low })
+  parse_for(text, with_reset("rst", is_active_low))
 }
 
 test "an interface's reset needs one column" {

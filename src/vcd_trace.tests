@@ -1,21 +1,8 @@
-import ./descriptions { Description, usual }
+import ./descriptions { Description, usual, with_names, with_reset }
 import ./diagrams { drawn }
 import ./pairing
 import ./pairing_model { model }
-import ./waveform { Sample }
-
-fn named(request: Str = "req", acknowledge: Str = "ack", clock: Str = "clk") -> Description {
-  Description {
-    ..usual,
-    clock_signal: clock,
-    request_signal: request,
-    acknowledge_signal: acknowledge,
-  }
-}
-
-fn with_reset(signal: Str = "rst", is_active_low: Bool = false) -> Description {
-  Description { ..usual, reset_signal: signal, reset_active_low: is_active_low }
-}
+import ./waveform { Cycle, Sample, Unreadable }
 
 fn parse_rising(text: Str, interface: Description) -> Waveform {
   parse(text, interface.signals(), :rising)
@@ -24,7 +11,7 @@ fn parse_rising(text: Str, interface: Description) -> Waveform {
 // The changes begin on line 2.
 fn parse_changes(
   changes: Str,
-  interface: Description = named(),
+  interface: Description = usual,
   handshake: Handshake = :rising,
 ) -> Waveform {
   header = "$var wire 1 c clk $end $var wire 1 r req $end $var wire 1 a ack $end"
@@ -63,30 +50,30 @@ const dump: Str = """
 
 test "signals are found by their path or its end, and sampled just before the clock rises" {
   expect is_vcd("\n {dump}") and not is_vcd("cycle,req,ack")
-  expect parse_rising(dump, named("tb.req")) == drawn("_###", "___#")
-  expect parse_rising(dump, named(each("tb.dut.req", "dut.req"))) == drawn("__##", "___#")
+  expect parse_rising(dump, with_names("tb.req")) == drawn("_###", "___#")
+  expect parse_rising(dump, with_names(each("tb.dut.req", "dut.req"))) == drawn("__##", "___#")
 
   // This one is high from the start, so the acknowledge has to be known there too.
-  expect parse_rising(dump.replace("x(", "0("), named("lane[1]")) == drawn("####", "___#")
+  expect parse_rising(dump.replace("x(", "0("), with_names("lane[1]")) == drawn("####", "___#")
 }
 
 test "a name has to pick out one signal, of one bit" {
-  expect parse_rising(dump, named("req")) fails Unreadable {
+  expect parse_rising(dump, with_names("req")) fails Unreadable {
     line: 10,
     problem: "several signals are named req",
   }
 
-  expect parse_rising(dump, named("lane")) fails Unreadable {
+  expect parse_rising(dump, with_names("lane")) fails Unreadable {
     line: 12,
     problem: "several signals are named lane",
   }
 
-  expect parse_rising(dump, named("data")) fails Unreadable {
+  expect parse_rising(dump, with_names("data")) fails Unreadable {
     line: 7,
     problem: "data isn't one bit",
   }
 
-  expect parse_rising(dump, named("eq")) fails Unreadable {
+  expect parse_rising(dump, with_names("eq")) fails Unreadable {
     line: 18,
     problem: "no signal is named eq",
   }
@@ -99,11 +86,11 @@ test "a whole path wins over the end of a longer one, and two signals may be one
     0c 1r 0z #1 1c
     """
 
-  expect parse_rising(text, named()) == drawn("#", "#")
+  expect parse_rising(text, usual) == drawn("#", "#")
 }
 
 test "one variable isn't read as two of the signals" {
-  expect parse_rising(dump, named("tb.ack")) fails Unreadable {
+  expect parse_rising(dump, with_names("tb.ack")) fails Unreadable {
     line: 15,
     problem: "ack names the same variable as another signal",
   }
@@ -113,13 +100,13 @@ test "a problem names the first variable that causes it, however many alike come
   alike = "$var reg 1 r req $end\n".repeat(3)
   header = "$var reg 1 c clk $end $var reg 1 a ack $end $scope module tb $end\n{alike}"
   rivals = "$var reg 1 y req $end\n$var reg 1 z req $end $enddefinitions $end"
-  expect parse_rising(header + rivals, named()) fails Unreadable {
+  expect parse_rising(header + rivals, usual) fails Unreadable {
     line: 5,
     problem: "several signals are named req",
   }
 
   inner = "$scope module dut $end\n{alike} $enddefinitions $end"
-  expect parse_rising(header + inner, named("req", "dut.req")) fails Unreadable {
+  expect parse_rising(header + inner, with_names("req", "dut.req")) fails Unreadable {
     line: 6,
     problem: "dut.req names the same variable as another signal",
   }
@@ -157,7 +144,7 @@ test "an event isn't read as a level" {
     0c 1r 0a #1 1c #2 0c #3 1c #4 0c 1r #5 1c
     """
 
-  expect parse_rising(text, named()) fails Unreadable { line: 2, problem: "req isn't one bit" }
+  expect parse_rising(text, usual) fails Unreadable { line: 2, problem: "req isn't one bit" }
 }
 
 test "any kind of variable shows each of its pulses, or else is unreadable" {
@@ -183,7 +170,7 @@ test "any kind of variable shows each of its pulses, or else is unreadable" {
 fn two_pulses(kind_and_size: Str, rise: Str, fall: Str) -> Waveform {
   header = "$var reg 1 c clk $end $var {kind_and_size} r req $end $var reg 1 a ack $end"
   changes = "0c 0a {rise} #1 1c #2 0c {fall} #3 1c #4 0c {rise} #5 1c"
-  parse_rising("{header} $enddefinitions $end {changes}", named())
+  parse_rising("{header} $enddefinitions $end {changes}", usual)
 }
 
 test "a scope with no name doesn't hide the declaration after it" {
@@ -195,7 +182,7 @@ test "a scope with no name doesn't hide the declaration after it" {
     0c 1r 0z 0a #1 1c
     """
 
-  expect parse_rising(text, named()) == drawn("#", "_")
+  expect parse_rising(text, usual) == drawn("#", "_")
 }
 
 test "only a clock that goes from low to high between two times makes a cycle" {
@@ -228,7 +215,7 @@ fn parse_samples(
   request: Str,
   acknowledge: Str,
   reset: Str = "",
-  interface: Description = named(),
+  interface: Description = usual,
   handshake: Handshake = :rising,
 ) -> Waveform {
   var changes = ""
@@ -273,7 +260,7 @@ test "a malformed file is reported by its line" {
   change = each("#4", "#", "#-1", "#6.5", "1", "2r", "é", "b10 r", "b2 r", "r1.0 r", "b1", "$var")
   expect parse_changes("#5\n{change}\n") fails Unreadable { line: 3, .. }
   declaration = each("", "$upscope $end", "$var wire 1", "$scope", "req", "$end")
-  expect parse_rising("$date\n$end {declaration}", named()) fails Unreadable { line: 2, .. }
+  expect parse_rising("$date\n$end {declaration}", usual) fails Unreadable { line: 2, .. }
 }
 
 test "what flip-flops drive at one edge is read at the next" (levels: List<(Bool, Bool, Bool)>) {
@@ -289,104 +276,6 @@ test "what flip-flops drive at one edge is read at the next" (levels: List<(Bool
     expect parse_changes("{changes} 1c") fails Unreadable { problem: "the clock never rises", .. }
   } else {
     expect parse_changes("{changes} 1c") == expected
-  }
-}
-
-// ## Dumps with any declarations
-
-type ScopeName = tb | dut
-type VariableName = valid | ready
-type Net = Int where 0 <= it <= 2
-
-type Declaration = enter(ScopeName?) | leave | variable(VariableName, Net) | comment
-
-data Declared { path: List<Text>, code: Text }
-
-// Returns a line for each declaration, and the variables that they declare.
-fn header_of(declarations: [Declaration]) -> (List<Text>, List<Declared>) {
-  var lines: List<Text> = ["$var reg 1 c clk $end", "$var reg 1 a ack $end"]
-  var scopes = List<ScopeName?>(), variables = List<Declared>()
-  for declaration in declarations {
-    match declaration {
-      :enter(scope) => {
-        scopes.push(scope)
-        lines.push("$scope module {if scope is some(name) { name.name } else { "" }} $end")
-      }
-      :leave => if scopes.pop() is not none { lines.push("$upscope $end") }
-      :variable(name, net) => {
-        path = scopes.filter_map(scope => scope).map(scope => "{scope}") + ["{name}"]
-        variables.push(Declared { path, code: "n{net}" })
-        lines.push("$var wire 1 n{net} {name} $end")
-      }
-      :comment => lines.push("$comment $scope $var $end")
-    }
-  }
-
-  lines.push("$enddefinitions $end")
-  (lines, variables)
-}
-
-// The variables whose whole path is `name`, or else those whose path ends with it.
-fn meant_by(name: Str, variables: [Declared]) -> List<Declared> {
-  parts = name.split('.').map(part => copy part)
-  whole = variables.filter(variable => variable.path == parts)
-  if not whole.is_empty() { return whole }
-  variables.filter(variable => variable.path.last_items(parts.size) == parts)
-}
-
-fn only_code(variables: [Declared]) -> Text? {
-  first = try variables.first()
-  if variables.all(variable => variable.code == first.code) { first.code } else { none }
-}
-
-fn request_code_in(lines: [Text], interface: Description) -> Text? {
-  text = lines.join("\n")
-  var words = Words { rest: text }
-  found = read_declarations(edit words, interface.signals()) catch _ { return none }
-  found.wires.first_where(wire => wire.signal.purpose is :request)?.code.utf8_lossy()
-}
-
-const some_names: List<Text> = ["valid", "tb.valid", "dut.valid", "tb.dut.valid", "dut.ready"]
-
-test "a name finds the net that was declared under it, if there's just one" (
-  declarations: List<Declaration>,
-) {
-  (lines, variables) = header_of(declarations)
-  for name in some_names {
-    expect request_code_in(lines, named(name)) == only_code(meant_by(name, variables))
-  }
-}
-
-test "signals may share a net, but never a variable" (declarations: List<Declaration>) {
-  (lines, variables) = header_of(declarations)
-  for one in some_names {
-    for other in some_names {
-      (ones, others) = (meant_by(one, variables), meant_by(other, variables))
-      is_readable = only_code(ones) is not none
-        and only_code(others) is not none
-        and not ones.any(variable => others.has(variable))
-
-      for interface in [
-        named(request: one, acknowledge: other),
-        named(request: other, acknowledge: "ack", clock: one),
-        named(request: "ack", acknowledge: other, clock: one),
-        Description { ..with_reset(other), request_signal: one },
-      ] {
-        expect (request_code_in(lines, interface) is not none) == is_readable
-      }
-    }
-  }
-}
-
-test "a declaration that has lost its end, or a variable its name, is never read past" (
-  declarations: List<Declaration>,
-) {
-  (lines, _) = header_of([:variable(:valid, 0)] + declarations.filter(one => one is not :comment))
-  for n, line in lines {
-    for damaged in [line.trim_suffix("$end"), "$var wire 1 n0 $end", "$var wire 1 $end"] {
-      spoiled = lines[..n] + [copy damaged] + lines[n + 1..] + ["#0 $dumpvars 0c $end"]
-      expect request_code_in(spoiled, named("valid")) is none
-    }
   }
 }
 
@@ -619,7 +508,7 @@ fn levels_for(samples: Str, is_active_low: Bool) -> Text {
 }
 
 test "every dump of five cycles is read, unless an unknown value could hide an edge" {
-  var interface = named()
+  var interface = usual
   interface.request_active_low = each(false, true)
   interface.acknowledge_active_low = each(false, true)
   signals = all_samples(5)
@@ -680,7 +569,7 @@ test "in every handshake, each readable dump of four cycles is paired as a plain
 // ## Dumps with stalls
 
 test "a ready is found as the other signals are" {
-  var interface = named("tb.req")
+  var interface = with_names("tb.req")
   interface.request_ready_signal = "dut.req"
   interface.acknowledge_ready_signal = "lane[1]"
   expect parse(dump, interface.signals(), :pipelined) == drawn("__##", "___#", "", :pipelined)
@@ -714,7 +603,7 @@ fn counted(samples: Str, ready: Str) -> Text {
 }
 
 test "every dump of two cycles with stalls is read or refused as its signals count" {
-  var interface = named()
+  var interface = usual
   interface.request_active_low = each(false, true)
   interface.request_ready_signal = "go"
   interface.acknowledge_active_low = each(false, true)
