@@ -9,7 +9,7 @@ data Known { request: Bool = false, acknowledge: Bool = false, reset: Bool = fal
 
 // A step is all of the changes at one time. Their order in the file means nothing.
 pub type Sampler {
-  pub trace: Waveform,
+  trace: Waveform,
   next_cycle: Cycle = 0,
   step_line: Size,
   all_unknown: States,
@@ -42,7 +42,13 @@ pub fn Sampler.stop_dumping(edit self) {
   @now = @all_unknown
 }
 
-pub fn Sampler.end_step(edit self) {
+// Returns none if the clock never rose.
+pub fn Sampler.finish(take self) -> Waveform? {
+  @end_step()
+  if @trace.latest is none { none } else { take @trace }
+}
+
+fn Sampler.end_step(edit self) {
   if @before_step.clock() is :inactive and @now.clock() is :active { @sample() }
   if @now.clock() is :unknown and @next_cycle > 0 { @is_count_lost = true }
   @before_step = @now

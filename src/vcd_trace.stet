@@ -37,9 +37,7 @@ fn read_changes(edit words: Words, declared: Declarations, take sampler: Sampler
     }
   }
 
-  sampler.end_step()
-  if sampler.trace.latest is none { fail words.unreadable("the clock never rises") }
-  sampler.trace
+  sampler.finish() else fail words.unreadable("the clock never rises")
 }
 
 // A single bit is followed directly by its code, as in `1!`. A vector, a real number or a string is
