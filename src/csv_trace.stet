@@ -56,7 +56,10 @@ fn find_column(reader: csv.Reader, name: Str) -> Size {
 fn parse_cycle(cell: Str) -> Cycle? { Cycle.of(try cell.trim().to_int()) }
 
 inline fn level_in(reader: csv.Reader, column: Column) -> Level {
-  match reader.row[column.index].trim() {
+  // Nearly every cell is a single digit, and trimming millions of those takes time.
+  cell: Str = reader.row[column.index]
+  digit = if cell.size == 1 { cell } else { cell.trim() }
+  match digit {
     "0" => :low
     "1" => :high
     else => fail unreadable(reader, "{column.signal.name} must be 0 or 1")
