@@ -81,8 +81,9 @@ pub Migrations is db.Schema {
     ),
     // The bounds are found from the verdicts alone, and their proofs assume that each sums up its
     // trace's pairs. This is `verdicts.summarizes`, in SQL. It's checked once, since an `always`
-    // would go through the pairs three times, and the next two rules keep it true. The arrays are
-    // read from the table, because those in `new` would be passed as text, which takes seconds.
+    // would go through the pairs three times. After that, `pairs_are_final` and
+    // `given_verdict_is_final` keep it true. The arrays are read from the table, because those in
+    // `new` would be passed as text, which takes seconds.
     db_rules.on_insert(
       "verdict_sums_up_pairs",
       "trace_pairs",
@@ -110,6 +111,7 @@ pub Migrations is db.Schema {
         """,
     ),
     db_rules.on_update("pairs_are_final", "trace_pairs", "false"),
+    // This is dropped below, where `given_verdict_is_final` takes its place.
     db_rules.on_update(
       "verdict_is_final",
       "trace",
@@ -124,6 +126,7 @@ pub Migrations is db.Schema {
           where trace_pairs.member_id = trace.member_id and trace_pairs.trace_id = trace.id)
         """,
     ),
+    // This is dropped below, where `shown_interface_is_final` takes its place.
     db_rules.on_update("interface_is_final", "interface", "false"),
     // An older build would ignore the reset, and the wrong verdicts that it gave would be final.
     db.step(

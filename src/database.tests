@@ -135,16 +135,17 @@ test "no other trace can have pairs" {
 
 test "what a trace was judged by, and what was found, can't be changed" {
   (write, rule): (Write, Str) = each(
-    (:set_verdict(:accepted(no_pairs)), "verdict_is_final"),
+    (:set_verdict(:accepted(no_pairs)), "given_verdict_is_final"),
     (:change_pairs, "pairs_are_final"),
-    (:change_interface, "interface_is_final"),
+    (:change_interface, "shown_interface_is_final"),
   )
 
   expect refusal([write], earlier: accept(their_summary)).contains(rule)
 }
 
 test "a deleted interface can't be brought back" {
-  expect refusal([:restore_interface], earlier: [:delete_interface]).contains("interface_is_final")
+  expect refusal([:restore_interface], earlier: [:delete_interface])
+    .contains("shown_interface_is_final")
 }
 
 test "a trace can move, whether or not it has a verdict" {
@@ -155,5 +156,5 @@ test "a trace can move, whether or not it has a verdict" {
 test "a trace can't move as its verdict is given or changed" {
   (verdict, earlier): (Verdict, List<Write>) =
     each((rejected, []), (:accepted(no_pairs), accept(their_summary)))
-  expect refusal([:move_with_verdict(verdict)], earlier).contains("verdict_is_final")
+  expect refusal([:move_with_verdict(verdict)], earlier).contains("given_verdict_is_final")
 }

@@ -17,6 +17,7 @@ import ./downloads
 import ./interfaces
 import ./removal
 import ./reports
+import ./stalls { stall_allowance }
 import ./traces
 
 fn add_routes(edit router: http.Router<Text>) {
@@ -48,7 +49,7 @@ fn main() {
   // Serializable uploads would conflict with each other, and a large one is slow to run again. So
   // a handler has to lock whatever its checks rely on.
   var opened = db.open_from_settings(db.all_read_committed())
-  opened.idle_transaction_timeout = traces.stall_allowance
+  opened.idle_transaction_timeout = stall_allowance
   opened.migrate<database.Migrations>()
 
   // Up to four cores serve requests. They share what's created above, and the database's

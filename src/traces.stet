@@ -15,15 +15,12 @@ import ./access { Interfaces, Traces }
 import ./analysis
 import ./interfaces
 import ./moves
+import ./stalls { stall_allowance }
 import ./verdicts { Verdict }
 
 const max_upload_bytes = 32 << 20
 const max_file_name_bytes = 1_000
 const max_traces_per_account = 50_000
-
-// An upload has to outlast a stall of 10 s on top of its own work. Postgres takes a stall for an
-// idle transaction, and one in a page fault counts as CPU time.
-pub const stall_allowance = 20s
 
 pub fn add_routes(edit router: http.Router<Text>) {
   router.with(http.Options { max_body: max_upload_bytes, cpu: stall_allowance }, group => {

@@ -1,6 +1,6 @@
 import ./diagrams { drawn }
 
-test "a signal that's held high rises once" {
+test "a signal that's held active has one edge" {
   waveform = drawn(request: "_###_#", acknowledge: "___##_")
 
   expect waveform.edges == [
@@ -10,11 +10,11 @@ test "a signal that's held high rises once" {
   ]
 }
 
-test "signals are low before the trace begins" {
+test "signals are inactive before the trace begins" {
   expect drawn("#", "#").edges == [Edges { cycle: 0, request: true, acknowledge: true }]
 }
 
-test "signals count as low in reset, so one that's high after it has an edge" {
+test "signals count as inactive in reset, so one that's active after it has an edge" {
   waveform = drawn(request: "#####_", acknowledge: "__#_##", reset: "_##_#_")
 
   expect waveform.edges == [
