@@ -9,12 +9,12 @@ import sys
 from pathlib import Path
 
 sys.path.insert(0, str(Path(__file__).resolve().parent.parent / "test"))
-from largest import add_interface, call, run, run_sql, settled_bounds, upload
+from harness import add_interface, call, run, run_sql, settled_bounds, upload
 
 MAX_TRACES = 50_000
 
 
-def the_most_and_wordiest_traces_are_reported():
+def the_most_and_wordiest_traces_are_reported(_server):
     # JSON writes the first of these characters as six bytes, and CSV writes the second as two.
     for character in ["\x01", '"']:
         interface = add_interface(request_signal=character * 1000)

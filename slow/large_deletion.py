@@ -5,20 +5,19 @@ import sys
 from pathlib import Path
 
 sys.path.insert(0, str(Path(__file__).resolve().parent.parent / "test"))
-from deletions import MOST_PAIRS, expect_gone, second_copy, stored_rows
-from largest import add_interface, call, restart, run, run_sql, upload, wait_for
+from harness import MOST_PAIRS, add_interface, call, expect_gone, run, run_sql, stored_rows, upload, wait_for
 
 
-def a_large_deletion_outlasts_a_kill():
+def a_large_deletion_outlasts_a_kill(server):
     interface = add_interface(allows_overlap=False, handshake="pipelined")
-    with second_copy():
+    with server.second_copy():
         traces = upload(interface, [MOST_PAIRS] * 600)
         wait_for(lambda: run_sql("select count(*) from trace_pairs") == "600", seconds=3600)
         call("DELETE", f"/interfaces/{interface}")
 
-    restart()
+    server.restart()
     expect_gone(interface, traces)
     wait_for(lambda: stored_rows() == [0, 0, 0, 0], seconds=900)
 
 
-run([a_large_deletion_outlasts_a_kill])
+run([a_large_deletion_outlasts_a_kill], memory="1G")

@@ -1,10 +1,9 @@
 #!/usr/bin/env python3
 """Runs the built server on traces with the most pairs, in the memory that README.md asks for."""
 import json
-import os
 from concurrent.futures import ThreadPoolExecutor
 
-from largest import MAX_FILE, add_interface, call, latencies, move, run, settled_bounds, upload
+from harness import MAX_FILE, MOST_PAIRS, add_interface, call, latencies, move, run, settled_bounds, upload
 
 MAX_PAIRS = 3_000_000
 
@@ -15,9 +14,9 @@ def sheet_of(first_request, latency):
     return b"request_cycle,acknowledge_cycle,latency\r\n" + rows
 
 
-def two_rows_make_the_most_pairs():
+def two_rows_make_the_most_pairs(_server):
     interfaces = [add_interface(handshake=name) for name in ["pipelined", "valid_ready"]]
-    traces = [upload(interface, [b"cycle,req,ack\n0,1,1\n3000000,0,0\n"])[0] for interface in interfaces]
+    traces = [upload(interface, [MOST_PAIRS])[0] for interface in interfaces]
     expected = sheet_of(0, 0)
     for interface, trace in zip(interfaces, traces):
         report = settled_bounds(interface)
@@ -25,7 +24,7 @@ def two_rows_make_the_most_pairs():
         assert call("GET", f"/traces/{trace}/latencies.csv") == expected
 
 
-def the_widest_sheet_is_downloaded():
+def the_widest_sheet_is_downloaded(_server):
     # Every number has 19 digits, and every request is made before the first is answered. The file
     # is filled with bytes that aren't UTF-8, which take the most memory to read.
     start, latency = 4 * 10**18, 5 * 10**18
@@ -41,7 +40,7 @@ def the_widest_sheet_is_downloaded():
         assert all(pool.map(lambda trace: call("GET", f"/traces/{trace}/latencies.csv") == expected, traces))
 
 
-def the_most_pairs_move_before_and_after_their_verdict():
+def the_most_pairs_move_before_and_after_their_verdict(_server):
     # Only the last two requests overlap, so the trace is paired to its end under both rules.
     old, new = add_interface(handshake="pipelined"), add_interface(handshake="pipelined")
     [trace] = upload(old, [b"cycle,req,ack\n0,1,1\n2999998,1,0\n3000000,0,0\n"])
@@ -51,7 +50,7 @@ def the_most_pairs_move_before_and_after_their_verdict():
     assert [settled_bounds(interface)["pair_count"] for interface in [old, new]] == [MAX_PAIRS - 2, 0]
 
 
-def the_longest_skips_get_verdicts():
+def the_longest_skips_get_verdicts(_server):
     interface = add_interface(handshake="pipelined")
     traces = upload(interface, [b"cycle,req,ack\n0,1,1\n9223372036854775807,0,0\n"] * 100)
     assert settled_bounds(interface)["traces"]["unreadable"] == 100
@@ -59,10 +58,9 @@ def the_longest_skips_get_verdicts():
     assert (verdict["line"], verdict["problem"]) == (3, "too many requests or acknowledges"), verdict
 
 
-os.environ["STET_MEMORY"] = "1G"
 run([
     two_rows_make_the_most_pairs,
     the_widest_sheet_is_downloaded,
     the_most_pairs_move_before_and_after_their_verdict,
     the_longest_skips_get_verdicts,
-])
+], memory="1G")

@@ -1,33 +1,27 @@
 #!/usr/bin/env python3
 """Pauses the built server in the middle of the largest uploads."""
-import signal
 import time
 from concurrent.futures import ThreadPoolExecutor
 
-import largest
-from largest import MAX_FILE, add_interface, run, settled_bounds, status_of, upload
-
-CONTENT = b"cycle,req,ack,data\n0,1,1,".ljust(MAX_FILE, b"f")
+from harness import add_interface, filler_file, run, send_upload, settled_bounds
 
 
-def upload_through_a_pause(seconds):
-    interface = add_interface(allows_overlap=False)
+def upload_through_a_pause(server, seconds):
+    interface, content = add_interface(allows_overlap=False), filler_file()
     with ThreadPoolExecutor(12) as pool:
-        uploads = [pool.submit(status_of, upload, interface, [CONTENT]) for _ in range(12)]
+        uploads = [pool.submit(send_upload, interface, [content]) for _ in range(12)]
         time.sleep(0.8)
-        largest.server.send_signal(signal.SIGSTOP)
-        time.sleep(seconds)
-        largest.server.send_signal(signal.SIGCONT)
+        server.pause(seconds)
 
-    refusals = [one.result() for one in uploads]
-    assert refusals == [None] * 12, refusals
+    statuses = [one.result().status for one in uploads]
+    assert statuses == [202] * 12, statuses
     report = settled_bounds(interface)
     assert (report["traces"]["accepted"], report["pair_count"]) == (12, 12), report
 
 
-def large_uploads_outlast_a_pause():
+def large_uploads_outlast_a_pause(server):
     for seconds in [3.5, 9]:
-        upload_through_a_pause(seconds)
+        upload_through_a_pause(server, seconds)
 
 
 run([large_uploads_outlast_a_pause])
