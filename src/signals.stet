@@ -1,5 +1,4 @@
 // An interface's signals, and how their levels make a sample. Both readers work with these.
-import arrays
 import ./waveform { Cycle, Sample }
 
 // A level is what a file says, and a state is what that means under the signal's polarity.
@@ -30,7 +29,8 @@ fn Signal.state_at(self, level: Level) -> State {
 pub type States { by_purpose: [State; Purpose.all.size] }
 
 pub fn States.unknown(signals: [Signal]) -> States {
-  var states = States { by_purpose: arrays.map(Purpose.all, purpose => purpose.if_absent) }
+  var states = States { by_purpose: [:unknown; Purpose.all.size] }
+  for purpose in Purpose.all { states.by_purpose[Int(purpose)] = purpose.if_absent }
   for signal in signals { states.set(signal, :unknown) }
   states
 }
