@@ -3,7 +3,7 @@ These rules are in the words of an engineer who uses the service. Read README.md
 says of handshakes, files, moves and deletions isn't repeated here.
 
 ## Rules that must always hold
-1. An interface's bounds and counts are those of the traces that it has now, after any move. Every
+1. An interface's bounds and counts are those of the traces that it has now, even after a move. Every
    latency in its accepted traces lies within the bounds, each bound is one of those latencies, and a
    rejected trace never affects them.
 2. In every handshake, each acknowledge is paired with the earliest request that's neither answered
